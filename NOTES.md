@@ -1,0 +1,26 @@
+# Notes
+
+## Open questions
+- **Must the second party leave on the very day after the cleaning day?** The brief only says "after". Here the yacht may wait up to 3 more days in port, and the shortest wait is offered first. Setting `max_idle_days` to 0 in share/schedules.stet gives the strict reading.
+- **How large is the return fee?** The brief doesn't say. Here it's a call-out charge plus a rate for each nautical mile, which the brokers set. Each party would have paid it, so a pairing saves it twice.
+- **What if a party drops out once the yacht has left?** Here a firm pairing can't be changed after its first day, so the broker has to settle that outside the app.
+
+## Rules that must always hold
+### Who may see and do what
+- A **visitor** can only join or sign in.
+- A **sailor** speaks for a party. They add, edit and withdraw their own trips, and accept or decline the offers that are made for them.
+- A sailor never sees another party's name, phone number, notes or reason for declining. They see how many trips match theirs and, in an offer, the other party's dates and whether it has accepted.
+- A **broker** sees every trip and pairing. Only a broker keeps the fleet, sets the fee, and proposes, changes or calls off a pairing. A broker may withdraw a party's trip, but can't edit it.
+- Nobody answers for another party, not even a broker.
+- An **admin** is a broker who also gives out roles.
+
+### Pairings
+- The second trip starts where the first ends, and ends where the first began, at the yacht's home port.
+- The second trip starts after the cleaning day, which is the whole day after the first trip ends.
+- The yacht has berths for either party.
+- Each party is offered the route and the length that it asked for, on one of its own start dates.
+- A pairing is firm only when both parties have accepted the same dates on the same yacht.
+- Changing the dates or the yacht clears both acceptances.
+- No yacht is promised to two pairings at once, and no trip is in two pairings at once.
+- Nobody is paired with themselves.
+- A pairing that has been declined or called off stays that way.
