@@ -1,0 +1,24 @@
+// A yacht in the brokers' fleet.
+import json { Json }
+import ./ports { Port }
+
+// A form shows the message that follows each `where`.
+pub type YachtName = Text
+  where not it.is_blank() and it.char_count() <= 40, "Enter a name of up to 40 characters."
+
+pub type Model = Text
+  where not it.is_blank() and it.char_count() <= 60, "Enter a model of up to 60 characters."
+
+pub type Berths = Int where 1 <= it <= 12, "Enter from 1 to 12 berths."
+
+// A yacht that's laid up keeps its pairings, but isn't offered again.
+pub data Yacht {
+  name: YachtName,
+  model: Model,
+  berths: Berths,
+  home: Port,
+  is_laid_up: Bool = false,
+}
+
+// Brokers may see and set all of it.
+pub Yacht is Json

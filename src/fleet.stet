@@ -1,0 +1,39 @@
+// The yachts, which only brokers see and keep.
+import calls
+import calls { Edit }
+import unicode
+import server/backend { Staff, Tx }
+import ../share/yachts { Yacht }
+import ./state { State }
+
+pub data ListedYacht { key id: Text, yacht: Yacht }
+
+export query list(_: Staff, db: State) -> List<ListedYacht> {
+  db.yachts.all().map(row => ListedYacht { id: row.key(), yacht: row.value() })
+}
+
+// allow(mass-assignment): A broker sets every field of a yacht.
+export mutation add(_: Staff, edit db: State, edit tx: Tx, yacht: Yacht) -> Text {
+  id = tx.new_id()
+  check_name_is_free(db, id, yacht.name)
+  db.yachts.insert(id, yacht)
+  id
+}
+
+// allow(mass-assignment): A broker sets every field of a yacht.
+export mutation update(_: Staff, edit db: State, id: Text, change: Edit<Yacht>) -> Yacht {
+  saved = db.yachts.get(id) else fail calls.not_found("There's no such yacht.")
+  yacht = change.over(saved)
+  check_name_is_free(db, id, yacht.name)
+  db.yachts.put(id, yacht)
+  yacht
+}
+
+// A yacht that was entered twice could be promised twice.
+fn check_name_is_free(db: State, id: Str, name: Str) {
+  for row in db.yachts.all() {
+    if row.key() != id and unicode.name_key(row.value().name) == unicode.name_key(name) {
+      fail calls.invalid("The fleet already has a yacht of that name.")
+    }
+  }
+}
