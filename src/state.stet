@@ -3,6 +3,7 @@
 import server/members
 import server/saved_state
 import server/store
+import ../share/fees { Tariff }
 import ../share/yachts { Yacht }
 import ./roles { Role }
 
@@ -14,6 +15,7 @@ pub type State {
   // By user id. Show these to others, and not email addresses.
   pub names: store.Table<Text, UserName> = store.Table(),
   pub yachts: store.Table<Text, Yacht> = store.Table(),  // by id
+  pub tariff: Tariff = Tariff {},
 }
 
 pub State is store.Tables
@@ -39,7 +41,7 @@ pub State is saved_state.Stored {
   // This runs after every change, whichever mutation, job or sign-up made it. If a rule is broken,
   // nothing is saved. Each rule is broken on purpose in state.tests.
   fn rules(before: State, after: State, edit tx: saved_state.Tx) {
-    State { names, yachts } = after
+    State { names, yachts, tariff } = after
     is_broker = tx.role >= Role.broker.rank()
 
     only_own_name = names.all_changes(before.names, (member_id, _, _) => member_id == tx.user_id)
@@ -48,5 +50,8 @@ pub State is saved_state.Stored {
     same_fleet = yachts.all_changes(before.yachts, (_, _, _) => false)
     kept_fleet = tx.keeps_rule("only a broker keeps the fleet", same_fleet or is_broker)
     proved require kept_fleet
+
+    kept_fee = tx.keeps_rule("only a broker sets the fee", tariff == before.tariff or is_broker)
+    proved require kept_fee
   }
 }

@@ -25,3 +25,9 @@ test "only a broker keeps the fleet" {
   expect broken_rule(State {}, "ann", db => db.yachts.put("kyma", kyma))
     == "only a broker keeps the fleet"
 }
+
+test "only a broker sets the fee" {
+  expect broken_rule(State {}, "broker", db => { db.tariff.per_mile = 0 }) is none
+  expect broken_rule(State {}, "ann", db => { db.tariff.per_mile = 0 })
+    == "only a broker sets the fee"
+}

@@ -1,13 +1,16 @@
-// The brokers' list of yachts.
+// The brokers' list of yachts, and the fee for bringing one home.
 import fields
 import icons { Icon }
 import extra/data_table
 import ../../src/fleet { ListedYacht }
+import ../../src/tariff
 import ./layout { Shell }
+import ./tariff_form { TariffForm }
 import ./yacht_dialogs { EditYachtDialog, NewYachtDialog }
 
 view FleetScreen() at "/fleet" in Shell {
   live yachts = await Server.fleet.list()
+  live rates = await Server.tariff.current()
   var is_adding = false
   var edited_id: Text? = none
 
@@ -22,6 +25,13 @@ view FleetScreen() at "/fleet" in Shell {
     </button>
   </header>
   <YachtTable yachts={@yachts} on.open={@edited_id = value}/>
+  <section>
+    <hgroup>
+      <h2>"Return fee"</h2>
+      <p>"What a party pays for a crew to bring its yacht home, if nobody sails it back."</p>
+    </hgroup>
+    <TariffForm saved={@rates}/>
+  </section>
   if @is_adding { <NewYachtDialog on.close={@is_adding = false}/> }
   if @yachts.first_where(it => it.id == @edited_id) is some(listed) {
     <EditYachtDialog listed={listed} on.close={@edited_id = none}/>
