@@ -24,3 +24,9 @@
 - No yacht is promised to two pairings at once, and no trip is in two pairings at once.
 - Nobody is paired with themselves.
 - A pairing that has been declined or called off stays that way.
+
+## Other rules
+- "Today" is the date in Greece. A new start date has to be from today to 730 days ahead.
+- A trip has 1 to 12 people, 1 to 28 nights and up to 60 start dates. An account has at most 10 trips to come.
+- Miles are counted in a straight line, or through the Corinth Canal between the Ionian and the Aegean.
+- Two yachts can't share a name. One that's laid up keeps its pairings, but isn't offered again.

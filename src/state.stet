@@ -1,9 +1,12 @@
 // What the server saves, and the rules that it follows. Rows are held in memory, and each change is
 // synced to a log on disk before the reply is sent.
+import time { Date }
 import server/members
+import server/private_rows { Private }
 import server/saved_state
 import server/store
 import ../share/fees { Tariff }
+import ../share/plans { Party, Plan }
 import ../share/yachts { Yacht }
 import ./roles { Role }
 
@@ -11,10 +14,28 @@ import ./roles { Role }
 pub type UserName = Text
   where not it.is_blank() and it.char_count() <= 100, "Enter a name of up to 100 characters."
 
+pub data Trip { owner_id: Text, plan: Plan, is_withdrawn: Bool = false }
+
+// Whether the party still wants this trip, and could still start it.
+pub fn Trip.is_open(self, day: Date) -> Bool {
+  not @is_withdrawn and @plan.starts.any(start => start >= day)
+}
+
+pub data TripIndexes { owner: store.Index<Text> }
+
+pub TripIndexes is store.Indexes<Text, Trip> {
+  fn add_keys(edit self, _id: Text, trip: Trip) { @owner.add(trip.owner_id) }
+}
+
+// Who is on a trip. This is kept apart, so that matching never has to read it.
+pub data Contact { party: Party, email: Text }
+
 pub type State {
   // By user id. Show these to others, and not email addresses.
   pub names: store.Table<Text, UserName> = store.Table(),
-  pub yachts: store.Table<Text, Yacht> = store.Table(),  // by id
+  pub yachts: store.Table<Text, Yacht> = store.Table(),                             // by id
+  pub trips: store.Table<Text, Trip, store.InMemory, TripIndexes> = store.Table(),  // by id
+  pub contacts: store.Table<Text, Private<Contact>> = store.Table(),                // by trip id
   pub tariff: Tariff = Tariff {},
 }
 
@@ -41,7 +62,7 @@ pub State is saved_state.Stored {
   // This runs after every change, whichever mutation, job or sign-up made it. If a rule is broken,
   // nothing is saved. Each rule is broken on purpose in state.tests.
   fn rules(before: State, after: State, edit tx: saved_state.Tx) {
-    State { names, yachts, tariff } = after
+    State { names, yachts, trips, contacts, tariff } = after
     is_broker = tx.role >= Role.broker.rank()
 
     only_own_name = names.all_changes(before.names, (member_id, _, _) => member_id == tx.user_id)
@@ -53,5 +74,22 @@ pub State is saved_state.Stored {
 
     kept_fee = tx.keeps_rule("only a broker sets the fee", tariff == before.tariff or is_broker)
     proved require kept_fee
+
+    only_own_trips = trips.all_changes(before.trips, (_, old_trip, new_trip) => {
+      trip = new_trip else return false
+      previous = old_trip else return trip.owner_id == tx.user_id
+      trip.owner_id == previous.owner_id
+        and (trip.owner_id == tx.user_id or (is_broker and trip.plan == previous.plan))
+    })
+
+    kept_trips = tx.keeps_rule("only its party can add or edit a trip", only_own_trips)
+    proved require kept_trips
+
+    only_own_contacts = contacts.all_changes(before.contacts, (id, _, contact) => {
+      contact?.owner == tx.user_id and trips.get(id)?.owner_id == tx.user_id
+    })
+
+    kept_contacts = tx.keeps_rule("only its party can say who is on a trip", only_own_contacts)
+    proved require kept_contacts
   }
 }

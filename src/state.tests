@@ -1,7 +1,9 @@
 // These tests break each rule in `State.rules` on purpose. The mutations never do, so nothing else
 // would notice if a rule were weakened or removed.
 import time
+import ../share/dates { june }
 import ./fleet { yacht }
+import ./trips { trip_of }
 
 // Returns the name of the rule that this edit by `user_id` breaks, or none if it's allowed.
 fn broken_rule(before: State, user_id: Str, make_edit: fn(edit State)) -> Text? {
@@ -30,4 +32,44 @@ test "only a broker sets the fee" {
   expect broken_rule(State {}, "broker", db => { db.tariff.per_mile = 0 }) is none
   expect broken_rule(State {}, "ann", db => { db.tariff.per_mile = 0 })
     == "only a broker sets the fee"
+}
+
+fn anns_trip() -> Trip {
+  Trip { owner_id: "ann", plan: trip_of("Ann", :athens, :mykonos, [june(5), june(6)]).plan }
+}
+
+fn with_trips() -> State {
+  var db = State {}
+  db.trips.insert("out", anns_trip())
+  db
+}
+
+test "only its party can add or edit a trip" {
+  rule = "only its party can add or edit a trip"
+  withdrawn = Trip { ..anns_trip(), is_withdrawn: true }
+  var longer = anns_trip()
+  longer.plan.nights = 9
+  expect broken_rule(with_trips(), "ann", db => db.trips.put("out", longer)) is none
+  expect broken_rule(with_trips(), "broker", db => db.trips.put("out", withdrawn)) is none
+  expect broken_rule(
+    with_trips(),
+    each("bo", "broker"),
+    db => db.trips.put(each("out", "new"), longer),
+  ) == rule
+  expect broken_rule(with_trips(), "bo", db => db.trips.put("out", withdrawn)) == rule
+  expect broken_rule(with_trips(), "bo", db => db.trips.put("out", Trip {
+    ..longer,
+    owner_id: "bo",
+  })) == rule
+}
+
+test "only its party can say who is on a trip" {
+  contact = Contact { party: Party { name: "Ann" }, email: "" }
+  expect broken_rule(with_trips(), "ann", db => db.contacts.put("out", Private("ann", contact)))
+    is none
+  expect broken_rule(
+    with_trips(),
+    "bo",
+    db => db.contacts.put("out", Private(each("ann", "bo"), contact)),
+  ) == "only its party can say who is on a trip"
 }

@@ -1,0 +1,5 @@
+pub fn march(day: Int) -> Date { Date.of(2027, 3, day) else panic("that isn't in March") }
+pub fn june(day: Int) -> Date { Date.of(2027, 6, day) else panic("that isn't in June") }
+
+expect long(june(5)) == "Sat 5 Jun 2027"
+expect long(after(june(30), 4)) == "Sun 4 Jul 2027"

@@ -1,0 +1,119 @@
+// A party's trips: asking for one, changing it and withdrawing it.
+import calls
+import calls { Edit }
+import time
+import time { Date }
+import server/backend { Now, Tx, User }
+import server/private_rows { Private }
+import ../share/dates
+import ../share/plans { Party, Plan, max_days_ahead }
+import ../share/statuses { TripStatus }
+import ./access
+import ./greek_time { today }
+import ./state { Contact, State, Trip }
+
+// Anyone can join, so this keeps one account from flooding the brokers' desk.
+const max_open_trips = 10
+
+// What a party fills in.
+pub data Details { party: Party, plan: Plan }
+
+pub data ShownTrip {
+  key id: Text,
+  details: Details,
+  email: Text,
+  status: TripStatus,
+  fee: Int,
+  is_own: Bool,
+}
+
+// The newest come first.
+export query mine(user: User, db: State, now: Now) -> List<ShownTrip> {
+  ids = db.trips.all_with_key(it => it.owner, user.id).keys()
+  ids.reversed().map(id => shown(db, user, id, today(now)))
+}
+
+export query one(user: User, db: State, now: Now, id: Text) -> ShownTrip {
+  shown(db, user, id, today(now))
+}
+
+pub fn shown(db: State, user: User, id: Str, day: Date) -> ShownTrip {
+  (trip, contact) = (access.trip(db, user, id, :see), access.contact(db, user, id))
+  ShownTrip {
+    id,
+    details: Details { party: contact.party, plan: trip.plan },
+    email: contact.email,
+    status: status(trip, day),
+    fee: db.tariff.fee(trip.plan.route),
+    is_own: access.may(user, trip, :change),
+  }
+}
+
+fn status(trip: Trip, day: Date) -> TripStatus {
+  if trip.is_withdrawn { return :withdrawn }
+  if trip.is_open(day) { :looking } else { :expired }
+}
+
+export mutation add(user: User, edit db: State, edit tx: Tx, details: Details) -> Text {
+  id = tx.new_id()
+  plan = checked_plan(details.plan, [], today(tx.now))
+  check_has_room(db, user, id, today(tx.now))
+  email = tx.members.get(user.id)?.name else panic("a user has an account")
+  db.trips.insert(id, Trip { owner_id: user.id, plan })
+  db.contacts.insert(id, Private(user.id, Contact { party: details.party, email }))
+  id
+}
+
+export mutation update(
+  user: User,
+  edit db: State,
+  now: Now,
+  id: Text,
+  change: Edit<Details>,
+) -> Details {
+  (trip, contact) = (access.trip(db, user, id, :change), access.contact(db, user, id))
+  if trip.is_withdrawn { fail calls.invalid("This trip has been withdrawn.") }
+  typed = change.over(Details { party: contact.party, plan: trip.plan })
+  plan = checked_plan(typed.plan, trip.plan.starts, today(now))
+  check_has_room(db, user, id, today(now))
+  db.trips.put(id, Trip { ..trip, plan })
+  db.contacts.put(id, Private(user.id, Contact { ..contact, party: typed.party }))
+  Details { party: typed.party, plan }
+}
+
+export mutation withdraw(user: User, edit db: State, id: Text) {
+  trip = access.trip(db, user, id, :withdraw)
+  db.trips.put(id, Trip { ..trip, is_withdrawn: true })
+}
+
+// Returns the plan with its dates in order. A date that was saved before may have passed since.
+fn checked_plan(plan: Plan, saved_starts: [Date], day: Date) -> Plan {
+  var starts = List<Date>()
+  for start in plan.starts.sorted() {
+    if not saved_starts.has(start) { check_start(start, day) }
+    if not starts.has(start) { starts.push(start) }
+  }
+
+  Plan { ..plan, starts }
+}
+
+fn check_start(start: Date, day: Date) {
+  if start < day {
+    fail calls.invalid("{dates.long(start)} has already passed.")
+  }
+
+  if time.days_between(day, start) > max_days_ahead {
+    fail calls.invalid("Choose dates within the next two years.")
+  }
+}
+
+fn check_has_room(db: State, user: User, id: Str, day: Date) {
+  var others = 0
+  for row in db.trips.all_with_key(it => it.owner, user.id) {
+    if row.key() != id and row.value().is_open(day) { others += 1 }
+  }
+
+  if others >= max_open_trips {
+    fail calls.invalid("You already have {max_open_trips} trips to come. Withdraw one first.")
+  }
+}

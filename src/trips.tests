@@ -1,0 +1,88 @@
+import server/scenarios
+import server/scenarios { anonymous, kill, move_clock, start }
+import ../share/dates { june, march }
+import ../share/passages { Route }
+import ../share/plans { HeadCount, Nights, PartyName }
+import ../share/ports { Port }
+import ./account { joined, signed_in }
+import ./main { play }
+
+pub fn trip_of(
+  name: PartyName,
+  from: Port,
+  to: Port,
+  starts: [Date],
+  people: HeadCount = 4,
+  nights: Nights = 7,
+) -> Details {
+  Details {
+    party: Party { name },
+    plan: Plan { route: Route { from, to }, people, nights, starts: starts.map(it => it) },
+  }
+}
+
+fn to_mykonos(starts: [Date]) -> Details { trip_of("The Lindqvists", :athens, :mykonos, starts) }
+
+test "a trip is added once, even if it's sent again after the server is killed" with scenarios {
+  play(() => {
+    ann = joined("ann")
+    same_call = ann.with_header("idempotency-key", "k1")
+    id = same_call.send(Server.trips.add(to_mykonos([june(12), june(5), june(12)])))
+    kill()
+    start([])
+    expect same_call.send(Server.trips.add(to_mykonos([june(12), june(5), june(12)]))) == id
+    expect ann.send(Server.trips.mine()).map(it => it.details) == [to_mykonos([june(5), june(12)])]
+  })
+}
+
+test "a start date can't have passed, or be over two years away" with scenarios {
+  play(() => {
+    ann = joined("ann")
+    expect ann.send(Server.trips.add(to_mykonos([june(5), dates.after(march(1), -1)]))) fails e
+      and e.message == "Sun 28 Feb 2027 has already passed."
+    expect ann.send(Server.trips.add(to_mykonos([dates.after(march(1), 731)]))) fails e
+      and e.message == "Choose dates within the next two years."
+    _ = ann.send(Server.trips.add(to_mykonos([march(1), dates.after(march(1), 730)])))
+  })
+}
+
+test "a trip whose dates have passed is revived by adding one" with scenarios {
+  play(() => {
+    (ann, asked) = (joined("ann"), to_mykonos([march(2)]))
+    id = ann.send(Server.trips.add(asked))
+    move_clock(24h)
+    expect ann.send(Server.trips.one(id)).status == :looking
+    move_clock(24h)
+    expect ann.send(Server.trips.one(id)).status == :expired
+    _ = ann.send(Server.trips.update(id, Edit.of(asked, to_mykonos([march(2), june(5)]))))
+    expect ann.send(Server.trips.one(id)).status == :looking
+  })
+}
+
+test "a stranger can't find a trip, and a broker can withdraw it but not edit it" with scenarios {
+  play(() => {
+    (ann, bo, broker, asked) =
+      (joined("ann"), joined("bo"), signed_in("admin"), to_mykonos([june(5)]))
+    id = ann.send(Server.trips.add(asked))
+    editing = Server.trips.update(id, Edit.of(asked, to_mykonos([june(6)])))
+    expect anonymous().send(Server.trips.one(id)) fails e and e.kind is :signed_out
+    expect bo.send(Server.trips.one(id)) fails e and e.kind is :not_found
+    expect bo.send(editing) fails e and e.kind is :not_found
+    expect bo.send(Server.trips.withdraw(id)) fails e and e.kind is :not_found
+    expect broker.send(editing) fails e and e.kind is :forbidden
+
+    broker.send(Server.trips.withdraw(id))
+    expect ann.send(Server.trips.one(id)).status == :withdrawn
+    expect ann.send(editing) fails e and e.message == "This trip has been withdrawn."
+  })
+}
+
+test "an account has at most ten trips to come" with scenarios {
+  play(() => {
+    (ann, adding) = (joined("ann"), Server.trips.add(to_mykonos([june(5)])))
+    ids = List.filled_by(10, _ => ann.send(adding))
+    expect ann.send(adding) fails e and e.message.contains("Withdraw one first")
+    ann.send(Server.trips.withdraw(ids[0]))
+    _ = ann.send(adding)
+  })
+}
