@@ -3,3 +3,5 @@ pub fn june(day: Int) -> Date { Date.of(2027, 6, day) else panic("that isn't in 
 
 expect long(june(5)) == "Sat 5 Jun 2027"
 expect long(after(june(30), 4)) == "Sun 4 Jul 2027"
+expect span(march(1), june(5)) == "1 Mar – 5 Jun 2027"
+expect span(june(5), after(june(5), 366)) == "5 Jun 2027 – 5 Jun 2028"

@@ -4,6 +4,26 @@
 
 :root { --font-heading: "Iowan Old Style", "Palatino Linotype", Palatino, Georgia, serif }
 
+/* Layout */
+.with-aside { display: grid; grid-template-columns: minmax(0, 1fr) minmax(0, 23rem); gap: 1.5rem 2rem; align-items: start }
+@media (max-width: 56rem) { .with-aside { grid-template-columns: minmax(0, 1fr) } }
+.spread { display: flex; flex-wrap: wrap; justify-content: space-between; align-items: center; gap: 0.25rem 1rem }
+.cards { display: grid; grid-template-columns: repeat(auto-fill, minmax(min(20rem, 100%), 1fr)); gap: 1.25rem; padding: 0; list-style: none }
+.chips { display: flex; flex-wrap: wrap; gap: 0.375rem; padding: 0; list-style: none }
+.chips li, .cards li { margin: 0 }
+
+/* Cards */
+.card { position: relative; overflow-wrap: anywhere }
+.card:has(.covers-card):hover { border-color: var(--primary) }
+.covers-card { color: inherit; text-decoration: none }
+.covers-card::after { content: ""; position: absolute; inset: 0 }
+h1 .badge { font-family: var(--font-sans); letter-spacing: normal; vertical-align: middle }
+.facts { display: block }
+.facts dt { color: var(--muted-foreground); font-size: 0.8125rem }
+.facts dd { margin: 0.125rem 0 0.75rem }
+.facts dd:last-child { margin-bottom: 0 }
+.typed { white-space: pre-line }
+
 /* Forms */
 .short-form { max-width: 30rem }
 .field-pair { display: grid; grid-template-columns: 1fr 1fr; gap: 1rem }

@@ -27,6 +27,8 @@ pub data ShownTrip {
   is_own: Bool,
 }
 
+export query earliest_start(_: User, now: Now) -> Date { today(now) }
+
 // The newest come first.
 export query mine(user: User, db: State, now: Now) -> List<ShownTrip> {
   ids = db.trips.all_with_key(it => it.owner, user.id).keys()

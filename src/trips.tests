@@ -1,3 +1,4 @@
+import test_tabs { css }
 import server/scenarios
 import server/scenarios { anonymous, kill, move_clock, start }
 import ../share/dates { june, march }
@@ -84,5 +85,47 @@ test "an account has at most ten trips to come" with scenarios {
     expect ann.send(adding) fails e and e.message.contains("Withdraw one first")
     ann.send(Server.trips.withdraw(ids[0]))
     _ = ann.send(adding)
+  })
+}
+
+// ## Through the page
+
+test "a party plans a trip, changes its dates and withdraws it" with scenarios, test_tabs {
+  play(() => {
+    tab = joined("ann").open_tab("/")
+    expect tab.is_visible("Where would you like to sail?")
+    tab.click("Plan a trip")
+    tab.type("From", "Athens")
+    tab.type("To", "Athens")
+    tab.type("People", "5")
+    tab.type("Party name", "The Lindqvists")
+    tab.click("Send to the broker")
+    expect tab.has_text(css("form"), "Choose from 1 to 60 start dates.")
+    tab.click("Sat 3 Apr 2027")
+    tab.click("Later month")
+    tab.click("Later month")
+    tab.click("Sat 5 Jun 2027")
+    tab.click("Send to the broker")
+    expect tab.has_text(css("form"), "A one-way trip has to end at a different port.")
+    tab.type("To", "Mykonos")
+    expect tab.has_text(css("aside"), "€742 to bring the yacht 82 miles home")
+    tab.click("Send to the broker")
+    expect tab.is_visible("The Lindqvists · 5 people · 7 nights")
+    expect tab.is_visible("Looking for a party sailing Mykonos → Athens")
+    expect tab.texts(css("dd .badge")) == ["Sat 3 Apr 2027", "Sat 5 Jun 2027"]
+
+    tab.click("Edit")
+    tab.click("Remove Sat 3 Apr 2027")
+    tab.click("Sun 2 May 2027")
+    tab.click("Save")
+    expect tab.texts(css("dd .badge")) == ["Sun 2 May 2027", "Sat 5 Jun 2027"]
+    tab.visit("/")
+    expect tab.texts(css(".cards p"))
+      == ["5 people · 7 nights", "2 dates, 2 May – 5 Jun 2027", "A pairing would save you €742."]
+
+    tab.click("Athens → Mykonos")
+    tab.click("Withdraw")
+    tab.click("Withdraw it")
+    expect tab.is_visible("This trip has been withdrawn") and not tab.is_visible("Edit")
   })
 }

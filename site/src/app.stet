@@ -6,9 +6,12 @@ import ./layout { Layout }
 import ./account_screen
 import ./fleet_screen
 import ./home_screen
+import ./my_trips_screen
 import ./people_screen
 import ./reset_screens
 import ./sign_in { SignInForm }
+import ./trip_form_screens
+import ./trip_screen
 
 // The page's settings, which an ordinary app leaves as they are.
 const config = site.Config {}

@@ -1,6 +1,10 @@
 // The first screen.
+import ../../src/trips
 import ./layout { Shell }
+import ./my_trips_screen { MyTrips }
 
 view HomeScreen() at "/" in Shell {
-  <h1>"Welcome aboard"</h1>
+  live own_trips = await Server.trips.mine()
+
+  <MyTrips own_trips={@own_trips}/>
 }

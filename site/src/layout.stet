@@ -42,6 +42,8 @@ pub view Shell(children: view()) in Layout {
       <nav>
         if @is_broker {
           <NavLink section="fleet" icon={icons.anchor} label="Fleet"/>
+        } else {
+          <NavLink section="trips" icon={icons.compass} label="Your trips"/>
         }
       </nav>
       <AccountMenu name={@name} is_broker={@is_broker}/>

@@ -1,0 +1,46 @@
+// A sailor's own trips.
+import icons { Icon }
+import ../../share/fees { euros }
+import ../../src/trips { ShownTrip }
+import ./layout { Shell }
+import ./trip_parts { TripBadge, party_and_length, start_range }
+
+view MyTripsScreen() at "/trips" in Shell {
+  live own_trips = await Server.trips.mine()
+
+  <MyTrips own_trips={@own_trips}/>
+}
+
+pub view MyTrips(own_trips: [ShownTrip]) {
+  <title>"Your trips"</title>
+  <header>
+    <h1>"Your trips"</h1>
+    <a class="button primary" href="/trips/new"><Icon name={icons.plus}/>"Plan a trip"</a>
+  </header>
+  if own_trips.is_empty() {
+    <div class="empty">
+      <Icon name={icons.compass}/>
+      <h2>"Where would you like to sail?"</h2>
+      <p>"Tell us your ports and dates, and we'll look for a party that's going the other way."</p>
+    </div>
+  }
+  <ul class="cards">
+    for trip in own_trips { <TripCard trip={trip}/> }
+  </ul>
+}
+
+view TripCard(trip: ShownTrip) {
+  plan = trip.details.plan
+
+  <li class="card stack">
+    <div class="spread">
+      <h2><a class="covers-card" href="/trips/{trip.id}">{plan.route.label()}</a></h2>
+      <TripBadge status={trip.status}/>
+    </div>
+    <div class="muted">
+      <p>{party_and_length(plan)}</p>
+      <p>{start_range(plan.starts)}</p>
+    </div>
+    if trip.status is :looking { <p>"A pairing would save you {euros(trip.fee)}."</p> }
+  </li>
+}

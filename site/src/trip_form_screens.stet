@@ -1,0 +1,103 @@
+// The forms in which a party asks for a trip, or edits one.
+import editing { Draft }
+import router
+import time { Date }
+import ../../share/fees { Tariff, euros }
+import ../../share/passages { Route }
+import ../../src/tariff
+import ../../src/trips { Details }
+import ./form_parts { Field, PortField }
+import ./layout { Shell }
+import ./start_calendar { StartCalendar }
+
+view NewTripScreen() at "/trips/new" in Shell {
+  live today = await Server.trips.earliest_start()
+  live rates = await Server.tariff.current()
+  var draft = Draft<Details>.blank()
+
+  <title>"Plan a trip"</title>
+  <h1>"Plan a one-way trip"</h1>
+  <div class="with-aside">
+    <form
+      edits={edit @draft}
+      key={1}
+      on.submit={
+        id = await Server.trips.add(form)
+        router.push("/trips/{id}")
+      }
+    >
+      <TripFields trip={edit @draft} today={@today}/>
+      <footer>
+        <button type="button" on.click={router.push("/trips")}>"Cancel"</button>
+        <button class="primary">"Send to the broker"</button>
+      </footer>
+    </form>
+    <FeePreview route={@draft.plan.route.value()} rates={@rates}/>
+  </div>
+}
+
+view EditTripScreen(id: Text) at "/trips/{id}/edit" in Shell {
+  live trip = await Server.trips.one(id)
+  live today = await Server.trips.earliest_start()
+  live rates = await Server.tariff.current()
+  var draft = Draft.of(@trip.details)
+
+  <title>"Edit your trip"</title>
+  <h1>"Edit your trip"</h1>
+  <div class="with-aside">
+    <form
+      edits={edit @draft}
+      key={id}
+      on.submit={
+        await Server.trips.update(id, form)
+        router.push("/trips/{id}")
+      }
+    >
+      <TripFields trip={edit @draft} today={@today}/>
+      <footer>
+        <button type="button" on.click={router.push("/trips/{id}")}>"Cancel"</button>
+        <button class="primary">"Save"</button>
+      </footer>
+    </form>
+    <FeePreview route={@draft.plan.route.value()} rates={@rates}/>
+  </div>
+}
+
+view TripFields(edit trip: Draft<Details>, today: Date) {
+  <div class="field-pair">
+    <PortField label="From" value={edit @trip.plan.route.from}/>
+    <PortField label="To" value={edit @trip.plan.route.to}/>
+    <Field label="People" type="number" value={edit @trip.plan.people} required/>
+    <Field label="Nights aboard" type="number" value={edit @trip.plan.nights} required/>
+  </div>
+  <fieldset>
+    <legend>"Which days could you start on?"</legend>
+    <p class="muted">"Tick every day that would do. The more you tick, the likelier a match."</p>
+    <StartCalendar starts={edit @trip.plan.starts} today={today}/>
+  </fieldset>
+  <div class="field-pair">
+    <Field label="Party name" value={edit @trip.party.name} required placeholder="The Lindqvists"/>
+    <Field label="Phone (optional)" type="tel" autocomplete="tel" value={edit @trip.party.phone}/>
+  </div>
+  <div>
+    <label>
+      "Notes for the broker (optional)" <textarea value={edit @trip.party.note}></textarea>
+    </label>
+    <small class="muted">"Other parties never see your name, number or notes."</small>
+  </div>
+}
+
+view FeePreview(route: Route?, rates: Tariff) {
+  <aside class="card stack">
+    if route is some(chosen) and chosen.from != chosen.to {
+      <h2>{chosen.label()}</h2>
+      <p>
+        "A crew would charge "
+        <strong>{euros(rates.fee(chosen))}</strong>
+        " to bring the yacht {chosen.miles()} miles home. If you're paired, you don't pay it."
+      </p>
+    } else {
+      <p class="muted">"Choose two ports to see the return fee that you could save."</p>
+    }
+  </aside>
+}
