@@ -2,7 +2,15 @@
 
 @palette { color: #1560a8 }
 
-:root { --font-heading: "Iowan Old Style", "Palatino Linotype", Palatino, Georgia, serif }
+:root {
+  --font-heading: "Iowan Old Style", "Palatino Linotype", Palatino, Georgia, serif;
+  --font-size: 0.9375rem;
+  --sea: light-dark(#cbe4f2, #10293f);
+}
+
+/* The way out is always blue, and the way home terracotta. */
+.outbound { --leg: light-dark(#1560a8, #7db8f0) }
+.homeward { --leg: light-dark(#b4501e, #f0a070) }
 
 /* Layout */
 .with-aside { display: grid; grid-template-columns: minmax(0, 1fr) minmax(0, 23rem); gap: 1.5rem 2rem; align-items: start }
@@ -14,6 +22,7 @@
 
 /* Cards */
 .card { position: relative; overflow-wrap: anywhere }
+.card.empty { padding-block: 3rem }
 .card:has(.covers-card):hover { border-color: var(--primary) }
 .covers-card { color: inherit; text-decoration: none }
 .covers-card::after { content: ""; position: absolute; inset: 0 }

@@ -109,6 +109,7 @@ test "a party plans a trip, changes its dates and withdraws it" with scenarios, 
     expect tab.has_text(css("form"), "A one-way trip has to end at a different port.")
     tab.type("To", "Mykonos")
     expect tab.has_text(css("aside"), "€742 to bring the yacht 82 miles home")
+    expect tab.texts(css("svg text")) == ["Athens", "Mykonos"]
     tab.click("Send to the broker")
     expect tab.is_visible("The Lindqvists · 5 people · 7 nights")
     expect tab.is_visible("Looking for a party sailing Mykonos → Athens")

@@ -2,6 +2,7 @@
 import icons { Icon }
 import ../../share/fees { euros }
 import ../../src/trips { ShownTrip }
+import ./chart { Chart }
 import ./layout { Shell }
 import ./trip_parts { TripBadge, party_and_length, start_range }
 
@@ -33,6 +34,7 @@ view TripCard(trip: ShownTrip) {
   plan = trip.details.plan
 
   <li class="card stack">
+    <Chart routes={[plan.route]}/>
     <div class="spread">
       <h2><a class="covers-card" href="/trips/{trip.id}">{plan.route.label()}</a></h2>
       <TripBadge status={trip.status}/>

@@ -8,7 +8,7 @@
 .month small { color: var(--muted-foreground) }
 
 /* Each checkbox is invisible and covers its day, so the keyboard and screen readers still work. */
-label { position: relative; display: grid; grid-template-columns: 1fr; place-items: center; width: auto; height: 2.25rem; border-radius: var(--radius) }
+label { position: relative; display: grid; grid-template-columns: 1fr; place-items: center; align-content: center; width: auto; height: 2.25rem; border-radius: var(--radius) }
 input { position: absolute; inset: 0; width: 100%; height: 100%; margin: 0; opacity: 0 }
 label:hover { background: var(--muted) }
 label:has(:checked) { background: var(--primary); color: var(--primary-foreground); font-weight: 600 }

@@ -6,6 +6,7 @@ import ../../share/fees { Tariff, euros }
 import ../../share/passages { Route }
 import ../../src/tariff
 import ../../src/trips { Details }
+import ./chart { Chart }
 import ./form_parts { Field, PortField }
 import ./layout { Shell }
 import ./start_calendar { StartCalendar }
@@ -90,6 +91,7 @@ view TripFields(edit trip: Draft<Details>, today: Date) {
 view FeePreview(route: Route?, rates: Tariff) {
   <aside class="card stack">
     if route is some(chosen) and chosen.from != chosen.to {
+      <Chart routes={[chosen]}/>
       <h2>{chosen.label()}</h2>
       <p>
         "A crew would charge "
@@ -97,6 +99,7 @@ view FeePreview(route: Route?, rates: Tariff) {
         " to bring the yacht {chosen.miles()} miles home. If you're paired, you don't pay it."
       </p>
     } else {
+      <Chart routes={[]}/>
       <p class="muted">"Choose two ports to see the return fee that you could save."</p>
     }
   </aside>

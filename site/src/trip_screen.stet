@@ -4,6 +4,7 @@ import widgets/dialog
 import ../../share/dates
 import ../../share/fees { euros }
 import ../../src/trips { ShownTrip }
+import ./chart { Chart }
 import ./layout { Shell }
 import ./trip_parts { TripBadge, party_and_length }
 
@@ -69,6 +70,7 @@ view TripFacts(trip: ShownTrip) {
   (party, plan) = (trip.details.party, trip.details.plan)
 
   <aside class="card stack">
+    <Chart routes={[plan.route]}/>
     <dl class="facts">
       <dt>"Distance"</dt>
       <dd>"{plan.route.miles()} nautical miles"</dd>
