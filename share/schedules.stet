@@ -1,0 +1,89 @@
+// The dates of two trips on one yacht, with the cleaning day between them.
+import time { Date }
+import ./dates
+import ./plans { Nights, Plan }
+
+// How long a clean yacht may wait in port for its second party.
+pub const max_idle_days = 3
+
+// The outbound party takes the yacht from its home port, and the homeward one brings it back.
+pub type Side = outbound | homeward
+
+pub fn Side.other(self) -> Side {
+  if self is :outbound { :homeward } else { :outbound }
+}
+
+// One party's time aboard. After 7 nights from 5 June, it leaves on the 12th.
+pub data Sailing { start: Date, nights: Nights }
+
+pub fn Sailing.end(self) -> Date { dates.after(@start, @nights) }
+
+// The rules count in day numbers, which can't run off the calendar.
+fn Sailing.first_day(self) -> Int { @start.day_number() }
+fn Sailing.cleaning_day(self) -> Int { @first_day() + @nights + 1 }
+
+// The days between the cleaning day and the second start. It's negative if that start is too early.
+pub fn idle_days(outbound: Sailing, homeward: Sailing) -> Int {
+  homeward.first_day() - outbound.cleaning_day() - 1
+}
+
+pub data Schedule { outbound: Sailing, homeward: Sailing }
+  where 0 <= idle_days(outbound, homeward) <= max_idle_days,
+    "The second trip has to start just after the cleaning day."
+
+pub fn Schedule.sailing(self, side: Side) -> Sailing {
+  if side is :outbound { @outbound } else { @homeward }
+}
+
+pub fn Schedule.days_idle(self) -> Int { idle_days(@outbound, @homeward) }
+
+pub fn Schedule.cleaning_date(self) -> Date { dates.after(@outbound.end(), 1) }
+
+pub fn Schedule.is_over(self, today: Date) -> Bool {
+  @homeward.cleaning_day() <= today.day_number()
+}
+
+// A yacht is also cleaned when it gets home, so it isn't free until the day after that.
+pub fn Schedule.clashes_with(self, other: Schedule) -> Bool {
+  @outbound.first_day() <= other.homeward.cleaning_day()
+    and other.outbound.first_day() <= @homeward.cleaning_day()
+}
+
+// Every way to follow one plan with the other. The shortest wait is first, and then the earliest.
+pub fn between(first: Plan, second: Plan, today: Date) -> List<Schedule> {
+  var found = List<Schedule>()
+  for start in first.starts {
+    if start < today { continue }
+    outbound = Sailing { start, nights: first.nights }
+    for next_start in second.starts {
+      homeward = Sailing { start: next_start, nights: second.nights }
+      if 0 <= idle_days(outbound, homeward) <= max_idle_days {
+        found.push(Schedule { outbound, homeward })
+      }
+    }
+  }
+
+  found.sorted_by(it => (it.days_idle(), it.outbound.first_day()))
+}
+
+// ## What must never happen
+
+spec fn is_aboard(sailing: Sailing, day: Int) -> Bool {
+  sailing.start.day_number() <= day <= sailing.start.day_number() + sailing.nights
+}
+
+// The second party never finds the first still aboard, or the yacht not yet cleaned.
+pub proof fn a_whole_day_parts_the_parties(schedule: Schedule, day: Int, later_day: Int) {
+  claim if is_aboard(schedule.outbound, day) and is_aboard(schedule.homeward, later_day) {
+    later_day - day >= 2
+  }
+}
+
+// Nor does a party from another pairing whose dates don't clash.
+pub proof fn a_whole_day_parts_two_pairings(a: Schedule, b: Schedule, day: Int, other_day: Int) {
+  spec is_a_aboard = is_aboard(a.outbound, day) or is_aboard(a.homeward, day)
+  spec is_b_aboard = is_aboard(b.outbound, other_day) or is_aboard(b.homeward, other_day)
+  claim if is_a_aboard and is_b_aboard and not a.clashes_with(b) {
+    day - other_day >= 2 or other_day - day >= 2
+  }
+}

@@ -1,0 +1,40 @@
+import ./dates { june }
+import ./passages { Route }
+
+// Two trips of a week each, starting on these days of June.
+pub fn weeks_from(outbound: Int, homeward: Int) -> Schedule {
+  Schedule {
+    outbound: Sailing { start: june(outbound), nights: 7 },
+    homeward: Sailing { start: june(homeward), nights: 7 },
+  }
+}
+
+fn plan(nights: Nights, days: [Int]) -> Plan {
+  Plan { route: Route { from: :kos, to: :rhodes }, people: 2, nights, starts: days.map(june) }
+}
+
+fn start_days(first: Plan, second: Plan, today: Int) -> List<(Int, Int)> {
+  between(first, second, june(today))
+    .map(it => (Int(it.outbound.start.day), Int(it.homeward.start.day)))
+}
+
+test "a week from the 5th ends on the 12th, and the next trip starts on the 14th to the 17th" {
+  expect weeks_from(5, 14).outbound.end() == june(12)
+  expect weeks_from(5, 14).cleaning_date() == june(13)
+  expect start_days(plan(7, [5]), plan(3, [4, 12, 13, 14, 17, 18]), 1) == [(5, 14), (5, 17)]
+}
+
+test "the shortest wait is first, and a day that has passed isn't offered" {
+  (first, second) = (plan(2, [10, 2, 1]), plan(7, [14, 6]))
+  expect start_days(first, second, 1) == [(2, 6), (10, 14), (1, 6)]
+  expect start_days(first, second, 2) == [(2, 6), (10, 14)]
+  expect start_days(first, second, 11).is_empty()
+}
+
+test "a yacht that's home on the 17th can leave again on the 19th" {
+  earlier = weeks_from(1, 10)
+  expect not earlier.is_over(june(17)) and earlier.is_over(june(18))
+  expect earlier.clashes_with(weeks_from(18, 28)) and weeks_from(18, 28).clashes_with(earlier)
+  expect not earlier.clashes_with(weeks_from(19, 28))
+  expect not weeks_from(19, 28).clashes_with(earlier)
+}
