@@ -5,3 +5,20 @@ pub table TripStatus | label: Str     | tone: Literal {
   expired            | "Dates passed" | "neutral"
   withdrawn          | "Withdrawn"    | "neutral"
 }
+
+// A pairing has lapsed if its first day went by before both parties had accepted.
+pub table PairingStatus | label: Str   | tone: Literal {
+  proposed              | "Proposed"   | "warning"
+  lapsed                | "Lapsed"     | "danger"
+  firm                  | "Firm"       | "success"
+  under_way             | "Under way"  | "success"
+  sailed                | "Sailed"     | "neutral"
+  declined              | "Declined"   | "neutral"
+  called_off            | "Called off" | "neutral"
+}
+
+pub table Answer | label: Str  | tone: Literal {
+  waiting        | "No answer" | "warning"
+  accepted       | "Accepted"  | "success"
+  declined       | "Declined"  | "danger"
+}

@@ -8,6 +8,7 @@ import server/store
 import ../share/fees { Tariff }
 import ../share/plans { Party, Plan }
 import ../share/yachts { Yacht }
+import ./pairing { Pairing }
 import ./roles { Role }
 
 // A form shows the message that follows each `where`.
@@ -30,12 +31,32 @@ pub TripIndexes is store.Indexes<Text, Trip> {
 // Who is on a trip. This is kept apart, so that matching never has to read it.
 pub data Contact { party: Party, email: Text }
 
+pub data PairingIndexes {
+  trip: store.Index<Text>,
+  held_trip: store.Index<Text>,
+  held_yacht: store.Index<Text>,
+}
+
+pub PairingIndexes is store.Indexes<Text, Pairing> {
+  fn add_keys(edit self, _id: Text, saved: Pairing) {
+    @trip.add(saved.pair.outbound.trip_id)
+    @trip.add(saved.pair.homeward.trip_id)
+    if not saved.is_live() { return }
+
+    // The store refuses a change that would put a trip in two live pairings.
+    @held_trip.add_unique(saved.pair.outbound.trip_id)
+    @held_trip.add_unique(saved.pair.homeward.trip_id)
+    @held_yacht.add(saved.offer.yacht_id)
+  }
+}
+
 pub type State {
   // By user id. Show these to others, and not email addresses.
   pub names: store.Table<Text, UserName> = store.Table(),
   pub yachts: store.Table<Text, Yacht> = store.Table(),                             // by id
   pub trips: store.Table<Text, Trip, store.InMemory, TripIndexes> = store.Table(),  // by id
   pub contacts: store.Table<Text, Private<Contact>> = store.Table(),                // by trip id
+  pub pairings: store.Table<Text, Pairing, store.InMemory, PairingIndexes> = store.Table(),
   pub tariff: Tariff = Tariff {},
 }
 
@@ -62,7 +83,7 @@ pub State is saved_state.Stored {
   // This runs after every change, whichever mutation, job or sign-up made it. If a rule is broken,
   // nothing is saved. Each rule is broken on purpose in state.tests.
   fn rules(before: State, after: State, edit tx: saved_state.Tx) {
-    State { names, yachts, trips, contacts, tariff } = after
+    State { names, yachts, trips, contacts, pairings: _, tariff } = after
     is_broker = tx.role >= Role.broker.rank()
 
     only_own_name = names.all_changes(before.names, (member_id, _, _) => member_id == tx.user_id)

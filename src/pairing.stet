@@ -1,0 +1,140 @@
+// Two trips on one yacht, from the broker's proposal to the parties' answers.
+import time { Date }
+import ../share/passages { Route }
+import ../share/plans { HeadCount, Note, Plan }
+import ../share/schedules { Schedule, Side }
+import ../share/statuses { Answer, PairingStatus }
+import ../share/yachts { Yacht }
+
+pub data Leg { trip_id: Text, owner_id: Text, people: HeadCount }
+
+// The part of a pairing that never changes. `route` is the way out, and `fee` is what each party
+// saves.
+pub data Pair { route: Route, outbound: Leg, homeward: Leg, fee: Int }
+  where outbound.owner_id != homeward.owner_id
+
+pub fn Pair.leg(self, side: Side) -> Leg {
+  if side is :outbound { @outbound } else { @homeward }
+}
+
+pub fn Pair.route_of(self, side: Side) -> Route {
+  if side is :outbound { @route } else { @route.reversed() }
+}
+
+// The trip has to be one of the two.
+pub fn Pair.side_of(self, trip_id: Str) -> Side {
+  if @outbound.trip_id == trip_id { :outbound } else { :homeward }
+}
+
+pub fn Pair.can_sail(self, yacht: Yacht) -> Bool {
+  claim result
+    == (yacht.home == @route.from
+      and yacht.berths >= @outbound.people
+      and yacht.berths >= @homeward.people)
+
+  yacht.home == @route.from and yacht.berths >= @berths_needed()
+}
+
+pub fn Pair.berths_needed(self) -> Int { max(@outbound.people, @homeward.people) }
+
+// What the broker proposes.
+pub data Offer { yacht_id: Text, schedule: Schedule }
+
+pub type Ending = declined(side: Side, reason: Note) | called_off(reason: Note)
+
+pub type Happening = offered(Offer) | accepted(Side) | ended(Ending)
+pub data Event { at: Moment, what: Happening }
+
+// An acceptance is saved as the offer that was accepted, so it can't count for any other.
+pub data Pairing {
+  pair: Pair,
+  offer: Offer,
+  revision: Int = 1,
+  outbound_accepted: Offer? = none,
+  homeward_accepted: Offer? = none,
+  ending: Ending? = none,
+  history: List<Event> = [],
+}
+
+pub fn Pairing.new(pair: Pair, offer: Offer, now: Moment) -> Pairing {
+  Pairing { pair, offer, history: [Event { at: now, what: :offered(offer) }] }
+}
+
+// A live pairing holds its trips and its yacht.
+pub fn Pairing.is_live(self) -> Bool { @ending is none }
+
+pub fn Pairing.accepted_by(self, side: Side) -> Offer? {
+  if side is :outbound { @outbound_accepted } else { @homeward_accepted }
+}
+
+pub fn Pairing.is_firm(self) -> Bool {
+  @is_live() and @accepted_by(:outbound) == @offer and @accepted_by(:homeward) == @offer
+}
+
+pub fn Pairing.answer(self, side: Side) -> Answer {
+  if @ending is some(:declined(decliner, _)) and decliner == side { return :declined }
+  if @accepted_by(side) == @offer { :accepted } else { :waiting }
+}
+
+pub fn Pairing.status(self, today: Date) -> PairingStatus {
+  claim (result is :firm | :under_way | :sailed)
+    == (@ending is none and @outbound_accepted == @offer and @homeward_accepted == @offer)
+
+  if @ending is some(ending) {
+    return if ending is :called_off(_) { :called_off } else { :declined }
+  }
+
+  has_begun = @offer.schedule.outbound.start < today
+  if not @is_firm() {
+    return if has_begun { :lapsed } else { :proposed }
+  }
+
+  if not has_begun { return :firm }
+  if @offer.schedule.is_over(today) { :sailed } else { :under_way }
+}
+
+// Whether this side gets what the plan asks for.
+pub fn Pairing.follows(self, side: Side, plan: Plan) -> Bool {
+  sailing = @offer.schedule.sailing(side)
+  plan.route == @pair.route_of(side)
+    and plan.people == @pair.leg(side).people
+    and plan.nights == sailing.nights
+    and plan.starts.has(sailing.start)
+}
+
+// Nobody is sent to a port that the yacht isn't in, and the yacht ends up at home.
+pub proof fn the_yacht_is_where_it_is_wanted(
+  pairing: Pairing,
+  first: Plan,
+  second: Plan,
+  yacht: Yacht,
+) {
+  claim if pairing.follows(:outbound, first)
+      and pairing.follows(:homeward, second)
+      and pairing.pair.can_sail(yacht) {
+    first.route.from == yacht.home
+      and second.route.from == first.route.to
+      and second.route.to == yacht.home
+  }
+}
+
+pub fn Pairing.change_offer(edit self, offer: Offer, now: Moment) {
+  @offer = offer
+  @revision += 1
+  (@outbound_accepted, @homeward_accepted) = (none, none)
+  @history.push(Event { at: now, what: :offered(offer) })
+}
+
+pub fn Pairing.accept(edit self, side: Side, now: Moment) {
+  match side {
+    :outbound => @outbound_accepted = @offer
+    :homeward => @homeward_accepted = @offer
+  }
+
+  @history.push(Event { at: now, what: :accepted(side) })
+}
+
+pub fn Pairing.end(edit self, ending: Ending, now: Moment) {
+  @ending = ending
+  @history.push(Event { at: now, what: :ended(ending) })
+}
