@@ -2,8 +2,10 @@
 import calls
 import calls { Edit }
 import unicode
-import server/backend { Staff, Tx }
+import server/backend { Now, Staff, Tx }
 import ../share/yachts { Yacht }
+import ./greek_time { today }
+import ./holds
 import ./state { State }
 
 pub data ListedYacht { key id: Text, yacht: Yacht }
@@ -21,10 +23,16 @@ export mutation add(_: Staff, edit db: State, edit tx: Tx, yacht: Yacht) -> Text
 }
 
 // allow(mass-assignment): A broker sets every field of a yacht.
-export mutation update(_: Staff, edit db: State, id: Text, change: Edit<Yacht>) -> Yacht {
+export mutation update(_: Staff, edit db: State, now: Now, id: Text, change: Edit<Yacht>) -> Yacht {
   saved = db.yachts.get(id) else fail calls.not_found("There's no such yacht.")
   yacht = change.over(saved)
   check_name_is_free(db, id, yacht.name)
+  if not holds.would_suit(db, id, yacht, today(now)) {
+    fail calls.invalid(
+      "{saved.name} has a pairing that needs her berths and her home port. Move it to another yacht first."
+    )
+  }
+
   db.yachts.put(id, yacht)
   yacht
 }

@@ -8,7 +8,9 @@ import server/store
 import ../share/fees { Tariff }
 import ../share/plans { Party, Plan }
 import ../share/yachts { Yacht }
+import ./greek_time
 import ./pairing { Pairing }
+import ./pairing_rules
 import ./roles { Role }
 
 // A form shows the message that follows each `where`.
@@ -81,7 +83,7 @@ pub State is saved_state.Stored {
   staff_role = Role.broker.rank()  // The lowest rank for an export that takes `Staff`.
 
   // This runs after every change, whichever mutation, job or sign-up made it. If a rule is broken,
-  // nothing is saved. Each rule is broken on purpose in state.tests.
+  // nothing is saved. state.tests and pairing_rules.tests break each rule on purpose.
   fn rules(before: State, after: State, edit tx: saved_state.Tx) {
     State { names, yachts, trips, contacts, pairings: _, tariff } = after
     is_broker = tx.role >= Role.broker.rank()
@@ -112,5 +114,54 @@ pub State is saved_state.Stored {
 
     kept_contacts = tx.keeps_rule("only its party can say who is on a trip", only_own_contacts)
     proved require kept_contacts
+
+    kept_offers = tx.keeps_rule(
+      "only a broker makes or changes an offer",
+      is_broker or pairing_rules.offers_are_unchanged(before, after),
+    )
+    proved require kept_offers
+
+    kept_clearing = tx.keeps_rule(
+      "a change of dates or yacht clears both acceptances",
+      pairing_rules.new_offers_are_unanswered(before, after),
+    )
+    proved require kept_clearing
+
+    kept_answers = tx.keeps_rule(
+      "nobody answers for another party",
+      pairing_rules.answers_are_by(before, after, tx.user_id),
+    )
+    proved require kept_answers
+
+    kept_firm = tx.keeps_rule(
+      "only a broker calls a pairing off, or undoes a firm one",
+      is_broker or pairing_rules.nothing_is_called_off(before, after),
+    )
+    proved require kept_firm
+
+    kept_settled = tx.keeps_rule(
+      "a pairing keeps its parties and its fee, and stays ended",
+      pairing_rules.settled_facts_stay(before, after),
+    )
+    proved require kept_settled
+
+    kept_berths = tx.keeps_rule(
+      "the yacht starts from home, with berths for either party",
+      pairing_rules.yachts_suit(before, after, greek_time.today(tx.now)),
+    )
+    proved require kept_berths
+  }
+
+  // These are also tested on all the saved rows when a new release starts.
+  fn invariants(before: State, after: State, edit checks: saved_state.Checks) {
+    kept_plans = checks.keeps_rule(
+      "each party is offered what it asked for",
+      pairing_rules.plans_are_followed(before, after),
+    )
+    proved require kept_plans
+
+    kept_yachts =
+      checks.keeps_rule("no yacht is promised twice", pairing_rules.yachts_are_free(before, after))
+    proved require kept_yachts
   }
 }

@@ -6,7 +6,7 @@ import ./fleet { yacht }
 import ./trips { trip_of }
 
 // Returns the name of the rule that this edit by `user_id` breaks, or none if it's allowed.
-fn broken_rule(before: State, user_id: Str, make_edit: fn(edit State)) -> Text? {
+pub fn broken_rule(before: State, user_id: Str, make_edit: fn(edit State)) -> Text? {
   role = if user_id == "broker" { Role.broker } else { Role.sailor }
   now = time.parse("2027-03-01T09:00:00Z") else panic("that's a time")
   var after = copy before, tx = saved_state.fake_tx(user_id, now, role.rank())

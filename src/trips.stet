@@ -10,6 +10,7 @@ import ../share/plans { Party, Plan, max_days_ahead }
 import ../share/statuses { TripStatus }
 import ./access
 import ./greek_time { today }
+import ./holds
 import ./state { Contact, State, Trip }
 
 // Anyone can join, so this keeps one account from flooding the brokers' desk.
@@ -78,6 +79,7 @@ export mutation update(
   typed = change.over(Details { party: contact.party, plan: trip.plan })
   plan = checked_plan(typed.plan, trip.plan.starts, today(now))
   check_has_room(db, user, id, today(now))
+  check_keeps_offer(db, id, plan)
   db.trips.put(id, Trip { ..trip, plan })
   db.contacts.put(id, Private(user.id, Contact { ..contact, party: typed.party }))
   Details { party: typed.party, plan }
@@ -85,6 +87,10 @@ export mutation update(
 
 export mutation withdraw(user: User, edit db: State, id: Text) {
   trip = access.trip(db, user, id, :withdraw)
+  if holds.on_trip(db, id) is not none {
+    fail calls.invalid("This trip is in a pairing, which has to be declined or called off first.")
+  }
+
   db.trips.put(id, Trip { ..trip, is_withdrawn: true })
 }
 
@@ -106,6 +112,15 @@ fn check_start(start: Date, day: Date) {
 
   if time.days_between(day, start) > max_days_ahead {
     fail calls.invalid("Choose dates within the next two years.")
+  }
+}
+
+fn check_keeps_offer(db: State, id: Str, plan: Plan) {
+  (_, held) = holds.on_trip(db, id) else return
+  if not held.follows(held.pair.side_of(id), plan) {
+    fail calls.invalid(
+      "While this trip is in a pairing, its ports, head count, length and offered date have to stay."
+    )
   }
 }
 

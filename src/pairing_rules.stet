@@ -1,0 +1,94 @@
+// The rules about pairings. `State.rules` and `State.invariants` apply them to every change.
+import time { Date }
+import ../share/schedules { Side }
+import ./holds
+import ./pairing { Pairing }
+import ./state { State }
+
+// ## Who may change a pairing, and how
+
+pub fn offers_are_unchanged(before: State, after: State) -> Bool {
+  after.pairings.all_new_values(before.pairings, it => it.offer, _ => false)
+}
+
+pub fn new_offers_are_unanswered(before: State, after: State) -> Bool {
+  after.pairings.all_changes(before.pairings, (_, was, changed) => {
+    now = changed else return true
+    was?.offer == now.offer or (now.outbound_accepted is none and now.homeward_accepted is none)
+  })
+}
+
+pub fn answers_are_by(before: State, after: State, user_id: Str) -> Bool {
+  after.pairings.all_changes(before.pairings, (_, was, changed) => {
+    now = changed else return true
+    answer_is_by(was, now, :outbound, user_id) and answer_is_by(was, now, :homeward, user_id)
+  })
+}
+
+fn answer_is_by(saved: Pairing?, now: Pairing, side: Side, user_id: Str) -> Bool {
+  earlier = if saved is some(was) and was.offer == now.offer { was.answer(side) } else { :waiting }
+  now.pair.leg(side).owner_id == user_id or now.answer(side) == earlier
+}
+
+pub fn nothing_is_called_off(before: State, after: State) -> Bool {
+  after.pairings.all_changes(before.pairings, (_, saved, changed) => {
+    now = changed else return false
+    was_firm = saved is some(was) and was.is_firm()
+    now.ending is not some(:called_off(_)) and (now.is_firm() or not was_firm)
+  })
+}
+
+pub fn settled_facts_stay(before: State, after: State) -> Bool {
+  after.pairings.all_changes(before.pairings, (_, saved, changed) => {
+    was = saved else return true
+    was.is_live() and changed?.pair == was.pair
+  })
+}
+
+// ## How a pairing agrees with its yacht and its trips
+// Either row of the two can break the agreement, so these look at changes to both.
+
+pub fn yachts_suit(before: State, after: State, today: Date) -> Bool {
+  offers_suit = after.pairings.all_new_values(
+    before.pairings,
+    it => (it.pair, it.offer),
+    ((pair, offer)) => after.yachts.get(offer.yacht_id) is some(yacht) and pair.can_sail(yacht),
+  )
+
+  offers_suit and after.yachts.all_changes(before.yachts, (id, saved, changed) => {
+    saved is none or (changed is some(yacht) and holds.would_suit(after, id, yacht, today))
+  })
+}
+
+pub fn plans_are_followed(before: State, after: State) -> Bool {
+  offers_follow = after.pairings.all_changes(before.pairings, (_, was, changed) => {
+    now = changed else return true
+    not is_newly_offered(was, now)
+      or (follows_trip(after, now, :outbound) and follows_trip(after, now, :homeward))
+  })
+
+  offers_follow and after.trips.all_changes(before.trips, (id, saved, changed) => {
+    (_, held) = holds.on_trip(after, id) else return true
+    saved is none
+      or (changed is some(trip)
+        and not trip.is_withdrawn
+        and held.follows(held.pair.side_of(id), trip.plan))
+  })
+}
+
+fn follows_trip(db: State, held: Pairing, side: Side) -> Bool {
+  leg = held.pair.leg(side)
+  trip = db.trips.get(leg.trip_id) else return false
+  trip.owner_id == leg.owner_id and not trip.is_withdrawn and held.follows(side, trip.plan)
+}
+
+pub fn yachts_are_free(before: State, after: State) -> Bool {
+  after.pairings.all_changes(before.pairings, (id, was, changed) => {
+    now = changed else return true
+    not is_newly_offered(was, now) or holds.is_free(after, now.offer, id)
+  })
+}
+
+fn is_newly_offered(was: Pairing?, now: Pairing) -> Bool {
+  now.is_live() and was?.offer != now.offer
+}

@@ -1,0 +1,111 @@
+// These break each rule about pairings on purpose, which no mutation does.
+import ../share/dates { june }
+import ../share/schedules { weeks_from }
+import ./fleet { yacht }
+import ./pairing { Offer, proposal }
+import ./state { Trip, broken_rule }
+import ./trips { trip_of }
+
+const now = Moment.epoch()
+
+fn proposed() -> State {
+  var db = State {}
+  out = trip_of("Ann", :athens, :mykonos, [june(5), june(6)]).plan
+  home = trip_of("Bo", :mykonos, :athens, [june(14), june(15)], people: 6).plan
+  db.trips.insert("out", Trip { owner_id: "ann", plan: out })
+  db.trips.insert("home", Trip { owner_id: "bo", plan: home })
+  db.yachts.insert("kyma", yacht("Kyma", 6, :athens))
+  db.yachts.insert("avra", yacht("Avra", 8, :athens))
+  db.yachts.insert("small", yacht("Small", 5, :athens))
+  db.yachts.insert("elsewhere", yacht("Elsewhere", 8, :mykonos))
+  db.pairings.insert("p", proposal())
+  db
+}
+
+fn with_answers(sides: [Side]) -> State {
+  var db = proposed()
+  for side in sides { _ = db.pairings.update("p", it => it.accept(side, now)) }
+  db
+}
+
+fn broken_by(before: State, user_id: Str, make_edit: fn(edit Pairing)) -> Text? {
+  broken_rule(before, user_id, db => { _ = db.pairings.update("p", make_edit) })
+}
+
+fn offer(yacht_id: Str, outbound: Int = 5, homeward: Int = 14) -> Offer {
+  Offer { yacht_id, schedule: weeks_from(outbound, homeward) }
+}
+
+test "only a broker makes or changes an offer" {
+  expect broken_by(proposed(), "broker", it => it.change_offer(offer("avra"), now)) is none
+  expect broken_by(proposed(), "ann", it => it.change_offer(offer("avra"), now))
+    == "only a broker makes or changes an offer"
+}
+
+test "a change of dates or yacht clears both acceptances" {
+  (before, changed) =
+    (with_answers([each(:outbound, :homeward)]), each(offer("kyma", 6, 15), offer("avra")))
+  expect broken_by(before, "broker", it => { it.offer = changed })
+    == "a change of dates or yacht clears both acceptances"
+}
+
+test "nobody answers for another party" {
+  (rule, other) = ("nobody answers for another party", each("bo", "broker"))
+  expect broken_by(proposed(), "ann", it => it.accept(:outbound, now)) is none
+  expect broken_by(proposed(), "ann", it => it.accept(:homeward, now)) == rule
+  expect broken_by(proposed(), other, it => it.accept(:outbound, now)) == rule
+  expect broken_by(proposed(), other, it => it.end(:declined(:outbound, ""), now)) == rule
+  expect broken_by(with_answers([:outbound]), other, it => { it.outbound_accepted = none }) == rule
+}
+
+test "only a broker calls a pairing off, or undoes a firm one" {
+  (rule, firm) = ("only a broker calls a pairing off, or undoes a firm one", with_answers(Side.all))
+  expect broken_by(firm, "broker", it => it.end(:called_off(""), now)) is none
+  expect broken_by(proposed(), "ann", it => it.end(:called_off(""), now)) == rule
+  expect broken_by(firm, "ann", it => it.end(:declined(:outbound, ""), now)) == rule
+}
+
+test "a pairing keeps its parties and its fee, and stays ended" {
+  rule = "a pairing keeps its parties and its fee, and stays ended"
+  var ended = proposed()
+  _ = ended.pairings.update("p", it => it.end(:called_off(""), now))
+  expect broken_by(ended, "broker", it => { it.ending = none }) == rule
+  expect broken_by(proposed(), "broker", it => { it.pair.fee = 1 }) == rule
+  expect broken_rule(proposed(), "broker", db => db.pairings.remove("p")) == rule
+}
+
+test "the yacht starts from home, with berths for either party" {
+  (rule, id) =
+    ("the yacht starts from home, with berths for either party", each("small", "elsewhere"))
+  unsuitable = proposed().yachts.get(id) else panic("it's in the fleet")
+  expect broken_by(proposed(), "broker", it => it.change_offer(offer(id), now)) == rule
+  expect broken_rule(proposed(), "broker", db => db.yachts.put("kyma", unsuitable)) == rule
+  expect broken_rule(proposed(), "broker", db => db.yachts.remove("kyma")) == rule
+}
+
+test "each party is offered what it asked for" {
+  rule = "each party is offered what it asked for"
+  unasked = each(offer("kyma", 4, 14), offer("kyma", 5, 16))
+  expect broken_by(proposed(), "broker", it => it.change_offer(unasked, now)) == rule
+
+  var trip = proposed().trips.get("home") else panic("Bo has a trip")
+  match each(0..5) {
+    0 => trip.plan.route.from = :paros
+    1 => trip.plan.people = 7
+    2 => trip.plan.nights = 8
+    3 => trip.plan.starts = [june(15)]
+    else => trip.is_withdrawn = true
+  }
+
+  expect broken_rule(proposed(), "bo", db => db.trips.put("home", trip)) == rule
+}
+
+test "no yacht is promised twice" {
+  var before = proposed(), other = proposal()
+  other.pair.outbound.trip_id = "another"
+  other.pair.homeward.trip_id = "yet another"
+  other.offer = offer("avra", 20, 29)
+  before.pairings.insert("q", other)
+  expect broken_by(before, "broker", it => it.change_offer(offer("avra"), now))
+    == "no yacht is promised twice"
+}
