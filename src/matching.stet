@@ -1,0 +1,67 @@
+// Finds the trips that could share a yacht. Nothing here reads the store.
+import time { Date }
+import ../share/plans { Plan }
+import ../share/schedules
+import ../share/schedules { Sailing, Schedule, idle_days, max_idle_days }
+import ../share/yachts { Yacht }
+import ./pairing { Offer }
+
+// Dates that miss by no more than this are worth a phone call.
+const max_days_off = 2
+
+// A trip that's looking for a partner.
+pub data Seeker { id: Text, owner_id: Text, plan: Plan }
+
+// A yacht that's in service, and the dates that she's held for.
+pub data Boat { id: Text, yacht: Yacht, bookings: List<Schedule> }
+
+pub type Fit = matches(Offer) | needs_yacht(Schedule) | days_off(Int)
+
+pub fn are_opposite(first: Seeker, second: Seeker) -> Bool {
+  second.plan.route == first.plan.route.reversed() and first.owner_id != second.owner_id
+}
+
+// How well `second` would do to sail `first`'s yacht home, or none if it isn't even close.
+pub fn fit(first: Seeker, second: Seeker, boats: [Boat], today: Date) -> Fit? {
+  if not are_opposite(first, second) { return none }
+  possible = schedules.between(first.plan, second.plan, today)
+  for schedule in possible {
+    if free_boats(first.plan, second.plan, boats, schedule).first() is some(boat) {
+      return :matches(Offer { yacht_id: boat.id, schedule })
+    }
+  }
+
+  if possible.first() is some(schedule) { return :needs_yacht(schedule) }
+  if not boats.any(boat => suits(boat.yacht, first.plan, second.plan)) { return none }
+  days = try days_off(first.plan, second.plan, today)
+  if days <= max_days_off { :days_off(days) } else { none }
+}
+
+// The smallest is first, which leaves the large ones for large parties.
+pub fn free_boats(first: Plan, second: Plan, boats: [Boat], schedule: Schedule) -> List<Boat> {
+  free = boats.filter(boat => {
+    suits(boat.yacht, first, second) and not boat.bookings.any(it => it.clashes_with(schedule))
+  })
+
+  free.sorted_by(boat => boat.yacht.berths)
+}
+
+fn suits(yacht: Yacht, first: Plan, second: Plan) -> Bool {
+  yacht.home == first.route.from and yacht.berths >= max(first.people, second.people)
+}
+
+// The fewest days by which one party would have to move its start.
+fn days_off(first: Plan, second: Plan, today: Date) -> Int? {
+  var fewest: Int? = none
+  for start in first.starts {
+    if start < today { continue }
+    outbound = Sailing { start, nights: first.nights }
+    for next_start in second.starts {
+      idle = idle_days(outbound, Sailing { start: next_start, nights: second.nights })
+      days = max(-idle, idle - max_idle_days)
+      fewest = min(days, fewest else days)
+    }
+  }
+
+  fewest
+}

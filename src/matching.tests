@@ -1,0 +1,89 @@
+import ../share/dates { june }
+import ../share/plans { HeadCount }
+import ../share/ports { Port }
+import ../share/schedules { weeks_from }
+import ../share/yachts { Berths }
+import ./fleet { yacht }
+import ./trips { trip_of }
+
+fn seeker(owner_id: Str, from: Port, to: Port, days: [Int], people: HeadCount = 4) -> Seeker {
+  Seeker {
+    id: owner_id,
+    owner_id,
+    plan: trip_of("A party", from, to, days.map(june), people: people).plan,
+  }
+}
+
+fn boat(id: Str, berths: Berths, home: Port = :kos, bookings: List<Schedule> = []) -> Boat {
+  Boat { id, yacht: yacht("A yacht", berths, home), bookings }
+}
+
+fn ann() -> Seeker { seeker("ann", :kos, :rhodes, [5]) }
+
+test "only another party, going exactly the opposite way, is a match" {
+  other = each(
+    seeker("ann", :rhodes, :kos, [14]),
+    seeker("bo", :kos, :rhodes, [14]),
+    seeker("bo", :rhodes, :samos, [14]),
+    seeker("bo", :samos, :kos, [14]),
+  )
+  expect fit(ann(), other, [boat("kyma", 6)], june(1)) is none
+}
+
+test "the smallest yacht with berths for the larger party is suggested" {
+  (out, home) = each((6, 2), (2, 6))
+  boats = [boat("large", 10), boat("small", 5), boat("away", 6, :rhodes), boat("snug", 6)]
+  expect fit(
+    seeker("ann", :kos, :rhodes, [5], out),
+    seeker("bo", :rhodes, :kos, [14], home),
+    boats,
+    june(1),
+  ) == some(:matches(Offer { yacht_id: "snug", schedule: weeks_from(5, 14) }))
+}
+
+test "if the yacht is held on the best dates, later ones are found" {
+  boats = [boat("kyma", 6, bookings: [weeks_from(1, 10)])]
+  bo = seeker("bo", :rhodes, :kos, [14, 29])
+  expect fit(ann(), bo, boats, june(1)) == some(:needs_yacht(weeks_from(5, 14)))
+  expect fit(seeker("ann", :kos, :rhodes, [5, 19]), bo, boats, june(1))
+    == some(:matches(Offer { yacht_id: "kyma", schedule: weeks_from(19, 29) }))
+}
+
+test "dates that miss by a day or two are a near miss" {
+  fits = [11, 12, 13, 18, 19, 20].map(
+    day => fit(ann(), seeker("bo", :rhodes, :kos, [day]), [boat("kyma", 6)], june(1))
+  )
+  expect fits
+    == [none, some(:days_off(2)), some(:days_off(1)), some(:days_off(1)), some(:days_off(2)), none]
+}
+
+type Day = Int where 1 <= it <= 30
+type Days = List<Day> where 1 <= it.size <= 8
+
+// The yacht is held until she's been cleaned on the 6th. After a week aboard, the next start is 9
+// to 12 days on.
+test "a match is found whenever a day-by-day search finds one" (outs: Days, homes: Days) {
+  today = each(1, 10)
+  boats = [
+    boat("kyma", 6, bookings: [
+      Schedule {
+        outbound: Sailing { start: june(1), nights: 1 },
+        homeward: Sailing { start: june(4), nights: 1 },
+      },
+    ]),
+  ]
+  held = [1, 2, 3, 4, 5, 6]
+  workable = outs.filter(
+    out => out >= today and not held.has(out) and homes.any(home => [9, 10, 11, 12].has(home - out))
+  )
+
+  (first, second) = (
+    seeker("ann", :kos, :rhodes, outs.map(it => Int(it))),
+    seeker("bo", :rhodes, :kos, homes.map(it => Int(it))),
+  )
+  if fit(first, second, boats, june(today)) is some(:matches(offer)) {
+    expect workable.any(out => june(out) == offer.schedule.outbound.start)
+  } else {
+    expect workable.is_empty()
+  }
+}
