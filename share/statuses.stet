@@ -17,6 +17,9 @@ pub table PairingStatus | label: Str   | tone: Literal {
   called_off            | "Called off" | "neutral"
 }
 
+// Whether a broker can still change the pairing, or call it off.
+pub fn PairingStatus.can_change(self) -> Bool { self is :proposed | :lapsed | :firm }
+
 pub table Answer | label: Str  | tone: Literal {
   waiting        | "No answer" | "warning"
   accepted       | "Accepted"  | "success"

@@ -5,6 +5,7 @@ import ./account
 import ./account_mail
 import ./fleet
 import ./people
+import ./proposals
 import ./reset
 import ./state { database }
 import ./tariff
@@ -22,6 +23,7 @@ pub fn add(edit router: backend.Router) {
   account.add_routes(edit router)
   fleet.add_routes(edit router)
   people.add_routes(edit router)
+  proposals.add_routes(edit router)
   reset.add_routes(edit router)
   tariff.add_routes(edit router)
   trips.add_routes(edit router)

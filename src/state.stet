@@ -24,10 +24,13 @@ pub fn Trip.is_open(self, day: Date) -> Bool {
   not @is_withdrawn and @plan.starts.any(start => start >= day)
 }
 
-pub data TripIndexes { owner: store.Index<Text> }
+pub data TripIndexes { owner: store.Index<Text>, last_start: store.Index<Date> }
 
 pub TripIndexes is store.Indexes<Text, Trip> {
-  fn add_keys(edit self, _id: Text, trip: Trip) { @owner.add(trip.owner_id) }
+  fn add_keys(edit self, _id: Text, trip: Trip) {
+    @owner.add(trip.owner_id)
+    if not trip.is_withdrawn and trip.plan.starts.max() is some(last) { @last_start.add(last) }
+  }
 }
 
 // Who is on a trip. This is kept apart, so that matching never has to read it.

@@ -1,0 +1,147 @@
+// A broker proposes a yacht and dates to two parties, changes them, or calls the pairing off.
+import calls
+import calls { Seen }
+import time { Date }
+import server/backend { Now, Staff, Tx }
+import ../share/plans { Note }
+import ../share/schedules
+import ../share/schedules { Schedule }
+import ../share/statuses { PairingStatus }
+import ../share/yachts { Yacht }
+import ./greek_time { today }
+import ./holds
+import ./market
+import ./matching
+import ./pairing { Leg, Offer, Pair, Pairing }
+import ./state { State, Trip }
+
+pub data FreeYacht { key id: Text, yacht: Yacht }
+pub data Choice { schedule: Schedule, yachts: List<FreeYacht> }
+
+// The dates that suit both trips, best first, each with the yachts that are free for them.
+export query choices(
+  _: Staff,
+  db: State,
+  now: Now,
+  outbound_id: Text,
+  homeward_id: Text,
+) -> List<Choice> {
+  (first, second) = opposite_trips(db, outbound_id, homeward_id)
+  boats = market.boats(db, except: holds.on_trip(db, outbound_id)?.0 else "")
+  schedules.between(first.plan, second.plan, today(now)).filter_map(schedule => {
+    free = matching.free_boats(first.plan, second.plan, boats, schedule)
+    if free.is_empty() { return none }
+    some(Choice { schedule, yachts: free.map(it => FreeYacht { id: it.id, yacht: it.yacht }) })
+  })
+}
+
+export mutation propose(
+  _: Staff,
+  edit db: State,
+  edit tx: Tx,
+  outbound_id: Text,
+  homeward_id: Text,
+  offer: Offer,
+) -> Text {
+  (first, second) = opposite_trips(db, outbound_id, homeward_id)
+  if holds.on_trip(db, outbound_id) is not none or holds.on_trip(db, homeward_id) is not none {
+    fail calls.invalid("One of these trips is already in a pairing.")
+  }
+
+  pair = Pair {
+    route: first.plan.route,
+    outbound: Leg { trip_id: outbound_id, owner_id: first.owner_id, people: first.plan.people },
+    homeward: Leg { trip_id: homeward_id, owner_id: second.owner_id, people: second.plan.people },
+    fee: db.tariff.fee(first.plan.route),
+  }
+
+  (id, proposed) = (tx.new_id(), Pairing(pair, offer, tx.now))
+  check_offer(db, id, proposed, today(tx.now))
+  db.pairings.insert(id, proposed)
+  id
+}
+
+// A pairing as a broker saw it, so that they can't undo one that has become firm without knowing.
+pub data Standing { id: Text, revision: Int, status: PairingStatus }
+
+pub fn Standing.new(id: Str, saved: Pairing, day: Date) -> Standing {
+  Standing { id, revision: saved.revision, status: saved.status(day) }
+}
+
+export mutation change(_: Staff, edit db: State, edit tx: Tx, seen: Seen<Standing>, offer: Offer) {
+  id = seen.value.id
+  var changed = pairing_to_change(db, seen, today(tx.now))
+  if offer == changed.offer {
+    fail calls.invalid("That yacht and those dates are already on offer.")
+  }
+
+  changed.change_offer(offer, tx.now)
+  check_offer(db, id, changed, today(tx.now))
+  db.pairings.put(id, changed)
+}
+
+export mutation call_off(
+  _: Staff,
+  edit db: State,
+  edit tx: Tx,
+  seen: Seen<Standing>,
+  reason: Note,
+) {
+  var ended = pairing_to_change(db, seen, today(tx.now))
+  ended.end(:called_off(reason), tx.now)
+  db.pairings.put(seen.value.id, ended)
+}
+
+fn pairing_to_change(db: State, seen: Seen<Standing>, day: Date) -> Pairing {
+  saved = db.pairings.get(seen.value.id) else fail calls.not_found("There's no such pairing.")
+  if not saved.is_live() {
+    fail calls.invalid("This pairing has been declined or called off.")
+  }
+
+  if not saved.status(day).can_change() { fail calls.invalid("The yacht has already sailed.") }
+  seen.check_unchanged(Standing(seen.value.id, saved, day))
+  saved
+}
+
+fn opposite_trips(db: State, outbound_id: Str, homeward_id: Str) -> (Trip, Trip) {
+  (first, second) = (wanted_trip(db, outbound_id), wanted_trip(db, homeward_id))
+  if first.owner_id == second.owner_id {
+    fail calls.invalid("These trips belong to the same party.")
+  }
+
+  if second.plan.route != first.plan.route.reversed() {
+    fail calls.invalid("These trips don't go opposite ways between the same two ports.")
+  }
+
+  (first, second)
+}
+
+fn wanted_trip(db: State, id: Str) -> Trip {
+  trip = db.trips.get(id) else fail calls.not_found("There's no such trip.")
+  if trip.is_withdrawn { fail calls.invalid("One of these trips has been withdrawn.") }
+  trip
+}
+
+fn check_offer(db: State, id: Str, proposed: Pairing, day: Date) {
+  (pair, offer) = (proposed.pair, proposed.offer)
+  (first, second) = (wanted_trip(db, pair.outbound.trip_id), wanted_trip(db, pair.homeward.trip_id))
+  if not proposed.follows(:outbound, first.plan) or not proposed.follows(:homeward, second.plan) {
+    fail calls.invalid("Those aren't dates that both parties are asking for.")
+  }
+
+  if offer.schedule.outbound.start < day {
+    fail calls.invalid("That start date has already passed.")
+  }
+
+  yacht = db.yachts.get(offer.yacht_id) else fail calls.not_found("There's no such yacht.")
+  if yacht.is_laid_up { fail calls.invalid("{yacht.name} is laid up.") }
+  if not pair.can_sail(yacht) {
+    fail calls.invalid(
+      "This takes a yacht from {pair.route.from.label} with berths for {pair.berths_needed()}."
+    )
+  }
+
+  if not holds.is_free(db, offer, id) {
+    fail calls.invalid("{yacht.name} is already held for those dates.")
+  }
+}

@@ -1,0 +1,135 @@
+import calls { Edit }
+import tasks
+import server/scenarios
+import server/scenarios { move_clock }
+import ../share/dates { june, march }
+import ../share/schedules { Sailing, weeks_from }
+import ./cast { Cast, anns_trip, bos_trip }
+import ./fleet { yacht }
+import ./main { play }
+import ./trips { trip_of }
+
+fn refusal(cast: Cast, homeward_id: Str, offer: Offer) -> Text {
+  _ = cast.broker.send(Server.proposals.propose(cast.out, homeward_id, offer)) catch e {
+    return e.message
+  }
+
+  "It was proposed."
+}
+
+test "a yacht that's too small, elsewhere or laid up is neither listed nor accepted"
+    with scenarios {
+  play(() => {
+    cast = Cast()
+    unsuitable = [
+      yacht("Small", 5, :athens),
+      yacht("Away", 8, :mykonos),
+      Yacht { ..yacht("Old", 8, :athens), is_laid_up: true },
+    ]
+    refusals = unsuitable.map(it => {
+      refusal(cast, cast.home, Offer {
+        ..cast.first_offer(),
+        yacht_id: cast.broker.send(Server.fleet.add(it)),
+      })
+    })
+
+    needed = "This takes a yacht from Athens with berths for 6."
+    expect refusals == [needed, needed, "Old is laid up."]
+    listed = cast.broker.send(Server.proposals.choices(cast.out, cast.home))
+    expect listed.map(it => it.schedule) == [weeks_from(5, 14), weeks_from(12, 23)]
+    expect listed[0].yachts.map(it => it.id) == [cast.kyma, cast.avra]
+  })
+}
+
+test "a proposal takes a broker, two parties, opposite routes and their own dates" with scenarios {
+  play(() => {
+    cast = Cast()
+    offer = cast.first_offer()
+    expect cast.ann.send(Server.proposals.propose(cast.out, cast.home, offer)) fails e
+      and e.kind is :forbidden
+    anns_return = cast.ann.send(Server.trips.add(bos_trip()))
+    expect refusal(cast, anns_return, offer) == "These trips belong to the same party."
+    from_paros = cast.bo.send(Server.trips.add(trip_of("Bo", :paros, :athens, [june(14)])))
+    expect refusal(cast, from_paros, offer).contains("don't go opposite ways")
+    expect refusal(cast, cast.home, Offer { ..offer, schedule: weeks_from(5, 15) })
+      .contains("aren't dates")
+    cast.bo.send(Server.trips.withdraw(cast.home))
+    expect refusal(cast, cast.home, offer) == "One of these trips has been withdrawn."
+  })
+}
+
+test "a forged offer can't start the second trip on the cleaning day" with scenarios {
+  play(() => {
+    cast = Cast()
+    eager = cast.bo.send(Server.trips.add(trip_of("Bo", :mykonos, :athens, [june(13), june(14)])))
+    var call = cast.broker.new_call(Server.proposals.propose(cast.out, eager, cast.first_offer()))
+    call.body = call.body.replace("2027-06-14", "2027-06-13")
+    expect call.send().contains("just after the cleaning day")
+  })
+}
+
+test "a start date that has passed can't be proposed" with scenarios {
+  play(() => {
+    var cast = Cast()
+    cast.out = cast.ann.send(Server.trips.add(trip_of("Ann", :athens, :mykonos, [march(1)])))
+    home = cast.bo.send(Server.trips.add(trip_of("Bo", :mykonos, :athens, [march(10)])))
+    schedule = Schedule {
+      outbound: Sailing { start: march(1), nights: 7 },
+      homeward: Sailing { start: march(10), nights: 7 },
+    }
+
+    move_clock(24h)
+    expect refusal(cast, home, Offer { yacht_id: cast.kyma, schedule })
+      == "That start date has already passed."
+  })
+}
+
+test "of two proposals at once for one trip or one yacht, just one is made" with scenarios {
+  shares_yacht = each(true, false)
+  play(() => {
+    cast = Cast()
+    other_out = if shares_yacht { cast.ann.send(Server.trips.add(anns_trip())) } else { cast.out }
+    other_home = cast.bo.send(Server.trips.add(bos_trip()))
+    other_offer = Offer {
+      ..cast.first_offer(),
+      yacht_id: if shares_yacht { cast.kyma } else { cast.avra },
+    }
+
+    (first, second) = tasks.all(
+      () => refusal(cast, cast.home, cast.first_offer()),
+      () => refusal(Cast { ..cast, out: other_out }, other_home, other_offer),
+    )
+
+    expected = if shares_yacht {
+      "Kyma is already held for those dates."
+    } else {
+      "One of these trips is already in a pairing."
+    }
+
+    expect [first, second].sorted() == ["It was proposed.", expected]
+  })
+}
+
+test "a proposal holds its trips and its yacht until it's called off" with scenarios {
+  play(() => {
+    cast = Cast()
+    seen = Seen.of(Standing { id: cast.propose(), revision: 1, status: :proposed })
+    var larger = anns_trip(), more_dates = bos_trip()
+    larger.plan.people = 7
+    more_dates.plan.starts = [june(14), june(30)]
+    growing = Server.trips.update(cast.out, Edit.of(anns_trip(), larger))
+    shrinking =
+      Server.fleet.update(cast.kyma, Edit.of(yacht("Kyma", 6, :athens), yacht("Kyma", 5, :athens)))
+    expect cast.ann.send(growing) fails e and e.message.contains("While this trip is in a pairing")
+    expect cast.ann.send(Server.trips.withdraw(cast.out)) fails e
+      and e.message.contains("is in a pairing")
+    expect cast.broker.send(shrinking) fails e and e.message.contains("needs her berths")
+    _ = cast.bo.send(Server.trips.update(cast.home, Edit.of(bos_trip(), more_dates)))
+
+    cast.broker.send(Server.proposals.call_off(seen, ""))
+    _ = cast.ann.send(growing)
+    _ = cast.broker.send(shrinking)
+    expect cast.broker.send(Server.proposals.change(seen, cast.later_offer())) fails e
+      and e.message == "This pairing has been declined or called off."
+  })
+}
