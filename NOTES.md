@@ -33,3 +33,6 @@
 - A proposal holds its two trips and its yacht, just as a firm pairing does. The yacht also gets a cleaning day when it comes home.
 - While a trip is in a pairing, its party can edit only its contact details and its other start dates.
 - A yacht can't be moved, or lose berths that are needed, until its pairings are over.
+- A party may decline until the pairing is firm, even after accepting. That ends the pairing and frees both trips and the yacht. Once it's firm, only a broker can change it or call it off.
+- An offer that isn't firm by the end of its first day lapses. It can't be accepted, and it holds its trips until it's declined, called off or given new dates.
+- A pairing keeps the fee that it was proposed with, whatever the brokers set later.

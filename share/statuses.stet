@@ -1,9 +1,14 @@
 // Where things stand, in the words and colors that the page shows.
 
-pub table TripStatus | label: Str     | tone: Literal {
-  looking            | "Looking"      | "primary"
-  expired            | "Dates passed" | "neutral"
-  withdrawn          | "Withdrawn"    | "neutral"
+pub table TripStatus | label: Str        | tone: Literal {
+  looking            | "Looking"         | "primary"
+  offered            | "Offer to answer" | "warning"
+  accepted           | "Accepted"        | "primary"
+  lapsed             | "Offer lapsed"    | "danger"
+  firm               | "Firm"            | "success"
+  sailed             | "Sailed"          | "neutral"
+  expired            | "Dates passed"    | "neutral"
+  withdrawn          | "Withdrawn"       | "neutral"
 }
 
 // A pairing has lapsed if its first day went by before both parties had accepted.

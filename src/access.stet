@@ -3,6 +3,8 @@
 import calls
 import server/backend { User }
 import server/private_rows
+import ../share/schedules { Side }
+import ./pairing { Pairing }
 import ./roles { Role }
 import ./state { Contact, State, Trip }
 
@@ -42,6 +44,15 @@ pub fn contact(db: State, user: User, trip_id: Str) -> Contact {
   stored = db.contacts.get(trip_id) else fail no_such_trip()
   reader = private_rows.read_as(if is_broker(user) { stored.owner } else { user.id })
   stored.read(reader) else fail no_such_trip()
+}
+
+// Returns the pairing if `user` speaks for the party on that side of it.
+pub fn own_pairing(db: State, user: User, id: Str, side: Side) -> Pairing {
+  if db.pairings.get(id) is some(saved) and saved.pair.leg(side).owner_id == user.id {
+    return saved
+  }
+
+  fail calls.not_found("You have no such offer.")
 }
 
 fn no_such_trip() -> calls.CallError { calls.not_found("There's no such trip.") }

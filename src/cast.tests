@@ -1,11 +1,15 @@
 // The people, trips and yachts that most scenes start with.
+import calls { Seen }
 import server/scenarios { TestClient }
 import ../share/dates { june }
-import ../share/schedules { weeks_from }
+import ../share/plans { Note }
+import ../share/schedules { Side, weeks_from }
+import ../share/statuses { TripStatus }
 import ./account { joined, signed_in }
 import ./fleet { yacht }
+import ./offers { ShownOffer }
 import ./pairing { Offer }
-import ./proposals
+import ./proposals { Standing }
 import ./trips { Details, trip_of }
 
 // `out` is Ann's trip and `home` is Bo's. Kyma has 6 berths and Avra 8, and both are in Athens.
@@ -43,3 +47,44 @@ pub fn Cast.later_offer(self) -> Offer { Offer { yacht_id: @kyma, schedule: week
 pub fn Cast.propose(self) -> Text {
   @broker.send(Server.proposals.propose(@out, @home, @first_offer()))
 }
+
+pub fn Cast.make_firm(self) -> Text {
+  id = @propose()
+  for side in Side.all { @accept(side) }
+  id
+}
+
+fn Cast.party(self, side: Side) -> TestClient {
+  if side is :outbound { @ann } else { @bo }
+}
+
+fn Cast.trip_id(self, side: Side) -> Text {
+  if side is :outbound { @out } else { @home }
+}
+
+pub fn Cast.offer(self, side: Side) -> ShownOffer {
+  @party(side).send(Server.offers.latest(@trip_id(side))) else panic("nothing has been proposed")
+}
+
+pub fn Cast.trip_statuses(self) -> List<TripStatus> {
+  Side.all.map(side => @party(side).send(Server.trips.one(@trip_id(side))).status)
+}
+
+pub fn Cast.accept(self, side: Side) {
+  @party(side).send(Server.offers.accept(Seen.of(@offer(side).terms)))
+}
+
+pub fn Cast.decline(self, side: Side, reason: Note = "") {
+  @party(side).send(Server.offers.decline(Seen.of(@offer(side).terms), reason))
+}
+
+pub fn Cast.standing(self) -> Seen<Standing> {
+  shown = @offer(:outbound)
+  Seen.of(Standing {
+    id: shown.terms.pairing_id,
+    revision: shown.terms.revision,
+    status: shown.status,
+  })
+}
+
+pub fn Cast.change(self, offer: Offer) { @broker.send(Server.proposals.change(@standing(), offer)) }

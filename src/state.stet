@@ -9,7 +9,7 @@ import ../share/fees { Tariff }
 import ../share/plans { Party, Plan }
 import ../share/yachts { Yacht }
 import ./greek_time
-import ./pairing { Pairing }
+import ./pairing { Offer, Pairing }
 import ./pairing_rules
 import ./roles { Role }
 
@@ -66,6 +66,10 @@ pub type State {
 }
 
 pub State is store.Tables
+
+pub fn State.yacht_of(self, offer: Offer) -> Yacht {
+  @yachts.get(offer.yacht_id) else panic("a yacht is never removed")
+}
 
 pub const database = saved_state.Database<State>.new()
 

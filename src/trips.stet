@@ -7,10 +7,12 @@ import server/backend { Now, Tx, User }
 import server/private_rows { Private }
 import ../share/dates
 import ../share/plans { Party, Plan, max_days_ahead }
+import ../share/schedules { Sailing, Side }
 import ../share/statuses { TripStatus }
 import ./access
 import ./greek_time { today }
 import ./holds
+import ./pairing { Pairing }
 import ./state { Contact, State, Trip }
 
 // Anyone can join, so this keeps one account from flooding the brokers' desk.
@@ -19,11 +21,13 @@ const max_open_trips = 10
 // What a party fills in.
 pub data Details { party: Party, plan: Plan }
 
+// While the trip is in a pairing, `sailing` has its dates, and `fee` is the one that was offered.
 pub data ShownTrip {
   key id: Text,
   details: Details,
   email: Text,
   status: TripStatus,
+  sailing: Sailing? = none,
   fee: Int,
   is_own: Bool,
 }
@@ -42,7 +46,7 @@ export query one(user: User, db: State, now: Now, id: Text) -> ShownTrip {
 
 pub fn shown(db: State, user: User, id: Str, day: Date) -> ShownTrip {
   (trip, contact) = (access.trip(db, user, id, :see), access.contact(db, user, id))
-  ShownTrip {
+  alone = ShownTrip {
     id,
     details: Details { party: contact.party, plan: trip.plan },
     email: contact.email,
@@ -50,6 +54,24 @@ pub fn shown(db: State, user: User, id: Str, day: Date) -> ShownTrip {
     fee: db.tariff.fee(trip.plan.route),
     is_own: access.may(user, trip, :change),
   }
+
+  (_, held) = holds.on_trip(db, id) else return alone
+  side = held.pair.side_of(id)
+  ShownTrip {
+    ..alone,
+    status: paired_status(held, side, day),
+    sailing: held.offer.schedule.sailing(side),
+    fee: held.pair.fee,
+  }
+}
+
+fn paired_status(held: Pairing, side: Side, day: Date) -> TripStatus {
+  if held.is_firm() {
+    return if held.offer.schedule.sailing(side).end() < day { :sailed } else { :firm }
+  }
+
+  if held.status(day) is :lapsed { return :lapsed }
+  if held.answer(side) is :accepted { :accepted } else { :offered }
 }
 
 fn status(trip: Trip, day: Date) -> TripStatus {

@@ -1,0 +1,97 @@
+// A pairing from one party's side, and that party's answer to it.
+import calls
+import calls { Seen }
+import server/backend { Now, Tx, User }
+import ../share/passages { Route }
+import ../share/plans { Note }
+import ../share/schedules { Schedule, Side }
+import ../share/statuses { Answer, PairingStatus }
+import ./access
+import ./greek_time { today }
+import ./pairing { Pairing }
+import ./state { State }
+
+// All that a party's answer depends on. `route` is the way out, whichever side the party is on.
+pub data Terms {
+  pairing_id: Text,
+  revision: Int,
+  side: Side,
+  route: Route,
+  schedule: Schedule,
+  yacht: Text,
+  model: Text,
+  berths: Int,
+  fee: Int,
+}
+
+fn Terms.new(db: State, pairing_id: Str, saved: Pairing, side: Side) -> Terms {
+  yacht = db.yacht_of(saved.offer)
+  Terms {
+    pairing_id,
+    revision: saved.revision,
+    side,
+    route: saved.pair.route,
+    schedule: saved.offer.schedule,
+    yacht: yacht.name,
+    model: yacht.model,
+    berths: yacht.berths,
+    fee: saved.pair.fee,
+  }
+}
+
+pub data ShownOffer {
+  terms: Terms,
+  status: PairingStatus,
+  own_answer: Answer,
+  other_answer: Answer,
+  brokers_note: Text,
+}
+
+// The last offer that was made for a trip, even if it has ended.
+export query latest(user: User, db: State, now: Now, trip_id: Text) -> ShownOffer? {
+  _ = access.trip(db, user, trip_id, :see)
+  (id, saved) = try db.pairings.all_with_key(it => it.trip, trip_id).to_list().last()
+  side = saved.pair.side_of(trip_id)
+  ShownOffer {
+    terms: Terms(db, id, saved, side),
+    status: saved.status(today(now)),
+    own_answer: saved.answer(side),
+    other_answer: saved.answer(side.other()),
+    brokers_note: if saved.ending is some(:called_off(reason)) { reason } else { "" },
+  }
+}
+
+export mutation accept(user: User, edit db: State, edit tx: Tx, seen: Seen<Terms>) {
+  var answered = pairing_to_answer(db, user, seen)
+  if answered.status(today(tx.now)) is :lapsed {
+    fail calls.invalid("This offer has lapsed, as its first day has passed.")
+  }
+
+  if answered.answer(seen.value.side) is :accepted { return }
+  answered.accept(seen.value.side, tx.now)
+  db.pairings.put(seen.value.pairing_id, answered)
+}
+
+export mutation decline(user: User, edit db: State, edit tx: Tx, seen: Seen<Terms>, reason: Note) {
+  var answered = pairing_to_answer(db, user, seen)
+  if answered.is_firm() {
+    fail calls.invalid("Both parties have accepted, so only your broker can call this off.")
+  }
+
+  answered.end(:declined(seen.value.side, reason), tx.now)
+  db.pairings.put(seen.value.pairing_id, answered)
+}
+
+fn pairing_to_answer(db: State, user: User, seen: Seen<Terms>) -> Pairing {
+  (id, side) = (seen.value.pairing_id, seen.value.side)
+  saved = access.own_pairing(db, user, id, side)
+  if not saved.is_live() {
+    fail calls.invalid("This offer has been declined or called off.")
+  }
+
+  seen.check_unchanged(
+    Terms(db, id, saved, side),
+    message: "The broker has changed this offer. Look it over, and answer again.",
+  )
+  saved
+}

@@ -1,0 +1,172 @@
+import calls { Edit }
+import tasks
+import server/scenarios
+import server/scenarios { move_clock, power_loss, start }
+import ../share/fees { Tariff }
+import ./account { joined, signed_in }
+import ./cast { Cast }
+import ./fleet { yacht }
+import ./main { play }
+import ./pairing { Offer }
+import ./proposals
+import ./tariff
+import ./trips
+
+test "a pairing is firm once both have accepted, and still is after a power cut" with scenarios {
+  play(() => {
+    cast = Cast()
+    _ = cast.propose()
+    for _ in 0..2 { cast.accept(:outbound) }
+    expect cast.offer(:outbound).status == :proposed
+    expect cast.trip_statuses() == [:accepted, :offered]
+    cast.accept(:homeward)
+    power_loss()
+    start([])
+    expect cast.trip_statuses() == [:firm, :firm]
+    expect cast.decline(:outbound) fails e and e.message.contains("only your broker")
+  })
+}
+
+test "a change of dates or yacht clears both acceptances" with scenarios {
+  changes_dates = each(true, false)
+  play(() => {
+    cast = Cast()
+    _ = cast.make_firm()
+    cast.change(
+      if changes_dates {
+        cast.later_offer()
+      } else {
+        Offer { ..cast.first_offer(), yacht_id: cast.avra }
+      }
+    )
+    expect cast.trip_statuses() == [:offered, :offered]
+    cast.accept(:homeward)
+    expect cast.trip_statuses() == [:offered, :accepted]
+  })
+}
+
+test "an answer from an old screen is refused, even if the dates were changed back" with scenarios {
+  play(() => {
+    cast = Cast()
+    _ = cast.propose()
+    seen = Seen.of(cast.offer(:outbound).terms)
+    for offer in [cast.later_offer(), cast.first_offer()] {
+      cast.change(offer)
+      expect cast.ann.send(Server.offers.accept(seen)) fails e
+        and e.message.contains("has changed this offer")
+      expect cast.ann.send(Server.offers.decline(seen, "")) fails e
+        and e.message.contains("has changed this offer")
+    }
+  })
+}
+
+test "a broker can't clear acceptances from an old screen, or with no change" with scenarios {
+  play(() => {
+    cast = Cast()
+    _ = cast.propose()
+    seen = cast.standing()
+    for side in Side.all { cast.accept(side) }
+    expect cast.broker.send(Server.proposals.change(seen, cast.later_offer())) fails e
+      and e.message.contains("changed since")
+    expect cast.change(cast.first_offer()) fails e and e.message.contains("already on offer")
+    expect cast.trip_statuses() == [:firm, :firm]
+  })
+}
+
+test "neither the other party, a broker nor a stranger can answer for Ann" with scenarios {
+  play(() => {
+    cast = Cast()
+    _ = cast.propose()
+    seen = Seen.of(cast.offer(:outbound).terms)
+    for caller in [copy cast.bo, copy cast.broker, joined("cy")] {
+      expect caller.send(Server.offers.accept(seen)) fails e and e.kind is :not_found
+      expect caller.send(Server.offers.decline(seen, "")) fails e and e.kind is :not_found
+    }
+  })
+}
+
+test "declining frees both trips and the yacht, and a new proposal starts unanswered"
+    with scenarios {
+  play(() => {
+    cast = Cast()
+    _ = cast.propose()
+    cast.accept(:outbound)
+    cast.decline(:homeward)
+    expect cast.trip_statuses() == [:looking, :looking]
+    expect cast.accept(:homeward) fails e and e.message.contains("has been declined")
+    _ = cast.propose()
+    expect cast.trip_statuses() == [:offered, :offered]
+    expect cast.offer(:outbound).status == :proposed
+  })
+}
+
+test "accepting while the dates are being changed never makes the new dates firm" with scenarios {
+  set_time_limit(3m)
+  simulate(only: [], () => play(() => {
+    cast = Cast()
+    _ = cast.propose()
+    (anns, bos, standing) =
+      (cast.offer(:outbound).terms, cast.offer(:homeward).terms, cast.standing())
+    _ = tasks.all(
+      () => cast.ann.post_call(Server.offers.accept(Seen.of(anns))),
+      () => cast.broker.post_call(Server.proposals.change(standing, cast.later_offer())),
+      () => cast.bo.post_call(Server.offers.accept(Seen.of(bos))),
+    )
+
+    if cast.offer(:outbound).terms == anns {
+      expect cast.trip_statuses() == [:firm, :firm]
+    } else {
+      expect cast.trip_statuses() == [:offered, :offered]
+    }
+  }))
+}
+
+// Sessions end meanwhile, so everyone signs in again.
+fn days_later(cast: Cast, days: Int) -> Cast {
+  move_clock(24h * days)
+  Cast { ..cast, broker: signed_in("admin"), ann: signed_in("ann"), bo: signed_in("bo") }
+}
+
+const days_until_june_6 = 97
+
+test "an offer lapses after its first day, until the broker gives it new dates" with scenarios {
+  play(() => {
+    var cast = Cast()
+    _ = cast.propose()
+    cast.accept(:outbound)
+    cast = days_later(cast, days_until_june_6)
+    expect cast.accept(:homeward) fails e and e.message.contains("has lapsed")
+    expect cast.trip_statuses() == [:lapsed, :lapsed]
+    cast.change(cast.later_offer())
+    expect cast.trip_statuses() == [:offered, :offered]
+  })
+}
+
+test "a pairing that has sailed can't be changed, and its yacht can once it's over" with scenarios {
+  play(() => {
+    var cast = Cast()
+    _ = cast.make_firm()
+    moving =
+      Server.fleet.update(cast.kyma, Edit.of(yacht("Kyma", 6, :athens), yacht("Kyma", 6, :kos)))
+    cast = days_later(cast, days_until_june_6)
+    expect cast.change(cast.later_offer()) fails e and e.message == "The yacht has already sailed."
+    expect cast.broker.send(Server.proposals.call_off(cast.standing(), "")) fails e
+      and e.message == "The yacht has already sailed."
+    expect cast.broker.send(moving) fails e and e.message.contains("her home port")
+    cast = days_later(cast, 16)
+    expect cast.trip_statuses() == [:sailed, :sailed]
+    _ = cast.broker.send(moving)
+  })
+}
+
+test "a new tariff doesn't change the saving that was offered" with scenarios {
+  play(() => {
+    cast = Cast()
+    _ = cast.propose()
+    _ = cast.broker.send(Server.tariff.update(Edit.of(Tariff {}, Tariff { per_mile: 1 })))
+    expect cast.offer(:homeward).terms.fee == 742
+    expect cast.bo.send(Server.trips.one(cast.home)).fee == 742
+    cast.decline(:homeward)
+    expect cast.bo.send(Server.trips.one(cast.home)).fee == 332
+  })
+}
