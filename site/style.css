@@ -31,6 +31,8 @@ h1 .badge { font-family: var(--font-sans); letter-spacing: normal; vertical-alig
 .facts dt { color: var(--muted-foreground); font-size: 0.8125rem }
 .facts dd { margin: 0.125rem 0 0.75rem }
 .facts dd:last-child { margin-bottom: 0 }
+.saving { color: var(--muted-foreground); white-space: nowrap }
+.saving strong { color: light-dark(#17703c, #6fd398); font-family: var(--font-heading); font-size: 1.625rem }
 .typed { white-space: pre-line }
 
 /* Forms */

@@ -1,7 +1,8 @@
 import calls { Edit }
 import tasks
+import test_tabs { css }
 import server/scenarios
-import server/scenarios { move_clock, power_loss, start }
+import server/scenarios { move_clock, power_loss, start, wait }
 import ../share/fees { Tariff }
 import ./account { joined, signed_in }
 import ./cast { Cast }
@@ -168,5 +169,71 @@ test "a new tariff doesn't change the saving that was offered" with scenarios {
     expect cast.bo.send(Server.trips.one(cast.home)).fee == 742
     cast.decline(:homeward)
     expect cast.bo.send(Server.trips.one(cast.home)).fee == 332
+  })
+}
+
+// ## Through the page
+
+test "each party reads its own side of the offer, and sees the other accept"
+    with scenarios, test_tabs {
+  play(() => {
+    cast = Cast()
+    _ = cast.broker.send(Server.proposals.propose(cast.out, cast.home, cast.later_offer()))
+    (ann, bo) = (cast.ann.open_tab("/trips/{cast.out}"), cast.bo.open_tab("/trips/{cast.home}"))
+    expect ann.texts(css(".itinerary strong")) == ["You", "The other party"]
+    expect bo.texts(css(".itinerary strong")) == ["The other party", "You"]
+    expect bo.texts(css(".itinerary span"))
+      == ["Sat 12 Jun – Sat 19 Jun 2027", "Sun 20 Jun 2027", "Wed 23 Jun – Wed 30 Jun 2027"]
+    expect bo.texts(css(".itinerary small"))
+      == ["Athens → Mykonos · 7 nights", "Then 2 days in port", "Mykonos → Athens · 7 nights"]
+    expect bo.is_visible("Aboard Kyma") and bo.is_visible("You save €742")
+    expect bo.count(css(".days .outbound")) == 8 and bo.count(css(".days .homeward")) == 8
+    expect bo.texts(css(".days .cleaning")) == ["20"]
+      and bo.texts(css(".days .idle")) == ["21", "22"]
+
+    ann.set_network(:lost_reply(1))
+    ann.click("Accept these dates")
+    wait(10s)
+    expect ann.is_visible("You've accepted. It isn't firm until the other party does too.")
+    expect bo.is_visible("The other party has accepted. If you do too, it's firm.")
+    bo.click("Accept these dates")
+    wait(3s)
+    expect ann.is_visible("Both parties have accepted, so this pairing is firm.")
+    expect not ann.is_visible("Decline") and not ann.is_visible("Withdraw")
+    bo.visit("/")
+    expect bo.texts(css(".cards p"))
+      == ["6 people · 7 nights", "23 Jun – 30 Jun 2027", "You've saved €742."]
+  })
+}
+
+test "Accept is stopped once if the dates changed while the party was away"
+    with scenarios, test_tabs {
+  play(() => {
+    cast = Cast()
+    _ = cast.propose()
+    tab = cast.ann.open_tab("/trips/{cast.out}")
+    tab.hide()
+    cast.change(cast.later_offer())
+    tab.show()
+    wait(1s)
+    tab.click("Accept these dates")
+    expect tab.has_text(css("body"), "has changed since") and cast.trip_statuses()[0] == :offered
+    tab.click("Accept these dates")
+    expect cast.trip_statuses()[0] == :accepted
+  })
+}
+
+test "a party declines, and the other is told that but not why" with scenarios, test_tabs {
+  play(() => {
+    cast = Cast()
+    _ = cast.propose()
+    bo = cast.bo.open_tab("/trips/{cast.home}")
+    bo.click("Decline")
+    bo.type(css("textarea"), "We'd like a catamaran.")
+    bo.click("Decline the offer")
+    expect bo.is_visible("You declined the offer of Kyma from Mon 14 Jun 2027.")
+    ann = cast.ann.open_tab("/trips/{cast.out}")
+    expect ann.is_visible("The other party declined the offer of Kyma from Sat 5 Jun 2027.")
+    expect not ann.screen().contains("catamaran") and not ann.is_visible("Accept these dates")
   })
 }

@@ -1,5 +1,6 @@
 // A sailor's own trips.
 import icons { Icon }
+import ../../share/dates
 import ../../share/fees { euros }
 import ../../src/trips { ShownTrip }
 import ./chart { Chart }
@@ -41,8 +42,14 @@ view TripCard(trip: ShownTrip) {
     </div>
     <div class="muted">
       <p>{party_and_length(plan)}</p>
-      <p>{start_range(plan.starts)}</p>
+      <p>{trip.sailing.map(it => dates.span(it.start, it.end())) else start_range(plan.starts)}</p>
     </div>
-    if trip.status is :looking { <p>"A pairing would save you {euros(trip.fee)}."</p> }
+    match trip.status {
+      :looking => <p>"A pairing would save you {euros(trip.fee)}."</p>
+      :offered => <p><strong>"Answer the broker's offer, and save {euros(trip.fee)}."</strong></p>
+      :accepted => <p>"Waiting for the other party to answer."</p>
+      :firm | :sailed => <p class="success">"You've saved {euros(trip.fee)}."</p>
+      :lapsed | :expired | :withdrawn => {}
+    }
   </li>
 }

@@ -3,13 +3,16 @@ import icons { Icon }
 import widgets/dialog
 import ../../share/dates
 import ../../share/fees { euros }
+import ../../src/offers { ShownOffer }
 import ../../src/trips { ShownTrip }
 import ./chart { Chart }
 import ./layout { Shell }
+import ./offer_card { EndedOffer, OfferCard }
 import ./trip_parts { TripBadge, party_and_length }
 
 view TripScreen(id: Text) at "/trips/{id}" in Shell {
   live trip = await Server.trips.one(id)
+  live offer = await Server.offers.latest(id)
   live plan = @trip.details.plan
 
   <title>{@plan.route.label()}</title>
@@ -21,7 +24,9 @@ view TripScreen(id: Text) at "/trips/{id}" in Shell {
     if @trip.status is not :withdrawn { <TripButtons trip={@trip}/> }
   </header>
   <div class="with-aside">
-    <div class="stack"><Outlook trip={@trip}/></div>
+    <div class="stack">
+      if @trip.is_own { <ForParty trip={@trip} offer={@offer}/> }
+    </div>
     <TripFacts trip={@trip}/>
   </div>
 }
@@ -31,22 +36,35 @@ view TripButtons(trip: ShownTrip) {
     if trip.is_own {
       <a class="button" href="/trips/{trip.id}/edit"><Icon name={icons.pencil}/>"Edit"</a>
     }
-    <button
-      class="ghost"
-      on.click={
-        if await dialog.confirm(
-          "Withdraw this trip?",
-          detail: "It won't be matched again.",
-          accept: "Withdraw it",
-          is_destructive: true,
-        ) {
-          await Server.trips.withdraw(trip.id)
-        }
-      }
-    >
-      "Withdraw"
-    </button>
+    if trip.sailing is none { <WithdrawButton trip={trip}/> }
   </div>
+}
+
+view WithdrawButton(trip: ShownTrip) {
+  <button
+    class="ghost"
+    on.click={
+      if await dialog.confirm(
+        "Withdraw this trip?",
+        detail: "It won't be matched again.",
+        accept: "Withdraw it",
+        is_destructive: true,
+      ) {
+        await Server.trips.withdraw(trip.id)
+      }
+    }
+  >
+    "Withdraw"
+  </button>
+}
+
+view ForParty(trip: ShownTrip, offer: ShownOffer?) {
+  if offer is some(current) and trip.sailing is not none {
+    <OfferCard offer={current}/>
+  } else {
+    if offer is some(ended) { <EndedOffer offer={ended}/> }
+    <Outlook trip={trip}/>
+  }
 }
 
 view Outlook(trip: ShownTrip) {

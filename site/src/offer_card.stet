@@ -1,0 +1,86 @@
+// An offer as its party sees it, with the buttons to answer it.
+import calls
+import icons { Icon }
+import ../../share/dates
+import ../../share/fees { euros }
+import ../../src/offers { ShownOffer }
+import ./itinerary { Itinerary }
+import ./reason_dialog { ReasonDialog }
+
+pub view OfferCard(offer: ShownOffer) {
+  live terms = offer.terms
+
+  <article class="card stack offer">
+    <div class="spread">
+      <hgroup>
+        <h2>"Aboard {@terms.yacht}"</h2>
+        <p>"{@terms.model} · {@terms.berths.with_noun("berth", "berths")}"</p>
+      </hgroup>
+      <p class="saving">"You save " <strong>{euros(@terms.fee)}</strong></p>
+    </div>
+    <Itinerary
+      route={@terms.route}
+      schedule={@terms.schedule}
+      outbound={if @terms.side is :outbound { "You" } else { "The other party" }}
+      homeward={if @terms.side is :homeward { "You" } else { "The other party" }}
+    />
+    <p class="alert {offer.status.tone}" role="status">{progress(offer)}</p>
+    if offer.status is :proposed | :lapsed { <AnswerButtons offer={offer}/> }
+  </article>
+}
+
+fn progress(offer: ShownOffer) -> Text {
+  match offer.status {
+    :lapsed => "The first day passed before both parties had accepted. Wait for new dates, or decline to be matched again."
+    :proposed if offer.own_answer is :accepted =>
+      "You've accepted. It isn't firm until the other party does too."
+    :proposed if offer.other_answer is :accepted =>
+      "The other party has accepted. If you do too, it's firm."
+    :proposed if offer.terms.revision > 1 =>
+      "The broker has changed this offer, so both parties have to answer afresh."
+    :proposed => "This is firm once both parties have accepted."
+    else => "Both parties have accepted, so this pairing is firm."
+  }
+}
+
+view AnswerButtons(offer: ShownOffer) {
+  live decision = calls.deciding_on(offer.terms)
+  var is_declining = false
+
+  <div class="row">
+    if offer.status is :proposed and offer.own_answer is :waiting {
+      <button class="primary" on.click={await Server.offers.accept(@decision.seen)}>
+        <Icon name={icons.check}/>
+        "Accept these dates"
+      </button>
+    }
+    <button on.click={@is_declining = true}>"Decline"</button>
+  </div>
+  if @is_declining {
+    <ReasonDialog
+      title="Decline this offer?"
+      detail="The yacht is released, and your trip goes back to looking for a match."
+      label="What would suit you better? Only the brokers see this."
+      accept="Decline the offer"
+      on.confirm={await Server.offers.decline(@decision.seen, value.text)}
+      on.close={@is_declining = false}
+    />
+  }
+}
+
+// Tells a party why its trip is looking again.
+pub view EndedOffer(offer: ShownOffer) {
+  start = dates.long(offer.terms.schedule.sailing(offer.terms.side).start)
+  who_did = match (offer.status, offer.own_answer) {
+    (:called_off, _) => "The broker called off"
+    (_, :declined) => "You declined"
+    else => "The other party declined"
+  }
+
+  <div class="alert" role="status">
+    <div>
+      <p>"{who_did} the offer of {offer.terms.yacht} from {start}."</p>
+      if not offer.brokers_note.is_blank() { <p class="typed">"“{offer.brokers_note}”"</p> }
+    </div>
+  </div>
+}
