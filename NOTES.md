@@ -36,3 +36,4 @@
 - A party may decline until the pairing is firm, even after accepting. That ends the pairing and frees both trips and the yacht. Once it's firm, only a broker can change it or call it off.
 - An offer that isn't firm by the end of its first day lapses. It can't be accepted, and it holds its trips until it's declined, called off or given new dates.
 - A pairing keeps the fee that it was proposed with, whatever the brokers set later.
+- The brokers' tables list the newest 2,000 rows.

@@ -7,6 +7,8 @@ pub fn Route.reversed(self) -> Route { Route { from: @to, to: @from } }
 
 pub fn Route.label(self) -> Text { "{@from.label} → {@to.label}" }
 
+pub fn Route.both_ways(self) -> Text { "{@from.label} ⇄ {@to.label}" }
+
 pub data Position { latitude: F64, longitude: F64 }
 
 pub fn Position.new(harbor: Port) -> Position {

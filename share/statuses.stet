@@ -25,6 +25,8 @@ pub table PairingStatus | label: Str   | tone: Literal {
 // Whether a broker can still change the pairing, or call it off.
 pub fn PairingStatus.can_change(self) -> Bool { self is :proposed | :lapsed | :firm }
 
+pub fn PairingStatus.has_ended(self) -> Bool { self is :declined | :called_off }
+
 pub table Answer | label: Str  | tone: Literal {
   waiting        | "No answer" | "warning"
   accepted       | "Accepted"  | "success"

@@ -37,6 +37,9 @@ pub fn Pair.can_sail(self, yacht: Yacht) -> Bool {
 
 pub fn Pair.berths_needed(self) -> Int { max(@outbound.people, @homeward.people) }
 
+// Each party would have paid the fee.
+pub fn Pair.saving(self) -> Int { 2 * @fee }
+
 // What the broker proposes.
 pub data Offer { yacht_id: Text, schedule: Schedule }
 

@@ -5,6 +5,7 @@ import ./account
 import ./account_mail
 import ./fleet
 import ./offers
+import ./pairings
 import ./people
 import ./proposals
 import ./reset
@@ -24,6 +25,7 @@ pub fn add(edit router: backend.Router) {
   account.add_routes(edit router)
   fleet.add_routes(edit router)
   offers.add_routes(edit router)
+  pairings.add_routes(edit router)
   people.add_routes(edit router)
   proposals.add_routes(edit router)
   reset.add_routes(edit router)

@@ -7,6 +7,8 @@ import ./account_screen
 import ./fleet_screen
 import ./home_screen
 import ./my_trips_screen
+import ./pairing_screen
+import ./pairings_screen
 import ./people_screen
 import ./reset_screens
 import ./trip_form_screens
