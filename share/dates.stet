@@ -13,7 +13,8 @@ pub fn long(day: Date) -> Text { "{weekday(day)} {short(day)} {day.year}" }
 // The server refuses a start date that's years away, so this can't run off the calendar.
 pub fn after(day: Date, days: Int) -> Date { day.plus_days(days) else panic("that's past 9999") }
 
-pub fn span(first: Date, last: Date) -> Text {
+// The year is only written once if they share it.
+pub fn span(first: Date, last: Date, joined_by: Str = "–") -> Text {
   first_year = if first.year == last.year { "" } else { " {first.year}" }
-  "{short(first)}{first_year} – {short(last)} {last.year}"
+  "{short(first)}{first_year} {joined_by} {short(last)} {last.year}"
 }

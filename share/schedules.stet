@@ -37,6 +37,10 @@ pub fn Schedule.sailing(self, side: Side) -> Sailing {
 
 pub fn Schedule.days_idle(self) -> Int { idle_days(@outbound, @homeward) }
 
+pub fn Schedule.both_starts(self) -> Text {
+  dates.span(@outbound.start, @homeward.start, joined_by: "and")
+}
+
 pub fn Schedule.cleaning_date(self) -> Date { dates.after(@outbound.end(), 1) }
 
 pub fn Schedule.is_over(self, today: Date) -> Bool {

@@ -22,3 +22,5 @@ pub data Yacht {
 
 // Brokers may see and set all of it.
 pub Yacht is Json
+
+pub fn Yacht.summary(self) -> Text { "{@model} · {@berths.with_noun("berth", "berths")}" }

@@ -37,6 +37,7 @@ h1 .badge { font-family: var(--font-sans); letter-spacing: normal; vertical-alig
 
 /* Forms */
 .short-form { max-width: 30rem }
+dialog.roomy { width: 44rem }
 .field-pair { display: grid; grid-template-columns: 1fr 1fr; gap: 1rem }
 
 /* Signing in */

@@ -19,8 +19,7 @@ pub data Terms {
   route: Route,
   schedule: Schedule,
   yacht: Text,
-  model: Text,
-  berths: Int,
+  yacht_summary: Text,
   fee: Int,
 }
 
@@ -33,8 +32,7 @@ fn Terms.new(db: State, pairing_id: Str, saved: Pairing, side: Side) -> Terms {
     route: saved.pair.route,
     schedule: saved.offer.schedule,
     yacht: yacht.name,
-    model: yacht.model,
-    berths: yacht.berths,
+    yacht_summary: yacht.summary(),
     fee: saved.pair.fee,
   }
 }

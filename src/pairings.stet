@@ -2,9 +2,8 @@
 import calls
 import time { Date }
 import server/backend { Now, Staff, User }
-import ../share/dates
 import ../share/passages { Route }
-import ../share/schedules { Schedule, Side }
+import ../share/schedules { Side }
 import ../share/statuses { Answer }
 import ../share/yachts { Yacht }
 import ./access
@@ -78,13 +77,9 @@ fn ShownPairing.name_of(self, side: Side) -> Text {
 
 fn describe(db: State, pairing: ShownPairing, what: Happening) -> Text {
   match what {
-    :offered(offer) => "Offered {db.yacht_of(offer).name} from {both_starts(offer.schedule)}"
+    :offered(offer) => "Offered {db.yacht_of(offer).name} from {offer.schedule.both_starts()}"
     :accepted(side) => "{pairing.name_of(side)} accepted"
     :ended(:declined(side, _)) => "{pairing.name_of(side)} declined"
     :ended(:called_off(_)) => "Called off"
   }
-}
-
-fn both_starts(schedule: Schedule) -> Text {
-  "{dates.short(schedule.outbound.start)} and {dates.short(schedule.homeward.start)}"
 }

@@ -25,8 +25,8 @@ test "a broker reads each pairing, its answers and its history" with scenarios, 
     expect tab.texts(css(".answers .badge")) == ["Accepted", "Declined"]
     expect tab.texts(css(".answers small")) == ["4 people", "6 people"]
     expect tab.texts(css(".history p")) == [
-      "Offered Kyma from 5 Jun and 14 Jun",
-      "Offered Kyma from 12 Jun and 23 Jun",
+      "Offered Kyma from 5 Jun and 14 Jun 2027",
+      "Offered Kyma from 12 Jun and 23 Jun 2027",
       "The Lindqvists accepted",
       "Cork Sailing Club declined",
       "“Too late for us.”",

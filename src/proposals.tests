@@ -1,9 +1,10 @@
 import calls { Edit }
 import tasks
+import test_tabs { css }
 import server/scenarios
 import server/scenarios { move_clock }
 import ../share/dates { june, march }
-import ../share/schedules { Sailing, weeks_from }
+import ../share/schedules { Sailing, Side, weeks_from }
 import ./cast { Cast, anns_trip, bos_trip }
 import ./fleet { yacht }
 import ./main { play }
@@ -131,5 +132,54 @@ test "a proposal holds its trips and its yacht until it's called off" with scena
     _ = cast.broker.send(shrinking)
     expect cast.broker.send(Server.proposals.change(seen, cast.later_offer())) fails e
       and e.message == "This pairing has been declined or called off."
+  })
+}
+
+// ## Through the page
+
+test "a broker proposes later dates on a larger yacht, and then changes them"
+    with scenarios, test_tabs {
+  play(() => {
+    cast = Cast()
+    tab = cast.broker.open_tab("/propose/{cast.out}/{cast.home}")
+    expect tab.is_visible("Saves €1,484") and tab.is_checked("Kyma")
+    expect tab.texts(css(".options small")) == [
+      "Straight after cleaning",
+      "Waits 2 days in port",
+      "Bavaria 46 · 6 berths",
+      "Bavaria 46 · 8 berths",
+    ]
+    tab.click("Avra")
+    tab.click("12 Jun and 23 Jun 2027")
+    tab.click("Send to both parties")
+    expect tab.texts(css(".history p")) == ["Offered Avra from 12 Jun and 23 Jun 2027"]
+
+    for side in Side.all { cast.accept(side) }
+    tab.reload()
+    expect tab.texts(css("main .badge")) == ["Firm", "Accepted", "Accepted"]
+    tab.click("Change dates or yacht")
+    expect tab.is_disabled("Send the new offer")
+    tab.click("5 Jun and 14 Jun 2027")
+    tab.click("Send the new offer")
+    expect tab.texts(css("main .badge")) == ["Proposed", "No answer", "No answer"]
+    expect cast.offer(:outbound).terms.schedule == weeks_from(5, 14)
+  })
+}
+
+test "if another broker takes the yacht that's picked, no other is sent in her place"
+    with scenarios, test_tabs {
+  play(() => {
+    cast = Cast()
+    out = cast.ann.send(Server.trips.add(anns_trip()))
+    home = cast.bo.send(Server.trips.add(bos_trip()))
+    tab = cast.broker.open_tab("/propose/{out}/{home}")
+    _ = cast.propose()
+    scenarios.wait(3s)
+    expect not tab.is_visible("Kyma") and tab.is_disabled("Send to both parties")
+    tab.click("Avra")
+    tab.set_network(:lost_reply(1))
+    tab.click("Send to both parties")
+    scenarios.wait(10s)
+    expect tab.is_visible("Aboard Avra")
   })
 }

@@ -10,6 +10,7 @@ import ./my_trips_screen
 import ./pairing_screen
 import ./pairings_screen
 import ./people_screen
+import ./propose_screen
 import ./reset_screens
 import ./trip_form_screens
 import ./trip_screen

@@ -14,7 +14,7 @@ pub view OfferCard(offer: ShownOffer) {
     <div class="spread">
       <hgroup>
         <h2>"Aboard {@terms.yacht}"</h2>
-        <p>"{@terms.model} · {@terms.berths.with_noun("berth", "berths")}"</p>
+        <p>{@terms.yacht_summary}</p>
       </hgroup>
       <p class="saving">"You save " <strong>{euros(@terms.fee)}</strong></p>
     </div>

@@ -1,12 +1,15 @@
 // One pairing, where a broker follows the answers, changes the offer or calls it off.
 import calls
+import widgets/dialog
 import widgets/relative_time { RelativeTime }
 import ../../share/fees { euros }
+import ../../src/pairing { Offer }
 import ../../src/pairings { HistoryLine, PairedParty, ShownPairing }
 import ../../src/proposals
 import ./chart { ThereAndBack }
 import ./itinerary { Itinerary }
 import ./layout { Shell }
+import ./offer_form { OfferForm }
 import ./reason_dialog { ReasonDialog }
 import ./trip_parts { head_count }
 
@@ -33,11 +36,23 @@ view PairingScreen(id: Text) at "/pairings/{id}" in Shell {
 
 view PairingButtons(pairing: ShownPairing) {
   live decision = calls.deciding_on(pairing.standing)
+  var is_changing = false
   var is_calling_off = false
 
   <div class="row">
+    <button on.click={@is_changing = true}>"Change dates or yacht"</button>
     <button class="ghost" on.click={@is_calling_off = true}>"Call off"</button>
   </div>
+  if @is_changing {
+    <ChangeDialog
+      shown={pairing}
+      on.send={
+        await Server.proposals.change(@decision.seen, value)
+        @is_changing = false
+      }
+      on.close={@is_changing = false}
+    />
+  }
   if @is_calling_off {
     <ReasonDialog
       title="Call off this pairing?"
@@ -50,12 +65,37 @@ view PairingButtons(pairing: ShownPairing) {
   }
 }
 
+view ChangeDialog(shown: ShownPairing, on.send: Offer, on.close) {
+  live choices = Server.proposals.choices(shown.outbound.trip_id, shown.homeward.trip_id)
+
+  <dialog.Dialog class="roomy" aria-label="Change the offer" on.close={on.close()}>
+    <div class="stack">
+      <h2>"Change the offer"</h2>
+      <p class="alert warning">
+        "Any change clears both acceptances, and the parties are asked again."
+      </p>
+      if @choices is some(choices) {
+        <OfferForm
+          route={shown.route}
+          outbound={shown.outbound.name}
+          homeward={shown.homeward.name}
+          choices={choices}
+          current={shown.offer}
+          send_label="Send the new offer"
+          on.send={await on.send(value)}
+          on.cancel={on.close()}
+        />
+      }
+    </div>
+  </dialog.Dialog>
+}
+
 view PairingCard(pairing: ShownPairing) {
   <article class="card stack">
     <div class="spread">
       <hgroup>
         <h2>"Aboard {pairing.yacht.name}"</h2>
-        <p>"{pairing.yacht.model} · {pairing.yacht.berths.with_noun("berth", "berths")}"</p>
+        <p>{pairing.yacht.summary()}</p>
       </hgroup>
       if not pairing.standing.status.has_ended() {
         <p class="saving">"Saves " <strong>{euros(pairing.saving)}</strong></p>
