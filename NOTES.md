@@ -37,3 +37,5 @@
 - An offer that isn't firm by the end of its first day lapses. It can't be accepted, and it holds its trips until it's declined, called off or given new dates.
 - A pairing keeps the fee that it was proposed with, whatever the brokers set later.
 - The brokers' tables list the newest 2,000 rows.
+- Two trips match if a yacht that suits them is free on dates that suit both. The 30 best are listed: pairs that haven't been tried, then the largest savings, then the soonest. The smallest yacht that fits is suggested.
+- A near miss lacks only a yacht, or has a suitable yacht in the fleet and dates that are 1 or 2 days off.

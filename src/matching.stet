@@ -1,5 +1,6 @@
 // Finds the trips that could share a yacht. Nothing here reads the store.
 import time { Date }
+import ../share/passages { Route }
 import ../share/plans { Plan }
 import ../share/schedules
 import ../share/schedules { Sailing, Schedule, idle_days, max_idle_days }
@@ -17,7 +18,27 @@ pub data Boat { id: Text, yacht: Yacht, bookings: List<Schedule> }
 
 pub type Fit = matches(Offer) | needs_yacht(Schedule) | days_off(Int)
 
-pub fn are_opposite(first: Seeker, second: Seeker) -> Bool {
+// `first` and `second` are positions in the list of seekers.
+pub data Candidate { first: Int, second: Int, fit: Fit }
+
+// Every two seekers that match or nearly do. With `only`, one of the two has to be that trip.
+pub fn candidates(seekers: [Seeker], boats: [Boat], today: Date, only: Text?) -> List<Candidate> {
+  var by_route = Map<Route, List<Int>>(), found = List<Candidate>()
+  for i, seeker in seekers { by_route.get_or_insert(seeker.plan.route, []).push(i) }
+
+  for first, seeker in seekers {
+    opposites = by_route.get(seeker.plan.route.reversed()) else continue
+    for second in opposites {
+      if only is some(id) and seeker.id != id and seekers[second].id != id { continue }
+      how_well = fit(seeker, seekers[second], boats, today) else continue
+      found.push(Candidate { first, second, fit: how_well })
+    }
+  }
+
+  found
+}
+
+fn are_opposite(first: Seeker, second: Seeker) -> Bool {
   second.plan.route == first.plan.route.reversed() and first.owner_id != second.owner_id
 }
 

@@ -4,6 +4,7 @@ import server/http
 import ./account
 import ./account_mail
 import ./fleet
+import ./matches
 import ./offers
 import ./pairings
 import ./people
@@ -24,6 +25,7 @@ pub fn config() -> http.Config {
 pub fn add(edit router: backend.Router) {
   account.add_routes(edit router)
   fleet.add_routes(edit router)
+  matches.add_routes(edit router)
   offers.add_routes(edit router)
   pairings.add_routes(edit router)
   people.add_routes(edit router)
