@@ -3,6 +3,7 @@ import server/backend
 import server/http
 import ./account
 import ./account_mail
+import ./desk
 import ./fleet
 import ./matches
 import ./offers
@@ -24,6 +25,7 @@ pub fn config() -> http.Config {
 // A file's add_routes serves its queries and mutations.
 pub fn add(edit router: backend.Router) {
   account.add_routes(edit router)
+  desk.add_routes(edit router)
   fleet.add_routes(edit router)
   matches.add_routes(edit router)
   offers.add_routes(edit router)

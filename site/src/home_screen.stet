@@ -1,10 +1,12 @@
-// The first screen.
-import ../../src/trips
+// Sends each person to their own first screen.
+import router
+import ../../src/account
 import ./layout { Shell }
-import ./my_trips_screen { MyTrips }
 
 view HomeScreen() at "/" in Shell {
-  live own_trips = await Server.trips.mine()
+  live is_broker = await Server.account.is_broker()
 
-  <MyTrips own_trips={@own_trips}/>
+  task move_on {
+    router.replace(if @is_broker { "/desk" } else { "/trips" })
+  }
 }

@@ -41,6 +41,7 @@ pub view Shell(children: view()) in Layout {
       <a class="brand" href="/"><Icon name={icons.sailboat}/>"Sail It Back"</a>
       <nav>
         if @is_broker {
+          <NavLink section="desk" icon={icons.compass} label="Desk"/>
           <NavLink section="pairings" icon={icons.handshake} label="Pairings"/>
           <NavLink section="fleet" icon={icons.anchor} label="Fleet"/>
         } else {

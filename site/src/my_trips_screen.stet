@@ -10,16 +10,12 @@ import ./trip_parts { TripBadge, party_and_length, start_range }
 view MyTripsScreen() at "/trips" in Shell {
   live own_trips = await Server.trips.mine()
 
-  <MyTrips own_trips={@own_trips}/>
-}
-
-pub view MyTrips(own_trips: [ShownTrip]) {
   <title>"Your trips"</title>
   <header>
     <h1>"Your trips"</h1>
     <a class="button primary" href="/trips/new"><Icon name={icons.plus}/>"Plan a trip"</a>
   </header>
-  if own_trips.is_empty() {
+  if @own_trips.is_empty() {
     <div class="empty">
       <Icon name={icons.compass}/>
       <h2>"Where would you like to sail?"</h2>
@@ -27,7 +23,7 @@ pub view MyTrips(own_trips: [ShownTrip]) {
     </div>
   }
   <ul class="cards">
-    for trip in own_trips { <TripCard trip={trip}/> }
+    for trip in @own_trips { <TripCard trip={trip}/> }
   </ul>
 }
 

@@ -36,7 +36,7 @@ view ProposeScreen(
         id = await Server.proposals.propose(outbound_id, homeward_id, value)
         router.replace("/pairings/{id}")
       }
-      on.cancel={router.return_to("/")}
+      on.cancel={router.return_to("/desk")}
     />
     <aside class="card stack">
       <ThereAndBack route={@route}/>

@@ -2,12 +2,11 @@
 import icons { Icon }
 import widgets/dialog
 import ../../share/dates
-import ../../share/fees { euros }
-import ../../src/offers { ShownOffer }
+import ../../src/offers
 import ../../src/trips { ShownTrip }
 import ./chart { Chart }
 import ./layout { Shell }
-import ./offer_card { EndedOffer, OfferCard }
+import ./trip_outlook { BrokerOutlook, PartyOutlook }
 import ./trip_parts { TripBadge, party_and_length }
 
 view TripScreen(id: Text) at "/trips/{id}" in Shell {
@@ -25,7 +24,11 @@ view TripScreen(id: Text) at "/trips/{id}" in Shell {
   </header>
   <div class="with-aside">
     <div class="stack">
-      if @trip.is_own { <ForParty trip={@trip} offer={@offer}/> }
+      if @trip.is_own {
+        <PartyOutlook trip={@trip} offer={@offer}/>
+      } else {
+        <BrokerOutlook trip={@trip} offer={@offer}/>
+      }
     </div>
     <TripFacts trip={@trip}/>
   </div>
@@ -56,32 +59,6 @@ view WithdrawButton(trip: ShownTrip) {
   >
     "Withdraw"
   </button>
-}
-
-view ForParty(trip: ShownTrip, offer: ShownOffer?) {
-  if offer is some(current) and trip.sailing is not none {
-    <OfferCard offer={current}/>
-  } else {
-    if offer is some(ended) { <EndedOffer offer={ended}/> }
-    <Outlook trip={trip}/>
-  }
-}
-
-view Outlook(trip: ShownTrip) {
-  <div class="card empty">
-    <Icon name={icons.binoculars}/>
-    match trip.status {
-      :withdrawn => <h2>"This trip has been withdrawn"</h2>
-      :expired => {
-        <h2>"Every start date has passed"</h2>
-        <p>"With a later one, this trip can be matched again."</p>
-      }
-      else => {
-        <h2>"Looking for a party sailing {trip.details.plan.route.reversed().label()}"</h2>
-        <p>"A pairing would save the {euros(trip.fee)} return fee."</p>
-      }
-    }
-  </div>
 }
 
 view TripFacts(trip: ShownTrip) {
