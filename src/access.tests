@@ -49,6 +49,7 @@ fn set_up_users(name: Str) -> Customer {
     staff_only: [
       "/_calls/people/*", "/_calls/desk/*", "/_calls/fleet/*", "/_calls/matches/list",
       "/_calls/pairings/*", "/_calls/proposals/*", "/_calls/tariff/update",
+      "/_calls/trips/everyones",
     ],
     refused: [(signed_out, "/_calls/account/my_name"), (clerk, only_for_admins)],
     leavers: [(leaver, admin.new_call(Server.people.set_disabled(leaver_id, true)))],

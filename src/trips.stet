@@ -3,7 +3,7 @@ import calls
 import calls { Edit }
 import time
 import time { Date }
-import server/backend { Now, Tx, User }
+import server/backend { Now, Staff, Tx, User }
 import server/private_rows { Private }
 import ../share/dates
 import ../share/plans { Party, Plan, max_days_ahead }
@@ -17,6 +17,8 @@ import ./state { Contact, State, Trip }
 
 // Anyone can join, so this keeps one account from flooding the brokers' desk.
 const max_open_trips = 10
+
+const max_listed = 2_000
 
 // What a party fills in.
 pub data Details { party: Party, plan: Plan }
@@ -40,11 +42,16 @@ export query mine(user: User, db: State, now: Now) -> List<ShownTrip> {
   ids.reversed().map(id => shown(db, user, id, today(now)))
 }
 
+export query everyones(staff: Staff, db: State, now: Now) -> List<ShownTrip> {
+  ids = db.trips.all().reversed().limit(max_listed).keys()
+  ids.map(id => shown(db, User.of_staff(staff), id, today(now)))
+}
+
 export query one(user: User, db: State, now: Now, id: Text) -> ShownTrip {
   shown(db, user, id, today(now))
 }
 
-pub fn shown(db: State, user: User, id: Str, day: Date) -> ShownTrip {
+fn shown(db: State, user: User, id: Str, day: Date) -> ShownTrip {
   (trip, contact) = (access.trip(db, user, id, :see), access.contact(db, user, id))
   alone = ShownTrip {
     id,

@@ -6,6 +6,7 @@ import ../share/passages { Route }
 import ../share/plans { HeadCount, Nights, PartyName }
 import ../share/ports { Port }
 import ./account { joined, signed_in }
+import ./cast { Cast }
 import ./main { play }
 
 pub fn trip_of(
@@ -128,5 +129,28 @@ test "a party plans a trip, changes its dates and withdraws it" with scenarios, 
     tab.click("Withdraw")
     tab.click("Withdraw it")
     expect tab.is_visible("This trip has been withdrawn") and not tab.is_visible("Edit")
+  })
+}
+
+test "a broker reads every party's trips, newest first" with scenarios, test_tabs {
+  play(() => {
+    cast = Cast()
+    _ = cast.propose()
+    cast.accept(:outbound)
+    _ = cast.bo.send(
+      Server.trips.add(
+        trip_of("Two Teachers", :kos, :rhodes, [june(9), june(2)], people: 2, nights: 5)
+      )
+    )
+    expect cast.broker.open_tab("/requests")
+        .texts(css("tbody td"))
+        .chunks(7)
+        .map(it => it.join(" | "))
+      == [
+        "Two Teachers | Kos | Rhodes | 2 | 5 | 2 dates, 2 Jun – 9 Jun 2027 | Looking",
+        "Cork Sailing Club | Mykonos | Athens | 6 | 7 | 14 Jun – 21 Jun 2027 | Offer to answer",
+        "The Lindqvists | Athens | Mykonos | 4 | 7 | 5 Jun – 12 Jun 2027 | Accepted",
+      ]
+    expect cast.ann.send(Server.trips.everyones()) fails e and e.kind is :forbidden
   })
 }

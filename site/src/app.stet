@@ -12,6 +12,7 @@ import ./pairing_screen
 import ./pairings_screen
 import ./people_screen
 import ./propose_screen
+import ./requests_screen
 import ./reset_screens
 import ./trip_form_screens
 import ./trip_screen

@@ -42,6 +42,7 @@ pub view Shell(children: view()) in Layout {
       <nav>
         if @is_broker {
           <NavLink section="desk" icon={icons.compass} label="Desk"/>
+          <NavLink section="requests" icon={icons.inbox} label="Requests"/>
           <NavLink section="pairings" icon={icons.handshake} label="Pairings"/>
           <NavLink section="fleet" icon={icons.anchor} label="Fleet"/>
         } else {
@@ -69,7 +70,10 @@ view AccountMenu(name: Str, is_broker: Bool) {
       <span class="wide-only">{name}</span>
     }
     <menus.MenuLink href="/account">"Your account"</menus.MenuLink>
-    if is_broker { <menus.MenuLink href="/people">"People"</menus.MenuLink> }
+    if is_broker {
+      <menus.MenuLink href="/trips">"Your own trips"</menus.MenuLink>
+      <menus.MenuLink href="/people">"People"</menus.MenuLink>
+    }
     <menus.MenuItem on.click={Server.sign_out("/")}>"Sign out"</menus.MenuItem>
   </menus.Menu>
 }

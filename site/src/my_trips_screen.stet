@@ -1,11 +1,10 @@
 // A sailor's own trips.
 import icons { Icon }
-import ../../share/dates
 import ../../share/fees { euros }
 import ../../src/trips { ShownTrip }
 import ./chart { Chart }
 import ./layout { Shell }
-import ./trip_parts { TripBadge, party_and_length, start_range }
+import ./trip_parts { TripBadge, dates_of, party_and_length }
 
 view MyTripsScreen() at "/trips" in Shell {
   live own_trips = await Server.trips.mine()
@@ -38,7 +37,7 @@ view TripCard(trip: ShownTrip) {
     </div>
     <div class="muted">
       <p>{party_and_length(plan)}</p>
-      <p>{trip.sailing.map(it => dates.span(it.start, it.end())) else start_range(plan.starts)}</p>
+      <p>{dates_of(trip)}</p>
     </div>
     match trip.status {
       :looking => <p>"A pairing would save you {euros(trip.fee)}."</p>

@@ -1,8 +1,8 @@
 // The pieces that describe a trip, on any screen.
-import time { Date }
 import ../../share/dates
 import ../../share/plans { Plan }
 import ../../share/statuses { TripStatus }
+import ../../src/trips { ShownTrip }
 
 pub view TripBadge(status: TripStatus) { <span class="badge {status.tone}">{status.label}</span> }
 
@@ -12,8 +12,10 @@ pub fn length(nights: Int) -> Text { nights.with_noun("night", "nights") }
 
 pub fn party_and_length(plan: Plan) -> Text { "{head_count(plan.people)} · {length(plan.nights)}" }
 
-// The dates are in order.
-pub fn start_range(starts: [Date]) -> Text {
+// The days aboard if the trip is in a pairing, and otherwise the days that it could start on.
+pub fn dates_of(trip: ShownTrip) -> Text {
+  if trip.sailing is some(sailing) { return dates.span(sailing.start, sailing.end()) }
+  starts = trip.details.plan.starts
   (some(first), some(last)) = (starts.first(), starts.last()) else return ""
   if first == last { return dates.long(first) }
   "{starts.size} dates, {dates.span(first, last)}"
