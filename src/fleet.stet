@@ -1,17 +1,36 @@
 // The yachts, which only brokers see and keep.
 import calls
 import calls { Edit }
+import time { Date }
 import unicode
 import server/backend { Now, Staff, Tx }
+import ../share/schedules { Schedule }
+import ../share/statuses { PairingStatus }
 import ../share/yachts { Yacht }
 import ./greek_time { today }
 import ./holds
 import ./state { State }
 
-pub data ListedYacht { key id: Text, yacht: Yacht }
+pub data Booking { key pairing_id: Text, schedule: Schedule, status: PairingStatus }
+pub data ListedYacht { key id: Text, yacht: Yacht, bookings: List<Booking> }
 
-export query list(_: Staff, db: State) -> List<ListedYacht> {
-  db.yachts.all().map(row => ListedYacht { id: row.key(), yacht: row.value() })
+export query list(_: Staff, db: State, now: Now) -> List<ListedYacht> {
+  db.yachts.all().map(row => ListedYacht {
+    id: row.key(),
+    yacht: row.value(),
+    bookings: coming_bookings(db, row.key(), today(now)),
+  })
+}
+
+fn coming_bookings(db: State, yacht_id: Str, day: Date) -> List<Booking> {
+  holds.on_yacht(db, yacht_id)
+    .map(((pairing_id, held)) => Booking {
+      pairing_id,
+      schedule: held.offer.schedule,
+      status: held.status(day),
+    })
+    .filter(it => not it.schedule.is_over(day))
+    .sorted_by(it => it.schedule.outbound.start)
 }
 
 // allow(mass-assignment): A broker sets every field of a yacht.

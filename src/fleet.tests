@@ -3,6 +3,7 @@ import server/scenarios
 import ../share/ports { Port }
 import ../share/yachts { Berths, YachtName }
 import ./account { joined, signed_in }
+import ./cast { Cast }
 import ./main { play }
 
 pub fn yacht(name: YachtName, berths: Berths, home: Port) -> Yacht {
@@ -44,12 +45,24 @@ test "a broker adds a yacht, corrects it and lays it up" with scenarios, test_ta
     expect tab.is_visible("Enter from 1 to 12 berths.")
     tab.type("Number of berths", "6")
     tab.click("Add to the fleet")
-    expect tab.texts(css("tbody td")) == ["Kyma", "Dufour 390", "Paros", "6", ""]
+    expect tab.texts(css("tbody td")) == ["Kyma", "Dufour 390", "Paros", "6", "Free", ""]
 
     tab.click("Edit Kyma")
     tab.type("Number of berths", "8")
     tab.click("Laid up, and not to be offered")
     tab.click("Save")
-    expect tab.texts(css("tbody td")) == ["Kyma Laid up", "Dufour 390", "Paros", "8", ""]
+    expect tab.texts(css("tbody td")) == ["Kyma Laid up", "Dufour 390", "Paros", "8", "Free", ""]
+  })
+}
+
+test "the fleet shows the dates that each yacht is held for" with scenarios, test_tabs {
+  play(() => {
+    cast = Cast()
+    _ = cast.propose()
+    tab = cast.broker.open_tab("/fleet")
+    expect tab.texts(css("tbody .chips")) == ["Free", "Proposed: 5 Jun – 21 Jun 2027"]
+    cast.decline(:outbound)
+    tab.reload()
+    expect tab.texts(css("tbody .chips")) == ["Free", "Free"]
   })
 }

@@ -2,7 +2,8 @@
 import fields
 import icons { Icon }
 import extra/data_table
-import ../../src/fleet { ListedYacht }
+import ../../share/dates
+import ../../src/fleet { Booking, ListedYacht }
 import ../../src/tariff
 import ./layout { Shell }
 import ./tariff_form { TariffForm }
@@ -60,6 +61,7 @@ view YachtTable(yachts: [ListedYacht], on.open: Text) {
     data_table.column("model", "Model"),
     data_table.column("home", "Home port"),
     data_table.column("berths", "Berths"),
+    data_table.column("bookings", "Held for", cell_class: "wrap", has_data: false),
     data_table.actions_column("Edit"),
   ]
   live rows = yachts.map(it => YachtRow(it))
@@ -76,6 +78,7 @@ view YachtTable(yachts: [ListedYacht], on.open: Text) {
           <strong>{row.name}</strong>
           if row.is_laid_up { " " <span class="badge">"Laid up"</span> }
         }
+        "bookings" => <Bookings held={yachts.first_where(it => it.id == row.id)?.bookings else []}/>
         "actions" => {
           <button class="ghost icon small" aria-label="Edit {row.name}" on.click={on.open(row.id)}>
             <Icon name={icons.pencil}/>
@@ -85,4 +88,16 @@ view YachtTable(yachts: [ListedYacht], on.open: Text) {
       }
     }
   </data_table.DataTable>
+}
+
+view Bookings(held: List<Booking>) {
+  <div class="chips">
+    if held.is_empty() { <span class="muted">"Free"</span> }
+    for booking in held {
+      days = dates.span(booking.schedule.outbound.start, booking.schedule.homeward.end())
+      <a class="badge {booking.status.tone}" href="/pairings/{booking.pairing_id}">
+        "{booking.status.label}: {days}"
+      </a>
+    }
+  </div>
 }
