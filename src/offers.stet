@@ -9,6 +9,7 @@ import ../share/statuses { Answer, PairingStatus }
 import ./access
 import ./greek_time { today }
 import ./pairing { Pairing }
+import ./party_mail
 import ./state { State }
 
 // All that a party's answer depends on. `route` is the way out, whichever side the party is on.
@@ -68,6 +69,7 @@ export mutation accept(user: User, edit db: State, edit tx: Tx, seen: Seen<Terms
   if answered.answer(seen.value.side) is :accepted { return }
   answered.accept(seen.value.side, tx.now)
   db.pairings.put(seen.value.pairing_id, answered)
+  if answered.is_firm() { party_mail.tell_both(edit tx, answered.pair, :firm) }
 }
 
 export mutation decline(user: User, edit db: State, edit tx: Tx, seen: Seen<Terms>, reason: Note) {
@@ -78,6 +80,7 @@ export mutation decline(user: User, edit db: State, edit tx: Tx, seen: Seen<Term
 
   answered.end(:declined(seen.value.side, reason), tx.now)
   db.pairings.put(seen.value.pairing_id, answered)
+  party_mail.tell(edit tx, answered.pair, seen.value.side.other(), :declined)
 }
 
 fn pairing_to_answer(db: State, user: User, seen: Seen<Terms>) -> Pairing {

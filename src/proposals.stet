@@ -13,6 +13,7 @@ import ./holds
 import ./market
 import ./matching
 import ./pairing { Leg, Offer, Pair, Pairing }
+import ./party_mail
 import ./state { State, Trip }
 
 pub data FreeYacht { key id: Text, yacht: Yacht }
@@ -58,6 +59,7 @@ export mutation propose(
   (id, proposed) = (tx.new_id(), Pairing(pair, offer, tx.now))
   check_offer(db, id, proposed, today(tx.now))
   db.pairings.insert(id, proposed)
+  party_mail.tell_both(edit tx, pair, :offered)
   id
 }
 
@@ -78,6 +80,7 @@ export mutation change(_: Staff, edit db: State, edit tx: Tx, seen: Seen<Standin
   changed.change_offer(offer, tx.now)
   check_offer(db, id, changed, today(tx.now))
   db.pairings.put(id, changed)
+  party_mail.tell_both(edit tx, changed.pair, :changed)
 }
 
 export mutation call_off(
@@ -90,6 +93,7 @@ export mutation call_off(
   var ended = pairing_to_change(db, seen, today(tx.now))
   ended.end(:called_off(reason), tx.now)
   db.pairings.put(seen.value.id, ended)
+  party_mail.tell_both(edit tx, ended.pair, :called_off)
 }
 
 fn pairing_to_change(db: State, seen: Seen<Standing>, day: Date) -> Pairing {

@@ -8,6 +8,7 @@ import ./fleet
 import ./matches
 import ./offers
 import ./pairings
+import ./party_mail
 import ./people
 import ./proposals
 import ./reset
@@ -38,6 +39,7 @@ pub fn add(edit router: backend.Router) {
   backend.add_sign_out(edit router, database)
   router.background(() => account_mail.send_codes(database))
   router.background(() => account_mail.send_links(database))
+  router.background(() => party_mail.send_letters())
 }
 
 // Says who sent each request.

@@ -1,0 +1,73 @@
+// Tells a party by email when there's news of its trip. A mail may come late or out of order, so it
+// only says what happened, and links to the trip for the terms.
+import error
+import json { Json }
+import smtp
+import server/jobs
+import server/mail
+import server/saved_state { Tx }
+import ../share/schedules { Side }
+import ./mail_settings
+import ./mail_settings { Mailer }
+import ./pairing { Pair }
+import ./state { database }
+
+pub table News | headline: Str {
+  offered      | "You have an offer"
+  changed      | "Your offer has changed, so please answer again"
+  firm         | "Your pairing is firm"
+  declined     | "The other party has declined"
+  called_off   | "Your pairing has been called off"
+}
+
+data Letter { account_id: Text, trip_id: Text, subject: Text }
+
+Letter is Json { is_saved = true }
+
+data Letters {}
+
+Letters is jobs.Queue {
+  name = "letters"
+  Value = Letter
+}
+
+// The letter is queued in the change that it's about, so neither is saved without the other.
+pub fn tell(edit tx: Tx, pair: Pair, side: Side, news: News) {
+  (leg, route) = (pair.leg(side), pair.route_of(side))
+  subject: Text = "{news.headline}: {route.from.label} to {route.to.label}"
+  Letters {}.add(edit tx, leg.owner_id, Letter {
+    account_id: leg.owner_id,
+    trip_id: leg.trip_id,
+    subject,
+  })
+}
+
+pub fn tell_both(edit tx: Tx, pair: Pair, news: News) {
+  tell(edit tx, pair, :outbound, news)
+  tell(edit tx, pair, :homeward, news)
+}
+
+// Sends the letters until the server stops. account_mail logs what's wrong with the settings.
+pub fn send_letters() {
+  mailer = mail_settings.mailer() catch _ { return }
+  site_url = mail_settings.site_url() catch _ { return }
+  Letters {}.run_calls(database, :one_peer, job => send(mailer, site_url, job))
+}
+
+// If this fails, it's called again later.
+fn send(mailer: Mailer, site_url: Href, job: jobs.Job<Letter>) {
+  letter = job.value
+  member = database.members().get(letter.account_id) else return
+  if member.disabled { return }
+  address =
+    smtp.Address.parse_international(member.name) else fail jobs.give_up(error.other("bad address"))
+  link: Href = "{site_url}/trips/{letter.trip_id}"
+  message = smtp.Mail {
+    sender: smtp.Mailbox { name: "Sail It Back", address: mailer.sender },
+    to: [smtp.Mailbox { name: "", address }],
+    subject: letter.subject,
+    text: "{letter.subject}.\n\nSee where your trip stands now:\n{link}\n",
+  }
+
+  jobs.require_sent(mail.try_send_smtp(mailer.relay, job.idempotency_key, message))
+}
