@@ -18,6 +18,10 @@
 .spread { display: flex; flex-wrap: wrap; justify-content: space-between; align-items: center; gap: 0.25rem 1rem }
 .cards { display: grid; grid-template-columns: repeat(auto-fill, minmax(min(20rem, 100%), 1fr)); gap: 1.25rem; padding: 0; list-style: none }
 .chips { display: flex; flex-wrap: wrap; gap: 0.375rem; padding: 0; list-style: none }
+.spread > *, .cards p, .stack > .alert, .alert p { max-width: none; margin: 0 }
+.stats { margin-bottom: 1.25rem }
+.stack > :is(h2, h3) + .list { margin-top: -0.75rem }
+.list small { white-space: normal }
 .chips li, .cards li { margin: 0 }
 
 /* Cards */
@@ -27,6 +31,7 @@
 .covers-card { color: inherit; text-decoration: none }
 .covers-card::after { content: ""; position: absolute; inset: 0 }
 h1 .badge { font-family: var(--font-sans); letter-spacing: normal; vertical-align: middle }
+a.badge { text-decoration: none }
 .facts { display: block }
 .facts dt { color: var(--muted-foreground); font-size: 0.8125rem }
 .facts dd { margin: 0.125rem 0 0.75rem }

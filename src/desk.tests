@@ -26,8 +26,8 @@ test "the desk follows a match to a firm pairing, and back" with scenarios, test
       == ["€0", "0 firm pairings", "€0", "0 proposals", "2", "1 match"]
     expect tab.texts(css(".match h3, .match p, .parties a, .parties small")) == [
       "Athens ⇄ Mykonos", "Saves €1,484",
-      "The Lindqvists", "4 people · 5 Jun – 12 Jun 2027",
-      "Cork Sailing Club", "6 people · 14 Jun – 21 Jun 2027",
+      "The Lindqvists", "4 people", "5 Jun – 12 Jun 2027",
+      "Cork Sailing Club", "6 people", "14 Jun – 21 Jun 2027",
       "Kyma · Bavaria 46 · 6 berths",
     ]
     expect tab.attribute(css(".chart"), "aria-label") == "Chart: Athens → Mykonos, Mykonos → Athens"

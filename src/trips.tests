@@ -122,8 +122,11 @@ test "a party plans a trip, changes its dates and withdraws it" with scenarios, 
     tab.click("Save")
     expect tab.texts(css("dd .badge")) == ["Sun 2 May 2027", "Sat 5 Jun 2027"]
     tab.visit("/")
-    expect tab.texts(css(".cards p"))
-      == ["5 people · 7 nights", "2 dates, 2 May – 5 Jun 2027", "A pairing would save you €742."]
+    expect tab.texts(css(".cards p")) == [
+      "5 people · 7 nights",
+      "2 start dates, 2 May – 5 Jun 2027",
+      "A pairing would save you €742.",
+    ]
 
     tab.click("Athens → Mykonos")
     tab.click("Withdraw")
@@ -147,7 +150,7 @@ test "a broker reads every party's trips, newest first" with scenarios, test_tab
         .chunks(7)
         .map(it => it.join(" | "))
       == [
-        "Two Teachers | Kos | Rhodes | 2 | 5 | 2 dates, 2 Jun – 9 Jun 2027 | Looking",
+        "Two Teachers | Kos | Rhodes | 2 | 5 | 2 start dates, 2 Jun – 9 Jun 2027 | Looking",
         "Cork Sailing Club | Mykonos | Athens | 6 | 7 | 14 Jun – 21 Jun 2027 | Offer to answer",
         "The Lindqvists | Athens | Mykonos | 4 | 7 | 5 Jun – 12 Jun 2027 | Accepted",
       ]

@@ -1,16 +1,14 @@
 // A sea chart with routes on it.
 import ../../share/passages { Position, Route }
 import ../../share/ports { Port }
-import ./chart_geometry { Point, course, frame_around }
+import ./chart_geometry { Point, course, frame_around, place_names }
 
 // `homeward` routes are drawn in a second color.
 pub view Chart(routes: [Route], homeward: [Route] = []) {
   live all_routes = routes + homeward
   live frame = frame_around(@all_routes)
   live ends = Port.all.filter(it => @all_routes.any(route => route.from == it or route.to == it))
-
-  // Marks keep their size on the screen however much sea is shown.
-  live unit = @frame.width / 100.0
+  live unit = @frame.unit()
 
   <svg
     class="chart"
@@ -25,11 +23,16 @@ pub view Chart(routes: [Route], homeward: [Route] = []) {
     </g>
     for harbor in @ends {
       point = Point(Position(harbor))
-      is_north = point.y <= @frame.top + @frame.height / 2.0
-      label_y = point.y + @unit * (if is_north { -2.6 } else { 5.0 })
       <circle cx="{point.x}" cy="{point.y}" r="{@unit * 1.2}" stroke-width="{@unit * 0.6}"/>
-      <text x="{point.x}" y="{label_y}" font-size="{@unit * 3.6}" stroke-width="{@unit * 0.8}">
-        {harbor.label}
+    }
+    for name in place_names(@ends, @frame) key name.text {
+      <text
+        x="{name.middle.x}"
+        y="{name.middle.y}"
+        font-size="{@unit * 3.6}"
+        stroke-width="{@unit * 0.8}"
+      >
+        {name.text}
       </text>
     }
   </svg>

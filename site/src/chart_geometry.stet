@@ -1,5 +1,6 @@
 // Where things go on the chart. The units are those of public/coast.svg.
 import ../../share/passages { Position, Route }
+import ../../share/ports { Port }
 
 pub data Point { x: F64, y: F64 }
 
@@ -14,6 +15,9 @@ pub data Frame { left: F64, top: F64, width: F64, height: F64 }
 
 const frame_shape = 1.6
 const all_of_greece = Frame { left: 20.0, top: 80.0, width: 768.0, height: 480.0 }
+
+// Marks are measured in this, so that they keep their size on the screen however much sea is shown.
+pub fn Frame.unit(self) -> F64 { @width / 100.0 }
 
 // Leaves room around the routes for their ports' names.
 pub fn frame_around(routes: [Route]) -> Frame {
@@ -42,6 +46,43 @@ pub fn course(route: Route) -> Text {
   }
 
   path
+}
+
+// Something on the chart that a name mustn't cover. A port's dot is one with no text.
+pub data Mark { text: Text, middle: Point, width: F64, height: F64 }
+
+fn Mark.overlaps(self, other: Mark) -> Bool {
+  2.0 * (@middle.x - other.middle.x).abs() < @width + other.width
+    and 2.0 * (@middle.y - other.middle.y).abs() < @height + other.height
+}
+
+// Puts each name on the first side of its port that has room, and leaves it out if none has.
+pub fn place_names(harbors: [Port], frame: Frame) -> List<Mark> {
+  dot = 2.4 * frame.unit()
+  var marks =
+    harbors.map(it => Mark { text: "", middle: Point(Position(it)), width: dot, height: dot })
+  for harbor in harbors {
+    clear = places_for(harbor, frame).filter(it => not marks.any(mark => mark.overlaps(it)))
+    if clear.first() is some(name) { marks.push(name) }
+  }
+
+  marks.filter(it => not it.text.is_empty())
+}
+
+// The side away from the chart's middle is first, since routes seldom leave that way.
+fn places_for(harbor: Port, frame: Frame) -> List<Mark> {
+  (at, unit) = (Point(Position(harbor)), frame.unit())
+  (width, height) = (2.1 * unit * F64(harbor.label.size), 4.0 * unit)
+  outward = if at.y <= frame.top + frame.height / 2.0 { -height } else { height }
+  aside = width / 2.0 + 2.0 * unit
+  [(0.0, outward), (0.0, -outward), (aside, 0.0), (-aside, 0.0)].map(((right, down)) => {
+    Mark { text: harbor.label, middle: Point { x: at.x + right, y: at.y + down }, width, height }
+  })
+}
+
+test "both ports of a route are named" {
+  route = Route { from: each(Port.all), to: each(Port.all) }
+  expect place_names([route.from, route.to], frame_around([route])).size == 2
 }
 
 expect course(Route { from: :athens, to: :mykonos }) == "M 371.3 309.0 Q 429.0 349.4 499.3 354.0"

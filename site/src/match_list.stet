@@ -66,7 +66,8 @@ view MatchCard(found: Match, yacht: Yacht, schedule: Schedule) {
 
 view Crew(party: Applicant, sailing: Sailing) {
   <a href="/trips/{party.trip_id}">{party.name}</a>
-  <small>"{head_count(party.plan.people)} · {dates.span(sailing.start, sailing.end())}"</small>
+  <small>"{head_count(party.plan.people)}"</small>
+  <small>"{dates.span(sailing.start, sailing.end())}"</small>
 }
 
 view NearMiss(found: Match) {

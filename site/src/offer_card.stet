@@ -10,7 +10,7 @@ import ./reason_dialog { ReasonDialog }
 pub view OfferCard(offer: ShownOffer) {
   live terms = offer.terms
 
-  <article class="card stack offer">
+  <article class="card stack">
     <div class="spread">
       <hgroup>
         <h2>"Aboard {@terms.yacht}"</h2>

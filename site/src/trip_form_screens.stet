@@ -2,6 +2,7 @@
 import editing { Draft }
 import router
 import time { Date }
+import ../../share/dates
 import ../../share/fees { Tariff, euros }
 import ../../share/passages { Route }
 import ../../src/tariff
@@ -45,6 +46,11 @@ view EditTripScreen(id: Text) at "/trips/{id}/edit" in Shell {
 
   <title>"Edit your trip"</title>
   <h1>"Edit your trip"</h1>
+  if @trip.sailing is some(sailing) {
+    <p class="alert">
+      "This trip is in a pairing, so its ports, head count and length have to stay, and so does {dates.long(sailing.start)}. You can add other dates for the broker to offer."
+    </p>
+  }
   <div class="with-aside">
     <form
       edits={edit @draft}

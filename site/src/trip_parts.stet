@@ -17,6 +17,6 @@ pub fn dates_of(trip: ShownTrip) -> Text {
   if trip.sailing is some(sailing) { return dates.span(sailing.start, sailing.end()) }
   starts = trip.details.plan.starts
   (some(first), some(last)) = (starts.first(), starts.last()) else return ""
-  if first == last { return dates.long(first) }
-  "{starts.size} dates, {dates.span(first, last)}"
+  if first == last { return "Starts {dates.long(first)}" }
+  "{starts.size} start dates, {dates.span(first, last)}"
 }
