@@ -5,6 +5,14 @@ import ./pairing { Offer, Pairing }
 import ./state { State }
 
 pub fn on_trip(db: State, trip_id: Str) -> (Text, Pairing)? {
+  claim if result is none {
+    every id: Text {
+      if db.pairings.row(id) is some(other) and other.is_live() {
+        other.pair.outbound.trip_id != trip_id and other.pair.homeward.trip_id != trip_id
+      }
+    }
+  }
+
   db.pairings.find(it => it.held_trip, trip_id)
 }
 
@@ -12,8 +20,20 @@ pub fn on_yacht(db: State, yacht_id: Str) -> List<(Text, Pairing)> {
   db.pairings.all_with_key(it => it.held_yacht, yacht_id).to_list()
 }
 
+spec fn holds_yacht(saved: Pairing, yacht_id: Str) -> Bool {
+  saved.ending is none and saved.offer.yacht_id == yacht_id
+}
+
 // Whether no pairing but `pairing_id` needs the offer's yacht on its dates.
 pub fn is_free(db: State, offer: Offer, pairing_id: Str) -> Bool {
+  claim result == every id: Text {
+    if id != pairing_id
+        and db.pairings.row(id) is some(other)
+        and holds_yacht(other, offer.yacht_id) {
+      not other.offer.schedule.clashes_with(offer.schedule)
+    }
+  }
+
   on_yacht(db, offer.yacht_id).all(((id, other)) => {
     id == pairing_id or not other.offer.schedule.clashes_with(offer.schedule)
   })
@@ -21,6 +41,12 @@ pub fn is_free(db: State, offer: Offer, pairing_id: Str) -> Bool {
 
 // Whether a yacht like this would do for each of its pairings that isn't over.
 pub fn would_suit(db: State, yacht_id: Str, yacht: Yacht, today: Date) -> Bool {
+  claim result == every id: Text {
+    if db.pairings.row(id) is some(other) and holds_yacht(other, yacht_id) {
+      other.offer.schedule.is_over(today) or other.pair.can_sail(yacht)
+    }
+  }
+
   on_yacht(db, yacht_id)
     .all(((_, held)) => held.offer.schedule.is_over(today) or held.pair.can_sail(yacht))
 }

@@ -19,7 +19,16 @@ pub fn new_offers_are_unanswered(before: State, after: State) -> Bool {
 }
 
 pub fn answers_are_by(before: State, after: State, user_id: Str) -> Bool {
-  after.pairings.all_changes(before.pairings, (_, was, changed) => {
+  names_the_owners = after.pairings.all_new_values(
+    before.pairings,
+    it => it.pair,
+    pair => {
+      after.trips.get(pair.outbound.trip_id)?.owner_id == pair.outbound.owner_id
+        and after.trips.get(pair.homeward.trip_id)?.owner_id == pair.homeward.owner_id
+    },
+  )
+
+  names_the_owners and after.pairings.all_changes(before.pairings, (_, was, changed) => {
     now = changed else return true
     answer_is_by(was, now, :outbound, user_id) and answer_is_by(was, now, :homeward, user_id)
   })
@@ -77,9 +86,8 @@ pub fn plans_are_followed(before: State, after: State) -> Bool {
 }
 
 fn follows_trip(db: State, held: Pairing, side: Side) -> Bool {
-  leg = held.pair.leg(side)
-  trip = db.trips.get(leg.trip_id) else return false
-  trip.owner_id == leg.owner_id and not trip.is_withdrawn and held.follows(side, trip.plan)
+  trip = db.trips.get(held.pair.leg(side).trip_id) else return false
+  not trip.is_withdrawn and held.follows(side, trip.plan)
 }
 
 pub fn yachts_are_free(before: State, after: State) -> Bool {

@@ -53,6 +53,7 @@ test "nobody answers for another party" {
   (rule, other) = ("nobody answers for another party", each("bo", "broker"))
   expect broken_by(proposed(), "ann", it => it.accept(:outbound, now)) is none
   expect broken_by(proposed(), "ann", it => it.accept(:homeward, now)) == rule
+  expect broken_by(proposed(), "broker", it => { it.pair.outbound.owner_id = "broker" }) == rule
   expect broken_by(proposed(), other, it => it.accept(:outbound, now)) == rule
   expect broken_by(proposed(), other, it => it.end(:declined(:outbound, ""), now)) == rule
   expect broken_by(with_answers([:outbound]), other, it => { it.outbound_accepted = none }) == rule
