@@ -1,23 +1,34 @@
+import calls { Edit, Seen }
 import server/access_test { Customer }
-import server/scenarios { anonymous }
+import server/scenarios { TestClient, anonymous }
 import server/two_worlds
+import ../share/dates { june }
+import ../share/plans { Party }
+import ../share/schedules { weeks_from }
 import ./account { joined, signed_in }
+import ./cast { Cast, anns_trip }
+import ./fleet { yacht }
 import ./main { play }
+import ./offers
+import ./pairing { Offer }
 import ./people { invited }
+import ./proposals
+import ./trips { Details, trip_of }
 
-// This fails if a user can see or change what's another's, or use what's only for staff. It finds
+// This fails if a user can see or change what's another's, or use what's only for brokers. It finds
 // each export by itself. What the app is meant to share is listed here.
 test "each route keeps users apart" with scenarios {
-  set_time_limit(5m)
+  set_time_limit(10m)
   access_test.run(play, set_up_users, [
     :shared("/_calls/account/join"),
     :shared("/_calls/reset/*"),
+    :shared_reply("/_calls/matches/count_for"),
   ])
 }
 
-// The test above lets a `:shared` route send anything. This one plays a scene twice, changing only
-// a secret, and fails if any route then sends an outsider something different.
-test "only staff can tell what a member's email address is" with scenarios {
+// The tests from here on play a scene twice, changing only a secret, and fail if any route then
+// sends an outsider something different.
+test "only brokers can tell what a sailor's email address is" with scenarios {
   set_time_limit(5m)
   two_worlds.run(play, worlds => {
     (admin, (bo, _)) = (signed_in("admin"), invited("bo"))
@@ -30,28 +41,86 @@ test "only staff can tell what a member's email address is" with scenarios {
   })
 }
 
-// List what a lower role may use after `except`, so that a route that's added later is refused too.
+test "a party can't tell who it's paired with" with scenarios {
+  set_time_limit(5m)
+  two_worlds.run(play, worlds => {
+    cast = Cast()
+    _ = cast.make_firm()
+    _ = worlds.secretly_either(
+      owner: cast.ann,
+      outsiders: [cast.bo, anonymous()],
+      () => rename(cast, Party { name: "Larks", phone: "111", note: "Early risers" }),
+      () => rename(cast, Party { name: "Owls", phone: "222", note: "Late risers" }),
+    )
+  })
+}
+
+fn rename(cast: Cast, party: Party) -> scenarios.Reply {
+  cast.ann.post_call(Server.trips.update(cast.out, Edit.of(anns_trip(), Details {
+    ..anns_trip(),
+    party,
+  })))
+}
+
+test "a party can't tell why the other declined" with scenarios {
+  set_time_limit(5m)
+  two_worlds.run(play, worlds => {
+    cast = Cast()
+    _ = cast.propose()
+    seen = Seen.of(cast.offer(:outbound).terms)
+    _ = worlds.secretly_either(
+      owner: cast.broker,
+      outsiders: [cast.bo, anonymous()],
+      () => cast.ann.post_call(Server.offers.decline(seen, "Too dear")),
+      () => cast.ann.post_call(Server.offers.decline(seen, "Too small")),
+    )
+  })
+}
+
+const only_for_brokers: List<Text> = [
+  "/_calls/desk/*",
+  "/_calls/fleet/*",
+  "/_calls/matches/list",
+  "/_calls/pairings/*",
+  "/_calls/people/*",
+  "/_calls/proposals/*",
+  "/_calls/tariff/update",
+  "/_calls/trips/everyones",
+]
+
+// What a broker may use is listed after `except`, so that a route that's added later is refused
+// too.
 const only_for_admins = """
   /_calls/people/* except /_calls/people/list /_calls/people/invite /_calls/people/withdraw
   /_calls/people/set_disabled
   """
 
-// This is called for each of two users, on one server. If the test can't make an export work, it
-// prints a line to add here, and a release waits for that.
+// This is called for each of two users, on one server.
 fn set_up_users(name: Str) -> Customer {
-  (user, signed_out, admin) = (joined(name), joined("old-{name}"), signed_in("admin"))
-  expect signed_out.post("/_calls/sign_out", "").status() == 204
+  (user, partner, admin) = (joined(name), joined("old-{name}"), signed_in("admin"))
+  home = partner.send(Server.trips.add(trip_of("{name} home", :rhodes, :kos, [june(15)])))
+  expect partner.post("/_calls/sign_out", "").status() == 204
   ((clerk, _), (leaver, leaver_id)) =
     (invited("clerk-{name}", :broker), invited("left-{name}", :broker))
+  set_up_offers(name, user, admin, home)
   Customer {
     people: [user],
     staff: [copy admin, copy clerk],  // They may see every user's data.
-    staff_only: [
-      "/_calls/people/*", "/_calls/desk/*", "/_calls/fleet/*", "/_calls/matches/list",
-      "/_calls/pairings/*", "/_calls/proposals/*", "/_calls/tariff/update",
-      "/_calls/trips/everyones",
-    ],
-    refused: [(signed_out, "/_calls/account/my_name"), (clerk, only_for_admins)],
+    staff_only: only_for_brokers,
+    refused: [(partner, "/_calls/account/my_name"), (clerk, only_for_admins)],
     leavers: [(leaver, admin.new_call(Server.people.set_disabled(leaver_id, true)))],
   }
+}
+
+// The user accepts one offer and then declines it, and is left with another to answer.
+fn set_up_offers(name: Str, user: TestClient, broker: TestClient, home: Str) {
+  yacht_id = broker.send(Server.fleet.add(yacht("Lady {name}", 4, :kos)))
+  _ = user.send(Server.trips.add(trip_of("{name} alone", :kos, :samos, [june(25)])))
+  out = user.send(Server.trips.add(trip_of("{name} out", :kos, :rhodes, [june(5), june(6)])))
+  proposing = Server.proposals.propose(out, home, Offer { yacht_id, schedule: weeks_from(5, 15) })
+  _ = broker.send(proposing)
+  offer = user.send(Server.offers.latest(out)) else panic("it was just proposed")
+  user.send(Server.offers.accept(Seen.of(offer.terms)))
+  user.send(Server.offers.decline(Seen.of(offer.terms), "{name} can't come"))
+  _ = broker.send(proposing)
 }
