@@ -56,18 +56,41 @@ pub fn Schedule.clashes_with(self, other: Schedule) -> Bool {
 // Every way to follow one plan with the other. The shortest wait is first, and then the earliest.
 pub fn between(first: Plan, second: Plan, today: Date) -> List<Schedule> {
   var found = List<Schedule>()
-  for start in first.starts {
+  for wait in 0..=max_idle_days { found.append(with_wait(first, second, today, wait)) }
+
+  found
+}
+
+pub type Wait = Int where 0 <= it <= max_idle_days
+
+pub fn with_wait(first: Plan, second: Plan, today: Date, wait: Wait) -> List<Schedule> {
+  sailings_apart(first, second, today, wait)
+    .map(((outbound, homeward)) => Schedule { outbound, homeward })
+}
+
+// The sailings that leave just `idle` days, earliest first. This runs for every two opposite trips,
+// so it walks through both lists of dates only once.
+pub fn sailings_apart(
+  first: Plan,
+  second: Plan,
+  today: Date,
+  idle: Int,
+) -> List<(Sailing, Sailing)> {
+  next_starts = second.starts.sorted()
+  var found = List<(Sailing, Sailing)>(), next = 0
+  for start in first.starts.sorted() {
     if start < today { continue }
     outbound = Sailing { start, nights: first.nights }
-    for next_start in second.starts {
-      homeward = Sailing { start: next_start, nights: second.nights }
-      if 0 <= idle_days(outbound, homeward) <= max_idle_days {
-        found.push(Schedule { outbound, homeward })
-      }
+    while next < next_starts.size {
+      homeward = Sailing { start: next_starts[next], nights: second.nights }
+      gap = idle_days(outbound, homeward)
+      if gap > idle { break }
+      if gap == idle { found.push((outbound, homeward)) }
+      next += 1
     }
   }
 
-  found.sorted_by(it => (it.days_idle(), it.outbound.first_day()))
+  found
 }
 
 // ## What must never happen

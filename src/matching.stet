@@ -3,7 +3,7 @@ import time { Date }
 import ../share/passages { Route }
 import ../share/plans { Plan }
 import ../share/schedules
-import ../share/schedules { Sailing, Schedule, idle_days, max_idle_days }
+import ../share/schedules { Schedule, max_idle_days }
 import ../share/yachts { Yacht }
 import ./pairing { Offer }
 
@@ -45,17 +45,21 @@ fn are_opposite(first: Seeker, second: Seeker) -> Bool {
 // How well `second` would do to sail `first`'s yacht home, or none if it isn't even close.
 pub fn fit(first: Seeker, second: Seeker, boats: [Boat], today: Date) -> Fit? {
   if not are_opposite(first, second) { return none }
-  possible = schedules.between(first.plan, second.plan, today)
-  for schedule in possible {
-    if free_boats(first.plan, second.plan, boats, schedule).first() is some(boat) {
-      return :matches(Offer { yacht_id: boat.id, schedule })
+  has_yacht = boats.any(boat => suits(boat.yacht, first.plan, second.plan))
+  var best_dates: Schedule? = none
+  for wait in 0..=max_idle_days {
+    for schedule in schedules.with_wait(first.plan, second.plan, today, wait) {
+      if not has_yacht { return :needs_yacht(schedule) }
+      if free_boats(first.plan, second.plan, boats, schedule).first() is some(boat) {
+        return :matches(Offer { yacht_id: boat.id, schedule })
+      }
+
+      if best_dates is none { best_dates = schedule }
     }
   }
 
-  if possible.first() is some(schedule) { return :needs_yacht(schedule) }
-  if not boats.any(boat => suits(boat.yacht, first.plan, second.plan)) { return none }
-  days = try days_off(first.plan, second.plan, today)
-  if days <= max_days_off { :days_off(days) } else { none }
+  if best_dates is some(schedule) { return :needs_yacht(schedule) }
+  if has_yacht { :days_off(try days_off(first.plan, second.plan, today)) } else { none }
 }
 
 // The smallest is first, which leaves the large ones for large parties.
@@ -71,18 +75,13 @@ fn suits(yacht: Yacht, first: Plan, second: Plan) -> Bool {
   yacht.home == first.route.from and yacht.berths >= max(first.people, second.people)
 }
 
-// The fewest days by which one party would have to move its start.
+// The fewest days by which one party would have to move its start, if that's close enough.
 fn days_off(first: Plan, second: Plan, today: Date) -> Int? {
-  var fewest: Int? = none
-  for start in first.starts {
-    if start < today { continue }
-    outbound = Sailing { start, nights: first.nights }
-    for next_start in second.starts {
-      idle = idle_days(outbound, Sailing { start: next_start, nights: second.nights })
-      days = max(-idle, idle - max_idle_days)
-      fewest = min(days, fewest else days)
+  for days in 1..=max_days_off {
+    for idle in [-days, max_idle_days + days] {
+      if not schedules.sailings_apart(first, second, today, idle).is_empty() { return days }
     }
   }
 
-  fewest
+  none
 }

@@ -1,7 +1,7 @@
 import ../share/dates { june }
 import ../share/plans { HeadCount }
 import ../share/ports { Port }
-import ../share/schedules { weeks_from }
+import ../share/schedules { Sailing, weeks_from }
 import ../share/yachts { Berths }
 import ./fleet { yacht }
 import ./trips { trip_of }
