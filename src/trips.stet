@@ -123,6 +123,15 @@ export mutation withdraw(user: User, edit db: State, id: Text) {
   db.trips.put(id, Trip { ..trip, is_withdrawn: true })
 }
 
+// Someone whose account is disabled couldn't answer an offer, so their trips mustn't be matched.
+pub fn withdraw_unpaired(edit db: State, owner_id: Str) {
+  for id in db.trips.all_with_key(it => it.owner, owner_id).keys() {
+    if holds.on_trip(db, id) is none {
+      _ = db.trips.update(id, trip => { trip.is_withdrawn = true })
+    }
+  }
+}
+
 // Returns the plan with its dates in order. A date that was saved before may have passed since.
 fn checked_plan(plan: Plan, saved_starts: [Date], day: Date) -> Plan {
   var starts = List<Date>()

@@ -8,6 +8,7 @@ import ../share/ports { Port }
 import ./account { joined, signed_in }
 import ./cast { Cast }
 import ./main { play }
+import ./people { invited }
 
 pub fn trip_of(
   name: PartyName,
@@ -86,6 +87,17 @@ test "an account has at most ten trips to come" with scenarios {
     expect ann.send(adding) fails e and e.message.contains("Withdraw one first")
     ann.send(Server.trips.withdraw(ids[0]))
     _ = ann.send(adding)
+  })
+}
+
+test "disabling an account withdraws its trips that aren't in a pairing" with scenarios {
+  play(() => {
+    (cast, (cy, cy_id)) = (Cast(), invited("cy"))
+    ids = List.filled_by(2, _ => cy.send(Server.trips.add(to_mykonos([june(5)]))))
+    _ = Cast { ..cast, out: ids[0] }.propose()
+    cast.broker.send(Server.people.set_disabled(cy_id, true))
+    statuses = [ids[0], ids[1], cast.out].map(id => cast.broker.send(Server.trips.one(id)).status)
+    expect statuses == [:offered, :withdrawn, :looking]
   })
 }
 
