@@ -235,5 +235,9 @@ test "a party declines, and the other is told that but not why" with scenarios, 
     ann = cast.ann.open_tab("/trips/{cast.out}")
     expect ann.is_visible("The other party declined the offer of Kyma from Sat 5 Jun 2027.")
     expect not ann.screen().contains("catamaran") and not ann.is_visible("Accept these dates")
+
+    broker = cast.broker.open_tab("/trips/{cast.home}")
+    broker.click("last pairing")
+    expect broker.is_visible("“We'd like a catamaran.”")
   })
 }

@@ -26,6 +26,15 @@ pub view BrokerOutlook(trip: ShownTrip, offer: ShownOffer?) {
       <a class="button" href="/pairings/{current.terms.pairing_id}">"Open the pairing"</a>
     </div>
   } else if trip.status is :looking {
+    if offer is some(ended) {
+      <p class="alert">
+        <span>
+          "This trip's "
+          <a href="/pairings/{ended.terms.pairing_id}">"last pairing"</a>
+          " was {ended.status.label.lower_ascii()}."
+        </span>
+      </p>
+    }
     <MatchesFor trip_id={trip.id}/>
   } else {
     <Closed trip={trip}/>
