@@ -241,3 +241,19 @@ test "a party declines, and the other is told that but not why" with scenarios, 
     expect broker.is_visible("“We'd like a catamaran.”")
   })
 }
+
+test "a lapsed offer is flagged on the desk, and its party can only decline it"
+    with scenarios, test_tabs {
+  play(() => {
+    var cast = Cast()
+    _ = cast.propose()
+    cast = days_later(cast, days_until_june_6)
+    expect cast.broker.open_tab("/desk").texts(css(".unanswered .badge")) == ["Lapsed"]
+    ann = cast.ann.open_tab("/trips/{cast.out}")
+    expect ann.texts(css("h1 .badge")) == ["Offer lapsed"]
+      and not ann.is_visible("Accept these dates")
+    ann.click("Decline")
+    ann.click("Decline the offer")
+    expect ann.texts(css("h1 .badge")) == ["Looking"]
+  })
+}

@@ -169,3 +169,25 @@ test "a broker reads every party's trips, newest first" with scenarios, test_tab
     expect cast.ann.send(Server.trips.everyones()) fails e and e.kind is :forbidden
   })
 }
+
+test "the calendar puts each day under its weekday, and none that has passed can be ticked"
+    with scenarios, test_tabs {
+  play(() => {
+    move_clock(24h)
+    tab = joined("ann").open_tab("/trips/new")
+    expect tab.is_disabled("Mon 1 Mar 2027") and not tab.is_disabled("Tue 2 Mar 2027")
+
+    // March begins on a Monday and April on a Thursday, so there are three gaps.
+    expect tab.texts(css(".month h3")) == ["March 2027", "April 2027"]
+    expect tab.count(css(".month > span")) == 3
+  })
+}
+
+test "a broker reads how to reach a party" with scenarios, test_tabs {
+  play(() => {
+    party = Party { name: "The Lindqvists", phone: "+46 70 123", note: "We have a dog." }
+    id = joined("ann").send(Server.trips.add(Details { ..to_mykonos([june(5)]), party }))
+    expect signed_in("admin").open_tab("/trips/{id}").texts(css(".facts dd"))
+      == ["82 nautical miles", "Sat 5 Jun 2027", "ann@example.com", "+46 70 123", "We have a dog."]
+  })
+}
