@@ -66,7 +66,7 @@ pub fn Pairing.new(pair: Pair, offer: Offer, now: Moment) -> Pairing {
 // A live pairing holds its trips and its yacht.
 pub fn Pairing.is_live(self) -> Bool { @ending is none }
 
-pub fn Pairing.accepted_by(self, side: Side) -> Offer? {
+fn Pairing.accepted_by(self, side: Side) -> Offer? {
   if side is :outbound { @outbound_accepted } else { @homeward_accepted }
 }
 
@@ -75,6 +75,11 @@ pub fn Pairing.is_firm(self) -> Bool {
 }
 
 pub fn Pairing.answer(self, side: Side) -> Answer {
+  claim if @ending is none {
+    (result is :accepted)
+      == ((if side is :outbound { @outbound_accepted } else { @homeward_accepted }) == @offer)
+  }
+
   if @ending is some(:declined(decliner, _)) and decliner == side { return :declined }
   if @accepted_by(side) == @offer { :accepted } else { :waiting }
 }
@@ -105,20 +110,24 @@ pub fn Pairing.follows(self, side: Side, plan: Plan) -> Bool {
     and plan.starts.has(sailing.start)
 }
 
-// Nobody is sent to a port that the yacht isn't in, and the yacht ends up at home.
-pub proof fn the_yacht_is_where_it_is_wanted(
-  pairing: Pairing,
-  first: Plan,
-  second: Plan,
-  yacht: Yacht,
-) {
-  claim if pairing.follows(:outbound, first)
-      and pairing.follows(:homeward, second)
-      and pairing.pair.can_sail(yacht) {
-    first.route.from == yacht.home
-      and second.route.from == first.route.to
-      and second.route.to == yacht.home
-  }
+// The store's rules rest on `follows` and `can_sail`, so this says what they mean for the parties.
+pub proof fn nobody_is_let_down(pairing: Pairing, first: Plan, second: Plan, yacht: Yacht) {
+  require pairing.follows(:outbound, first) and pairing.follows(:homeward, second)
+  require pairing.pair.can_sail(yacht)
+
+  // Nobody is sent to a port that the yacht isn't in, and she ends up at home.
+  claim first.route.from == yacht.home
+    and second.route.from == first.route.to
+    and second.route.to == yacht.home
+
+  // Everyone has a berth.
+  claim first.people <= yacht.berths and second.people <= yacht.berths
+
+  // Nobody is given a day that they can't make, or another length of trip.
+  claim first.starts.has(pairing.offer.schedule.outbound.start)
+    and first.nights == pairing.offer.schedule.outbound.nights
+  claim second.starts.has(pairing.offer.schedule.homeward.start)
+    and second.nights == pairing.offer.schedule.homeward.nights
 }
 
 pub fn Pairing.change_offer(edit self, offer: Offer, now: Moment) {

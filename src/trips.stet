@@ -126,6 +126,11 @@ export mutation withdraw(user: User, edit db: State, id: Text) {
 // Someone whose account is disabled couldn't answer an offer, so their trips mustn't be matched.
 pub fn withdraw_unpaired(edit db: State, owner_id: Str) {
   for id in db.trips.all_with_key(it => it.owner, owner_id).keys() {
+    invariant every other: Text {
+      holds.on_trip(old db, other) is none
+        or identical(db.trips.row(other), (old db).trips.row(other))
+    }
+
     if holds.on_trip(db, id) is none {
       _ = db.trips.update(id, trip => { trip.is_withdrawn = true })
     }
