@@ -1,7 +1,7 @@
 # Notes
 
 ## Open questions
-- **Must the second party leave on the very day after the cleaning day?** The brief only says "after". Here the yacht may wait up to 3 more days in port, and the shortest wait is offered first. Setting `max_idle_days` to 0 in share/schedules.stet gives the strict reading.
+- **Must the second party leave on the very day after the cleaning day?** The brief only says "after". Here the yacht may wait up to 3 more days in port, and the shortest wait is offered first. That limit is `max_idle_days` in share/schedules.stet.
 - **How large is the return fee?** The brief doesn't say. Here it's a call-out charge plus a rate for each nautical mile, which the brokers set. Each party would have paid it, so a pairing saves it twice.
 - **What if a party drops out once the yacht has left?** Here a firm pairing can't be changed after its first day, so the broker has to settle that outside the app.
 
