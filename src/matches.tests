@@ -1,5 +1,5 @@
 import server/scenarios
-import ../share/dates { june }
+import ../share/dates { june, march }
 import ./account { joined }
 import ./cast { Cast }
 import ./fleet { yacht }
@@ -37,5 +37,16 @@ test "a party is told how many trips match, counting each once and no near miss"
     expect cast.ann.send(Server.matches.count_for(cast.out)) == 2
     expect cy.send(Server.matches.count_for(cast.out)) fails e and e.kind is :not_found
     expect cast.ann.send(Server.matches.list(cast.out)) fails e and e.kind is :forbidden
+  })
+}
+
+test "a trip is matched on its last start date, and not after" with scenarios {
+  play(() => {
+    cast = Cast()
+    out = cast.ann.send(Server.trips.add(trip_of("Ann", :athens, :hydra, [march(1)])))
+    _ = cast.bo.send(Server.trips.add(trip_of("Bo", :hydra, :athens, [march(10)])))
+    expect partners(cast, out) == ["Bo"]
+    scenarios.move_clock(24h)
+    expect partners(cast, out).is_empty()
   })
 }

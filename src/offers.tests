@@ -156,6 +156,7 @@ test "a pairing that has sailed can't be changed, and its yacht can once it's ov
     expect cast.broker.send(moving) fails e and e.message.contains("her home port")
     cast = days_later(cast, 16)
     expect cast.trip_statuses() == [:sailed, :sailed]
+    expect cast.broker.send(Server.fleet.list()).all(it => it.bookings.is_empty())
     _ = cast.broker.send(moving)
   })
 }

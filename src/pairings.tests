@@ -22,6 +22,7 @@ test "a broker reads each pairing, its answers and its history" with scenarios, 
     ]
 
     tab.visit("/pairings/{declined}")
+    expect tab.texts(css(".itinerary strong")) == ["The Lindqvists", "Cork Sailing Club"]
     expect tab.texts(css(".answers .badge")) == ["Accepted", "Declined"]
     expect tab.texts(css(".answers small")) == ["4 people", "6 people"]
     expect tab.texts(css(".history p")) == [

@@ -149,6 +149,7 @@ test "a broker proposes later dates on a larger yacht, and then changes them"
       "Bavaria 46 · 6 berths",
       "Bavaria 46 · 8 berths",
     ]
+    expect tab.texts(css(".itinerary strong")) == ["The Lindqvists", "Cork Sailing Club"]
     tab.click("Avra")
     tab.click("12 Jun and 23 Jun 2027")
     tab.click("Send to both parties")
