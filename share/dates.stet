@@ -11,7 +11,11 @@ pub fn short(day: Date) -> Text { "{day.day} {time.month_names[day.month - 1].fi
 pub fn long(day: Date) -> Text { "{weekday(day)} {short(day)} {day.year}" }
 
 // The server refuses a start date that's years away, so this can't run off the calendar.
-pub fn after(day: Date, days: Int) -> Date { day.plus_days(days) else panic("that's past 9999") }
+pub fn after(day: Date, days: Int) -> Date {
+  claim time.days_between(day, result) == days
+
+  day.plus_days(days) else panic("that's past 9999")
+}
 
 // The year is only written once if they share it.
 pub fn span(first: Date, last: Date, joined_by: Str = "–") -> Text {

@@ -1,5 +1,5 @@
 // The dates of two trips on one yacht, with the cleaning day between them.
-import time { Date }
+import time { Date, days_between }
 import ./dates
 import ./plans { Nights, Plan }
 
@@ -16,7 +16,16 @@ pub fn Side.other(self) -> Side {
 // One party's time aboard. After 7 nights from 5 June, it leaves on the 12th.
 pub data Sailing { start: Date, nights: Nights }
 
-pub fn Sailing.end(self) -> Date { dates.after(@start, @nights) }
+pub fn Sailing.end(self) -> Date {
+  claim days_between(@start, result) == @nights
+
+  // The dates that a party reads are just the days that the proofs below count as aboard.
+  claim every day: Date {
+    (@start <= day <= result) == is_aboard(self, day.day_number())
+  }
+
+  dates.after(@start, @nights)
+}
 
 // The rules count in day numbers, which can't run off the calendar.
 fn Sailing.first_day(self) -> Int { @start.day_number() }
@@ -41,9 +50,18 @@ pub fn Schedule.both_starts(self) -> Text {
   dates.span(@outbound.start, @homeward.start, joined_by: "and")
 }
 
-pub fn Schedule.cleaning_date(self) -> Date { dates.after(@outbound.end(), 1) }
+pub fn Schedule.cleaning_date(self) -> Date {
+  claim days_between(@outbound.end(), result) == 1
+  claim @outbound.end() < result < @homeward.start
+  claim days_between(result, @homeward.start) == @days_idle() + 1
 
+  dates.after(@outbound.end(), 1)
+}
+
+// It's over from the day after the second party leaves.
 pub fn Schedule.is_over(self, today: Date) -> Bool {
+  claim result == (days_between(@homeward.start, today) > @homeward.nights)
+
   @homeward.cleaning_day() <= today.day_number()
 }
 
@@ -112,5 +130,13 @@ pub proof fn a_whole_day_parts_two_pairings(a: Schedule, b: Schedule, day: Int, 
   spec is_b_aboard = is_aboard(b.outbound, other_day) or is_aboard(b.homeward, other_day)
   claim if is_a_aboard and is_b_aboard and not a.clashes_with(b) {
     day - other_day >= 2 or other_day - day >= 2
+  }
+}
+
+// A yacht may be moved or refitted once a pairing is over, so nobody is aboard then, or later.
+pub proof fn nobody_is_aboard_once_it_is_over(schedule: Schedule, today: Date, day: Date) {
+  claim if schedule.is_over(today) and today <= day {
+    not is_aboard(schedule.outbound, day.day_number())
+      and not is_aboard(schedule.homeward, day.day_number())
   }
 }

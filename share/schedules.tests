@@ -38,3 +38,20 @@ test "a yacht that's home on the 17th can leave again on the 19th" {
   expect not earlier.clashes_with(weeks_from(19, 28))
   expect not weeks_from(19, 28).clashes_with(earlier)
 }
+
+fn date(text: Str) -> Date { Date.parse(text) else panic("that's a date") }
+
+test "the dates that are read carry over a month's end, a leap day and a new year" {
+  (start, end, cleaning, next) = each(
+    ("2027-02-21", "2027-02-28", "2027-03-01", "2027-03-02"),
+    ("2028-02-21", "2028-02-28", "2028-02-29", "2028-03-01"),
+    ("2027-12-24", "2027-12-31", "2028-01-01", "2028-01-02"),
+  )
+  schedule = Schedule {
+    outbound: Sailing { start: date(start), nights: 7 },
+    homeward: Sailing { start: date(next), nights: 7 },
+  }
+
+  expect schedule.outbound.end() == date(end) and schedule.cleaning_date() == date(cleaning)
+  expect schedule.days_idle() == 0
+}
