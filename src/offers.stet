@@ -38,6 +38,17 @@ fn Terms.new(db: State, pairing_id: Str, saved: Pairing, side: Side) -> Terms {
   }
 }
 
+// Whether the terms give this pairing's dates, and its yacht as the fleet describes her.
+spec fn Terms.are_true_of(self, saved: Pairing, db: State) -> Bool {
+  @revision == saved.revision
+    and @route == saved.pair.route
+    and @schedule == saved.offer.schedule
+    and @fee == saved.pair.fee
+    and db.yachts.row(saved.offer.yacht_id) is some(yacht)
+    and @yacht == yacht.name
+    and @yacht_summary == yacht.summary()
+}
+
 pub data ShownOffer {
   terms: Terms,
   status: PairingStatus,
@@ -48,6 +59,13 @@ pub data ShownOffer {
 
 // The last offer that was made for a trip, even if it has ended.
 export query latest(user: User, db: State, now: Now, trip_id: Text) -> ShownOffer? {
+  claim if succeeds and result is some(shown) {
+    db.pairings.row(shown.terms.pairing_id) is some(offered)
+      and shown.terms.are_true_of(offered, db)
+      and offered.pair.leg(shown.terms.side).trip_id == trip_id
+      and (shown.status is :firm | :under_way | :sailed) == offered.is_agreed()
+  }
+
   _ = access.trip(db, user, trip_id, :see)
   (id, saved) = try db.pairings.all_with_key(it => it.trip, trip_id).to_list().last()
   side = saved.pair.side_of(trip_id)

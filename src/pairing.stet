@@ -70,23 +70,38 @@ fn Pairing.accepted_by(self, side: Side) -> Offer? {
   if side is :outbound { @outbound_accepted } else { @homeward_accepted }
 }
 
+// What the brief means by firm. Every status that anyone is shown is claimed to agree with this.
+pub spec fn Pairing.is_agreed(self) -> Bool {
+  @ending is none and @outbound_accepted == @offer and @homeward_accepted == @offer
+}
+
+pub spec fn Pairing.has_accepted(self, side: Side) -> Bool {
+  (side is :outbound and @outbound_accepted == @offer)
+    or (side is :homeward and @homeward_accepted == @offer)
+}
+
 pub fn Pairing.is_firm(self) -> Bool {
+  claim result == @is_agreed()
+
   @is_live() and @accepted_by(:outbound) == @offer and @accepted_by(:homeward) == @offer
 }
 
 pub fn Pairing.answer(self, side: Side) -> Answer {
-  claim if @ending is none {
-    (result is :accepted)
-      == ((if side is :outbound { @outbound_accepted } else { @homeward_accepted }) == @offer)
-  }
+  spec has_declined = @ending is some(:declined(who, _)) and who == side
+  claim (result is :declined) == has_declined
+  claim (result is :accepted) == (@has_accepted(side) and not has_declined)
 
   if @ending is some(:declined(decliner, _)) and decliner == side { return :declined }
   if @accepted_by(side) == @offer { :accepted } else { :waiting }
 }
 
 pub fn Pairing.status(self, today: Date) -> PairingStatus {
-  claim (result is :firm | :under_way | :sailed)
-    == (@ending is none and @outbound_accepted == @offer and @homeward_accepted == @offer)
+  spec is_past_first_day = @offer.schedule.outbound.start < today
+  claim (result is :firm | :under_way | :sailed) == @is_agreed()
+  claim (result is :firm) == (@is_agreed() and not is_past_first_day)
+  claim (result is :sailed) == (@is_agreed() and @offer.schedule.is_over(today))
+  claim (result is :proposed | :lapsed) == (@ending is none and not @is_agreed())
+  claim if result is :proposed | :lapsed { (result is :lapsed) == is_past_first_day }
 
   if @ending is some(ending) {
     return if ending is :called_off(_) { :called_off } else { :declined }

@@ -52,6 +52,22 @@ export query one(user: User, db: State, now: Now, id: Text) -> ShownTrip {
 }
 
 fn shown(db: State, user: User, id: Str, day: Date) -> ShownTrip {
+  // Nobody is told that a trip is firm, and books flights, for dates that either party hasn't
+  // accepted.
+  claim if succeeds and result.status is :firm | :sailed {
+    any pairing_id: Text {
+      db.pairings.row(pairing_id) is some(saved)
+        and saved.is_agreed()
+        and ((saved.pair.outbound.trip_id == id and result.sailing == saved.offer.schedule.outbound)
+          or (saved.pair.homeward.trip_id == id
+            and result.sailing == saved.offer.schedule.homeward))
+    }
+  }
+
+  claim if succeeds and holds.on_trip(db, id) is some((_, saved)) and saved.is_agreed() {
+    result.status is :firm | :sailed
+  }
+
   (trip, contact) = (access.trip(db, user, id, :see), access.contact(db, user, id))
   alone = ShownTrip {
     id,
@@ -73,6 +89,14 @@ fn shown(db: State, user: User, id: Str, day: Date) -> ShownTrip {
 }
 
 fn paired_status(held: Pairing, side: Side, day: Date) -> TripStatus {
+  spec own = held.offer.schedule.sailing(side)
+  claim (result is :firm | :sailed) == held.is_agreed()
+  claim (result is :sailed) == (held.is_agreed() and time.days_between(own.start, day) > own.nights)
+  claim (result is :lapsed) == (held.status(day) is :lapsed)
+  claim if held.status(day) is :proposed {
+    if held.has_accepted(side) { result is :accepted } else { result is :offered }
+  }
+
   if held.is_firm() {
     return if held.offer.schedule.sailing(side).end() < day { :sailed } else { :firm }
   }
