@@ -13,12 +13,17 @@ import server/http
 import server/private_rows
 import server/saved_state
 import ./access
+import ./offers
+import ./pairing
 import ./people
 import ./routes
 import ./state { database }
 
 // Only access.contact can look inside a party's saved details. This doesn't cover a copy of them.
 claim never uses private_rows.read_as except [access.contact]
+
+// No route can accept for a party without the check that it was shown the offer.
+claim never uses pairing.Pairing.accept except [offers.accept]
 
 fn main() {
   system.private_file_modes()  // so that this machine's other users can't read what it saves

@@ -79,6 +79,25 @@ export query latest(user: User, db: State, now: Now, trip_id: Text) -> ShownOffe
 }
 
 export mutation accept(user: User, edit db: State, edit tx: Tx, seen: Seen<Terms>) {
+  spec terms = seen.value
+  spec was = (old db).pairings.row(terms.pairing_id)
+
+  // A party can accept just the dates and the yacht that it was shown, while they're on offer.
+  claim succeeds
+    == (was is some(offered)
+      and offered.pair.leg(terms.side).owner_id == user.id
+      and terms.are_true_of(offered, old db)
+      and offered.status(today(old tx.now)) is not :lapsed | :declined | :called_off)
+
+  // That offer is the one that's saved as accepted, and no other pairing is touched.
+  claim if succeeds {
+    db.pairings.row(terms.pairing_id) is some(saved)
+      and saved.offer == was?.offer
+      and saved.has_accepted(terms.side)
+  }
+
+  claim db.pairings.differs_only_at((old db).pairings, terms.pairing_id)
+
   var answered = pairing_to_answer(db, user, seen)
   if answered.status(today(tx.now)) is :lapsed {
     fail calls.invalid("This offer has lapsed, as its first day has passed.")
@@ -91,6 +110,17 @@ export mutation accept(user: User, edit db: State, edit tx: Tx, seen: Seen<Terms
 }
 
 export mutation decline(user: User, edit db: State, edit tx: Tx, seen: Seen<Terms>, reason: Note) {
+  spec terms = seen.value
+  claim succeeds
+    == ((old db).pairings.row(terms.pairing_id) is some(offered)
+      and offered.pair.leg(terms.side).owner_id == user.id
+      and terms.are_true_of(offered, old db)
+      and offered.ending is none
+      and not offered.is_agreed())
+  claim if succeeds {
+    db.pairings.row(terms.pairing_id)?.ending == some(:declined(terms.side, reason))
+  }
+
   var answered = pairing_to_answer(db, user, seen)
   if answered.is_firm() {
     fail calls.invalid("Both parties have accepted, so only your broker can call this off.")

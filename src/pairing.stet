@@ -1,5 +1,6 @@
 // Two trips on one yacht, from the broker's proposal to the parties' answers.
 import time { Date }
+import server/store
 import ../share/passages { Route }
 import ../share/plans { HeadCount, Note, Plan }
 import ../share/schedules { Schedule, Side }
@@ -48,16 +49,19 @@ pub type Ending = declined(side: Side, reason: Note) | called_off(reason: Note)
 pub type Happening = offered(Offer) | accepted(Side) | ended(Ending)
 pub data Event { at: Moment, what: Happening }
 
-// An acceptance is saved as the offer that was accepted, so it can't count for any other.
-pub data Pairing {
-  pair: Pair,
-  offer: Offer,
-  revision: Int = 1,
-  outbound_accepted: Offer? = none,
-  homeward_accepted: Offer? = none,
-  ending: Ending? = none,
-  history: List<Event> = [],
+// An acceptance is saved as the offer that was accepted, so it can't count for any other. Other
+// modules can only give one by `accept`.
+pub type Pairing {
+  pub pair: Pair,
+  pub offer: Offer,
+  pub revision: Int = 1,
+  pub readonly outbound_accepted: Offer? = none,
+  pub readonly homeward_accepted: Offer? = none,
+  pub ending: Ending? = none,
+  pub history: List<Event> = [],
 }
+
+pub Pairing is store.Row
 
 pub fn Pairing.new(pair: Pair, offer: Offer, now: Moment) -> Pairing {
   Pairing { pair, offer, history: [Event { at: now, what: :offered(offer) }] }

@@ -13,6 +13,9 @@ pub fn proposal() -> Pairing {
   Pairing(pair, Offer { yacht_id: "kyma", schedule: weeks_from(5, 14) }, Moment.epoch())
 }
 
+// Only this module can write an acceptance, and none of its code does this.
+pub fn forget_outbound_acceptance(edit pairing: Pairing) { pairing.outbound_accepted = none }
+
 test "with one acceptance, a pairing is only proposed, and lapses after its first day" {
   var pairing = proposal()
   pairing.accept(each(:outbound, :homeward), Moment.epoch())

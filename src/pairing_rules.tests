@@ -2,7 +2,7 @@
 import ../share/dates { june }
 import ../share/schedules { weeks_from }
 import ./fleet { yacht }
-import ./pairing { Offer, proposal }
+import ./pairing { Offer, forget_outbound_acceptance, proposal }
 import ./state { Trip, broken_rule }
 import ./trips { trip_of }
 
@@ -56,7 +56,7 @@ test "nobody answers for another party" {
   expect broken_by(proposed(), "broker", it => { it.pair.outbound.owner_id = "broker" }) == rule
   expect broken_by(proposed(), other, it => it.accept(:outbound, now)) == rule
   expect broken_by(proposed(), other, it => it.end(:declined(:outbound, ""), now)) == rule
-  expect broken_by(with_answers([:outbound]), other, it => { it.outbound_accepted = none }) == rule
+  expect broken_by(with_answers([:outbound]), other, forget_outbound_acceptance) == rule
 }
 
 test "only a broker calls a pairing off, or undoes a firm one" {
