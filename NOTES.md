@@ -4,6 +4,7 @@
 - **Must the second party leave on the very day after the cleaning day?** The brief only says "after". Here the yacht may wait up to 3 more days in port, and the shortest wait is offered first. That limit is `max_idle_days` in share/schedules.stet.
 - **How large is the return fee?** The brief doesn't say. Here it's a call-out charge plus a rate for each nautical mile, which the brokers set. Each party would have paid it, so a pairing saves it twice.
 - **What if a party drops out once the yacht has left?** Here a firm pairing can't be changed after its first day, so the broker has to settle that outside the app.
+- **May a broker correct a yacht that a party has accepted?** The app can't tell a typo from a different boat. Here the edit is refused until the pairing is over, moved to another yacht or called off. Clearing the acceptances instead would let a slip under Fleet undo firm pairings.
 
 ## Rules that must always hold
 ### Who may see and do what
@@ -21,6 +22,7 @@
 - Each party is offered the route and the length that it asked for, on one of its own start dates.
 - A pairing is firm only when both parties have accepted the same dates on the same yacht.
 - Changing the dates or the yacht clears both acceptances.
+- A party can only accept the dates and the yacht that it was shown. From then until the pairing is over, that yacht's name, model, berths and home port can't be edited.
 - No yacht is promised to two pairings at once, and no trip is in two pairings at once.
 - Nobody is paired with themselves.
 - A pairing that has been declined or called off stays that way.

@@ -52,6 +52,12 @@ export mutation update(_: Staff, edit db: State, now: Now, id: Text, change: Edi
     )
   }
 
+  if not yacht.is_same_boat(saved) and not holds.nobody_counts_on(db, id, today(now)) {
+    fail calls.invalid(
+      "A party has accepted {saved.name} as she is. Move its pairing to another yacht, or call it off, before you change her."
+    )
+  }
+
   db.yachts.put(id, yacht)
   yacht
 }

@@ -1,10 +1,16 @@
+import calls { Seen }
+import tasks
 import test_tabs { css }
 import server/scenarios
 import ../share/ports { Port }
+import ../share/schedules { Side }
 import ../share/yachts { Berths, YachtName }
 import ./account { joined, signed_in }
 import ./cast { Cast }
 import ./main { play }
+import ./offers
+import ./pairing { Offer }
+import ./proposals
 
 pub fn yacht(name: YachtName, berths: Berths, home: Port) -> Yacht {
   Yacht { name, model: "Bavaria 46", berths, home }
@@ -30,6 +36,72 @@ test "two yachts can't share a name, however it's typed" with scenarios {
     expect broker.send(Server.fleet.update(id, Edit.of(avra, twin))) fails e
       and e.message.contains("already has")
   })
+}
+
+// Each of these would still suit the cast's pairing, which needs 6 berths in Athens.
+fn avra_as_another_boat(change: Int) -> Edit<Yacht> {
+  avra = yacht("Avra", 8, :athens)
+  Edit.of(avra, match change {
+    0 => Yacht { ..avra, name: "Tub" }
+    1 => Yacht { ..avra, model: "Bavaria 30" }
+    else => Yacht { ..avra, berths: 6 }
+  })
+}
+
+fn propose_avra(cast: Cast) {
+  offer = Offer { ..cast.first_offer(), yacht_id: cast.avra }
+  _ = cast.broker.send(Server.proposals.propose(cast.out, cast.home, offer))
+}
+
+test "a yacht that a party has accepted can be laid up, but not edited into another"
+    with scenarios {
+  accepting: List<Side> = each([:outbound], [:homeward], [:outbound, :homeward])
+  play(() => {
+    (cast, avra) = (Cast(), yacht("Avra", 8, :athens))
+    propose_avra(cast)
+    for side in accepting { cast.accept(side) }
+    accepted = cast.offer(:outbound)
+    for change in 0..3 {
+      expect cast.broker.send(Server.fleet.update(cast.avra, avra_as_another_boat(change))) fails e
+        and e.message.contains("has accepted Avra as she is")
+    }
+
+    laying_up = Edit.of(avra, Yacht { ..avra, is_laid_up: true })
+    _ = cast.broker.send(Server.fleet.update(cast.avra, laying_up))
+    expect cast.offer(:outbound) == accepted
+  })
+}
+
+test "a yacht can be edited until she's accepted, and an older screen then can't accept her"
+    with scenarios {
+  change = each(0..3)
+  play(() => {
+    cast = Cast()
+    propose_avra(cast)
+    seen = Seen.of(cast.offer(:outbound).terms)
+    _ = cast.broker.send(Server.fleet.update(cast.avra, avra_as_another_boat(change)))
+    expect cast.ann.send(Server.offers.accept(seen)) fails e
+      and e.message.contains("has changed this offer")
+    cast.accept(:outbound)
+  })
+}
+
+test "of an acceptance and an edit of its yacht at once, just one is saved" with scenarios {
+  set_time_limit(3m)
+  simulate(only: [], () => play(() => {
+    cast = Cast()
+    propose_avra(cast)
+    terms = cast.offer(:outbound).terms
+    (was_accepted, was_edited) = tasks.all(
+      () => cast.ann.send(Server.offers.accept(Seen.of(terms))) succeeds,
+      () => cast.broker.send(Server.fleet.update(cast.avra, avra_as_another_boat(0))) succeeds,
+    )
+
+    expect was_accepted != was_edited
+    offer = cast.offer(:outbound)
+    expect (offer.terms == terms) == was_accepted
+      and (offer.own_answer is :accepted) == was_accepted
+  }))
 }
 
 test "a broker adds a yacht, corrects it and lays it up" with scenarios, test_tabs {

@@ -17,6 +17,10 @@ pub fn on_trip(db: State, trip_id: Str) -> (Text, Pairing)? {
 }
 
 pub fn on_yacht(db: State, yacht_id: Str) -> List<(Text, Pairing)> {
+  claim every (id, held) in result {
+    db.pairings.row(id) is some(saved) and identical(saved, held) and holds_yacht(held, yacht_id)
+  }
+
   db.pairings.all_with_key(it => it.held_yacht, yacht_id).to_list()
 }
 
@@ -49,4 +53,19 @@ pub fn would_suit(db: State, yacht_id: Str, yacht: Yacht, today: Date) -> Bool {
 
   on_yacht(db, yacht_id)
     .all(((_, held)) => held.offer.schedule.is_over(today) or held.pair.can_sail(yacht))
+}
+
+// Whether no party has accepted the yacht, other than for pairings that are over.
+pub fn nobody_counts_on(db: State, yacht_id: Str, today: Date) -> Bool {
+  claim result == every id: Text {
+    if db.pairings.row(id) is some(other) and holds_yacht(other, yacht_id) {
+      other.offer.schedule.is_over(today)
+        or not (other.has_accepted(:outbound) or other.has_accepted(:homeward))
+    }
+  }
+
+  on_yacht(db, yacht_id).all(((_, held)) => {
+    held.offer.schedule.is_over(today)
+      or not (held.answer(:outbound) is :accepted or held.answer(:homeward) is :accepted)
+  })
 }

@@ -69,6 +69,14 @@ pub fn yachts_suit(before: State, after: State, today: Date) -> Bool {
   })
 }
 
+// An offer only has its yacht's id, so editing her would change what was accepted without asking.
+pub fn accepted_yachts_stay(before: State, after: State, today: Date) -> Bool {
+  after.yachts.all_changes(before.yachts, (id, saved, changed) => {
+    was = saved else return true
+    (changed is some(yacht) and yacht.is_same_boat(was)) or holds.nobody_counts_on(after, id, today)
+  })
+}
+
 pub fn plans_are_followed(before: State, after: State) -> Bool {
   offers_follow = after.pairings.all_changes(before.pairings, (_, was, changed) => {
     now = changed else return true

@@ -1,6 +1,7 @@
 // These break each rule about pairings on purpose, which no mutation does.
 import ../share/dates { june }
 import ../share/schedules { weeks_from }
+import ../share/yachts { Yacht }
 import ./fleet { yacht }
 import ./pairing { Offer, forget_outbound_acceptance, proposal }
 import ./state { Trip, broken_rule }
@@ -82,6 +83,23 @@ test "the yacht starts from home, with berths for either party" {
   expect broken_by(proposed(), "broker", it => it.change_offer(offer(id), now)) == rule
   expect broken_rule(proposed(), "broker", db => db.yachts.put("kyma", unsuitable)) == rule
   expect broken_rule(proposed(), "broker", db => db.yachts.remove("kyma")) == rule
+}
+
+test "a yacht that has been accepted stays the same boat" {
+  rule = "a yacht that has been accepted stays the same boat"
+  (accepted, kyma) = (with_answers([each(:outbound, :homeward)]), yacht("Kyma", 6, :athens))
+  laid_up = Yacht { ..kyma, is_laid_up: true }
+  other = each(
+    Yacht { ..kyma, name: "Tub" },
+    Yacht { ..kyma, model: "Bavaria 30" },
+    Yacht { ..kyma, berths: 7 },
+  )
+  expect broken_rule(accepted, "broker", db => db.yachts.put("kyma", other), today: june(21))
+    == rule
+  expect broken_rule(accepted, "broker", db => db.yachts.put("kyma", other), today: june(22))
+    is none
+  expect broken_rule(accepted, "broker", db => db.yachts.put("kyma", laid_up)) is none
+  expect broken_rule(proposed(), "broker", db => db.yachts.put("kyma", other)) is none
 }
 
 test "each party is offered what it asked for" {

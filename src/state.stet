@@ -94,6 +94,7 @@ pub State is saved_state.Stored {
   fn rules(before: State, after: State, edit tx: saved_state.Tx) {
     State { names, yachts, trips, contacts, pairings: _, tariff } = after
     is_broker = tx.role >= Role.broker.rank()
+    today = greek_time.today(tx.now)
 
     only_own_name = names.all_changes(before.names, (member_id, _, _) => member_id == tx.user_id)
     tx.guard_rule("only a broker can set someone else's name", only_own_name or is_broker)
@@ -154,9 +155,15 @@ pub State is saved_state.Stored {
 
     kept_berths = tx.keeps_rule(
       "the yacht starts from home, with berths for either party",
-      pairing_rules.yachts_suit(before, after, greek_time.today(tx.now)),
+      pairing_rules.yachts_suit(before, after, today),
     )
     proved require kept_berths
+
+    kept_boats = tx.keeps_rule(
+      "a yacht that has been accepted stays the same boat",
+      pairing_rules.accepted_yachts_stay(before, after, today),
+    )
+    proved require kept_boats
   }
 
   // These are also tested on all the saved rows when a new release starts.

@@ -1,14 +1,18 @@
 // These tests break each rule in `State.rules` on purpose. The mutations never do, so nothing else
 // would notice if a rule were weakened or removed.
-import time
-import ../share/dates { june }
+import ../share/dates { june, march }
 import ./fleet { yacht }
 import ./trips { trip_of }
 
 // Returns the name of the rule that this edit by `user_id` breaks, or none if it's allowed.
-pub fn broken_rule(before: State, user_id: Str, make_edit: fn(edit State)) -> Text? {
+pub fn broken_rule(
+  before: State,
+  user_id: Str,
+  make_edit: fn(edit State),
+  today: Date = march(1),
+) -> Text? {
   role = if user_id == "broker" { Role.broker } else { Role.sailor }
-  now = time.parse("2027-03-01T09:00:00Z") else panic("that's a time")
+  now = today.start_of_day() + 9h
   var after = copy before, tx = saved_state.fake_tx(user_id, now, role.rank())
   make_edit(edit after)
   saved_state.run_rules(before, after, edit tx)
