@@ -2,7 +2,7 @@
 import time { Date }
 import ../share/schedules { Side }
 import ./holds
-import ./pairing { Pairing }
+import ./pairing { Offer, Pairing }
 import ./state { State }
 
 // ## Who may change a pairing, and how
@@ -54,6 +54,38 @@ pub fn settled_facts_stay(before: State, after: State) -> Bool {
   })
 }
 
+// ## Until when
+// These compare the dates themselves, so that a slip in `Pairing.status` can't loosen them.
+
+pub fn offers_are_in_time(before: State, after: State, today: Date) -> Bool {
+  after.pairings.all_new_values(before.pairings, it => it.offer, it => is_in_time(it, today))
+}
+
+pub fn acceptances_are_in_time(before: State, after: State, today: Date) -> Bool {
+  after.pairings.all_new_values(
+    before.pairings,
+    it => it.outbound_accepted,
+    it => is_in_time(it, today),
+  )
+    and after.pairings.all_new_values(
+      before.pairings,
+      it => it.homeward_accepted,
+      it => is_in_time(it, today),
+    )
+}
+
+pub fn sailed_pairings_stay(before: State, after: State, today: Date) -> Bool {
+  after.pairings.all_old_rows(
+    before.pairings,
+    was => not was.is_firm() or is_in_time(was.offer, today),
+  )
+}
+
+fn is_in_time(offer: Offer?, today: Date) -> Bool {
+  first_day = offer?.schedule.outbound.start else return true
+  today <= first_day
+}
+
 // ## How a pairing agrees with its yacht and its trips
 // Either row of the two can break the agreement, so these look at changes to both.
 
@@ -67,6 +99,14 @@ pub fn yachts_suit(before: State, after: State, today: Date) -> Bool {
   offers_suit and after.yachts.all_changes(before.yachts, (id, saved, changed) => {
     saved is none or (changed is some(yacht) and holds.would_suit(after, id, yacht, today))
   })
+}
+
+pub fn offered_yachts_are_in_service(before: State, after: State) -> Bool {
+  after.pairings.all_new_values(
+    before.pairings,
+    it => it.offer,
+    offer => after.yachts.get(offer.yacht_id)?.is_laid_up == false,
+  )
 }
 
 // An offer only has its yacht's id, so editing her would change what was accepted without asking.

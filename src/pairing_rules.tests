@@ -9,7 +9,7 @@ import ./trips { trip_of }
 
 const now = Moment.epoch()
 
-fn proposed() -> State {
+fn unpaired() -> State {
   var db = State {}
   out = trip_of("Ann", :athens, :mykonos, [june(5), june(6)]).plan
   home = trip_of("Bo", :mykonos, :athens, [june(14), june(15)], people: 6).plan
@@ -19,6 +19,11 @@ fn proposed() -> State {
   db.yachts.insert("avra", yacht("Avra", 8, :athens))
   db.yachts.insert("small", yacht("Small", 5, :athens))
   db.yachts.insert("elsewhere", yacht("Elsewhere", 8, :mykonos))
+  db
+}
+
+fn proposed() -> State {
+  var db = unpaired()
   db.pairings.insert("p", proposal())
   db
 }
@@ -29,8 +34,17 @@ fn with_answers(sides: [Side]) -> State {
   db
 }
 
-fn broken_by(before: State, user_id: Str, make_edit: fn(edit Pairing)) -> Text? {
-  broken_rule(before, user_id, db => { _ = db.pairings.update("p", make_edit) })
+fn broken_by(
+  before: State,
+  user_id: Str,
+  make_edit: fn(edit Pairing),
+  today: Date = june(1),
+) -> Text? {
+  broken_rule(before, user_id, db => { _ = db.pairings.update("p", make_edit) }, today: today)
+}
+
+fn broken_by_proposing(before: State, pairing: Pairing, today: Date = june(1)) -> Text? {
+  broken_rule(before, "broker", db => db.pairings.insert("new", pairing), today: today)
 }
 
 fn offer(yacht_id: Str, outbound: Int = 5, homeward: Int = 14) -> Offer {
@@ -100,6 +114,45 @@ test "a yacht that has been accepted stays the same boat" {
     is none
   expect broken_rule(accepted, "broker", db => db.yachts.put("kyma", laid_up)) is none
   expect broken_rule(proposed(), "broker", db => db.yachts.put("kyma", other)) is none
+}
+
+test "a laid-up yacht isn't offered" {
+  rule = "a laid-up yacht isn't offered"
+  var before = proposed()
+  _ = before.yachts.update("kyma", it => { it.is_laid_up = true })
+  expect broken_by(before, "broker", it => it.change_offer(offer("kyma", 6, 15), now)) == rule
+  expect broken_by(before, "broker", it => it.change_offer(offer("avra"), now)) is none
+  expect broken_by(before, "ann", it => it.accept(:outbound, now)) is none
+  before.pairings.remove("p")
+  expect broken_by_proposing(before, proposal()) == rule
+}
+
+test "a day that has passed isn't offered" {
+  rule = "a day that has passed isn't offered"
+  expect broken_by_proposing(unpaired(), proposal(), today: june(5)) is none
+  expect broken_by_proposing(unpaired(), proposal(), today: june(6)) == rule
+  expect broken_by(proposed(), "broker", it => it.change_offer(offer("avra"), now), today: june(6))
+    == rule
+}
+
+test "a lapsed offer can't be accepted" {
+  (party, side) = each(("ann", Side.outbound), ("bo", Side.homeward))
+  before = if each(true, false) { proposed() } else { with_answers([side.other()]) }
+  expect broken_by(before, party, it => it.accept(side, now), today: june(5)) is none
+  expect broken_by(before, party, it => it.accept(side, now), today: june(6))
+    == "a lapsed offer can't be accepted"
+  expect broken_by(before, party, it => it.end(:declined(side, ""), now), today: june(6)) is none
+}
+
+test "a firm pairing can't be changed after its first day" {
+  (rule, firm) = ("a firm pairing can't be changed after its first day", with_answers(Side.all))
+  (today, expected) = each<(Date, Text?)>((june(5), none), (june(6), rule))
+  later = offer("kyma", 6, 15)
+  expect broken_by(firm, "broker", it => it.change_offer(later, now), today: today) == expected
+  expect broken_by(firm, "broker", it => it.end(:called_off(""), now), today: today) == expected
+
+  half_answered = with_answers([:outbound])
+  expect broken_by(half_answered, "broker", it => it.change_offer(later, now), today: today) is none
 }
 
 test "each party is offered what it asked for" {

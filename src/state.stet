@@ -164,6 +164,30 @@ pub State is saved_state.Stored {
       pairing_rules.accepted_yachts_stay(before, after, today),
     )
     proved require kept_boats
+
+    kept_service = tx.keeps_rule(
+      "a laid-up yacht isn't offered",
+      pairing_rules.offered_yachts_are_in_service(before, after),
+    )
+    proved require kept_service
+
+    kept_starts = tx.keeps_rule(
+      "a day that has passed isn't offered",
+      pairing_rules.offers_are_in_time(before, after, today),
+    )
+    proved require kept_starts
+
+    kept_lapsing = tx.keeps_rule(
+      "a lapsed offer can't be accepted",
+      pairing_rules.acceptances_are_in_time(before, after, today),
+    )
+    proved require kept_lapsing
+
+    kept_sailed = tx.keeps_rule(
+      "a firm pairing can't be changed after its first day",
+      pairing_rules.sailed_pairings_stay(before, after, today),
+    )
+    proved require kept_sailed
   }
 
   // These are also tested on all the saved rows when a new release starts.
