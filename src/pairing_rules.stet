@@ -145,6 +145,33 @@ pub fn yachts_are_free(before: State, after: State) -> Bool {
   })
 }
 
+pub fn trips_are_free(before: State, after: State) -> Bool {
+  after.pairings.all_changes(before.pairings, (_, saved, changed) => {
+    now = changed else return true
+    held_them_already = saved is some(was) and was.is_live() and was.pair == now.pair
+    not now.is_live()
+      or held_them_already
+      or (is_held_once(after, now.pair.outbound.trip_id)
+        and is_held_once(after, now.pair.homeward.trip_id))
+  })
+}
+
+fn is_held_once(db: State, trip_id: Str) -> Bool {
+  db.pairings.count_by(it => it.held_trip, trip_id) == 1
+}
+
+// `Pair` only compares the owners that it names. This asks the trips themselves.
+pub fn parties_differ(before: State, after: State) -> Bool {
+  after.pairings.all_new_values(
+    before.pairings,
+    it => it.pair,
+    pair => {
+      after.trips.get(pair.outbound.trip_id)?.owner_id
+        != after.trips.get(pair.homeward.trip_id)?.owner_id
+    },
+  )
+}
+
 fn is_newly_offered(was: Pairing?, now: Pairing) -> Bool {
   now.is_live() and was?.offer != now.offer
 }

@@ -3,7 +3,7 @@ import ../share/dates { june }
 import ../share/schedules { weeks_from }
 import ../share/yachts { Yacht }
 import ./fleet { yacht }
-import ./pairing { Offer, forget_outbound_acceptance, proposal }
+import ./pairing { Leg, Offer, forget_outbound_acceptance, proposal }
 import ./state { Trip, broken_rule }
 import ./trips { trip_of }
 
@@ -180,4 +180,33 @@ test "no yacht is promised twice" {
   before.pairings.insert("q", other)
   expect broken_by(before, "broker", it => it.change_offer(offer("avra"), now))
     == "no yacht is promised twice"
+}
+
+// Adds another trip just like the leg's, and returns the leg with that trip in its place.
+fn add_twin(edit db: State, leg: Leg, owner_id: Str) -> Leg {
+  trip = db.trips.get(leg.trip_id) else panic("the leg has a trip")
+  db.trips.insert("twin", Trip { ..trip, owner_id })
+  Leg { ..leg, trip_id: "twin" }
+}
+
+test "no trip is in two pairings at once" {
+  var before = proposed(), second = proposal()
+  second.offer = offer("avra")
+  match each(Side.outbound, Side.homeward) {
+    :outbound => second.pair.outbound = add_twin(edit before, second.pair.outbound, "ann")
+    :homeward => second.pair.homeward = add_twin(edit before, second.pair.homeward, "bo")
+  }
+
+  expect broken_by_proposing(before, second) == "no trip is in two pairings at once"
+  expect before.pairings.has_conflict("new", second)
+
+  _ = before.pairings.update("p", it => it.end(:called_off(""), now))
+  expect broken_by_proposing(before, second) is none
+  expect not before.pairings.has_conflict("new", second)
+}
+
+test "nobody is paired with themselves" {
+  var before = unpaired(), alone = proposal()
+  alone.pair.homeward = add_twin(edit before, alone.pair.homeward, "ann")
+  expect broken_by_proposing(before, alone) == "nobody is paired with themselves"
 }

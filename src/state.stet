@@ -135,6 +135,9 @@ pub State is saved_state.Stored {
     )
     proved require kept_clearing
 
+    kept_parties = tx.keeps_rule("nobody is paired with themselves", pairing_rules.parties_differ(before, after))
+    proved require kept_parties
+
     kept_answers = tx.keeps_rule(
       "nobody answers for another party",
       pairing_rules.answers_are_by(before, after, tx.user_id),
@@ -201,5 +204,8 @@ pub State is saved_state.Stored {
     kept_yachts =
       checks.keeps_rule("no yacht is promised twice", pairing_rules.yachts_are_free(before, after))
     proved require kept_yachts
+
+    kept_trips = checks.keeps_rule("no trip is in two pairings at once", pairing_rules.trips_are_free(before, after))
+    proved require kept_trips
   }
 }
