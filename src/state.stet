@@ -110,7 +110,8 @@ pub State is saved_state.Stored {
       trip = new_trip else return false
       previous = old_trip else return trip.owner_id == tx.user_id
       trip.owner_id == previous.owner_id
-        and (trip.owner_id == tx.user_id or (is_broker and trip.plan == previous.plan))
+        and (trip.owner_id == tx.user_id
+          or (is_broker and trip == Trip { ..previous, is_withdrawn: true }))
     })
 
     kept_trips = tx.keeps_rule("only its party can add or edit a trip", only_own_trips)
@@ -135,7 +136,8 @@ pub State is saved_state.Stored {
     )
     proved require kept_clearing
 
-    kept_parties = tx.keeps_rule("nobody is paired with themselves", pairing_rules.parties_differ(before, after))
+    kept_parties =
+      tx.keeps_rule("nobody is paired with themselves", pairing_rules.parties_differ(before, after))
     proved require kept_parties
 
     kept_answers = tx.keeps_rule(
@@ -205,7 +207,10 @@ pub State is saved_state.Stored {
       checks.keeps_rule("no yacht is promised twice", pairing_rules.yachts_are_free(before, after))
     proved require kept_yachts
 
-    kept_trips = checks.keeps_rule("no trip is in two pairings at once", pairing_rules.trips_are_free(before, after))
+    kept_trips = checks.keeps_rule(
+      "no trip is in two pairings at once",
+      pairing_rules.trips_are_free(before, after),
+    )
     proved require kept_trips
   }
 }

@@ -67,6 +67,13 @@ test "only its party can add or edit a trip" {
   })) == rule
 }
 
+test "a broker can't bring back a trip that its party has withdrawn" {
+  var before = State {}
+  before.trips.insert("out", Trip { ..anns_trip(), is_withdrawn: true })
+  expect broken_rule(before, "broker", db => db.trips.put("out", anns_trip()))
+    == "only its party can add or edit a trip"
+}
+
 test "only its party can say who is on a trip" {
   contact = Contact { party: Party { name: "Ann" }, email: "" }
   expect broken_rule(with_trips(), "ann", db => db.contacts.put("out", Private("ann", contact)))
