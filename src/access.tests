@@ -1,11 +1,11 @@
 import calls { Edit, Seen }
 import server/access_test { Customer }
-import server/scenarios { TestClient, anonymous }
+import server/scenarios { TestClient, anonymous, checkpoint }
 import server/two_worlds
 import ../share/dates { june }
 import ../share/plans { Party }
 import ../share/schedules { weeks_from }
-import ./account { joined, signed_in }
+import ./account { joined, mailed_code, signed_in }
 import ./cast { Cast, anns_trip }
 import ./fleet { yacht }
 import ./main { play }
@@ -13,6 +13,7 @@ import ./offers
 import ./pairing { Offer }
 import ./people { invited }
 import ./proposals
+import ./reset
 import ./trips { Details, trip_of }
 
 // This fails if a user can see or change what's another's, or use what's only for brokers. It finds
@@ -31,27 +32,33 @@ test "each route keeps users apart" with scenarios {
 test "only brokers can tell what a sailor's email address is" with scenarios {
   set_time_limit(5m)
   two_worlds.run(play, worlds => {
-    (admin, (bo, _)) = (signed_in("admin"), invited("bo"))
+    cast = Cast()
+    _ = cast.propose()
+    outsiders = [copy cast.bo, anonymous()]
     _ = worlds.secretly_either(
-      owner: admin,
-      outsiders: [bo, anonymous()],
-      () => admin.post_call(Server.people.invite("Ann", "ann@example.com", :sailor)),
-      () => admin.post_call(Server.people.invite("Ann", "amy@example.com", :sailor)),
+      owner: cast.broker,
+      outsiders: outsiders,
+      () => cast.broker.post_call(Server.people.invite("Di", "di@example.com", :sailor)),
+      () => cast.broker.post_call(Server.people.invite("Di", "dee@example.com", :sailor)),
     )
+    try_writes(cast, outsiders)
   })
 }
 
 test "a party can't tell who it's paired with" with scenarios {
   set_time_limit(5m)
+  is_firm = each(true, false)
   two_worlds.run(play, worlds => {
     cast = Cast()
-    _ = cast.make_firm()
+    _ = if is_firm { cast.make_firm() } else { cast.propose() }
+    outsiders = [copy cast.bo, anonymous()]
     _ = worlds.secretly_either(
       owner: cast.ann,
-      outsiders: [cast.bo, anonymous()],
+      outsiders: outsiders,
       () => rename(cast, Party { name: "Larks", phone: "111", note: "Early risers" }),
       () => rename(cast, Party { name: "Owls", phone: "222", note: "Late risers" }),
     )
+    try_writes(cast, outsiders)
   })
 }
 
@@ -67,14 +74,41 @@ test "a party can't tell why the other declined" with scenarios {
   two_worlds.run(play, worlds => {
     cast = Cast()
     _ = cast.propose()
-    seen = Seen.of(cast.offer(:outbound).terms)
+    (seen, outsiders) = (Seen.of(cast.offer(:outbound).terms), [copy cast.bo, anonymous()])
     _ = worlds.secretly_either(
       owner: cast.broker,
-      outsiders: [cast.bo, anonymous()],
+      outsiders: outsiders,
       () => cast.ann.post_call(Server.offers.decline(seen, "Too dear")),
       () => cast.ann.post_call(Server.offers.decline(seen, "Too small")),
     )
+    try_writes(cast, outsiders)
   })
+}
+
+// two_worlds can't make up these writes, whose arguments have to agree with what's saved. It
+// compares their replies, so nothing is expected of them here.
+fn try_writes(cast: Cast, outsiders: [TestClient]) {
+  (terms, standing) = (cast.offer(:homeward).terms, cast.standing())
+  refit = Edit.of(yacht("Kyma", 6, :athens), yacht("Kyma", 4, :athens))
+
+  // A reset signs its member out, which would hide every later leak to Bo. So it's a friend's.
+  _ = joined("cy")
+  for outsider in outsiders {
+    _ = outsider.post_call(Server.fleet.update(cast.kyma, refit))
+    _ = outsider.post_call(Server.proposals.propose(cast.out, cast.home, cast.later_offer()))
+    _ = outsider.post_call(Server.proposals.change(standing, cast.later_offer()))
+    _ = outsider.post_call(Server.proposals.call_off(standing, ""))
+    for side in Side.all {
+      seen = Seen.of(offers.Terms { ..terms, side })
+      _ = outsider.post_call(Server.offers.accept(seen))
+      _ = outsider.post_call(Server.offers.latest(cast.home))
+      _ = outsider.post_call(Server.offers.decline(seen, ""))
+    }
+
+    since = checkpoint()
+    outsider.send(Server.reset.send_link("cy@example.com"))
+    outsider.send(Server.reset.set_password(mailed_code("cy", since), "another-password"))
+  }
 }
 
 const only_for_brokers: List<Text> = [
