@@ -28,7 +28,10 @@ pub fn Yacht.summary(self) -> Text { "{@model} · {@berths.with_noun("berth", "b
 // Whether a party that accepted one would be content to find the other.
 pub fn Yacht.is_same_boat(self, other: Yacht) -> Bool {
   claim result
-    == (@name == other.name and @model == other.model and @berths == other.berths and @home == other.home)
+    == (@name == other.name
+      and @model == other.model
+      and @berths == other.berths
+      and @home == other.home)
 
   Yacht { ..self, is_laid_up: other.is_laid_up } == other
 }

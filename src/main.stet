@@ -16,6 +16,7 @@ import ./access
 import ./offers
 import ./pairing
 import ./people
+import ./privacy
 import ./routes
 import ./state { database }
 

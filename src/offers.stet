@@ -1,6 +1,7 @@
 // A pairing from one party's side, and that party's answer to it.
 import calls
 import calls { Seen }
+import time { Date }
 import server/backend { Now, Tx, User }
 import ../share/passages { Route }
 import ../share/plans { Note }
@@ -57,6 +58,34 @@ pub data ShownOffer {
   brokers_note: Text,
 }
 
+fn ShownOffer.new(db: State, id: Str, saved: Pairing, side: Side, day: Date) -> ShownOffer {
+  ShownOffer {
+    terms: Terms(db, id, saved, side),
+    status: saved.status(day),
+    own_answer: saved.answer(side),
+    other_answer: saved.answer(side.other()),
+    brokers_note: if saved.ending is some(:called_off(reason)) { reason } else { "" },
+  }
+}
+
+// An offer reads the same whatever reason it was declined for. Only the prover uses this.
+pub fn no_reason_is_shown(
+  db: State,
+  id: Str,
+  saved: Pairing,
+  side: Side,
+  day: Date,
+  reasons: (Note, Note),
+  now: Moment,
+) -> Bool fails nothing {
+  claim result
+
+  var first = copy saved, second = copy saved
+  first.end(:declined(side.other(), reasons.0), now)
+  second.end(:declined(side.other(), reasons.1), now)
+  ShownOffer(db, id, first, side, day) == ShownOffer(db, id, second, side, day)
+}
+
 // The last offer that was made for a trip, even if it has ended.
 export query latest(user: User, db: State, now: Now, trip_id: Text) -> ShownOffer? {
   claim if succeeds and result is some(shown) {
@@ -68,14 +97,7 @@ export query latest(user: User, db: State, now: Now, trip_id: Text) -> ShownOffe
 
   _ = access.trip(db, user, trip_id, :see)
   (id, saved) = try db.pairings.all_with_key(it => it.trip, trip_id).to_list().last()
-  side = saved.pair.side_of(trip_id)
-  ShownOffer {
-    terms: Terms(db, id, saved, side),
-    status: saved.status(today(now)),
-    own_answer: saved.answer(side),
-    other_answer: saved.answer(side.other()),
-    brokers_note: if saved.ending is some(:called_off(reason)) { reason } else { "" },
-  }
+  ShownOffer(db, id, saved, saved.pair.side_of(trip_id), today(now))
 }
 
 export mutation accept(user: User, edit db: State, edit tx: Tx, seen: Seen<Terms>) {
