@@ -69,6 +69,29 @@ fn rename(cast: Cast, party: Party) -> scenarios.Reply {
   })))
 }
 
+// Here the secret comes first, so this notices a copy that's made as a trip is added or paired.
+test "a party can't tell who asked for the trip that it's later paired with" with scenarios {
+  set_time_limit(5m)
+  two_worlds.run(play, worlds => {
+    var cast = Cast()
+    (di, dee) = (joined("di"), joined("dee"))
+    outsiders = [copy cast.bo, anonymous()]
+    _ = worlds.secretly_either(
+      owner: cast.broker,
+      outsiders: outsiders,
+      () => ask_as(di, Party { name: "Larks", phone: "111", note: "Early risers" }),
+      () => ask_as(dee, Party { name: "Owls", phone: "222", note: "Late risers" }),
+    )
+    cast.out = cast.broker.send(Server.trips.everyones())[0].id
+    _ = cast.propose()
+    try_writes(cast, outsiders)
+  })
+}
+
+fn ask_as(sailor: TestClient, party: Party) -> scenarios.Reply {
+  sailor.post_call(Server.trips.add(Details { ..anns_trip(), party }))
+}
+
 test "a party can't tell why the other declined" with scenarios {
   set_time_limit(5m)
   two_worlds.run(play, worlds => {
@@ -109,6 +132,8 @@ fn try_writes(cast: Cast, outsiders: [TestClient]) {
     outsider.send(Server.reset.send_link("cy@example.com"))
     outsider.send(Server.reset.set_password(mailed_code("cy", since), "another-password"))
   }
+
+  expect cast.bo.send(Server.account.my_name()) == "bo"
 }
 
 const only_for_brokers: List<Text> = [

@@ -79,7 +79,7 @@ pub fn Cast.decline(self, side: Side, reason: Note = "") {
 }
 
 pub fn Cast.standing(self) -> Seen<Standing> {
-  shown = @offer(:outbound)
+  shown = @offer(:homeward)
   Seen.of(Standing {
     id: shown.terms.pairing_id,
     revision: shown.terms.revision,

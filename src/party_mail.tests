@@ -36,3 +36,31 @@ test "each party is mailed the news of its own trip" with scenarios {
       == 2
   })
 }
+
+// two_worlds doesn't compare mail, so this reads all of a letter.
+test "a letter has only its news and a link, and nothing about the other party" with scenarios {
+  play(() => {
+    (cast, since) = (Cast(), checkpoint())
+    _ = mail_after(() => { _ = cast.make_firm() })
+    _ = mail_after(() => cast.change(cast.later_offer()))
+    _ = mail_after(() => cast.decline(:outbound, "Too dear"))
+    headlines = [
+      "You have an offer",
+      "Your pairing is firm",
+      "Your offer has changed, so please answer again",
+      "The other party has declined",
+    ]
+    letters = since.outgoing_calls("MAIL bo@example.com")
+    expect letters.size == headlines.size
+    for i, headline in headlines {
+      subject: Text = "{headline}: Mykonos to Athens"
+      expect letters[i].header("subject") == subject
+      expect last_as_reply(letters[..=i]).body.lines() == [
+        "{subject}.",
+        "",
+        "See where your trip stands now:",
+        "https://app.example/trips/{cast.home}",
+      ]
+    }
+  })
+}
