@@ -161,6 +161,28 @@ test "a pairing that has sailed can't be changed, and its yacht can once it's ov
   })
 }
 
+test "a firm pairing can be changed and accepted until its first day ends in Greece"
+    with scenarios {
+  is_accepted_again = each(true, false)
+  play(() => {
+    var cast = Cast()
+    _ = cast.make_firm()
+    cast = days_later(cast, days_until_june_6 - 1)
+    move_clock(11h + 50m)  // It's now 23:50 in Greece, and 20:50 in UTC.
+    cast.change(Offer { ..cast.first_offer(), yacht_id: cast.avra })
+    cast.accept(:outbound)
+    if is_accepted_again { cast.accept(:homeward) }
+
+    move_clock(10m)
+    if is_accepted_again {
+      expect cast.change(cast.later_offer()) fails e
+        and e.message == "The yacht has already sailed."
+    } else {
+      expect cast.accept(:homeward) fails e and e.message.contains("has lapsed")
+    }
+  })
+}
+
 test "a new tariff doesn't change the saving that was offered" with scenarios {
   play(() => {
     cast = Cast()

@@ -44,6 +44,13 @@ export mutation propose(
   homeward_id: Text,
   offer: Offer,
 ) -> Text {
+  claim if succeeds {
+    db.pairings.row(result) is some(saved)
+      and saved.offer == offer
+      and saved.pair.outbound.trip_id == outbound_id
+      and saved.pair.homeward.trip_id == homeward_id
+  }
+
   (first, second) = opposite_trips(db, outbound_id, homeward_id)
   if holds.on_trip(db, outbound_id) is not none or holds.on_trip(db, homeward_id) is not none {
     fail calls.invalid("One of these trips is already in a pairing.")
@@ -71,6 +78,14 @@ pub fn Standing.new(id: Str, saved: Pairing, day: Date) -> Standing {
 }
 
 export mutation change(_: Staff, edit db: State, edit tx: Tx, seen: Seen<Standing>, offer: Offer) {
+  // The new revision stops an old screen's answer, even if the offer is later changed back.
+  claim if succeeds {
+    db.pairings.row(seen.value.id) is some(saved)
+      and (old db).pairings.row(seen.value.id) is some(was)
+      and saved.offer == offer
+      and saved.revision > was.revision
+  }
+
   id = seen.value.id
   var changed = pairing_to_change(db, seen, today(tx.now))
   if offer == changed.offer {
