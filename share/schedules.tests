@@ -55,3 +55,27 @@ test "the dates that are read carry over a month's end, a leap day and a new yea
   expect schedule.outbound.end() == date(end) and schedule.cleaning_date() == date(cleaning)
   expect schedule.days_idle() == 0
 }
+
+type Day = Int where 1 <= it <= 30
+type Days = List<Day> where 1 <= it.size <= 12
+
+// The first party leaves `nights` after its start. A cleaning day follows, and up to 3 in port.
+test "the schedules are just those that trying every two days finds" (
+  outs: Days,
+  homes: Days,
+  nights: Nights,
+  today: Day,
+) {
+  var expected = List<(Int, Int)>()
+  for days_after_leaving in 2..=5 {
+    for out in Int(today)..=30 {
+      home = out + nights + days_after_leaving
+      if outs.any(it => it == out) and homes.any(it => it == home) { expected.push((out, home)) }
+    }
+  }
+
+  expect start_days(plan(nights, distinct(outs)), plan(7, distinct(homes)), today) == expected
+}
+
+// A saved plan has each date once. These are left unsorted.
+fn distinct(days: Days) -> List<Int> { Set.of(days.map(it => Int(it))).into_list() }
