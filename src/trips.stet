@@ -131,9 +131,10 @@ export mutation update(
   if trip.is_withdrawn { fail calls.invalid("This trip has been withdrawn.") }
   typed = change.over(Details { party: contact.party, plan: trip.plan })
   plan = checked_plan(typed.plan, trip.plan.starts, today(now))
-  check_has_room(db, user, id, today(now))
+  edited = Trip { ..trip, plan }
+  if edited.is_open(today(now)) { check_has_room(db, user, id, today(now)) }
   check_keeps_offer(db, id, plan)
-  db.trips.put(id, Trip { ..trip, plan })
+  db.trips.put(id, edited)
   db.contacts.put(id, Private(user.id, Contact { ..contact, party: typed.party }))
   Details { party: typed.party, plan }
 }

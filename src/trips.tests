@@ -90,6 +90,21 @@ test "an account has at most ten trips to come" with scenarios {
   })
 }
 
+test "with ten trips to come, one whose dates have passed can be edited but not revived"
+    with scenarios {
+  play(() => {
+    (ann, asked) = (joined("ann"), to_mykonos([march(1)]))
+    id = ann.send(Server.trips.add(asked))
+    move_clock(24h)
+    for _ in 0..10 { _ = ann.send(Server.trips.add(to_mykonos([june(5)]))) }
+
+    expect ann.send(Server.trips.update(id, Edit.of(asked, to_mykonos([june(5)])))) fails e
+      and e.message.contains("Withdraw one first")
+    reachable = Details { ..asked, party: Party { ..asked.party, phone: "+46 70 123" } }
+    expect ann.send(Server.trips.update(id, Edit.of(asked, reachable))) == reachable
+  })
+}
+
 test "disabling an account withdraws its trips that aren't in a pairing" with scenarios {
   play(() => {
     (cast, (cy, cy_id)) = (Cast(), invited("cy"))
