@@ -4,6 +4,7 @@ import server/scenarios { TestClient, anonymous, checkpoint }
 import server/two_worlds
 import ../share/dates { june }
 import ../share/plans { Party }
+import ../share/ports { Port }
 import ../share/schedules { weeks_from }
 import ./account { joined, mailed_code, signed_in }
 import ./cast { Cast, anns_trip }
@@ -162,6 +163,7 @@ fn set_up_users(name: Str) -> Customer {
   ((clerk, _), (leaver, leaver_id)) =
     (invited("clerk-{name}", :broker), invited("left-{name}", :broker))
   set_up_offers(name, user, admin, home)
+  ask_for_every_port(name, user)
   Customer {
     people: [user],
     staff: [copy admin, copy clerk],  // They may see every user's data.
@@ -182,4 +184,13 @@ fn set_up_offers(name: Str, user: TestClient, broker: TestClient, home: Str) {
   user.send(Server.offers.accept(Seen.of(offer.terms)))
   user.send(Server.offers.decline(Seen.of(offer.terms), "{name} can't come"))
   _ = broker.send(proposing)
+}
+
+// The test's own requests reach the limit of ten trips before they've tried each port.
+fn ask_for_every_port(name: Str, user: TestClient) {
+  for i, from in Port.all {
+    to = Port.all[(i + 1) % Port.all.size]
+    id = user.send(Server.trips.add(trip_of("{name} touring", from, to, [june(25)])))
+    user.send(Server.trips.withdraw(id))
+  }
 }
