@@ -10,6 +10,8 @@ pub const max_idle_days = 3
 pub type Side = outbound | homeward
 
 pub fn Side.other(self) -> Side {
+  claim result != self
+
   if self is :outbound { :homeward } else { :outbound }
 }
 

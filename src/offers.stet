@@ -93,6 +93,8 @@ export query latest(user: User, db: State, now: Now, trip_id: Text) -> ShownOffe
       and shown.terms.are_true_of(offered, db)
       and offered.pair.leg(shown.terms.side).trip_id == trip_id
       and (shown.status is :firm | :under_way | :sailed) == offered.is_agreed()
+      and shown.own_answer == offered.answer(shown.terms.side)
+      and shown.other_answer == offered.answer(shown.terms.side.other())
   }
 
   _ = access.trip(db, user, trip_id, :see)
