@@ -10,7 +10,7 @@
 ### Who may see and do what
 - A **visitor** can only join or sign in.
 - A **sailor** speaks for a party. They add, edit and withdraw their own trips, and accept or decline the offers that are made for them.
-- A sailor never sees another party's name, phone number, notes or reason for declining. They see how many trips match theirs and, in an offer, the other party's dates and whether it has accepted.
+- A sailor never sees another party's name, phone number, email address, notes or reason for declining. They see how many trips match theirs and, in an offer, the other party's dates and whether it has accepted.
 - A **broker** sees every trip and pairing. Only a broker keeps the fleet, sets the fee, and proposes, changes or calls off a pairing. A broker may withdraw a party's trip, but can't edit it.
 - Nobody answers for another party, not even a broker.
 - An **admin** is a broker who also gives out roles.
@@ -25,18 +25,21 @@
 - A party can only accept the dates and the yacht that it was shown. From then until the pairing is over, that yacht's name, model, berths and home port can't be edited.
 - No yacht is promised to two pairings at once, and no trip is in two pairings at once.
 - Nobody is paired with themselves.
+- A day that has passed isn't offered, and nor is a yacht that's laid up.
+- An offer that isn't firm by the end of its first day lapses, and can't be accepted.
+- A firm pairing can't be changed or called off after its first day.
 - A pairing that has been declined or called off stays that way.
 
 ## Other rules
 - "Today" is the date in Greece. A new start date has to be from today to 730 days ahead.
 - A trip has 1 to 12 people, 1 to 28 nights and up to 60 start dates. An account has at most 10 trips to come.
 - Miles are counted in a straight line, or through the Corinth Canal between the Ionian and the Aegean.
-- Two yachts can't share a name. One that's laid up keeps its pairings, but isn't offered again.
+- Two yachts can't share a name. One that's laid up keeps its pairings, which can still be accepted.
 - A proposal holds its two trips and its yacht, just as a firm pairing does. The yacht also gets a cleaning day when it comes home.
 - While a trip is in a pairing, its party can edit only its contact details and its other start dates.
 - A yacht can't be moved, or lose berths that are needed, until its pairings are over.
 - A party may decline until the pairing is firm, even after accepting. That ends the pairing and frees both trips and the yacht. Once it's firm, only a broker can change it or call it off.
-- An offer that isn't firm by the end of its first day lapses. It can't be accepted, and it holds its trips until it's declined, called off or given new dates.
+- A lapsed offer holds its trips until it's declined, called off or given new dates.
 - A pairing keeps the fee that it was proposed with, whatever the brokers set later.
 - The brokers' tables list the newest 2,000 rows.
 - Two trips match if a yacht that suits them is free on dates that suit both. The 30 best are listed: pairs that haven't been tried, then the largest savings, then the soonest. The smallest yacht that fits is suggested.

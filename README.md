@@ -18,25 +18,42 @@ To see a match, base a yacht in Athens. Have one sailor ask for 7 nights from At
 `stet prove` checks the proofs, and `stet test --scripts` runs the tests. They need Node 22.15 or later, and one script needs Python 3.
 
 ## What's proved
-No change that the server can make breaks these. The proofs take Stet's store on trust.
+**No change that the server can make breaks these.**
 - The second trip starts where the first ends, and ends where the first began.
-- The yacht is based where the first trip starts, and has berths for either party, until the pairing is over. Working out when that is is only tested.
-- Each party is offered its own route and trip length, on one of its own start dates.
-- A pairing's status is firm just when it hasn't ended and both parties have accepted its current dates and yacht. Changing either clears both acceptances.
+- The yacht is based where the first trip starts, and has berths for either party, until the pairing is over. That's the day after the second party leaves.
+- Each party is offered its own route and trip length, on one of its own start dates. A day that has passed or a laid-up yacht is never offered.
+- Changing a pairing's dates, or moving it to another yacht, clears both acceptances.
+- While a party's acceptance stands, its yacht keeps her name, model, berths and home port. That stops when the pairing is over, so a past pairing shows the yacht as she is today.
+- A lapsed offer can't be accepted, and a firm pairing can't be changed or called off after its first day.
 - Nobody answers for another party, or edits its plans. Only a broker makes, changes or calls off an offer, keeps the fleet or sets the fee.
-- No yacht is held for two pairings without a whole day between them.
+- No yacht is held for two pairings without a whole day between them, no trip is in two pairings at once, and no account is paired with itself.
 - A pairing that has been declined or called off stays that way.
 
-Three rules are checked on every save instead: the second trip starts after the cleaning day, a trip is in only one pairing at a time, and nobody is paired with themselves. It's proved that dates which pass the first leave a whole day with nobody aboard.
+**These are proved of the code that answers a party.**
+- A pairing, an offer or a party's own trip is firm, under way or sailed just when the pairing hasn't been declined or called off, and both parties have accepted its current dates and yacht.
+- An offer is sent with the pairing's own dates, yacht, fee and answers. Accepting succeeds just when the party sends those terms back unchanged, and the offer hasn't lapsed or ended. No other route may call the function that records an acceptance. The wording of the yacht's model and berths is only tested.
+- A trip's last date is its start plus its nights. The cleaning date is the next day, and is before the second trip's start.
+- When a sailor reads, adds, edits or withdraws a trip, counts its matches, or reads or answers an offer, neither the reply nor a refusal depends on another party's saved name, phone number, notes or email address. The one function that can read those gives them only to their party or a broker.
+- A declined offer reads the same whatever the other party's reason was.
 
-The one function that can read a party's saved name, phone number and notes is proved to give them only to that party or a broker.
+**Where the proofs stop.**
+- They take Stet's store and sign-in on trust, and say nothing of a call that panics, which saves nothing.
+- They count from "today". Working out that date in Greece is only tested.
+- A yacht is an entry in the fleet, and a party is an account. That two entries can't share a name is only tested, and nothing stops one person from having two accounts.
+- They end at the server's replies and at the dates that the page is given. Drawing those, and sending back what was drawn, is only tested.
+- That a party's details aren't copied elsewhere or mailed, and that no refusal gives away a reason for declining, is only tested. Nothing checks how long a reply takes.
+- They cover this release's changes, so they can't tell whether a yacht was edited under an acceptance before that was refused.
+
+## What's checked at run time
+- The second trip starts after the cleaning day. That's checked whenever dates are received or put together, and it's proved that dates which pass leave a whole day with nobody aboard.
+- Only a broker can set someone else's name. That's checked on every save, as the proved rules about changes are too.
 
 ## What's only tested
-Everything else, including that a good request succeeds, finding and ranking matches, the miles and fees, lapsing, mail, what each reply gives away, and all that the page shows. The tests cover stale screens, people acting at once, lost replies, forged calls, dates that have passed and restarts. test/busy_season.py has the built server match 400 trips on one route.
+Everything else, including that a good request succeeds (apart from a party's answer), finding and ranking matches, the miles and fees, the limits on a party's trips, mail, and all that the page shows. The tests break each of the store's rules on purpose, and cover stale screens, people acting at once, lost replies, forged calls, dates that have passed and restarts. The secrecy tests play a scene twice with different secrets, and compare all that an outsider is sent. test/busy_season.py has the built server match 400 trips on one route.
 
 ## Reading the code
 - share/ has what the server and the page both use. Start with schedules.stet, for the cleaning day.
-- src/ is the server. pairing.stet is a pairing, state.stet and pairing_rules.stet have the rules, access.stet says who may see what, and matching.stet finds the matches.
+- src/ is the server. pairing.stet is a pairing, state.stet and pairing_rules.stet have the rules, access.stet says who may see what, privacy.stet proves what a sailor can't learn, and matching.stet finds the matches.
 - site/ is the page, which starts in site/src/app.stet. Its coastline is a sketch, and no use for navigation.
 
 The page uses Stet's look, data tables, dialogs, menus, toasts and icons. It leaves out the combobox, since 21 ports fit a grouped select; zoomable, since each chart frames its own routes; tabs, since each screen has an address; and tooltips, since the dates are written out. Stet's date picker wasn't available, so the calendar of start dates is made of checkboxes.
