@@ -55,4 +55,4 @@ pub fn own_pairing(db: State, user: User, id: Str, side: Side) -> Pairing {
   fail calls.not_found("You have no such offer.")
 }
 
-fn no_such_trip() -> calls.CallError { calls.not_found("There's no such trip.") }
+pub fn no_such_trip() -> calls.CallError { calls.not_found("There's no such trip.") }

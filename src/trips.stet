@@ -38,6 +38,10 @@ export query earliest_start(_: User, now: Now) -> Date { today(now) }
 
 // The newest come first.
 export query mine(user: User, db: State, now: Now) -> List<ShownTrip> {
+  claim if fails {
+    fails calls.CallError(refusal) and identical(refusal, access.no_such_trip())
+  }
+
   ids = db.trips.all_with_key(it => it.owner, user.id).keys()
   ids.reversed().map(id => shown(db, user, id, today(now)))
 }
@@ -67,6 +71,9 @@ fn shown(db: State, user: User, id: Str, day: Date) -> ShownTrip {
   claim if succeeds and holds.on_trip(db, id) is some((_, saved)) and saved.is_agreed() {
     result.status is :firm | :sailed
   }
+
+  // Every refusal is the same, so a stranger can't tell that a trip exists.
+  claim if fails refusal { identical(refusal, access.no_such_trip()) }
 
   (trip, contact) = (access.trip(db, user, id, :see), access.contact(db, user, id))
   alone = ShownTrip {
