@@ -8,7 +8,8 @@ import ../share/ports { Port }
 import ./account { joined, signed_in }
 import ./cast { Cast }
 import ./main { play }
-import ./people { invited }
+import ./matches
+import ./people { id_of, invited }
 
 pub fn trip_of(
   name: PartyName,
@@ -113,6 +114,18 @@ test "disabling an account withdraws its trips that aren't in a pairing" with sc
     cast.broker.send(Server.people.set_disabled(cy_id, true))
     statuses = [ids[0], ids[1], cast.out].map(id => cast.broker.send(Server.trips.one(id)).status)
     expect statuses == [:offered, :withdrawn, :looking]
+  })
+}
+
+test "a disabled account's trip isn't matched again once its pairing ends" with scenarios {
+  play(() => {
+    cast = Cast()
+    _ = cast.propose()
+    cast.broker.send(Server.people.set_disabled(id_of(cast.broker, "ann"), true))
+    cast.decline(:homeward)
+    expect cast.broker.send(Server.matches.list(none)).ready_count == 0
+    expect cast.bo.send(Server.matches.count_for(cast.home)) == 0
+    expect cast.propose() fails e and e.message == "One of these trips has been withdrawn."
   })
 }
 
