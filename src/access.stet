@@ -2,6 +2,7 @@
 // their rows from these functions.
 import calls
 import server/backend { User }
+import server/members { Members }
 import server/private_rows
 import ../share/schedules { Side }
 import ./pairing { Pairing }
@@ -9,6 +10,8 @@ import ./roles { Role }
 import ./state { Contact, State, Trip }
 
 pub fn is_broker(user: User) -> Bool { user.role >= Role.broker.rank() }
+
+pub fn is_disabled(accounts: Members, id: Str) -> Bool { accounts.get(id)?.disabled == true }
 
 pub type TripAction = see | change | withdraw
 

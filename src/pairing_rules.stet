@@ -1,8 +1,10 @@
 // The rules about pairings. `State.rules` and `State.invariants` apply them to every change.
 import time { Date }
+import server/members { Members }
 import ../share/schedules { Side }
+import ./access
 import ./holds
-import ./pairing { Offer, Pairing }
+import ./pairing { Leg, Offer, Pairing }
 import ./state { State }
 
 // ## Who may change a pairing, and how
@@ -84,6 +86,31 @@ pub fn sailed_pairings_stay(before: State, after: State, today: Date) -> Bool {
 fn is_in_time(offer: Offer?, today: Date) -> Bool {
   first_day = offer?.schedule.outbound.start else return true
   today <= first_day
+}
+
+// ## Accounts that can't sign in to answer
+
+pub fn offers_can_be_answered(before: State, after: State, accounts: Members) -> Bool {
+  after.pairings.all_changes(before.pairings, (_, was, changed) => {
+    now = changed else return true
+    not is_newly_offered(was, now)
+      or not (access.is_disabled(accounts, now.pair.outbound.owner_id)
+        or access.is_disabled(accounts, now.pair.homeward.owner_id))
+  })
+}
+
+pub fn freed_trips_are_wanted(before: State, after: State, accounts: Members) -> Bool {
+  after.pairings.all_changes(before.pairings, (_, _, changed) => {
+    now = changed else return true
+    now.is_live()
+      or not (is_abandoned(after, now.pair.outbound, accounts)
+        or is_abandoned(after, now.pair.homeward, accounts))
+  })
+}
+
+fn is_abandoned(db: State, leg: Leg, accounts: Members) -> Bool {
+  trip = db.trips.get(leg.trip_id) else return false
+  not trip.is_withdrawn and access.is_disabled(accounts, trip.owner_id)
 }
 
 // ## How a pairing agrees with its yacht and its trips

@@ -4,7 +4,7 @@ import ../share/schedules { weeks_from }
 import ../share/yachts { Yacht }
 import ./fleet { yacht }
 import ./pairing { Leg, Offer, forget_outbound_acceptance, proposal }
-import ./state { Trip, broken_rule }
+import ./state { Trip, add_disabled_account, broken_rule, broken_rule_in, change_by }
 import ./trips { trip_of }
 
 const now = Moment.epoch()
@@ -209,4 +209,29 @@ test "nobody is paired with themselves" {
   var before = unpaired(), alone = proposal()
   alone.pair.homeward = add_twin(edit before, alone.pair.homeward, "ann")
   expect broken_by_proposing(before, alone) == "nobody is paired with themselves"
+}
+
+// Returns a proposal in which `owner_id` has the trip on that side.
+fn proposal_to(edit db: State, owner_id: Str, side: Side) -> Pairing {
+  var offered = proposal()
+  edit leg = if side is :outbound { offered.pair.outbound } else { offered.pair.homeward }
+  leg = Leg { ..add_twin(edit db, leg, owner_id), owner_id }
+  offered
+}
+
+test "a disabled account gets no offer" {
+  var before = unpaired(), tx = change_by("broker", june(1))
+  offered = proposal_to(edit before, add_disabled_account(edit tx), each(Side.all))
+  expect broken_by_proposing(before, offered) is none
+  expect broken_rule_in(edit tx, before, db => db.pairings.insert("p", offered))
+    == "a disabled account gets no offer"
+}
+
+test "a disabled account's trip is withdrawn when its pairing ends" {
+  var before = unpaired(), tx = change_by("broker", june(1))
+  var ended = proposal_to(edit before, add_disabled_account(edit tx), each(Side.all))
+  before.pairings.insert("p", ended)
+  ended.end(:called_off(""), now)
+  expect broken_rule_in(edit tx, before, db => db.pairings.put("p", ended))
+    == "a disabled account's trip is withdrawn when its pairing ends"
 }

@@ -193,6 +193,18 @@ pub State is saved_state.Stored {
       pairing_rules.sailed_pairings_stay(before, after, today),
     )
     proved require kept_sailed
+
+    kept_answerable = tx.keeps_rule(
+      "a disabled account gets no offer",
+      pairing_rules.offers_can_be_answered(before, after, tx.members),
+    )
+    proved require kept_answerable
+
+    kept_wanted = tx.keeps_rule(
+      "a disabled account's trip is withdrawn when its pairing ends",
+      pairing_rules.freed_trips_are_wanted(before, after, tx.members),
+    )
+    proved require kept_wanted
   }
 
   // These are also tested on all the saved rows when a new release starts.

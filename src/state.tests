@@ -11,12 +11,27 @@ pub fn broken_rule(
   make_edit: fn(edit State),
   today: Date = march(1),
 ) -> Text? {
+  var tx = change_by(user_id, today)
+  broken_rule_in(edit tx, before, make_edit)
+}
+
+pub fn change_by(user_id: Str, today: Date) -> saved_state.Tx {
   role = if user_id == "broker" { Role.broker } else { Role.sailor }
-  now = today.start_of_day() + 9h
-  var after = copy before, tx = saved_state.fake_tx(user_id, now, role.rank())
+  saved_state.fake_tx(user_id, today.start_of_day() + 9h, role.rank())
+}
+
+pub fn broken_rule_in(edit tx: saved_state.Tx, before: State, make_edit: fn(edit State)) -> Text? {
+  var after = copy before
   make_edit(edit after)
   saved_state.run_rules(before, after, edit tx)
   tx.broken_rule.map(rule => "{rule.text()}")
+}
+
+// Returns the account's id.
+pub fn add_disabled_account(edit tx: saved_state.Tx) -> Text {
+  leaver = members.add_account(edit tx, "leaver", members.no_password(), database)
+  members.disable(edit tx, leaver.id, members.allowed_by_app(), database)
+  leaver.id
 }
 
 test "only a broker can set someone else's name" {
