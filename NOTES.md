@@ -25,6 +25,7 @@
 - A party can only accept the dates and the yacht that it was shown. From then until the pairing is over, that yacht's name, model, berths and home port can't be edited.
 - No yacht is promised to two pairings at once, and no trip is in two pairings at once.
 - Nobody is paired with themselves.
+- A disabled account gets no new or changed offer.
 - A day that has passed isn't offered, and nor is a yacht that's laid up.
 - An offer that isn't firm by the end of its first day lapses, and can't be accepted.
 - A firm pairing can't be changed or called off after its first day.
@@ -45,4 +46,4 @@
 - Two trips match if a yacht that suits them is free on dates that suit both. The 30 best are listed: pairs that haven't been tried, then the largest savings, then the soonest. The smallest yacht that fits is suggested.
 - A near miss lacks only a yacht, or has a suitable yacht in the fleet and dates that are 1 or 2 days off.
 - A party is emailed when its offer is made, changed, firm, called off, or declined by the other party. Brokers get no mail.
-- Disabling an account withdraws its trips, except any that are in a pairing.
+- Disabling an account withdraws its trips. One that's in a pairing is withdrawn if that's declined or called off. Enabling the account brings none back.

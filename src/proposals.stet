@@ -3,11 +3,13 @@ import calls
 import calls { Seen }
 import time { Date }
 import server/backend { Now, Staff, Tx }
+import server/members { Members }
 import ../share/plans { Note }
 import ../share/schedules
 import ../share/schedules { Schedule }
 import ../share/statuses { PairingStatus }
 import ../share/yachts { Yacht }
+import ./access
 import ./greek_time { today }
 import ./holds
 import ./market
@@ -15,6 +17,7 @@ import ./matching
 import ./pairing { Leg, Offer, Pair, Pairing }
 import ./party_mail
 import ./state { State, Trip }
+import ./trips
 
 pub data FreeYacht { key id: Text, yacht: Yacht }
 pub data Choice { schedule: Schedule, yachts: List<FreeYacht> }
@@ -65,6 +68,7 @@ export mutation propose(
 
   (id, proposed) = (tx.new_id(), Pairing(pair, offer, tx.now))
   check_offer(db, id, proposed, today(tx.now))
+  check_can_answer(pair, tx.members)
   db.pairings.insert(id, proposed)
   party_mail.tell_both(edit tx, pair, :offered)
   id
@@ -94,6 +98,7 @@ export mutation change(_: Staff, edit db: State, edit tx: Tx, seen: Seen<Standin
 
   changed.change_offer(offer, tx.now)
   check_offer(db, id, changed, today(tx.now))
+  check_can_answer(changed.pair, tx.members)
   db.pairings.put(id, changed)
   party_mail.tell_both(edit tx, changed.pair, :changed)
 }
@@ -108,6 +113,7 @@ export mutation call_off(
   var ended = pairing_to_change(db, seen, today(tx.now))
   ended.end(:called_off(reason), tx.now)
   db.pairings.put(seen.value.id, ended)
+  trips.withdraw_abandoned(edit db, ended.pair, tx.members)
   party_mail.tell_both(edit tx, ended.pair, :called_off)
 }
 
@@ -139,6 +145,13 @@ fn wanted_trip(db: State, id: Str) -> Trip {
   trip = db.trips.get(id) else fail calls.not_found("There's no such trip.")
   if trip.is_withdrawn { fail calls.invalid("One of these trips has been withdrawn.") }
   trip
+}
+
+fn check_can_answer(pair: Pair, accounts: Members) {
+  if access.is_disabled(accounts, pair.outbound.owner_id)
+      or access.is_disabled(accounts, pair.homeward.owner_id) {
+    fail calls.invalid("One party's account has been disabled, so it couldn't answer.")
+  }
 }
 
 fn check_offer(db: State, id: Str, proposed: Pairing, day: Date) {

@@ -8,6 +8,7 @@ import server/store
 import ../share/fees { Tariff }
 import ../share/plans { Party, Plan }
 import ../share/yachts { Yacht }
+import ./access
 import ./greek_time
 import ./pairing { Offer, Pairing }
 import ./pairing_rules
@@ -109,9 +110,10 @@ pub State is saved_state.Stored {
     only_own_trips = trips.all_changes(before.trips, (_, old_trip, new_trip) => {
       trip = new_trip else return false
       previous = old_trip else return trip.owner_id == tx.user_id
+      may_withdraw = is_broker or access.is_disabled(tx.members, trip.owner_id)
       trip.owner_id == previous.owner_id
         and (trip.owner_id == tx.user_id
-          or (is_broker and trip == Trip { ..previous, is_withdrawn: true }))
+          or (may_withdraw and trip == Trip { ..previous, is_withdrawn: true }))
     })
 
     kept_trips = tx.keeps_rule("only its party can add or edit a trip", only_own_trips)

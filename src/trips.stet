@@ -4,6 +4,7 @@ import calls { Edit }
 import time
 import time { Date }
 import server/backend { Now, Staff, Tx, User }
+import server/members { Members }
 import server/private_rows { Private }
 import ../share/dates
 import ../share/plans { Party, Plan, max_days_ahead }
@@ -12,7 +13,7 @@ import ../share/statuses { TripStatus }
 import ./access
 import ./greek_time { today }
 import ./holds
-import ./pairing { Pairing }
+import ./pairing { Pair, Pairing }
 import ./state { Contact, State, Trip }
 
 // Anyone can join, so this keeps one account from flooding the brokers' desk.
@@ -166,6 +167,20 @@ pub fn withdraw_unpaired(edit db: State, owner_id: Str) {
     if holds.on_trip(db, id) is none {
       _ = db.trips.update(id, trip => { trip.is_withdrawn = true })
     }
+  }
+}
+
+// Does the same for the trips that were in a pairing then, once that has ended.
+pub fn withdraw_abandoned(edit db: State, freed: Pair, accounts: Members) {
+  withdraw_if_disabled(edit db, freed.outbound.trip_id, accounts)
+  withdraw_if_disabled(edit db, freed.homeward.trip_id, accounts)
+}
+
+fn withdraw_if_disabled(edit db: State, id: Str, accounts: Members) {
+  if holds.on_trip(db, id) is not none { panic("no trip is in two pairings at once") }
+  trip = db.trips.get(id) else panic("a trip is never removed")
+  if access.is_disabled(accounts, trip.owner_id) {
+    db.trips.put(id, Trip { ..trip, is_withdrawn: true })
   }
 }
 

@@ -9,7 +9,9 @@ import ./account { joined, signed_in }
 import ./cast { Cast }
 import ./main { play }
 import ./matches
+import ./pairings
 import ./people { id_of, invited }
+import ./proposals
 
 pub fn trip_of(
   name: PartyName,
@@ -126,6 +128,26 @@ test "a disabled account's trip isn't matched again once its pairing ends" with 
     expect cast.broker.send(Server.matches.list(none)).ready_count == 0
     expect cast.bo.send(Server.matches.count_for(cast.home)) == 0
     expect cast.propose() fails e and e.message == "One of these trips has been withdrawn."
+  })
+}
+
+test "a pairing with a disabled account can be called off, but not changed until that's enabled"
+    with scenarios {
+  (name, statuses) =
+    each<(Text, List<TripStatus>)>(("ann", [:withdrawn, :looking]), ("bo", [:looking, :withdrawn]))
+  play(() => {
+    cast = Cast()
+    (broker, id, leaver) = (cast.broker, cast.make_firm(), id_of(cast.broker, name))
+    changing = Server.proposals.change(cast.standing(), cast.later_offer())
+    broker.send(Server.people.set_disabled(leaver, true))
+    expect broker.send(changing) fails e and e.message.contains("has been disabled")
+    broker.send(Server.people.set_disabled(leaver, false))
+    broker.send(changing)
+
+    broker.send(Server.people.set_disabled(leaver, true))
+    standing = broker.send(Server.pairings.one(id)).pairing.standing
+    broker.send(Server.proposals.call_off(calls.Seen.of(standing), ""))
+    expect [cast.out, cast.home].map(it => broker.send(Server.trips.one(it)).status) == statuses
   })
 }
 
