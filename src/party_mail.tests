@@ -1,5 +1,5 @@
 import server/scenarios
-import server/scenarios { checkpoint, last_as_reply, wait }
+import server/scenarios { checkpoint, last_as_reply, set_peer, wait }
 import ./cast { Cast }
 import ./main { play }
 import ./proposals
@@ -34,6 +34,21 @@ test "each party is mailed the news of its own trip" with scenarios {
     calling_off = Server.proposals.call_off(cast.standing(), "")
     expect mail_after(() => cast.broker.send(calling_off)).count(it => it.contains("called off"))
       == 2
+  })
+}
+
+test "after an outage, a party isn't told that a pairing is firm once it's been called off"
+    with scenarios {
+  play(() => {
+    (cast, since) = (Cast(), checkpoint())
+    set_peer("smtp", :down)
+    _ = cast.make_firm()
+    wait(20m)
+    set_peer("smtp", :ok)
+    cast.broker.send(Server.proposals.call_off(cast.standing(), ""))
+    wait(30m)
+    expect since.outgoing_calls("MAIL bo@example.com").last()?.header("subject")
+      == "Your pairing has been called off: Mykonos to Athens"
   })
 }
 
