@@ -52,6 +52,51 @@ test "after an outage, a party isn't told that a pairing is firm once it's been 
   })
 }
 
+type Relay = working | down | slow
+type Minutes = Int where 0 <= it <= 15
+
+// How the relay behaves from one piece of news until the next.
+data Spell { relay: Relay, minutes: Minutes }
+
+type Spells = List<Spell> where 1 <= it.size <= 7
+
+test "whatever the relay does, a party's last mail is its latest news" (spells: Spells)
+    with scenarios {
+  set_time_limit(5m)
+  story: List<News> = [:offered, :firm, :changed, :declined, :offered, :firm, :called_off]
+  play(() => {
+    (cast, since) = (Cast(), checkpoint())
+    for i, spell in spells {
+      set_peer("smtp", behavior(spell.relay), optional: true)
+      make_news(cast, story[i])
+      wait(1m * spell.minutes + 1s)
+    }
+
+    set_peer("smtp", :ok)
+    wait(30m)
+    last = since.outgoing_calls("MAIL bo@example.com").last() else panic("no mail came")
+    expect last.header("subject") == "{story[spells.size - 1].headline}: Mykonos to Athens"
+  })
+}
+
+table behavior(relay: Relay) -> scenarios.PeerResponse {
+  :working => :ok
+  :down    => :down
+  :slow    => :slow(5s)
+}
+
+fn make_news(cast: Cast, news: News) {
+  match news {
+    :offered => { _ = cast.propose() }
+    :firm => {
+      for side in Side.all { cast.accept(side) }
+    }
+    :changed => cast.change(cast.later_offer())
+    :declined => cast.decline(:outbound)
+    :called_off => cast.broker.send(Server.proposals.call_off(cast.standing(), ""))
+  }
+}
+
 // two_worlds doesn't compare mail, so this reads all of a letter.
 test "a letter has only its news and a link, and nothing about the other party" with scenarios {
   play(() => {
