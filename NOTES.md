@@ -45,5 +45,5 @@
 - The brokers' tables list the newest 2,000 rows.
 - Two trips match if a yacht that suits them is free on dates that suit both. The 30 best are listed: pairs that haven't been tried, then the largest savings, then the soonest. The smallest yacht that fits is suggested.
 - A near miss lacks only a yacht, or has a suitable yacht in the fleet and dates that are 1 or 2 days off.
-- A party is emailed when its offer is made, changed, firm, called off, or declined by the other party. Brokers get no mail.
+- A party is emailed when its offer is made, changed, firm, called off, or declined by the other party. News of a trip replaces any that hasn't been sent yet. Brokers get no mail.
 - Disabling an account withdraws its trips. One that's in a pairing is withdrawn if that's declined or called off. Enabling the account brings none back.

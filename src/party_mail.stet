@@ -1,5 +1,5 @@
-// Tells a party by email when there's news of its trip. A mail may come late or out of order, so it
-// only says what happened, and links to the trip for the terms.
+// Tells a party by email when there's news of its trip. A mail may come late, so it only says what
+// happened, and links to the trip for the terms.
 import error
 import json { Json }
 import smtp
@@ -31,11 +31,13 @@ Letters is jobs.Queue {
   Value = Letter
 }
 
-// The letter is queued in the change that it's about, so neither is saved without the other.
+// The letter is queued in the change that it's about, so neither is saved without the other. It
+// replaces any that's still waiting for that trip, which would otherwise be tried again after it.
 pub fn tell(edit tx: Tx, pair: Pair, side: Side, news: News) {
   (leg, route) = (pair.leg(side), pair.route_of(side))
   subject: Text = "{news.headline}: {route.from.label} to {route.to.label}"
-  Letters {}.add(edit tx, leg.owner_id, Letter {
+  Letters {}.remove_for(edit tx, leg.trip_id)
+  Letters {}.add(edit tx, leg.trip_id, Letter {
     account_id: leg.owner_id,
     trip_id: leg.trip_id,
     subject,
@@ -51,7 +53,15 @@ pub fn tell_both(edit tx: Tx, pair: Pair, news: News) {
 pub fn send_letters() {
   mailer = mail_settings.mailer() catch _ { return }
   site_url = mail_settings.site_url() catch _ { return }
-  Letters {}.run_calls(database, :one_peer, job => send(mailer, site_url, job))
+
+  // So that a trip's letter can't overtake one that a slow relay is still taking.
+  one_at_a_time = jobs.Options { max_concurrent_per_owner: 1 }
+  Letters {}.run_calls(
+    database,
+    :one_peer,
+    job => send(mailer, site_url, job),
+    options: one_at_a_time,
+  )
 }
 
 // If this fails, it's called again later.
