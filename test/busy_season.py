@@ -1,9 +1,11 @@
 #!/usr/bin/env python3
 # Starts the built server, and gives it the hardest season to match: every
-# trip is between the same two ports, with as many start dates as it may have.
-import datetime, http.client, json, os, re, subprocess, tempfile, time, uuid
+# trip is between the same two ports, with as many start dates as it may have,
+# and then the yachts are booked until none is free.
+import datetime, http.client, itertools, json, os, re, subprocess, tempfile, time, uuid
 
 ACCOUNTS, TRIPS_EACH, START_DATES, YACHTS = 40, 10, 60, 40
+PORTS, TODAY = ["athens", "mykonos"], datetime.date.today()
 PASSWORD = "a-long-password"
 PORT = int(os.environ["PORT"])
 
@@ -44,29 +46,66 @@ def invited(broker, number, log):
     return sailor
 
 
+def day(days_ahead):
+    return str(TODAY + datetime.timedelta(days_ahead))
+
+
+def add_trip(sailor, port, people, starts):
+    route = {"from": PORTS[port], "to": PORTS[1 - port]}
+    plan = {"route": route, "people": people, "nights": 7, "starts": starts}
+    return sailor.call("trips/add", details={"party": {"name": "A party"}, "plan": plan})
+
+
+# Holds every yacht for a new pairing.
+def book_fleet(broker, yacht_ids, sailors, days_ahead):
+    starts = day(days_ahead), day(days_ahead + 9)
+    outbound, homeward = ({"start": start, "nights": 7} for start in starts)
+    for i, yacht_id in enumerate(yacht_ids):
+        if i % TRIPS_EACH == 0:
+            first, second = next(sailors), next(sailors)
+        broker.call(
+            "proposals/propose",
+            outbound_id=add_trip(first, i % 2, 2, [starts[0]]),
+            homeward_id=add_trip(second, 1 - i % 2, 2, [starts[1]]),
+            offer={"yacht_id": yacht_id, "schedule": {"outbound": outbound, "homeward": homeward}},
+        )
+
+
+# Gives the best time of three, so that a busy machine doesn't count.
+def match(broker):
+    times = []
+    for _ in range(3):
+        began = time.monotonic()
+        found = broker.call("matches/list", trip_id=None)
+        times.append(time.monotonic() - began)
+    print(f"{found['ready_count']} matches in {min(times):.2f} s")
+    return found, min(times)
+
+
 def play(log):
     broker = Client(0)
     wait_for(lambda: broker.call("account/sign_in", email="admin@example.com", password=PASSWORD))
-    ports = ["athens", "mykonos"]
+    sailors = (invited(broker, number, log) for number in itertools.count())
+    yacht_ids = []
     for i in range(YACHTS):
-        yacht = {"name": f"Yacht {i}", "model": "Bavaria", "berths": 4 + i % 8, "home": ports[i % 2]}
-        broker.call("fleet/add", yacht=yacht)
+        yacht = {"name": f"Yacht {i}", "model": "Bavaria", "berths": 4 + i % 8, "home": PORTS[i % 2]}
+        yacht_ids.append(broker.call("fleet/add", yacht=yacht))
 
-    starts = [str(datetime.date.today() + datetime.timedelta(30 + i)) for i in range(START_DATES)]
     for i in range(ACCOUNTS):
-        sailor = invited(broker, i, log)
-        route = {"from": ports[i % 2], "to": ports[1 - i % 2]}
+        sailor = next(sailors)
         for people in range(3, 3 + TRIPS_EACH):
-            plan = {"route": route, "people": people, "nights": 7, "starts": starts}
-            sailor.call("trips/add", details={"party": {"name": f"Party {i}"}, "plan": plan})
-
-    began = time.time()
-    found = broker.call("matches/list", trip_id=None)
-    print(f"{found['ready_count']} matches in {time.time() - began:.2f} s")
+            add_trip(sailor, i % 2, people, [day(30 + n) for n in range(START_DATES)])
 
     # The largest yacht in Athens suits 8 of each account's trips, and the largest in Mykonos 9.
+    found, time_when_free = match(broker)
     assert found["ready_count"] == (ACCOUNTS // 2) ** 2 * (8 * 8 + 9 * 9)
     assert len(found["ready"]) == len(found["near_misses"]) == 30
+
+    for days_ahead in [40, 70]:
+        book_fleet(broker, yacht_ids, sailors, days_ahead)
+    found, time_when_booked = match(broker)
+    assert found["ready_count"] == 0
+    assert time_when_booked < 4 * time_when_free, "matching slows down as the fleet is booked"
 
 
 with tempfile.TemporaryDirectory() as folder, open(f"{folder}/log", "w") as output:
