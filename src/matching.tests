@@ -87,3 +87,57 @@ test "a match is found whenever a day-by-day search finds one" (outs: Days, home
     expect workable.is_empty()
   }
 }
+
+type Few = Int where 1 <= it <= 3
+
+data Wish { is_from_kos: Bool, people: Few, nights: Few, days: Days }
+data Hull { is_in_kos: Bool, berths: Few, booked_from: List<Day> }
+
+fn wishing(id: Int, wish: Wish) -> Seeker {
+  (from, to) = if wish.is_from_kos { (Port.kos, Port.rhodes) } else { (Port.rhodes, Port.kos) }
+  var made = seeker("{id}", from, to, wish.days.map(it => Int(it)), wish.people)
+  made.plan.nights = wish.nights
+  made
+}
+
+fn launched(id: Int, hull: Hull) -> Boat {
+  bookings = hull.booked_from.map(day => Schedule {
+    outbound: Sailing { start: june(day), nights: 1 },
+    homeward: Sailing { start: dates.after(june(day), 3), nights: 1 },
+  })
+
+  boat("{id}", hull.berths, if hull.is_in_kos { :kos } else { :rhodes }, bookings)
+}
+
+fn by_trying_everything(first: Plan, second: Plan, boats: [Boat]) -> Fit? {
+  if first.route == second.route { return none }
+  possible = schedules.between(first, second, june(1))
+  for schedule in possible {
+    for it in boats.sorted_by(it => it.yacht.berths) {
+      if it.yacht.home != first.route.from { continue }
+      if it.yacht.berths < first.people or it.yacht.berths < second.people { continue }
+      if it.bookings.any(booked => booked.clashes_with(schedule)) { continue }
+      return :matches(Offer { yacht_id: it.id, schedule })
+    }
+  }
+
+  :needs_yacht(try possible.first())
+}
+
+test "a market's matches are those that trying every date on every yacht finds" (
+  wishes: [Wish; 6],
+  hulls: [Hull; 4],
+) {
+  seekers = List.filled_by(wishes.size, i => wishing(i, wishes[i]))
+  boats = List.filled_by(hulls.size, i => launched(i, hulls[i]))
+  var expected = List<Candidate>()
+  for first, out in seekers {
+    for second, home in seekers {
+      plain = by_trying_everything(out.plan, home.plan, boats) else continue
+      expected.push(Candidate { first, second, fit: plain })
+    }
+  }
+
+  found = candidates(seekers, boats, june(1), none)
+  expect found.filter(it => it.fit is not :days_off(_)) == expected
+}

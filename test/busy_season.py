@@ -101,11 +101,12 @@ def play(log):
     assert found["ready_count"] == (ACCOUNTS // 2) ** 2 * (8 * 8 + 9 * 9)
     assert len(found["ready"]) == len(found["near_misses"]) == 30
 
-    for days_ahead in [40, 70]:
+    # The season fills from its start, so ever more dates have to be tried.
+    for days_ahead, expected in [(30, found["ready_count"]), (55, found["ready_count"]), (80, 0)]:
         book_fleet(broker, yacht_ids, sailors, days_ahead)
-    found, time_when_booked = match(broker)
-    assert found["ready_count"] == 0
-    assert time_when_booked < 4 * time_when_free, "matching slows down as the fleet is booked"
+        left, time_when_booked = match(broker)
+        assert left["ready_count"] == expected
+        assert time_when_booked < 4 * time_when_free, "matching slows down as the fleet is booked"
 
 
 with tempfile.TemporaryDirectory() as folder, open(f"{folder}/log", "w") as output:
