@@ -2,6 +2,7 @@
 import time { Date }
 import ../share/passages { Route }
 import ../share/plans { Plan }
+import ../share/ports { Port }
 import ../share/schedules
 import ../share/schedules { Schedule, max_idle_days }
 import ../share/yachts { Yacht }
@@ -16,6 +17,23 @@ pub data Seeker { id: Text, owner_id: Text, plan: Plan }
 // A yacht that's in service, and the dates that she's held for.
 pub data Boat { id: Text, yacht: Yacht, bookings: List<Schedule> }
 
+fn Boat.days_free(self, start: Date) -> Int {
+  @bookings.map(it => it.room_from(start)).min() else Int.max_value()
+}
+
+// Many trips ask about the same days, so this remembers how long a yacht is free from each. The key
+// is her port, the berths needed and the first day.
+type Availability { boats: [Boat], known: Map<(Port, Int, Date), Int> = Map() }
+
+fn Availability.days_free(edit self, first: Plan, second: Plan, start: Date) -> Int {
+  key = (first.route.from, Int(max(first.people, second.people)), start)
+  if @known.get(key) is some(days) { return days }
+  suitable = @boats.filter(boat => suits(boat.yacht, first, second))
+  longest = suitable.map(boat => boat.days_free(start)).max() else 0
+  @known[key] = longest
+  longest
+}
+
 pub type Fit = matches(Offer) | needs_yacht(Schedule) | days_off(Int)
 
 // `first` and `second` are positions in the list of seekers.
@@ -26,11 +44,12 @@ pub fn candidates(seekers: [Seeker], boats: [Boat], today: Date, only: Text?) ->
   var by_route = Map<Route, List<Int>>(), found = List<Candidate>()
   for i, seeker in seekers { by_route.get_or_insert(seeker.plan.route, []).push(i) }
 
+  var fleet = Availability { boats }
   for first, seeker in seekers {
     opposites = by_route.get(seeker.plan.route.reversed()) else continue
     for second in opposites {
       if only is some(id) and seeker.id != id and seekers[second].id != id { continue }
-      how_well = fit(seeker, seekers[second], boats, today) else continue
+      how_well = fit(seeker, seekers[second], edit fleet, today) else continue
       found.push(Candidate { first, second, fit: how_well })
     }
   }
@@ -43,23 +62,32 @@ fn are_opposite(first: Seeker, second: Seeker) -> Bool {
 }
 
 // How well `second` would do to sail `first`'s yacht home, or none if it isn't even close.
-pub fn fit(first: Seeker, second: Seeker, boats: [Boat], today: Date) -> Fit? {
+fn fit(first: Seeker, second: Seeker, edit fleet: Availability, today: Date) -> Fit? {
   if not are_opposite(first, second) { return none }
-  has_yacht = boats.any(boat => suits(boat.yacht, first.plan, second.plan))
-  var best_dates: Schedule? = none
-  for wait in 0..=max_idle_days {
-    for schedule in schedules.with_wait(first.plan, second.plan, today, wait) {
-      if not has_yacht { return :needs_yacht(schedule) }
-      if free_boats(first.plan, second.plan, boats, schedule).first() is some(boat) {
-        return :matches(Offer { yacht_id: boat.id, schedule })
-      }
+  if best_on_shared_dates(first.plan, second.plan, edit fleet, today) is some(best) { return best }
+  has_yacht = fleet.boats.any(boat => suits(boat.yacht, first.plan, second.plan))
+  if has_yacht { :days_off(try days_off(first.plan, second.plan, today)) } else { none }
+}
 
-      if best_dates is none { best_dates = schedule }
+// This is none if no dates suit both.
+fn best_on_shared_dates(first: Plan, second: Plan, edit fleet: Availability, today: Date) -> Fit? {
+  var best: Fit? = none
+  for wait in 0..=max_idle_days {
+    possible = schedules.with_wait(first, second, today, wait)
+    earliest = possible.first() else continue
+    if best is none { best = :needs_yacht(earliest) }
+
+    // A longer wait would need a yacht for longer still.
+    days = earliest.days_held()
+    if first.starts.all(start => fleet.days_free(first, second, start) < days) { break }
+    for schedule in possible {
+      if fleet.days_free(first, second, schedule.outbound.start) < days { continue }
+      free = free_boats(first, second, fleet.boats, schedule)
+      return :matches(Offer { yacht_id: free[0].id, schedule })
     }
   }
 
-  if best_dates is some(schedule) { return :needs_yacht(schedule) }
-  if has_yacht { :days_off(try days_off(first.plan, second.plan, today)) } else { none }
+  best
 }
 
 // The smallest is first, which leaves the large ones for large parties.

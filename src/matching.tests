@@ -18,6 +18,11 @@ fn boat(id: Str, berths: Berths, home: Port = :kos, bookings: List<Schedule> = [
   Boat { id, yacht: yacht("A yacht", berths, home), bookings }
 }
 
+fn fit_of(first: Seeker, second: Seeker, boats: [Boat], today: Date) -> Fit? {
+  var fleet = Availability { boats }
+  fit(first, second, edit fleet, today)
+}
+
 fn ann() -> Seeker { seeker("ann", :kos, :rhodes, [5]) }
 
 test "only another party, going exactly the opposite way, is a match" {
@@ -27,13 +32,13 @@ test "only another party, going exactly the opposite way, is a match" {
     seeker("bo", :rhodes, :samos, [14]),
     seeker("bo", :samos, :kos, [14]),
   )
-  expect fit(ann(), other, [boat("kyma", 6)], june(1)) is none
+  expect fit_of(ann(), other, [boat("kyma", 6)], june(1)) is none
 }
 
 test "the smallest yacht with berths for the larger party is suggested" {
   (out, home) = each((6, 2), (2, 6))
   boats = [boat("large", 10), boat("small", 5), boat("away", 6, :rhodes), boat("snug", 6)]
-  expect fit(
+  expect fit_of(
     seeker("ann", :kos, :rhodes, [5], out),
     seeker("bo", :rhodes, :kos, [14], home),
     boats,
@@ -44,14 +49,14 @@ test "the smallest yacht with berths for the larger party is suggested" {
 test "if the yacht is held on the best dates, later ones are found" {
   boats = [boat("kyma", 6, bookings: [weeks_from(1, 10)])]
   bo = seeker("bo", :rhodes, :kos, [14, 29])
-  expect fit(ann(), bo, boats, june(1)) == some(:needs_yacht(weeks_from(5, 14)))
-  expect fit(seeker("ann", :kos, :rhodes, [5, 19]), bo, boats, june(1))
+  expect fit_of(ann(), bo, boats, june(1)) == some(:needs_yacht(weeks_from(5, 14)))
+  expect fit_of(seeker("ann", :kos, :rhodes, [5, 19]), bo, boats, june(1))
     == some(:matches(Offer { yacht_id: "kyma", schedule: weeks_from(19, 29) }))
 }
 
 test "dates that miss by a day or two are a near miss" {
   fits = [11, 12, 13, 18, 19, 20].map(
-    day => fit(ann(), seeker("bo", :rhodes, :kos, [day]), [boat("kyma", 6)], june(1))
+    day => fit_of(ann(), seeker("bo", :rhodes, :kos, [day]), [boat("kyma", 6)], june(1))
   )
   expect fits
     == [none, some(:days_off(2)), some(:days_off(1)), some(:days_off(1)), some(:days_off(2)), none]
@@ -81,7 +86,7 @@ test "a match is found whenever a day-by-day search finds one" (outs: Days, home
     seeker("ann", :kos, :rhodes, outs.map(it => Int(it))),
     seeker("bo", :rhodes, :kos, homes.map(it => Int(it))),
   )
-  if fit(first, second, boats, june(today)) is some(:matches(offer)) {
+  if fit_of(first, second, boats, june(today)) is some(:matches(offer)) {
     expect workable.any(out => june(out) == offer.schedule.outbound.start)
   } else {
     expect workable.is_empty()
