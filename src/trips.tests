@@ -197,6 +197,25 @@ test "a party plans a trip, changes its dates and withdraws it" with scenarios, 
   })
 }
 
+test "Withdraw is stopped once if the party has revived its trip meanwhile"
+    with scenarios, test_tabs {
+  play(() => {
+    (ann, asked) = (joined("ann"), to_mykonos([march(1)]))
+    id = ann.send(Server.trips.add(asked))
+    move_clock(24h)
+    tab = signed_in("admin").open_tab("/trips/{id}")
+    expect tab.is_visible("Every start date has passed")
+    tab.click("Withdraw")
+    _ = ann.send(Server.trips.update(id, Edit.of(asked, to_mykonos([june(5)]))))
+    scenarios.wait(3s)
+    tab.click("Withdraw it")
+    expect ann.send(Server.trips.one(id)).status == :looking
+    tab.click("Withdraw")
+    tab.click("Withdraw it")
+    expect ann.send(Server.trips.one(id)).status == :withdrawn
+  })
+}
+
 test "a broker reads every party's trips, newest first" with scenarios, test_tabs {
   play(() => {
     cast = Cast()
