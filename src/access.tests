@@ -15,7 +15,7 @@ import ./pairing { Offer }
 import ./people { invited }
 import ./proposals
 import ./reset
-import ./trips { Details, trip_of }
+import ./trips { Details, trip_of, withdraw_as }
 
 // This fails if a user can see or change what's another's, or use what's only for brokers. It finds
 // each export by itself. What the app is meant to share is listed here.
@@ -191,6 +191,6 @@ fn ask_for_every_port(name: Str, user: TestClient) {
   for i, from in Port.all {
     to = Port.all[(i + 1) % Port.all.size]
     id = user.send(Server.trips.add(trip_of("{name} touring", from, to, [june(25)])))
-    user.send(Server.trips.withdraw(id))
+    withdraw_as(user, id)
   }
 }

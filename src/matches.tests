@@ -4,7 +4,7 @@ import ./account { joined }
 import ./cast { Cast }
 import ./fleet { yacht }
 import ./main { play }
-import ./trips { trip_of }
+import ./trips { trip_of, withdraw_as }
 
 fn partners(cast: Cast, trip_id: Text? = none) -> List<Text> {
   cast.broker.send(Server.matches.list(trip_id)).ready.map(it => it.homeward.name)
@@ -23,7 +23,7 @@ test "the largest saving is first, then the soonest, and a pair that was tried i
     expect partners(cast) == ["Further"]
     cast.decline(:homeward)
     expect partners(cast) == ["Further", "Later", "Cork Sailing Club"]
-    cast.ann.send(Server.trips.withdraw(cast.out))
+    withdraw_as(cast.ann, cast.out)
     expect partners(cast) == ["Further"]
   })
 }

@@ -11,7 +11,7 @@ import ./offers { ShownOffer, Terms }
 import ./roles { Role }
 import ./state { Contact, State }
 import ./trips
-import ./trips { Details, ShownTrip }
+import ./trips { Details, Request, ShownTrip }
 
 // The saved data, and other details that the party on one trip might have given.
 pub data Worlds { real: State, trip_id: Text, other_contact: Contact }
@@ -79,10 +79,10 @@ pub fn editing(worlds: Worlds, user: User, now: Now, id: Text, change: Edit<Deta
   worlds.agree(user, db => trips.update(user, edit db, now, id, change))
 }
 
-pub fn withdrawing(worlds: Worlds, user: User, id: Text) -> Proved fails nothing {
+pub fn withdrawing(worlds: Worlds, user: User, seen: Seen<Request>) -> Proved fails nothing {
   claim result
 
-  worlds.agree(user, db => trips.withdraw(user, edit db, id))
+  worlds.agree(user, db => trips.withdraw(user, edit db, seen))
 }
 
 pub fn adding(worlds: Worlds, user: User, edit tx: Tx, edit same_tx: Tx, details: Details) -> Proved

@@ -8,7 +8,7 @@ import ../share/schedules { Sailing, Side, weeks_from }
 import ./cast { Cast, anns_trip, bos_trip }
 import ./fleet { yacht }
 import ./main { play }
-import ./trips { trip_of }
+import ./trips { trip_of, withdraw_as }
 
 fn refusal(cast: Cast, homeward_id: Str, offer: Offer) -> Text {
   _ = cast.broker.send(Server.proposals.propose(cast.out, homeward_id, offer)) catch e {
@@ -54,7 +54,7 @@ test "a proposal takes a broker, two parties, opposite routes and their own date
     expect refusal(cast, from_paros, offer).contains("don't go opposite ways")
     expect refusal(cast, cast.home, Offer { ..offer, schedule: weeks_from(5, 15) })
       .contains("aren't dates")
-    cast.bo.send(Server.trips.withdraw(cast.home))
+    withdraw_as(cast.bo, cast.home)
     expect refusal(cast, cast.home, offer) == "One of these trips has been withdrawn."
   })
 }
@@ -122,8 +122,7 @@ test "a proposal holds its trips and its yacht until it's called off" with scena
     shrinking =
       Server.fleet.update(cast.kyma, Edit.of(yacht("Kyma", 6, :athens), yacht("Kyma", 5, :athens)))
     expect cast.ann.send(growing) fails e and e.message.contains("While this trip is in a pairing")
-    expect cast.ann.send(Server.trips.withdraw(cast.out)) fails e
-      and e.message.contains("is in a pairing")
+    expect withdraw_as(cast.ann, cast.out) fails e and e.message.contains("is in a pairing")
     expect cast.broker.send(shrinking) fails e and e.message.contains("needs her berths")
     _ = cast.bo.send(Server.trips.update(cast.home, Edit.of(bos_trip(), more_dates)))
 

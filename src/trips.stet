@@ -1,6 +1,6 @@
 // A party's trips: asking for one, changing it and withdrawing it.
 import calls
-import calls { Edit }
+import calls { Edit, Seen }
 import time
 import time { Date }
 import server/backend { Now, Staff, Tx, User }
@@ -147,8 +147,15 @@ export mutation update(
   Details { party: typed.party, plan }
 }
 
-export mutation withdraw(user: User, edit db: State, id: Text) {
+// A trip as someone saw it when they chose to withdraw it, which can't be undone.
+pub data Request { id: Text, plan: Plan }
+
+export mutation withdraw(user: User, edit db: State, seen: Seen<Request>) {
+  claim if succeeds { (old db).trips.row(seen.value.id)?.plan == seen.value.plan }
+
+  id = seen.value.id
   trip = access.trip(db, user, id, :withdraw)
+  seen.check_unchanged(Request { id, plan: trip.plan })
   if holds.on_trip(db, id) is not none {
     fail calls.invalid("This trip is in a pairing, which has to be declined or called off first.")
   }

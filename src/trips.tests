@@ -1,6 +1,6 @@
 import test_tabs { css }
 import server/scenarios
-import server/scenarios { anonymous, kill, move_clock, start }
+import server/scenarios { TestClient, anonymous, kill, move_clock, start }
 import ../share/dates { june, march }
 import ../share/passages { Route }
 import ../share/plans { HeadCount, Nights, PartyName }
@@ -25,6 +25,11 @@ pub fn trip_of(
     party: Party { name },
     plan: Plan { route: Route { from, to }, people, nights, starts: starts.map(it => it) },
   }
+}
+
+pub fn withdraw_as(client: TestClient, id: Str) {
+  plan = client.send(Server.trips.one(id)).details.plan
+  client.send(Server.trips.withdraw(Seen.of(Request { id, plan })))
 }
 
 fn to_mykonos(starts: [Date]) -> Details { trip_of("The Lindqvists", :athens, :mykonos, starts) }
@@ -71,13 +76,14 @@ test "a stranger can't find a trip, and a broker can withdraw it but not edit it
       (joined("ann"), joined("bo"), signed_in("admin"), to_mykonos([june(5)]))
     id = ann.send(Server.trips.add(asked))
     editing = Server.trips.update(id, Edit.of(asked, to_mykonos([june(6)])))
+    withdrawing = Server.trips.withdraw(Seen.of(Request { id, plan: asked.plan }))
     expect anonymous().send(Server.trips.one(id)) fails e and e.kind is :signed_out
     expect bo.send(Server.trips.one(id)) fails e and e.kind is :not_found
     expect bo.send(editing) fails e and e.kind is :not_found
-    expect bo.send(Server.trips.withdraw(id)) fails e and e.kind is :not_found
+    expect bo.send(withdrawing) fails e and e.kind is :not_found
     expect broker.send(editing) fails e and e.kind is :forbidden
 
-    broker.send(Server.trips.withdraw(id))
+    broker.send(withdrawing)
     expect ann.send(Server.trips.one(id)).status == :withdrawn
     expect ann.send(editing) fails e and e.message == "This trip has been withdrawn."
   })
@@ -88,7 +94,7 @@ test "an account has at most ten trips to come" with scenarios {
     (ann, adding) = (joined("ann"), Server.trips.add(to_mykonos([june(5)])))
     ids = List.filled_by(10, _ => ann.send(adding))
     expect ann.send(adding) fails e and e.message.contains("Withdraw one first")
-    ann.send(Server.trips.withdraw(ids[0]))
+    withdraw_as(ann, ids[0])
     _ = ann.send(adding)
   })
 }
@@ -146,7 +152,7 @@ test "a pairing with a disabled account can be called off, but not changed until
 
     broker.send(Server.people.set_disabled(leaver, true))
     standing = broker.send(Server.pairings.one(id)).pairing.standing
-    broker.send(Server.proposals.call_off(calls.Seen.of(standing), ""))
+    broker.send(Server.proposals.call_off(Seen.of(standing), ""))
     expect [cast.out, cast.home].map(it => broker.send(Server.trips.one(it)).status) == statuses
   })
 }

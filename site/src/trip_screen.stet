@@ -1,9 +1,10 @@
 // One trip, as its party or a broker sees it.
+import calls
 import icons { Icon }
 import widgets/dialog
 import ../../share/dates
 import ../../src/offers
-import ../../src/trips { ShownTrip }
+import ../../src/trips { Request, ShownTrip }
 import ./chart { Chart }
 import ./layout { Shell }
 import ./trip_outlook { BrokerOutlook, PartyOutlook }
@@ -44,6 +45,8 @@ view TripButtons(trip: ShownTrip) {
 }
 
 view WithdrawButton(trip: ShownTrip) {
+  live decision = calls.deciding_on(Request { id: trip.id, plan: trip.details.plan })
+
   <button
     class="ghost"
     on.click={
@@ -53,7 +56,7 @@ view WithdrawButton(trip: ShownTrip) {
         accept: "Withdraw it",
         is_destructive: true,
       ) {
-        await Server.trips.withdraw(trip.id)
+        await Server.trips.withdraw(@decision.seen)
       }
     }
   >
