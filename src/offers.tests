@@ -123,12 +123,12 @@ test "accepting while the dates are being changed never makes the new dates firm
 }
 
 // Sessions end meanwhile, so everyone signs in again.
-fn days_later(cast: Cast, days: Int) -> Cast {
+pub fn days_later(cast: Cast, days: Int) -> Cast {
   move_clock(24h * days)
   Cast { ..cast, broker: signed_in("admin"), ann: signed_in("ann"), bo: signed_in("bo") }
 }
 
-const days_until_june_6 = 97
+pub const days_until_june_6 = 97
 
 test "an offer lapses after its first day, until the broker gives it new dates" with scenarios {
   play(() => {

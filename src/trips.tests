@@ -9,6 +9,7 @@ import ./account { joined, signed_in }
 import ./cast { Cast }
 import ./main { play }
 import ./matches
+import ./offers { days_later, days_until_june_6 }
 import ./pairings
 import ./people { id_of, invited }
 import ./proposals
@@ -111,6 +112,21 @@ test "with ten trips to come, one whose dates have passed can be edited but not 
       and e.message.contains("Withdraw one first")
     reachable = Details { ..asked, party: Party { ..asked.party, phone: "+46 70 123" } }
     expect ann.send(Server.trips.update(id, Edit.of(asked, reachable))) == reachable
+  })
+}
+
+test "a trip that has been sailed isn't one of the ten, though it had a later start date"
+    with scenarios {
+  play(() => {
+    var cast = Cast()
+    _ = cast.make_firm()
+    adding = Server.trips.add(to_mykonos([june(30)]))
+    for _ in 0..9 { _ = cast.bo.send(adding) }
+    expect cast.bo.send(adding) fails e and e.message.contains("Withdraw one first")
+
+    cast = days_later(cast, days_until_june_6 + 16)
+    expect cast.trip_statuses() == [:sailed, :sailed]
+    expect cast.bo.send(adding) succeeds
   })
 }
 
