@@ -140,7 +140,7 @@ export mutation update(
   typed = change.over(Details { party: contact.party, plan: trip.plan })
   plan = checked_plan(typed.plan, trip.plan.starts, today(now))
   edited = Trip { ..trip, plan }
-  if edited.is_open(today(now)) { check_has_room(db, user, id, today(now)) }
+  if is_to_come(db, id, edited, today(now)) { check_has_room(db, user, id, today(now)) }
   check_keeps_offer(db, id, plan)
   db.trips.put(id, edited)
   db.contacts.put(id, Private(user.id, Contact { ..contact, party: typed.party }))
@@ -224,10 +224,23 @@ fn check_keeps_offer(db: State, id: Str, plan: Plan) {
 fn check_has_room(db: State, user: User, id: Str, day: Date) {
   var others = 0
   for row in db.trips.all_with_key(it => it.owner, user.id) {
-    if row.key() != id and row.value().is_open(day) { others += 1 }
+    if row.key() != id and is_to_come(db, row.key(), row.value(), day) { others += 1 }
   }
 
   if others >= max_open_trips {
     fail calls.invalid("You already have {max_open_trips} trips to come. Withdraw one first.")
   }
+}
+
+fn is_to_come(db: State, id: Str, trip: Trip, day: Date) -> Bool {
+  // A trip counts just while there's a day left on which it might start.
+  claim result
+    == (not trip.is_withdrawn
+      and if holds.on_trip(db, id) is some((_, paired)) and paired.is_agreed() {
+        day <= paired.offer.schedule.sailing(paired.pair.side_of(id)).start
+      } else {
+        any start in trip.plan.starts { day <= start }
+      })
+
+  trip.is_open(day)
 }
