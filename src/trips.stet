@@ -242,5 +242,10 @@ fn is_to_come(db: State, id: Str, trip: Trip, day: Date) -> Bool {
         any start in trip.plan.starts { day <= start }
       })
 
+  if holds.on_trip(db, id) is some((_, held)) and held.is_firm() {
+    own = held.offer.schedule.sailing(held.pair.side_of(id))
+    return not trip.is_withdrawn and own.start >= day
+  }
+
   trip.is_open(day)
 }
