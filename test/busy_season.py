@@ -1,7 +1,8 @@
 #!/usr/bin/env python3
 # Starts the built server, and gives it the hardest season to match: every
 # trip is between the same two ports, with as many start dates as it may have,
-# and then the yachts are booked until none is free.
+# and then the yachts are booked until none is free. Last, some accounts try to
+# bury those trips under their own.
 import datetime, http.client, itertools, json, os, re, subprocess, tempfile, time, uuid
 
 ACCOUNTS, TRIPS_EACH, START_DATES, YACHTS = 40, 10, 60, 40
@@ -71,6 +72,12 @@ def book_fleet(broker, yacht_ids, sailors, days_ahead):
         )
 
 
+def add_and_withdraw(sailor):
+    trip_id = add_trip(sailor, 0, 2, [day(30)])
+    plan = sailor.call("trips/one", id=trip_id)["details"]["plan"]
+    sailor.call("trips/withdraw", seen={"id": trip_id, "plan": plan})
+
+
 # Gives the best time of three, so that a busy machine doesn't count.
 def match(broker):
     times = []
@@ -107,6 +114,13 @@ def play(log):
         left, time_when_booked = match(broker)
         assert left["ready_count"] == expected
         assert time_when_booked < 4 * time_when_free, "matching slows down as the fleet is booked"
+
+    current = {trip["id"] for trip in broker.call("trips/everyones")}
+    for sailor in itertools.islice(sailors, 10):
+        for _ in range(200):
+            add_and_withdraw(sailor)
+    listed = {trip["id"] for trip in broker.call("trips/everyones")}
+    assert current <= listed, f"{len(current - listed)} current trips aren't listed"
 
 
 with tempfile.TemporaryDirectory() as folder, open(f"{folder}/log", "w") as output:
