@@ -30,8 +30,20 @@ pub data ShownPairing {
 // The newest come first.
 export query list(staff: Staff, db: State, now: Now) -> List<ShownPairing> {
   (broker, day) = (User.of_staff(staff), today(now))
-  newest = db.pairings.all().reversed().limit(max_listed).to_list()
-  newest.map(((id, saved)) => shown(db, broker, id, saved, day))
+  listed(db, day, max_listed).map(((id, saved)) => shown(db, broker, id, saved, day))
+}
+
+fn listed(db: State, day: Date, newest: Size) -> List<(Text, Pairing)> {
+  // However many pairings come after it, none is left out until it has ended or is over.
+  claim every id: Text {
+    if db.pairings.row(id) is some(saved)
+        and saved.ending is none
+        and not saved.offer.schedule.is_over(day) {
+      result.any(it => it.0 == id)
+    }
+  }
+
+  db.pairings.all().reversed().limit(newest).to_list()
 }
 
 pub data HistoryLine { at: Moment, text: Text, reason: Text }

@@ -48,8 +48,20 @@ export query mine(user: User, db: State, now: Now) -> List<ShownTrip> {
 }
 
 export query everyones(staff: Staff, db: State, now: Now) -> List<ShownTrip> {
-  ids = db.trips.all().reversed().limit(max_listed).keys()
-  ids.map(id => shown(db, User.of_staff(staff), id, today(now)))
+  listed_ids(db, today(now), max_listed).map(id => shown(db, User.of_staff(staff), id, today(now)))
+}
+
+fn listed_ids(db: State, day: Date, newest: Size) -> List<Text> {
+  // However many trips come after it, none is left out while it might start or is still paired.
+  claim every id: Text {
+    if db.trips.row(id) is some(trip)
+        and (trip.is_open(day)
+          or (holds.on_trip(db, id) is some((_, held)) and not held.offer.schedule.is_over(day))) {
+      result.has(id)
+    }
+  }
+
+  db.trips.all().reversed().limit(newest).keys()
 }
 
 export query one(user: User, db: State, now: Now, id: Text) -> ShownTrip {
