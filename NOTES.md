@@ -42,7 +42,7 @@
 - A party may decline until the pairing is firm, even after accepting. That ends the pairing and frees both trips and the yacht. Once it's firm, only a broker can change it or call it off.
 - A lapsed offer holds its trips until it's declined, called off or given new dates.
 - A pairing keeps the fee that it was proposed with, whatever the brokers set later.
-- The brokers' tables list the newest 2,000 rows.
+- The brokers' tables list the newest 2,000 rows, and every older trip or pairing that's still to come or under way.
 - Two trips match if a yacht that suits them is free on dates that suit both. The 30 best are listed: pairs that haven't been tried, then the largest savings, then the soonest. The smallest yacht that fits is suggested.
 - A near miss lacks only a yacht, or has a suitable yacht in the fleet and dates that are 1 or 2 days off.
 - A party is emailed when its offer is made, changed, firm, called off, or declined by the other party. News of a trip replaces any that hasn't been sent yet. Brokers get no mail.

@@ -43,7 +43,10 @@ fn listed(db: State, day: Date, newest: Size) -> List<(Text, Pairing)> {
     }
   }
 
-  db.pairings.all().reversed().limit(newest).to_list()
+  recent = Set.of(db.pairings.all().reversed().limit(newest).keys())
+  db.pairings.all().reversed().to_list().filter(((id, it)) => {
+    recent.has(id) or (it.is_live() and not it.offer.schedule.is_over(day))
+  })
 }
 
 pub data HistoryLine { at: Moment, text: Text, reason: Text }

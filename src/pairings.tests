@@ -1,7 +1,18 @@
 import test_tabs { css }
 import server/scenarios
+import ../share/dates { june }
 import ./cast { Cast }
 import ./main { play }
+import ./pairing { proposal }
+
+test "the brokers' table has the newest pairings, and the older ones that are current" {
+  var db = State {}, ended = proposal()
+  ended.end(:called_off(""), Moment.epoch())
+  db.pairings.insert("a", proposal())
+  for id in ["b", "c"] { db.pairings.insert(id, ended) }
+  expect listed(db, june(21), 1).map(it => copy it.0) == ["c", "a"]
+  expect listed(db, june(22), 1).map(it => copy it.0) == ["c"]
+}
 
 test "a broker reads each pairing, its answers and its history" with scenarios, test_tabs {
   play(() => {

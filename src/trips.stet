@@ -61,7 +61,13 @@ fn listed_ids(db: State, day: Date, newest: Size) -> List<Text> {
     }
   }
 
-  db.trips.all().reversed().limit(newest).keys()
+  recent = Set.of(db.trips.all().reversed().limit(newest).keys())
+  db.trips.all().reversed().keys().filter(id => recent.has(id) or is_current(db, id, day))
+}
+
+fn is_current(db: State, id: Str, day: Date) -> Bool {
+  (db.trips.get(id) is some(trip) and trip.is_open(day))
+    or (holds.on_trip(db, id) is some((_, held)) and not held.offer.schedule.is_over(day))
 }
 
 export query one(user: User, db: State, now: Now, id: Text) -> ShownTrip {

@@ -173,6 +173,15 @@ test "a pairing with a disabled account can be called off, but not changed until
   })
 }
 
+test "the brokers' table has the newest trips, and the older ones that are current" {
+  var db = State {}
+  for (id, start) in [("a", 5), ("b", 4), ("c", 3), ("d", 2)] {
+    db.trips.insert(id, Trip { owner_id: "ann", plan: to_mykonos([june(start)]).plan })
+  }
+
+  expect listed_ids(db, june(5), 2) == ["d", "c", "a"]
+}
+
 // ## Through the page
 
 test "a party plans a trip, changes its dates and withdraws it" with scenarios, test_tabs {
