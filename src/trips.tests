@@ -130,6 +130,18 @@ test "a trip that has been sailed isn't one of the ten, though it had a later st
   })
 }
 
+test "an account can ask for 200 trips in all, and then still edit them" with scenarios {
+  set_time_limit(3m)
+  play(() => {
+    (ann, asked) = (joined("ann"), to_mykonos([june(5)]))
+    for _ in 0..199 { withdraw_as(ann, ann.send(Server.trips.add(asked))) }
+    last = ann.send(Server.trips.add(asked))
+    expect ann.send(Server.trips.add(asked)) fails e and e.message.contains("asked for 200 trips")
+    expect ann.send(Server.trips.update(last, Edit.of(asked, to_mykonos([june(6)])))) succeeds
+    expect joined("bo").send(Server.trips.add(asked)) succeeds
+  })
+}
+
 test "disabling an account withdraws its trips that aren't in a pairing" with scenarios {
   play(() => {
     (cast, (cy, cy_id)) = (Cast(), invited("cy"))
