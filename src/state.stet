@@ -25,6 +25,10 @@ pub fn Trip.is_open(self, day: Date) -> Bool {
   not @is_withdrawn and @plan.starts.any(start => start >= day)
 }
 
+// Trips are never removed, so this is all that keeps one account from filling the server's memory.
+// It's ten a year for twenty years.
+pub const max_trips_ever = 200
+
 pub data TripIndexes { owner: store.Index<Text>, last_start: store.Index<Date> }
 
 pub TripIndexes is store.Indexes<Text, Trip> {
@@ -118,6 +122,15 @@ pub State is saved_state.Stored {
 
     kept_trips = tx.keeps_rule("only its party can add or edit a trip", only_own_trips)
     proved require kept_trips
+
+    within_limit = trips.all_new_values(
+      before.trips,
+      it => it.owner_id,
+      owner_id => trips.count_by(it => it.owner, owner_id) <= max_trips_ever,
+    )
+
+    kept_limit = tx.keeps_rule("an account's trips are limited", within_limit)
+    proved require kept_limit
 
     only_own_contacts = contacts.all_changes(before.contacts, (id, _, contact) => {
       contact?.owner == tx.user_id and trips.get(id)?.owner_id == tx.user_id

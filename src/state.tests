@@ -100,6 +100,15 @@ test "another party's change can withdraw a disabled account's trip, but not edi
     == "only its party can add or edit a trip"
 }
 
+test "an account's trips are limited" {
+  var before = State {}
+  for i in 0..199 { before.trips.insert("{i}", anns_trip()) }
+  expect broken_rule(before, "ann", db => db.trips.insert("new", anns_trip())) is none
+  before.trips.insert("last", anns_trip())
+  expect broken_rule(before, "ann", db => db.trips.insert("new", anns_trip()))
+    == "an account's trips are limited"
+}
+
 test "only its party can say who is on a trip" {
   contact = Contact { party: Party { name: "Ann" }, email: "" }
   expect broken_rule(with_trips(), "ann", db => db.contacts.put("out", Private("ann", contact)))

@@ -189,6 +189,10 @@ pub fn withdraw_unpaired(edit db: State, owner_id: Str) {
         or identical(db.trips.row(other), (old db).trips.row(other))
     }
 
+    invariant every other: Text {
+      db.trips.row(other)?.owner_id == (old db).trips.row(other)?.owner_id
+    }
+
     if holds.on_trip(db, id) is none {
       _ = db.trips.update(id, trip => { trip.is_withdrawn = true })
     }
