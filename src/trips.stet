@@ -14,7 +14,7 @@ import ./access
 import ./greek_time { today }
 import ./holds
 import ./pairing { Pair, Pairing }
-import ./state { Contact, State, Trip }
+import ./state { Contact, State, Trip, max_trips_ever }
 
 // Anyone can join, so this keeps one account from flooding the brokers' desk.
 const max_open_trips = 10
@@ -139,6 +139,12 @@ fn status(trip: Trip, day: Date) -> TripStatus {
 export mutation add(user: User, edit db: State, edit tx: Tx, details: Details) -> Text {
   id = tx.new_id()
   plan = checked_plan(details.plan, [], today(tx.now))
+  if db.trips.count_by(it => it.owner, user.id) >= max_trips_ever {
+    fail calls.invalid(
+      "This account has asked for {max_trips_ever} trips, which is all that it may."
+    )
+  }
+
   check_has_room(db, user, id, today(tx.now))
   email = tx.members.get(user.id)?.name else panic("a user has an account")
   db.trips.insert(id, Trip { owner_id: user.id, plan })
