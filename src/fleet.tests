@@ -38,6 +38,17 @@ test "two yachts can't share a name, however it's typed" with scenarios {
   })
 }
 
+test "a Greek name is the same in capitals, which have no accents, and on a Latin keyboard"
+    with scenarios {
+  twin: YachtName = each("ΚΥΜΑ", "KYMA")
+  play(() => {
+    broker = signed_in("admin")
+    _ = broker.send(Server.fleet.add(yacht("Κύμα", 6, :paros)))
+    expect broker.send(Server.fleet.add(yacht(twin, 6, :paros))) fails e
+      and e.message.contains("already has")
+  })
+}
+
 // Each of these would still suit the cast's pairing, which needs 6 berths in Athens.
 fn avra_as_another_boat(change: Int) -> Edit<Yacht> {
   avra = yacht("Avra", 8, :athens)
