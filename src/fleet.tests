@@ -49,6 +49,54 @@ test "a Greek name is the same in capitals, which have no accents, and on a Lati
   })
 }
 
+// Each row has ways to type what looks like one capital.
+const spellings: List<List<Text>> = [
+  ["A", "a", "á", "Α", "α", "ά"],
+  ["B", "b", "Β", "β"],
+  ["E", "e", "é", "Ε", "ε", "έ"],
+  ["Z", "z", "Ζ", "ζ"],
+  ["H", "h", "Η", "η", "ή"],
+  ["I", "i", "Ι", "ι", "ΐ"],
+  ["K", "k", "Κ", "κ"],
+  ["M", "m", "Μ", "μ"],
+  ["N", "n", "Ν", "ν"],
+  ["O", "o", "Ο", "ο", "ο\u{301}"],
+  ["P", "p", "Ρ", "ρ"],
+  ["T", "t", "Τ", "τ"],
+  ["Y", "y", "Υ", "υ", "ύ"],
+  ["X", "x", "Χ", "χ"],
+  ["Σ", "σ", "ς"],
+  ["S", "s"],
+  ["2"],
+]
+
+const gaps: List<Text> = ["", " ", "  ", "\u{a0}", "\u{ad}", "\u{200b}"]
+
+type Letter = Int where 0 <= it < spellings.size
+
+// One letter, how it's typed, and what follows it.
+data Stroke { letter: Letter, way: u8, gap: u8 }
+
+fn typed(strokes: [Stroke]) -> YachtName {
+  strokes
+    .map(it => {
+      ways = spellings[it.letter]
+      ways[Int(it.way) % ways.size] + gaps[Int(it.gap) % gaps.size]
+    })
+    .join("")
+}
+
+test "a name is taken just when its letters are, however either is typed" (
+  first: [Stroke; 3],
+  other: [Stroke; 3],
+) {
+  var db = State {}, second = copy other
+  for i in 0..each(2, 3) { second[i].letter = first[i].letter }
+  db.yachts.insert("first", yacht(typed(first), 6, :kos))
+  expect (check_name_is_free(db, "second", typed(second)) fails _)
+    == (second[2].letter == first[2].letter)
+}
+
 // Each of these would still suit the cast's pairing, which needs 6 berths in Athens.
 fn avra_as_another_boat(change: Int) -> Edit<Yacht> {
   avra = yacht("Avra", 8, :athens)
