@@ -35,7 +35,7 @@
 - "Today" is the date in Greece. A new start date has to be from today to 730 days ahead.
 - A trip has 1 to 12 people, 1 to 28 nights and up to 60 start dates. An account has at most 10 trips to come, and a firm one stops counting after the day that it starts. It can ask for 200 in all, including those that it withdraws.
 - Miles are counted in a straight line, or through the Corinth Canal between the Ionian and the Aegean.
-- Two yachts can't share a name. One that's laid up keeps its pairings, which can still be accepted.
+- Two yachts can't share a name, whatever its case, accents or spaces, and a Greek capital counts as the Latin one that it looks like. One that's laid up keeps its pairings, which can still be accepted.
 - A proposal holds its two trips and its yacht, just as a firm pairing does. The yacht also gets a cleaning day when it comes home.
 - While a trip is in a pairing, its party can edit only its contact details and its other start dates.
 - A yacht can't be moved, or lose berths that are needed, until its pairings are over.

@@ -62,11 +62,30 @@ export mutation update(_: Staff, edit db: State, now: Now, id: Text, change: Edi
   yacht
 }
 
-// A yacht that was entered twice could be promised twice.
+// A yacht that was entered twice could be promised twice. One may always keep her name, so that a
+// twin from an older release can still be laid up.
 fn check_name_is_free(db: State, id: Str, name: Str) {
+  wanted = as_painted(name)
+  if db.yachts.get(id) is some(saved) and as_painted(saved.name) == wanted { return }
   for row in db.yachts.all() {
-    if row.key() != id and unicode.name_key(row.value().name) == unicode.name_key(name) {
+    if as_painted(row.value().name) == wanted {
       fail calls.invalid("The fleet already has a yacht of that name.")
     }
   }
 }
+
+// A name as it's read off a stern: in capitals, which in Greek have no accents and often look just
+// like Latin ones. Gaps don't count either.
+fn as_painted(name: Str) -> Text {
+  var painted = ""
+  for letter in unicode.upper(unicode.nfkd(name)).chars {
+    is_gap = "{letter}".is_blank() or unicode.is_default_ignorable(letter)
+    if is_gap or unicode.mark_category(letter) is not none { continue }
+    painted.push_char(greek_capitals.find(letter).map(i => latin_twins[i]) else letter)
+  }
+
+  painted
+}
+
+const greek_capitals = "ΑΒΕΖΗΙΚΜΝΟΡΤΥΧ".chars.list()
+const latin_twins = "ABEZHIKMNOPTYX".chars.list()

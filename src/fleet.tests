@@ -97,6 +97,13 @@ test "a name is taken just when its letters are, however either is typed" (
     == (second[2].letter == first[2].letter)
 }
 
+test "a yacht that's already in the fleet twice may keep her name" {
+  var db = State {}
+  db.yachts.insert("first", yacht("Κύμα", 6, :kos))
+  db.yachts.insert("twin", yacht("ΚΥΜΑ", 6, :kos))
+  expect check_name_is_free(db, "twin", "ΚΥΜΑ") succeeds
+}
+
 // Each of these would still suit the cast's pairing, which needs 6 berths in Athens.
 fn avra_as_another_boat(change: Int) -> Edit<Yacht> {
   avra = yacht("Avra", 8, :athens)
