@@ -280,3 +280,14 @@ test "a lapsed offer is flagged on the desk, and its party can only decline it"
     expect ann.texts(css("h1 .badge")) == ["Looking"]
   })
 }
+
+test "a party whose dates have all passed reads why its offer was called off"
+    with scenarios, test_tabs {
+  play(() => {
+    var cast = Cast()
+    _ = cast.propose()
+    cast = days_later(cast, days_until_june_6 + 7)
+    cast.broker.send(Server.proposals.call_off(cast.standing(), "Ring me about July."))
+    expect cast.ann.open_tab("/trips/{cast.out}").is_visible("“Ring me about July.”")
+  })
+}
