@@ -4,6 +4,7 @@ import test_tabs { css }
 import server/scenarios
 import server/scenarios { move_clock, power_loss, start, wait }
 import ../share/fees { Tariff }
+import ../share/statuses { TripStatus }
 import ./account { joined, signed_in }
 import ./cast { Cast }
 import ./fleet { yacht }
@@ -289,5 +290,30 @@ test "a party whose dates have all passed reads why its offer was called off"
     cast = days_later(cast, days_until_june_6 + 7)
     cast.broker.send(Server.proposals.call_off(cast.standing(), "Ring me about July."))
     expect cast.ann.open_tab("/trips/{cast.out}").is_visible("“Ring me about July.”")
+  })
+}
+
+test "however an offer ended, its trip's page says so, whatever has become of the trip"
+    with scenarios, test_tabs {
+  (decliner, who_did) = each<(Side?, Text)>(
+    (none, "The broker called off"),
+    (some(:outbound), "You declined"),
+    (some(:homeward), "The other party declined"),
+  )
+  status: TripStatus = each(:looking, :expired, :withdrawn)
+  play(() => {
+    var cast = Cast()
+    _ = cast.propose()
+    match decliner {
+      some(side) => cast.decline(side)
+      none => cast.broker.send(Server.proposals.call_off(cast.standing(), ""))
+    }
+
+    if status is :expired { cast = days_later(cast, days_until_june_6 + 7) }
+    if status is :withdrawn { trips.withdraw_as(cast.broker, cast.out) }
+    ann = cast.ann.open_tab("/trips/{cast.out}")
+    expect ann.texts(css("h1 .badge")) == [status.label]
+    expect ann.is_visible("{who_did} the offer of Kyma from Sat 5 Jun 2027.")
+    expect cast.broker.open_tab("/trips/{cast.out}").is_visible("last pairing")
   })
 }
