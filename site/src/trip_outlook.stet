@@ -10,11 +10,9 @@ import ./offer_card { EndedOffer, OfferCard }
 pub view PartyOutlook(trip: ShownTrip, offer: ShownOffer?) {
   if offer is some(current) and not current.status.has_ended() {
     <OfferCard offer={current}/>
-  } else if trip.status is :looking {
-    if offer is some(ended) { <EndedOffer offer={ended}/> }
-    <Looking trip={trip}/>
   } else {
-    <Closed trip={trip}/>
+    if offer is some(ended) { <EndedOffer offer={ended}/> }
+    if trip.status is :looking { <Looking trip={trip}/> } else { <Closed trip={trip}/> }
   }
 }
 
@@ -25,7 +23,7 @@ pub view BrokerOutlook(trip: ShownTrip, offer: ShownOffer?) {
       <h2>"This trip is in a pairing aboard {current.terms.yacht}"</h2>
       <a class="button" href="/pairings/{current.terms.pairing_id}">"Open the pairing"</a>
     </div>
-  } else if trip.status is :looking {
+  } else {
     if offer is some(ended) {
       <p class="alert">
         <span>
@@ -35,9 +33,7 @@ pub view BrokerOutlook(trip: ShownTrip, offer: ShownOffer?) {
         </span>
       </p>
     }
-    <MatchesFor trip_id={trip.id}/>
-  } else {
-    <Closed trip={trip}/>
+    if trip.status is :looking { <MatchesFor trip_id={trip.id}/> } else { <Closed trip={trip}/> }
   }
 }
 
