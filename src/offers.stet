@@ -9,6 +9,7 @@ import ../share/schedules { Schedule, Side }
 import ../share/statuses { Answer, PairingStatus }
 import ./access
 import ./greek_time { today }
+import ./holds
 import ./pairing { Pairing }
 import ./party_mail
 import ./state { State }
@@ -98,8 +99,14 @@ export query latest(user: User, db: State, now: Now, trip_id: Text) -> ShownOffe
       and shown.other_answer == offered.answer(shown.terms.side.other())
   }
 
+  // A party is never left with an old offer, or none, while a pairing holds its trip.
+  claim if succeeds and holds.on_trip(db, trip_id) is some((held_id, _)) {
+    result?.terms.pairing_id == held_id
+  }
+
   _ = access.trip(db, user, trip_id, :see)
-  (id, saved) = try db.pairings.all_with_key(it => it.trip, trip_id).to_list().last()
+  all = db.pairings.all_with_key(it => it.trip, trip_id).to_list()
+  (id, saved) = holds.on_trip(db, trip_id) else try all.last()
   ShownOffer(db, id, saved, saved.pair.side_of(trip_id), today(now))
 }
 

@@ -74,7 +74,8 @@ fn Pairing.accepted_by(self, side: Side) -> Offer? {
   if side is :outbound { @outbound_accepted } else { @homeward_accepted }
 }
 
-// What the brief means by firm. Every status that anyone is shown is claimed to agree with this.
+// What the brief means by firm. The status on a trip, an offer and a pairing's own page is claimed
+// to agree with this.
 pub spec fn Pairing.is_agreed(self) -> Bool {
   @ending is none and @outbound_accepted == @offer and @homeward_accepted == @offer
 }

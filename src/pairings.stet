@@ -69,6 +69,16 @@ export query one(staff: Staff, db: State, now: Now, id: Text) -> PairingDetails 
 }
 
 pub fn shown(db: State, broker: User, id: Str, saved: Pairing, day: Date) -> ShownPairing {
+  // A broker never tells a party that dates are firm, or accepted, when they aren't.
+  claim if succeeds {
+    result.offer == saved.offer
+      and (result.standing.status is :firm | :under_way | :sailed) == saved.is_agreed()
+      and result.outbound.trip_id == saved.pair.outbound.trip_id
+      and result.outbound.answer == saved.answer(:outbound)
+      and result.homeward.trip_id == saved.pair.homeward.trip_id
+      and result.homeward.answer == saved.answer(:homeward)
+  }
+
   ShownPairing {
     standing: Standing(id, saved, day),
     route: saved.pair.route,

@@ -52,6 +52,7 @@ export mutation propose(
       and saved.offer == offer
       and saved.pair.outbound.trip_id == outbound_id
       and saved.pair.homeward.trip_id == homeward_id
+      and saved.pair.fee == db.tariff.fee(saved.pair.route)
   }
 
   (first, second) = opposite_trips(db, outbound_id, homeward_id)

@@ -11,6 +11,9 @@ pub table Role.rank(self) -> Int {
   :admin  => 5
 }
 
+// Anyone who joins has rank 0. Every rule that's "only for a broker" says nothing without this.
+claim 0 < Role.broker.rank() < Role.admin.rank()
+
 pub fn with_rank(rank: Int) -> Role {
   Role.all.filter(role => role.rank() <= rank).max_by(role => role.rank()) else :sailor
 }
