@@ -5,6 +5,13 @@
 - **How large is the return fee?** The brief doesn't say. Here it's a call-out charge plus a rate for each nautical mile, which the brokers set. Each party would have paid it, so a pairing saves it twice.
 - **What if a party drops out once the yacht has left?** Here a firm pairing can't be changed after its first day, so the broker has to settle that outside the app.
 - **May a broker correct a yacht that a party has accepted?** The app can't tell a typo from a different boat. Here the edit is refused until the pairing is over, moved to another yacht or called off. Clearing the acceptances instead would let a slip under Fleet undo firm pairings.
+- **May an offer become firm on a yacht that has since been laid up?** Here it may, and neither party is told, since "laid up" only stops new offers. If it means that she can't sail, accepting should be refused, and her pairings flagged on the desk.
+- **May a pairing become firm after one party's account is disabled?** Here an acceptance that was given before still counts, until a broker calls the pairing off. Disabling could call it off instead.
+- **Has the yacht left on her first day?** Here a broker may change or call off a firm pairing until that midnight, and she can then be offered again at once, though she may be at sea. Stopping a day earlier would rule out a swap of yachts on the morning.
+- **Should a lapsed offer end by itself?** Here it holds its yacht and both trips until someone acts, and the desk still counts it under "Savings on offer".
+- **Should a past pairing keep its yacht as she was?** Here it shows her as she is today, so a refit can leave a party of six on record with two berths. Keeping her would take a copy in each pairing.
+- **Must a broker be stopped from pairing two accounts of one person?** The app can't tell, so here that's left to the broker.
+- **How large is the business?** The desk compares every two opposite trips. With all of them on one route and the same 60 days, 660 take under a second, and with 2,000 it doesn't load. Anyone can join, so 200 made-up accounts could do that. Limiting it to invited people is one line in share/joining.stet.
 
 ## Rules that must always hold
 ### Who may see and do what
@@ -40,7 +47,7 @@
 - While a trip is in a pairing, its party can edit only its contact details and its other start dates.
 - A yacht can't be moved, or lose berths that are needed, until its pairings are over.
 - A party may decline until the pairing is firm, even after accepting. That ends the pairing and frees both trips and the yacht. Once it's firm, only a broker can change it or call it off.
-- A lapsed offer holds its trips until it's declined, called off or given new dates.
+- A lapsed offer holds its trips and its yacht until it's declined, called off or given new dates.
 - A pairing keeps the fee that it was proposed with, whatever the brokers set later.
 - The brokers' tables list the newest 2,000 rows, and every older trip or pairing that's still to come or under way.
 - Two trips match if a yacht that suits them is free on dates that suit both. The 30 best are listed: pairs that haven't been tried, then the largest savings, then the soonest. The smallest yacht that fits is suggested.

@@ -28,10 +28,14 @@ To see a match, base a yacht in Athens. Have one sailor ask for 7 nights from At
 - Nobody answers for another party, or edits its plans. Only a broker makes, changes or calls off an offer, keeps the fleet or sets the fee.
 - No yacht is held for two pairings without a whole day between them, no trip is in two pairings at once, and no account is paired with itself.
 - A pairing that has been declined or called off stays that way.
+- A disabled account gets no new or changed offer, and its trip is withdrawn when its pairing is declined or called off. Withdrawing its other trips as it's disabled is only tested.
+- An account that has 200 trips can't add another.
 
-**These are proved of the code that answers a party.**
+**These are proved of the code that answers a party or a broker.**
 - A pairing, an offer or a party's own trip is firm, under way or sailed just when the pairing hasn't been declined or called off, and both parties have accepted its current dates and yacht.
-- An offer is sent with the pairing's own dates, yacht, fee and answers. Accepting succeeds just when the party sends those terms back unchanged, and the offer hasn't lapsed or ended. No other route may call the function that records an acceptance. The wording of the yacht's model and berths is only tested.
+- While a trip is in a pairing, that's the offer that its party is sent, with the pairing's own dates, yacht, fee and answers. Accepting succeeds just when the party sends those terms back unchanged, and the offer hasn't lapsed or ended. No other route may call the function that records an acceptance. The wording of the yacht's model and berths is only tested.
+- A pairing is saved with the fee that the tariff gives for its route, and a broker is sent its own dates and each party's own answer. The sums of fees are only tested.
+- The rows that are picked for the brokers' tables include every trip and pairing that's still to come or under way, however many newer ones there are.
 - A trip's last date is its start plus its nights. The cleaning date is the next day, and is before the second trip's start.
 - When a sailor reads, adds, edits or withdraws a trip, counts its matches, or reads or answers an offer, neither the reply nor a refusal depends on another party's saved name, phone number, notes or email address. The one function that can read those gives them only to their party or a broker.
 - A declined offer reads the same whatever the other party's reason was.
@@ -42,14 +46,14 @@ To see a match, base a yacht in Athens. Have one sailor ask for 7 nights from At
 - A yacht is an entry in the fleet, and a party is an account. That two entries can't share a name is only tested, and nothing stops one person from having two accounts.
 - They end at the server's replies and at the dates that the page is given. Drawing those, and sending back what was drawn, is only tested.
 - That a party's details aren't copied elsewhere or mailed, and that no refusal gives away a reason for declining, is only tested. Nothing checks how long a reply takes.
-- They cover this release's changes, so they can't tell whether a yacht was edited under an acceptance before that was refused.
+- They cover this release's changes, so they can't tell whether an earlier one let a yacht be edited under an acceptance, or left a disabled account's trip on the desk.
 
 ## What's checked at run time
 - The second trip starts after the cleaning day. That's checked whenever dates are received or put together, and it's proved that dates which pass leave a whole day with nobody aboard.
 - Only a broker can set someone else's name. That's checked on every save, as the proved rules about changes are too.
 
 ## What's only tested
-Everything else, including that a good request succeeds (apart from a party's answer), finding and ranking matches, the miles and fees, the limits on a party's trips, mail, and all that the page shows. The tests break each of the store's rules on purpose, and cover stale screens, people acting at once, lost replies, forged calls, dates that have passed and restarts. The secrecy tests play a scene twice with different secrets, and compare all that an outsider is sent. test/busy_season.py has the built server match 400 trips on one route.
+Everything else, including that a good request succeeds (apart from a party's answer), finding and ranking matches, the miles and fees, the limit of ten trips to come, mail and its order, and all that the page shows. The tests break each of the store's rules on purpose, and cover stale screens, people acting at once, lost replies, forged calls, dates that have passed and restarts. The secrecy tests play a scene twice with different secrets, and compare all that an outsider is sent. test/busy_season.py has the built server match 400 trips on one route while its fleet is booked up, and fails if that slows it down.
 
 ## Reading the code
 - share/ has what the server and the page both use. Start with schedules.stet, for the cleaning day.
