@@ -5,7 +5,7 @@ A one-way yacht charter usually carries a fee for a crew to bring the boat home.
 - **A party** gives its ports, head count and trip length, and ticks the days that it could start on. It's emailed when there's an offer, which it accepts or declines.
 - **A broker** sees the matches, the near misses and the fees saved, and proposes a yacht and dates. Brokers also keep the fleet and set the fee.
 
-NOTES.md has the rules, and the questions that the brief left open.
+NOTES.md has the rules, and any question that's still open.
 
 ## Starting it
 
@@ -54,6 +54,9 @@ To see a match, base a yacht in Athens. Have one sailor ask for 7 nights from At
 
 ## What's only tested
 Everything else, including that a good request succeeds (apart from a party's answer), finding and ranking matches, the miles and fees, the limit of ten trips to come, mail and its order, and all that the page shows. The tests break each of the store's rules on purpose, and cover stale screens, people acting at once, lost replies, forged calls, dates that have passed and restarts. The secrecy tests play a scene twice with different secrets, and compare all that an outsider is sent. test/busy_season.py has the built server match 400 trips on one route while its fleet is booked up, and fails if that slows it down.
+
+## Limits
+It's made for a few hundred trips looking at once. The desk compares every two opposite trips, so with all of them on one route and the same 60 days, 660 take under a second, and with 2,000 it doesn't load. Anyone may join, so 200 made-up accounts could do that. Limiting it to invited people is one line in share/joining.stet.
 
 ## Reading the code
 - share/ has what the server and the page both use. Start with schedules.stet, for the cleaning day.
