@@ -1,10 +1,11 @@
 // The people, trips and yachts that most scenes start with.
-import calls { Seen }
+import calls { Edit, Seen }
 import server/scenarios { TestClient }
 import ../share/dates { june }
 import ../share/plans { Note }
 import ../share/schedules { Side, weeks_from }
 import ../share/statuses { TripStatus }
+import ../share/yachts { Yacht }
 import ./account { joined, signed_in }
 import ./fleet { yacht }
 import ./offers { ShownOffer }
@@ -88,3 +89,9 @@ pub fn Cast.standing(self) -> Seen<Standing> {
 }
 
 pub fn Cast.change(self, offer: Offer) { @broker.send(Server.proposals.change(@standing(), offer)) }
+
+pub fn Cast.set_kyma_laid_up(self, is_laid_up: Bool) {
+  wanted = Yacht { ..yacht("Kyma", 6, :athens), is_laid_up }
+  change = Edit.of(Yacht { ..wanted, is_laid_up: not is_laid_up }, wanted)
+  _ = @broker.send(Server.fleet.update(@kyma, change))
+}

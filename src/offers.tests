@@ -7,9 +7,11 @@ import ../share/fees { Tariff }
 import ../share/statuses { TripStatus }
 import ./account { joined, signed_in }
 import ./cast { Cast }
+import ./desk
 import ./fleet { yacht }
 import ./main { play }
 import ./pairing { Offer }
+import ./party_mail { mail_after }
 import ./proposals
 import ./tariff
 import ./trips
@@ -121,6 +123,27 @@ test "accepting while the dates are being changed never makes the new dates firm
       expect cast.trip_statuses() == [:offered, :offered]
     }
   }))
+}
+
+test "a yacht can't be accepted while she's laid up, and an earlier acceptance waits for her"
+    with scenarios {
+  play(() => {
+    cast = Cast()
+    _ = mail_after(() => { _ = cast.propose() })
+    cast.accept(:outbound)
+    from_old_screen = Server.offers.accept(Seen.of(cast.offer(:homeward).terms))
+    mail = mail_after(() => {
+      cast.set_kyma_laid_up(true)
+      expect cast.bo.send(from_old_screen) fails e
+        and e.message == "This yacht is unavailable. Your broker will be in touch."
+    })
+
+    expect mail.is_empty() and cast.broker.send(Server.desk.summary()).saved == 0
+    expect cast.trip_statuses() == [:accepted, :offered]
+    cast.set_kyma_laid_up(false)
+    cast.bo.send(from_old_screen)
+    expect cast.trip_statuses() == [:firm, :firm]
+  })
 }
 
 // Sessions end meanwhile, so everyone signs in again.

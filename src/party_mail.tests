@@ -5,7 +5,7 @@ import ./main { play }
 import ./proposals
 
 // Returns the subjects of the mail that `step` leads to, Ann's first.
-fn mail_after(step: fn()) -> List<Text> {
+pub fn mail_after(step: fn()) -> List<Text> {
   since = checkpoint()
   step()
   wait(10s)
