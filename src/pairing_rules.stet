@@ -136,6 +136,13 @@ pub fn offered_yachts_are_in_service(before: State, after: State) -> Bool {
   )
 }
 
+pub fn newly_firm_yachts_are_in_service(before: State, after: State) -> Bool {
+  after.pairings.all_changes(before.pairings, (_, was, changed) => {
+    now = changed else return true
+    not is_newly_firm(was, now) or after.yachts.get(now.offer.yacht_id)?.is_laid_up == false
+  })
+}
+
 // An offer only has its yacht's id, so editing her would change what was accepted without asking.
 pub fn accepted_yachts_stay(before: State, after: State, today: Date) -> Bool {
   after.yachts.all_changes(before.yachts, (id, saved, changed) => {
@@ -201,4 +208,8 @@ pub fn parties_differ(before: State, after: State) -> Bool {
 
 fn is_newly_offered(was: Pairing?, now: Pairing) -> Bool {
   now.is_live() and was?.offer != now.offer
+}
+
+fn is_newly_firm(saved: Pairing?, now: Pairing) -> Bool {
+  now.is_firm() and not (saved is some(was) and was.is_firm())
 }

@@ -127,6 +127,17 @@ test "a laid-up yacht isn't offered" {
   expect broken_by_proposing(before, proposal()) == rule
 }
 
+test "no pairing becomes firm while its yacht is laid up" {
+  (party, side) = each(("ann", Side.outbound), ("bo", Side.homeward))
+  var before = with_answers([side.other()])
+  _ = before.yachts.update("avra", it => { it.is_laid_up = true })
+  expect broken_by(before, party, it => it.accept(side, now)) is none
+  _ = before.yachts.update("kyma", it => { it.is_laid_up = true })
+  expect broken_by(before, party, it => it.accept(side, now))
+    == "no pairing becomes firm while its yacht is laid up"
+  expect broken_by(before, party, it => it.end(:declined(side, ""), now)) is none
+}
+
 test "a day that has passed isn't offered" {
   rule = "a day that has passed isn't offered"
   expect broken_by_proposing(unpaired(), proposal(), today: june(5)) is none

@@ -191,6 +191,12 @@ pub State is saved_state.Stored {
     )
     proved require kept_service
 
+    kept_seaworthy = tx.keeps_rule(
+      "no pairing becomes firm while its yacht is laid up",
+      pairing_rules.newly_firm_yachts_are_in_service(before, after),
+    )
+    proved require kept_seaworthy
+
     kept_starts = tx.keeps_rule(
       "a day that has passed isn't offered",
       pairing_rules.offers_are_in_time(before, after, today),
