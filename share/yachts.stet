@@ -11,7 +11,7 @@ pub type Model = Text
 
 pub type Berths = Int where 1 <= it <= 12, "Enter from 1 to 12 berths."
 
-// A yacht that's laid up keeps its pairings, but isn't offered again.
+// A yacht that's laid up can't sail. She keeps her pairings, but can't be offered or accepted.
 pub data Yacht {
   name: YachtName,
   model: Model,

@@ -170,6 +170,21 @@ test "of an acceptance and an edit of its yacht at once, just one is saved" with
   }))
 }
 
+test "laying up a yacht as her last acceptance comes succeeds, and doesn't undo it" with scenarios {
+  set_time_limit(3m)
+  simulate(only: [], () => play(() => {
+    cast = Cast()
+    _ = cast.propose()
+    cast.accept(:outbound)
+    accepting = Server.offers.accept(Seen.of(cast.offer(:homeward).terms))
+    (was_accepted, was_laid_up) =
+      tasks.all(() => cast.bo.send(accepting) succeeds, () => cast.set_kyma_laid_up(true) succeeds)
+
+    expect was_laid_up
+    expect cast.trip_statuses() == if was_accepted { [:firm, :firm] } else { [:accepted, :offered] }
+  }))
+}
+
 test "a broker adds a yacht, corrects it and lays it up" with scenarios, test_tabs {
   play(() => {
     tab = signed_in("admin").open_tab("/fleet")

@@ -114,12 +114,14 @@ export mutation accept(user: User, edit db: State, edit tx: Tx, seen: Seen<Terms
   spec terms = seen.value
   spec was = (old db).pairings.row(terms.pairing_id)
 
-  // A party can accept just the dates and the yacht that it was shown, while they're on offer.
+  // A party can accept just the dates and the yacht that it was shown, while they're on offer and
+  // she's in service.
   claim succeeds
     == (was is some(offered)
       and offered.pair.leg(terms.side).owner_id == user.id
       and terms.are_true_of(offered, old db)
-      and offered.status(today(old tx.now)) is not :lapsed | :declined | :called_off)
+      and offered.status(today(old tx.now)) is not :lapsed | :declined | :called_off
+      and (old db).yachts.row(offered.offer.yacht_id)?.is_laid_up == false)
 
   // That offer is the one that's saved as accepted, and no other pairing is touched.
   claim if succeeds {
@@ -133,6 +135,10 @@ export mutation accept(user: User, edit db: State, edit tx: Tx, seen: Seen<Terms
   var answered = pairing_to_answer(db, user, seen)
   if answered.status(today(tx.now)) is :lapsed {
     fail calls.invalid("This offer has lapsed, as its first day has passed.")
+  }
+
+  if db.yacht_of(answered.offer).is_laid_up {
+    fail calls.invalid("This yacht is unavailable. Your broker will be in touch.")
   }
 
   if answered.answer(seen.value.side) is :accepted { return }
