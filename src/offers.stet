@@ -52,21 +52,25 @@ spec fn Terms.are_true_of(self, saved: Pairing, db: State) -> Bool {
     and @yacht_summary == yacht.summary()
 }
 
+// `is_yacht_unavailable` is only true while the party still has a use for her.
 pub data ShownOffer {
   terms: Terms,
   status: PairingStatus,
   own_answer: Answer,
   other_answer: Answer,
   brokers_note: Text,
+  is_yacht_unavailable: Bool,
 }
 
 fn ShownOffer.new(db: State, id: Str, saved: Pairing, side: Side, day: Date) -> ShownOffer {
+  needs_yacht = saved.is_live() and day <= saved.offer.schedule.sailing(side).end()
   ShownOffer {
     terms: Terms(db, id, saved, side),
     status: saved.status(day),
     own_answer: saved.answer(side),
     other_answer: saved.answer(side.other()),
     brokers_note: if saved.ending is some(:called_off(reason)) { reason } else { "" },
+    is_yacht_unavailable: needs_yacht and db.yacht_of(saved.offer).is_laid_up,
   }
 }
 

@@ -270,6 +270,46 @@ test "Accept is stopped once if the dates changed while the party was away"
   })
 }
 
+const kyma_is_unavailable = "Kyma is unavailable. Your broker will be in touch."
+
+test "a party reads that its yacht is laid up, and can only decline her" with scenarios, test_tabs {
+  play(() => {
+    cast = Cast()
+    _ = cast.propose()
+    cast.accept(:outbound)
+    (ann, bo) = (cast.ann.open_tab("/trips/{cast.out}"), cast.bo.open_tab("/trips/{cast.home}"))
+    cast.set_kyma_laid_up(true)
+    wait(3s)
+    expect ann.texts(css(".alert")) == [kyma_is_unavailable]
+    expect bo.texts(css(".alert, article button")) == [kyma_is_unavailable, "Decline"]
+
+    cast.set_kyma_laid_up(false)
+    wait(3s)
+    expect not bo.is_visible(kyma_is_unavailable) and bo.is_visible("Accept these dates")
+
+    cast.set_kyma_laid_up(true)
+    bo.click("Decline")
+    bo.click("Decline the offer")
+    expect cast.trip_statuses() == [:looking, :looking]
+    expect not cast.offer(:homeward).is_yacht_unavailable
+  })
+}
+
+test "a firm party reads that its yacht is laid up until its own trip ends"
+    with scenarios, test_tabs {
+  play(() => {
+    var cast = Cast()
+    _ = cast.make_firm()
+    cast.set_kyma_laid_up(true)
+    expect cast.ann.open_tab("/trips/{cast.out}").texts(css(".alert"))
+      == [kyma_is_unavailable, "Both parties have accepted, so this pairing is firm."]
+    cast = days_later(cast, days_until_june_6 + 6)
+    expect Side.all.map(side => cast.offer(side).is_yacht_unavailable) == [true, true]
+    cast = days_later(cast, 1)
+    expect Side.all.map(side => cast.offer(side).is_yacht_unavailable) == [false, true]
+  })
+}
+
 test "a party declines, and the other is told that but not why" with scenarios, test_tabs {
   play(() => {
     cast = Cast()

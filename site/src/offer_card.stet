@@ -24,7 +24,15 @@ pub view OfferCard(offer: ShownOffer) {
       outbound={if @terms.side is :outbound { "You" } else { "The other party" }}
       homeward={if @terms.side is :homeward { "You" } else { "The other party" }}
     />
-    <p class="alert {offer.status.tone}" role="status">{progress(offer)}</p>
+    if offer.is_yacht_unavailable {
+      <p class="alert danger" role="status">
+        "{@terms.yacht} is unavailable. Your broker will be in touch."
+      </p>
+    }
+    // A party isn't urged to accept what it can't.
+    if not (offer.is_yacht_unavailable and offer.status is :proposed) {
+      <p class="alert {offer.status.tone}" role="status">{progress(offer)}</p>
+    }
     if offer.status is :proposed | :lapsed { <AnswerButtons offer={offer}/> }
   </article>
 }
@@ -48,7 +56,9 @@ view AnswerButtons(offer: ShownOffer) {
   var is_declining = false
 
   <div class="row">
-    if offer.status is :proposed and offer.own_answer is :waiting {
+    if offer.status is :proposed
+        and offer.own_answer is :waiting
+        and not offer.is_yacht_unavailable {
       <button class="primary" on.click={await Server.offers.accept(@decision.seen)}>
         <Icon name={icons.check}/>
         "Accept these dates"
