@@ -10,6 +10,7 @@ import ./account { joined, signed_in }
 import ./fleet { yacht }
 import ./offers { ShownOffer }
 import ./pairing { Offer }
+import ./people { id_of }
 import ./proposals { Standing }
 import ./trips { Details, trip_of }
 
@@ -71,6 +72,11 @@ pub fn Cast.trip_statuses(self) -> List<TripStatus> {
   Side.all.map(side => @party(side).send(Server.trips.one(@trip_id(side))).status)
 }
 
+// A disabled party can't ask for its own.
+pub fn Cast.statuses_for_broker(self) -> List<TripStatus> {
+  Side.all.map(side => @broker.send(Server.trips.one(@trip_id(side))).status)
+}
+
 pub fn Cast.accept(self, side: Side) {
   @party(side).send(Server.offers.accept(Seen.of(@offer(side).terms)))
 }
@@ -94,4 +100,8 @@ pub fn Cast.set_kyma_laid_up(self, is_laid_up: Bool) {
   wanted = Yacht { ..yacht("Kyma", 6, :athens), is_laid_up }
   change = Edit.of(Yacht { ..wanted, is_laid_up: not is_laid_up }, wanted)
   _ = @broker.send(Server.fleet.update(@kyma, change))
+}
+
+pub fn Cast.set_disabled(self, name: Str, is_disabled: Bool) {
+  @broker.send(Server.people.set_disabled(id_of(@broker, name), is_disabled))
 }

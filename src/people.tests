@@ -1,7 +1,14 @@
-import test_tabs { open_tab }
-import server/scenarios { TestClient, anonymous, checkpoint }
+import calls { Seen }
+import test_tabs { css, open_tab }
+import server/rules
+import server/saved_state
+import server/scenarios { TestClient, anonymous, checkpoint, kill, main_host, start }
+import ../share/schedules { Side }
 import ./account { mailed_code, signed_in }
+import ./cast { Cast }
 import ./main { play }
+import ./offers
+import ./party_mail { mail_after }
 import ./people
 import ./reset
 import ./roles { Role }
@@ -17,6 +24,22 @@ pub fn invited(name: Str, role: Role = :sailor) -> (TestClient, Text) {
 pub fn id_of(staff: TestClient, name: Str) -> Text {
   everyone = staff.send(Server.people.list())
   copy (everyone.first_where(it => it.email == "{name}@example.com") else panic("not listed")).id
+}
+
+// Earlier releases left a disabled account's offers open. No route does now, so this edits the
+// saved data while the server is stopped.
+pub fn disable_leaving_offers(staff: TestClient, name: Str) {
+  id = id_of(staff, name)
+  kill()
+  main_host().run_function(() => {
+    with saved_state.Store = database.open(state.store_options) {
+      database.change(rules.no_caller(), (_, tx) => {
+        members.disable(edit tx, id, members.allowed_by_app(), database)
+      })
+    }
+  })
+
+  start([])
 }
 
 test "an admin invites a broker, demotes them, and disables them" with scenarios, test_tabs {
@@ -56,5 +79,46 @@ test "an admin can disable another, even the first, but not themselves" with sce
     ann.send(Server.people.set_disabled(id_of(ann, "admin"), true))
     expect first.send(Server.people.list()) fails e and e.kind is :signed_out
     expect ann.send(Server.people.set_disabled(ann_id, true)) fails e and e.kind is :forbidden
+  })
+}
+
+test "disabling an account calls off its offer, and enabling it brings nothing back"
+    with scenarios, test_tabs {
+  play(() => {
+    cast = Cast()
+    _ = mail_after(() => { _ = cast.propose() })
+    cast.accept(:outbound)
+    from_old_screen = Server.offers.accept(Seen.of(cast.offer(:homeward).terms))
+    mail = mail_after(() => {
+      for is_disabled in [true, false] {
+        cast.set_disabled("ann", is_disabled)
+        expect cast.bo.send(from_old_screen) fails e
+          and e.message == "This offer has been declined or called off."
+        expect cast.statuses_for_broker() == [:withdrawn, :looking]
+        scenarios.wait(10s)
+      }
+    })
+
+    expect mail == ["bo: Your pairing has been called off: Mykonos to Athens"]
+    expect cast.bo.open_tab("/trips/{cast.home}").texts(css(".alert p"))
+      == ["The broker called off the offer of Kyma from Mon 14 Jun 2027."]
+  })
+}
+
+test "an offer from an earlier release can't be accepted while the other party is disabled"
+    with scenarios {
+  (name, side) = each(("ann", Side.outbound), ("bo", Side.homeward))
+  has_accepted = each(true, false)
+  play(() => {
+    cast = Cast()
+    _ = cast.propose()
+    if has_accepted { cast.accept(side) }
+    disable_leaving_offers(cast.broker, name)
+    expect cast.accept(side.other()) fails e
+      and e.message == "This offer can't be accepted just now. Your broker will be in touch."
+
+    cast.set_disabled(name, false)
+    cast.accept(side.other())
+    expect (cast.offer(side.other()).status is :firm) == has_accepted
   })
 }
