@@ -4,7 +4,7 @@ import server/members { Members }
 import ../share/schedules { Side }
 import ./access
 import ./holds
-import ./pairing { Leg, Offer, Pairing }
+import ./pairing { Leg, Offer, Pair, Pairing }
 import ./state { State }
 
 // ## Who may change a pairing, and how
@@ -93,10 +93,20 @@ fn is_in_time(offer: Offer?, today: Date) -> Bool {
 pub fn offers_can_be_answered(before: State, after: State, accounts: Members) -> Bool {
   after.pairings.all_changes(before.pairings, (_, was, changed) => {
     now = changed else return true
-    not is_newly_offered(was, now)
-      or not (access.is_disabled(accounts, now.pair.outbound.owner_id)
-        or access.is_disabled(accounts, now.pair.homeward.owner_id))
+    not is_newly_offered(was, now) or both_are_enabled(now.pair, accounts)
   })
+}
+
+pub fn newly_firm_parties_are_enabled(before: State, after: State, accounts: Members) -> Bool {
+  after.pairings.all_changes(before.pairings, (_, was, changed) => {
+    now = changed else return true
+    not is_newly_firm(was, now) or both_are_enabled(now.pair, accounts)
+  })
+}
+
+fn both_are_enabled(pair: Pair, accounts: Members) -> Bool {
+  not access.is_disabled(accounts, pair.outbound.owner_id)
+    and not access.is_disabled(accounts, pair.homeward.owner_id)
 }
 
 pub fn freed_trips_are_wanted(before: State, after: State, accounts: Members) -> Bool {

@@ -238,6 +238,18 @@ test "a disabled account gets no offer" {
     == "a disabled account gets no offer"
 }
 
+test "no pairing becomes firm while either account is disabled" {
+  (party, side) = each(("ann", Side.outbound), ("bo", Side.homeward))
+  var before = unpaired(), tx = change_by(party, june(1))
+  var answered = proposal_to(edit before, add_disabled_account(edit tx), side.other())
+  answered.accept(side.other(), now)
+  before.pairings.insert("p", answered)
+  expect broken_by(before, party, it => it.accept(side, now)) is none
+  answered.accept(side, now)
+  expect broken_rule_in(edit tx, before, db => db.pairings.put("p", answered))
+    == "no pairing becomes firm while either account is disabled"
+}
+
 test "a disabled account's trip is withdrawn when its pairing ends" {
   var before = unpaired(), tx = change_by("broker", june(1))
   var ended = proposal_to(edit before, add_disabled_account(edit tx), each(Side.all))

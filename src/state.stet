@@ -221,6 +221,12 @@ pub State is saved_state.Stored {
     )
     proved require kept_answerable
 
+    kept_enabled = tx.keeps_rule(
+      "no pairing becomes firm while either account is disabled",
+      pairing_rules.newly_firm_parties_are_enabled(before, after, tx.members),
+    )
+    proved require kept_enabled
+
     kept_wanted = tx.keeps_rule(
       "a disabled account's trip is withdrawn when its pairing ends",
       pairing_rules.freed_trips_are_wanted(before, after, tx.members),
