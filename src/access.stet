@@ -5,13 +5,17 @@ import server/backend { User }
 import server/members { Members }
 import server/private_rows
 import ../share/schedules { Side }
-import ./pairing { Pairing }
+import ./pairing { Pair, Pairing }
 import ./roles { Role }
 import ./state { Contact, State, Trip }
 
 pub fn is_broker(user: User) -> Bool { user.role >= Role.broker.rank() }
 
 pub fn is_disabled(accounts: Members, id: Str) -> Bool { accounts.get(id)?.disabled == true }
+
+pub fn is_either_disabled(accounts: Members, pair: Pair) -> Bool {
+  is_disabled(accounts, pair.outbound.owner_id) or is_disabled(accounts, pair.homeward.owner_id)
+}
 
 pub type TripAction = see | change | withdraw
 

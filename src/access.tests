@@ -12,7 +12,7 @@ import ./fleet { yacht }
 import ./main { play }
 import ./offers
 import ./pairing { Offer }
-import ./people { invited }
+import ./people { id_of, invited }
 import ./proposals
 import ./reset
 import ./trips { Details, trip_of, withdraw_as }
@@ -107,6 +107,32 @@ test "a party can't tell why the other declined" with scenarios {
     )
     try_writes(cast, outsiders)
   })
+}
+
+// Signing in is meant to tell whoever has Ann's password, which in these scenes is also Bo's.
+test "a party can't tell that its offer was called off because the other was disabled"
+    with scenarios {
+  set_time_limit(5m)
+  two_worlds.run(
+    play,
+    worlds => {
+      cast = Cast()
+      _ = cast.propose()
+      (standing, outsiders) = (cast.standing(), [copy cast.bo, anonymous()])
+      _ = worlds.secretly_either(
+        owner: cast.broker,
+        outsiders: outsiders,
+        () => {
+          reply = cast.broker.post_call(Server.proposals.call_off(standing, ""))
+          withdraw_as(cast.ann, cast.out)
+          reply
+        },
+        () => cast.broker.post_call(Server.people.set_disabled(id_of(cast.broker, "ann"), true)),
+      )
+      try_writes(cast, outsiders)
+    },
+    except: ["POST /_calls/account/sign_in"],
+  )
 }
 
 // two_worlds can't make up these writes, whose arguments have to agree with what's saved. It

@@ -5,7 +5,7 @@ import ../share/dates { june }
 import ../share/plans { Note }
 import ../share/schedules { Side, weeks_from }
 import ../share/statuses { TripStatus }
-import ../share/yachts { Yacht }
+import ../share/yachts { Yacht, YachtName }
 import ./account { joined, signed_in }
 import ./fleet { yacht }
 import ./offers { ShownOffer }
@@ -40,6 +40,18 @@ pub fn Cast.new() -> Cast {
   out = ann.send(Server.trips.add(anns_trip()))
   home = bo.send(Server.trips.add(bos_trip()))
   Cast { broker, ann, bo, out, home, kyma, avra }
+}
+
+// Two more such trips, by these parties, with a new yacht in Kyma's place.
+pub fn Cast.another(self, outbound: TestClient, homeward: TestClient, name: YachtName) -> Cast {
+  Cast {
+    ..self,
+    ann: outbound,
+    bo: homeward,
+    out: outbound.send(Server.trips.add(anns_trip())),
+    home: homeward.send(Server.trips.add(bos_trip())),
+    kyma: @broker.send(Server.fleet.add(yacht(name, 6, :athens))),
+  }
 }
 
 pub fn Cast.first_offer(self) -> Offer { Offer { yacht_id: @kyma, schedule: weeks_from(5, 14) } }

@@ -5,15 +5,17 @@ import ./pairing { Offer, Pairing }
 import ./state { State }
 
 pub fn on_trip(db: State, trip_id: Str) -> (Text, Pairing)? {
-  claim if result is none {
-    every id: Text {
-      if db.pairings.row(id) is some(other) and other.is_live() {
-        other.pair.outbound.trip_id != trip_id and other.pair.homeward.trip_id != trip_id
-      }
-    }
-  }
+  claim (result is none) == is_unpaired(db, trip_id)
 
   db.pairings.find(it => it.held_trip, trip_id)
+}
+
+pub spec fn is_unpaired(db: State, trip_id: Str) -> Bool {
+  every id: Text {
+    if db.pairings.row(id) is some(other) and other.is_live() {
+      other.pair.outbound.trip_id != trip_id and other.pair.homeward.trip_id != trip_id
+    }
+  }
 }
 
 pub fn on_yacht(db: State, yacht_id: Str) -> List<(Text, Pairing)> {

@@ -118,14 +118,16 @@ export mutation accept(user: User, edit db: State, edit tx: Tx, seen: Seen<Terms
   spec terms = seen.value
   spec was = (old db).pairings.row(terms.pairing_id)
 
-  // A party can accept just the dates and the yacht that it was shown, while they're on offer and
-  // she's in service.
+  // A party can accept just the dates and the yacht that it was shown, while they're on offer,
+  // she's in service and neither account is disabled.
   claim succeeds
     == (was is some(offered)
       and offered.pair.leg(terms.side).owner_id == user.id
       and terms.are_true_of(offered, old db)
       and offered.status(today(old tx.now)) is not :lapsed | :declined | :called_off
-      and (old db).yachts.row(offered.offer.yacht_id)?.is_laid_up == false)
+      and (old db).yachts.row(offered.offer.yacht_id)?.is_laid_up == false
+      and (old tx.members).get(offered.pair.outbound.owner_id)?.disabled != true
+      and (old tx.members).get(offered.pair.homeward.owner_id)?.disabled != true)
 
   // That offer is the one that's saved as accepted, and no other pairing is touched.
   claim if succeeds {
@@ -143,6 +145,12 @@ export mutation accept(user: User, edit db: State, edit tx: Tx, seen: Seen<Terms
 
   if db.yacht_of(answered.offer).is_laid_up {
     fail calls.invalid("This yacht is unavailable. Your broker will be in touch.")
+  }
+
+  // Disabling calls an offer off, but an earlier release may have left one. The party isn't told
+  // why.
+  if access.is_either_disabled(tx.members, answered.pair) {
+    fail calls.invalid("This offer can't be accepted just now. Your broker will be in touch.")
   }
 
   if answered.answer(seen.value.side) is :accepted { return }

@@ -10,6 +10,7 @@ import server/password_reset
 import ./account
 import ./account { UserName }
 import ./account_mail
+import ./proposals
 import ./roles
 import ./roles { Role }
 import ./state { database, State }
@@ -80,7 +81,8 @@ export mutation set_role(staff: Staff, edit _db: State, edit tx: Tx, id: Text, r
   members.set_role(edit tx, id, role.rank(), members.as_staff(staff), database)
 }
 
-// For someone who has left. They're signed out and can't sign in, and their pairings stay.
+// For someone who has left. They're signed out and can't sign in, and only their firm pairings
+// stay.
 export mutation set_disabled(
   staff: Staff,
   edit db: State,
@@ -90,6 +92,7 @@ export mutation set_disabled(
 ) {
   if is_disabled {
     members.disable(edit tx, id, members.as_staff(staff), database)
+    proposals.call_off_unless_firm(edit db, edit tx, id)
     trips.withdraw_unpaired(edit db, id)
   } else {
     members.enable(edit tx, id, members.as_staff(staff), database)

@@ -1,13 +1,16 @@
 import calls { Seen }
+import tasks
 import test_tabs { css, open_tab }
 import server/rules
 import server/saved_state
 import server/scenarios { TestClient, anonymous, checkpoint, kill, main_host, start }
 import ../share/schedules { Side }
-import ./account { mailed_code, signed_in }
-import ./cast { Cast }
+import ./account { joined, mailed_code, signed_in }
+import ./cast { Cast, anns_trip, bos_trip }
+import ./fleet { yacht }
 import ./main { play }
-import ./offers
+import ./offers { days_later, days_until_june_6 }
+import ./pairings
 import ./party_mail { mail_after }
 import ./people
 import ./reset
@@ -121,4 +124,43 @@ test "an offer from an earlier release can't be accepted while the other party i
     cast.accept(side.other())
     expect (cast.offer(side.other()).status is :firm) == has_accepted
   })
+}
+
+test "disabling calls off all of an account's offers, lapsed or not, and no other pairing"
+    with scenarios {
+  play(() => {
+    var cast = Cast()
+    _ = cast.propose()
+    homeward = cast.another(cast.bo, cast.ann, "Homeward")
+    _ = homeward.propose()
+    homeward.change(homeward.later_offer())
+    _ = cast.another(cast.ann, cast.bo, "Firm").make_firm()
+    _ = cast.another(joined("cy"), cast.bo, "Not Ann's").propose()
+
+    cast = days_later(cast, days_until_june_6)
+    expect mail_after(() => cast.set_disabled("ann", true)).sorted() == [
+      "bo: Your pairing has been called off: Athens to Mykonos",
+      "bo: Your pairing has been called off: Mykonos to Athens",
+    ]
+    expect cast.broker.send(Server.pairings.list()).reversed().map(it => it.standing.status)
+      == [:called_off, :called_off, :under_way, :lapsed]
+    held = cast.broker.send(Server.fleet.list()).filter(it => not it.bookings.is_empty())
+    expect held.map(it => Text(it.yacht.name)) == ["Firm", "Not Ann's"]
+  })
+}
+
+test "disabling a party as the other accepts leaves the pairing firm or called off" with scenarios {
+  set_time_limit(3m)
+  simulate(only: [], () => play(() => {
+    cast = Cast()
+    _ = cast.propose()
+    cast.accept(:outbound)
+    accepting = Server.offers.accept(Seen.of(cast.offer(:homeward).terms))
+    disabling = Server.people.set_disabled(id_of(cast.broker, "ann"), true)
+    (was_accepted, was_disabled) =
+      tasks.all(() => cast.bo.send(accepting) succeeds, () => cast.broker.send(disabling) succeeds)
+
+    expect was_disabled
+    expect cast.offer(:homeward).status == if was_accepted { :firm } else { :called_off }
+  }))
 }

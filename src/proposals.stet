@@ -111,9 +111,47 @@ export mutation call_off(
   seen: Seen<Standing>,
   reason: Note,
 ) {
-  var ended = pairing_to_change(db, seen, today(tx.now))
+  held = pairing_to_change(db, seen, today(tx.now))
+  save_call_off(edit db, edit tx, seen.value.id, held, reason)
+}
+
+// For an account that has been disabled. There's no note, so the other parties aren't told why.
+pub fn call_off_unless_firm(edit db: State, edit tx: Tx, owner_id: Str) {
+  for trip_id in db.trips.all_with_key(it => it.owner, owner_id).keys() {
+    invariant every other: Text {
+      db.trips.row(other)?.owner_id == (old db).trips.row(other)?.owner_id
+    }
+
+    invariant every other: Text {
+      identical(db.trips.row(other), (old db).trips.row(other)) or holds.is_unpaired(db, other)
+    }
+
+    invariant every other: Text {
+      identical(db.pairings.row(other), (old db).pairings.row(other))
+        or is_offer_called_off((old db).pairings.row(other), db.pairings.row(other))
+    }
+
+    (id, held) = holds.on_trip(db, trip_id) else continue
+    if not held.is_firm() { save_call_off(edit db, edit tx, id, held, "") }
+  }
+}
+
+// Whether a pairing that wasn't firm has been called off with no note, and keeps its terms and
+// answers.
+pub spec fn is_offer_called_off(before: Pairing?, after: Pairing?) -> Bool {
+  (some(was), some(now)) = (before, after) else return false
+  was.ending is none
+    and not was.is_agreed()
+    and now.ending == some(:called_off(""))
+    and now.pair == was.pair
+    and now.offer == was.offer
+    and now.outbound_accepted == was.outbound_accepted
+    and now.homeward_accepted == was.homeward_accepted
+}
+
+fn save_call_off(edit db: State, edit tx: Tx, id: Str, take ended: Pairing, reason: Note) {
   ended.end(:called_off(reason), tx.now)
-  db.pairings.put(seen.value.id, ended)
+  db.pairings.put(id, ended)
   trips.withdraw_abandoned(edit db, ended.pair, tx.members)
   party_mail.tell_both(edit tx, ended.pair, :called_off)
 }
@@ -149,8 +187,7 @@ fn wanted_trip(db: State, id: Str) -> Trip {
 }
 
 fn check_can_answer(pair: Pair, accounts: Members) {
-  if access.is_disabled(accounts, pair.outbound.owner_id)
-      or access.is_disabled(accounts, pair.homeward.owner_id) {
+  if access.is_either_disabled(accounts, pair) {
     fail calls.invalid("One party's account has been disabled, so it couldn't answer.")
   }
 }

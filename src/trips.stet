@@ -191,8 +191,7 @@ export mutation withdraw(user: User, edit db: State, seen: Seen<Request>) {
 pub fn withdraw_unpaired(edit db: State, owner_id: Str) {
   for id in db.trips.all_with_key(it => it.owner, owner_id).keys() {
     invariant every other: Text {
-      holds.on_trip(old db, other) is none
-        or identical(db.trips.row(other), (old db).trips.row(other))
+      holds.is_unpaired(old db, other) or identical(db.trips.row(other), (old db).trips.row(other))
     }
 
     invariant every other: Text {

@@ -11,7 +11,7 @@ import ./main { play }
 import ./matches
 import ./offers { days_later, days_until_june_6 }
 import ./pairings
-import ./people { id_of, invited }
+import ./people { disable_leaving_offers, id_of, invited }
 import ./proposals
 
 pub fn trip_of(
@@ -142,14 +142,14 @@ test "an account can ask for 200 trips in all, and then still edit them" with sc
   })
 }
 
-test "disabling an account withdraws its trips that aren't in a pairing" with scenarios {
+test "disabling an account withdraws its trips that aren't in a firm pairing" with scenarios {
   play(() => {
     (cast, (cy, cy_id)) = (Cast(), invited("cy"))
     ids = List.filled_by(2, _ => cy.send(Server.trips.add(to_mykonos([june(5)]))))
-    _ = Cast { ..cast, out: ids[0] }.propose()
+    _ = Cast { ..cast, ann: cy, out: ids[0] }.make_firm()
     cast.broker.send(Server.people.set_disabled(cy_id, true))
     statuses = [ids[0], ids[1], cast.out].map(id => cast.broker.send(Server.trips.one(id)).status)
-    expect statuses == [:offered, :withdrawn, :looking]
+    expect statuses == [:firm, :withdrawn, :looking]
   })
 }
 
@@ -157,7 +157,7 @@ test "a disabled account's trip isn't matched again once its pairing ends" with 
   play(() => {
     cast = Cast()
     _ = cast.propose()
-    cast.broker.send(Server.people.set_disabled(id_of(cast.broker, "ann"), true))
+    disable_leaving_offers(cast.broker, "ann")
     cast.decline(:homeward)
     expect cast.broker.send(Server.matches.list(none)).ready_count == 0
     expect cast.bo.send(Server.matches.count_for(cast.home)) == 0
@@ -178,10 +178,10 @@ test "a pairing with a disabled account can be called off, but not changed until
     broker.send(Server.people.set_disabled(leaver, false))
     broker.send(changing)
 
-    broker.send(Server.people.set_disabled(leaver, true))
+    disable_leaving_offers(broker, name)
     standing = broker.send(Server.pairings.one(id)).pairing.standing
     broker.send(Server.proposals.call_off(Seen.of(standing), ""))
-    expect [cast.out, cast.home].map(it => broker.send(Server.trips.one(it)).status) == statuses
+    expect cast.statuses_for_broker() == statuses
   })
 }
 
