@@ -43,6 +43,9 @@ export mutation add(_: Staff, edit db: State, edit tx: Tx, yacht: Yacht) -> Text
 
 // allow(mass-assignment): A broker sets every field of a yacht.
 export mutation update(_: Staff, edit db: State, now: Now, id: Text, change: Edit<Yacht>) -> Yacht {
+  // Laying a yacht up ends no pairing, and clears no acceptance.
+  claim identical(db.pairings, (old db).pairings)
+
   saved = db.yachts.get(id) else fail calls.not_found("There's no such yacht.")
   yacht = change.over(saved)
   check_name_is_free(db, id, yacht.name)

@@ -18,6 +18,15 @@ pub spec fn is_unpaired(db: State, trip_id: Str) -> Bool {
   }
 }
 
+// Whether any pairing that holds the trip is firm.
+pub spec fn has_no_open_offer(db: State, trip_id: Str) -> Bool {
+  every id: Text {
+    if db.pairings.row(id) is some(other) and other.is_live() and not other.is_agreed() {
+      other.pair.outbound.trip_id != trip_id and other.pair.homeward.trip_id != trip_id
+    }
+  }
+}
+
 pub fn on_yacht(db: State, yacht_id: Str) -> List<(Text, Pairing)> {
   claim every (id, held) in result {
     db.pairings.row(id) is some(saved) and identical(saved, held) and holds_yacht(held, yacht_id)

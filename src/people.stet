@@ -10,6 +10,7 @@ import server/password_reset
 import ./account
 import ./account { UserName }
 import ./account_mail
+import ./holds
 import ./proposals
 import ./roles
 import ./roles { Role }
@@ -90,6 +91,20 @@ export mutation set_disabled(
   id: Text,
   is_disabled: Bool,
 ) {
+  // Nobody loses a holiday that they've been told is firm.
+  claim every pairing_id: Text {
+    if (old db).pairings.row(pairing_id) is some(was) and was.is_agreed() {
+      identical(db.pairings.row(pairing_id), some(was))
+    }
+  }
+
+  // Nobody is left waiting for an answer that can't come.
+  claim if succeeds and is_disabled {
+    every trip_id: Text {
+      if (old db).trips.row(trip_id)?.owner_id == id { holds.has_no_open_offer(db, trip_id) }
+    }
+  }
+
   if is_disabled {
     members.disable(edit tx, id, members.as_staff(staff), database)
     proposals.call_off_unless_firm(edit db, edit tx, id)

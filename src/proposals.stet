@@ -117,7 +117,18 @@ export mutation call_off(
 
 // For an account that has been disabled. There's no note, so the other parties aren't told why.
 pub fn call_off_unless_firm(edit db: State, edit tx: Tx, owner_id: Str) {
-  for trip_id in db.trips.all_with_key(it => it.owner, owner_id).keys() {
+  claim every id: Text {
+    identical(db.pairings.row(id), (old db).pairings.row(id))
+      or is_offer_called_off((old db).pairings.row(id), db.pairings.row(id))
+  }
+
+  claim every id: Text {
+    if (old db).trips.row(id)?.owner_id == owner_id { holds.has_no_open_offer(db, id) }
+  }
+
+  trip_ids = db.trips.all_with_key(it => it.owner, owner_id).keys()
+  for done, trip_id in trip_ids {
+    invariant every i in 0..done { holds.has_no_open_offer(db, trip_ids[i]) }
     invariant every other: Text {
       db.trips.row(other)?.owner_id == (old db).trips.row(other)?.owner_id
     }
@@ -138,7 +149,7 @@ pub fn call_off_unless_firm(edit db: State, edit tx: Tx, owner_id: Str) {
 
 // Whether a pairing that wasn't firm has been called off with no note, and keeps its terms and
 // answers.
-pub spec fn is_offer_called_off(before: Pairing?, after: Pairing?) -> Bool {
+spec fn is_offer_called_off(before: Pairing?, after: Pairing?) -> Bool {
   (some(was), some(now)) = (before, after) else return false
   was.ending is none
     and not was.is_agreed()
