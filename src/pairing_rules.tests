@@ -258,3 +258,18 @@ test "a disabled account's trip is withdrawn when its pairing ends" {
   expect broken_rule_in(edit tx, before, db => db.pairings.put("p", ended))
     == "a disabled account's trip is withdrawn when its pairing ends"
 }
+
+test "a sailor can't withdraw a disabled stranger's trip, even while declining an offer" {
+  is_declining = each(false, true)
+  var before = proposed(), tx = change_by("bo", june(1))
+  cys = add_twin(edit before, proposal().pair.outbound, add_disabled_account(edit tx))
+  broken = broken_rule_in(edit tx, before, db => {
+    if is_declining {
+      _ = db.pairings.update("p", it => it.end(:declined(:homeward, ""), now))
+    }
+
+    _ = db.trips.update(cys.trip_id, it => { it.is_withdrawn = true })
+  })
+
+  expect broken == "only its party can add or edit a trip"
+}
