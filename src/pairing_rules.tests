@@ -273,3 +273,33 @@ test "a sailor can't withdraw a disabled stranger's trip, even while declining a
 
   expect broken == "only its party can add or edit a trip"
 }
+
+type Decline = not_yet | in_this_change | earlier
+
+test "a sailor withdraws another's trip only by the decline that frees it from a disabled account" {
+  (partner, side) = each(("ann", Side.outbound), ("bo", Side.homeward))
+  (user_id, decline) = (each(partner, "stranger", "broker"), each(Decline.all))
+  (is_disabled, is_paired_trip, is_also_edited) =
+    (each(true, false), each(true, false), each(false, true))
+
+  var before = unpaired(), tx = change_by(user_id, june(1))
+  owner_id: Text = if is_disabled { add_disabled_account(edit tx) } else { "cy" }
+  offered = proposal_to(edit before, owner_id, side.other())
+  var declined = copy offered, trip = before.trips.get("twin") else panic("it was just added")
+  declined.end(:declined(side, ""), now)
+  before.pairings.insert("p", if decline is :earlier { declined } else { offered })
+  before.trips.insert("spare", trip)
+
+  trip.is_withdrawn = true
+  if is_also_edited { trip.plan.nights = 9 }
+  broken = broken_rule_in(edit tx, before, db => {
+    if decline is :in_this_change { db.pairings.put("p", declined) }
+    db.trips.put(if is_paired_trip { "twin" } else { "spare" }, trip)
+  })
+
+  is_exception =
+    user_id == partner and decline is :in_this_change and is_disabled and is_paired_trip
+  is_allowed = (user_id == "broker" or is_exception) and not is_also_edited
+  expect (broken != "only its party can add or edit a trip") == is_allowed
+  if is_allowed and is_exception { expect broken is none }
+}
