@@ -123,6 +123,15 @@ fn is_abandoned(db: State, leg: Leg, accounts: Members) -> Bool {
   not trip.is_withdrawn and access.is_disabled(accounts, trip.owner_id)
 }
 
+// Whether this change is `user_id` declining the pairing that held the trip.
+pub fn is_freed_by_decline(before: State, after: State, trip_id: Str, user_id: Str) -> Bool {
+  before.pairings.all_with_key(it => it.held_trip, trip_id).keys().any(id => {
+    after.pairings.get(id) is some(now)
+      and now.ending is some(:declined(side, _))
+      and now.pair.leg(side).owner_id == user_id
+  })
+}
+
 // ## How a pairing agrees with its yacht and its trips
 // Either row of the two can break the agreement, so these look at changes to both.
 

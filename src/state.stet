@@ -111,10 +111,14 @@ pub State is saved_state.Stored {
     kept_fee = tx.keeps_rule("only a broker sets the fee", tariff == before.tariff or is_broker)
     proved require kept_fee
 
-    only_own_trips = trips.all_changes(before.trips, (_, old_trip, new_trip) => {
+    only_own_trips = trips.all_changes(before.trips, (id, old_trip, new_trip) => {
       trip = new_trip else return false
       previous = old_trip else return trip.owner_id == tx.user_id
-      may_withdraw = is_broker or access.is_disabled(tx.members, trip.owner_id)
+
+      // The exception is for an offer that an earlier release left open with a disabled account.
+      may_withdraw = is_broker
+        or (access.is_disabled(tx.members, trip.owner_id)
+          and pairing_rules.is_freed_by_decline(before, after, id, tx.user_id))
       trip.owner_id == previous.owner_id
         and (trip.owner_id == tx.user_id
           or (may_withdraw and trip == Trip { ..previous, is_withdrawn: true }))

@@ -89,17 +89,6 @@ test "a broker can't bring back a trip that its party has withdrawn" {
     == "only its party can add or edit a trip"
 }
 
-test "another party's change can withdraw a disabled account's trip, but not edit it" {
-  var before = State {}, tx = change_by("bo", march(1))
-  var trip = Trip { ..anns_trip(), owner_id: add_disabled_account(edit tx) }
-  before.trips.insert("out", trip)
-  trip.is_withdrawn = true
-  expect broken_rule_in(edit tx, before, db => db.trips.put("out", trip)) is none
-  trip.plan.nights = 9
-  expect broken_rule_in(edit tx, before, db => db.trips.put("out", trip))
-    == "only its party can add or edit a trip"
-}
-
 test "an account's trips are limited" {
   var before = State {}
   for i in 0..199 { before.trips.insert("{i}", anns_trip()) }
