@@ -1,10 +1,13 @@
+import calls { Seen }
 import test_tabs { css }
 import server/scenarios
-import server/scenarios { wait }
+import server/scenarios { move_clock, wait }
 import ../share/dates { june }
 import ./account { joined, signed_in }
 import ./cast { Cast }
 import ./main { play }
+import ./offers { days_until_june_6 }
+import ./people { disable_leaving_offers }
 import ./trips { trip_of }
 import ./proposals
 
@@ -66,5 +69,86 @@ test "a trip's page has its near misses for a broker, and only a count for its p
       "Athens ⇄ Mykonos. One of them would have to move by 2 days.",
     ]
     expect cast.ann.open_tab("/trips/{cast.out}").has_text(css("main"), "1 trip matches yours.")
+  })
+}
+
+const warning_parts = ".warnings a, .warnings small, .warnings .badge"
+
+test "the desk warns of an offer just while its yacht is laid up" with scenarios, test_tabs {
+  play(() => {
+    cast = Cast()
+    (id, tab) = (cast.propose(), cast.broker.open_tab("/desk"))
+    cast.accept(:outbound)
+    expect tab.count(css(".warnings")) == 0
+    cast.set_kyma_laid_up(true)
+    wait(3s)
+    expect tab.texts(css(warning_parts))
+      == ["Athens ⇄ Mykonos, Sat 5 Jun 2027", "Kyma is laid up.", "Proposed"]
+    expect tab.attribute(css(".warnings a"), "href") == "/pairings/{id}"
+    cast.set_kyma_laid_up(false)
+    wait(3s)
+    expect tab.count(css(".warnings")) == 0
+  })
+}
+
+test "a firm pairing stays firm, with one warning for both reasons, until it's called off"
+    with scenarios, test_tabs {
+  play(() => {
+    cast = Cast()
+    (_, tab) = (cast.make_firm(), cast.broker.open_tab("/desk"))
+    cast.set_kyma_laid_up(true)
+    cast.set_disabled("ann", true)
+    wait(3s)
+    expect tab.texts(css(".stats dd"))[..2] == ["€1,484", "1 firm pairing"]
+    expect tab.texts(css(warning_parts)) == [
+      "Athens ⇄ Mykonos, Sat 5 Jun 2027",
+      "Kyma is laid up. The account of The Lindqvists is disabled.",
+      "Firm",
+    ]
+
+    cast.broker.send(Server.proposals.call_off(cast.standing(), ""))
+    wait(3s)
+    expect tab.count(css(".warnings")) == 0
+    expect cast.statuses_for_broker() == [:withdrawn, :looking]
+  })
+}
+
+test "an open desk follows either account being disabled and enabled" with scenarios, test_tabs {
+  play(() => {
+    cast = Cast()
+    (_, tab) = (cast.make_firm(), cast.broker.open_tab("/desk"))
+    for name in ["ann", "bo"] { cast.set_disabled(name, true) }
+    wait(3s)
+    bos = "The account of Cork Sailing Club is disabled."
+    expect tab.texts(css(".warnings small")) == ["The account of The Lindqvists is disabled. {bos}"]
+    cast.set_disabled("ann", false)
+    wait(3s)
+    expect tab.texts(css(".warnings small")) == [bos]
+  })
+}
+
+fn warned_of() -> List<Text> {
+  signed_in("admin").send(Server.desk.warnings()).map(it => it.pairing.standing.id)
+}
+
+test "warnings are soonest first, and stop once a pairing has lapsed or been sailed"
+    with scenarios {
+  play(() => {
+    (cast, cy) = (Cast(), joined("cy"))
+    later = cast.propose()
+    cast.change(cast.later_offer())
+    sooner = cast.another(cy, cast.bo, "Meltemi").make_firm()
+    _ = cast.another(cy, cast.ann, "Untroubled").propose()
+    disable_leaving_offers(cast.broker, "bo")
+    expect warned_of() == [sooner, later]
+
+    move_clock(24h * (days_until_june_6 + 6))  // It's the later one's first day.
+    expect warned_of() == [sooner, later]
+    move_clock(24h)
+    expect warned_of() == [sooner]
+    move_clock(24h * 8)  // It's the sooner one's last day.
+    expect warned_of() == [sooner]
+    move_clock(24h)
+    expect warned_of().is_empty()
   })
 }

@@ -1,7 +1,8 @@
-// A broker's first screen: the fees saved, the matches, and the offers that await an answer.
+// A broker's first screen: the fees saved, the pairings that can't be sailed, the matches, and the
+// offers that await an answer.
 import ../../share/dates
 import ../../share/fees { euros }
-import ../../src/desk { Summary }
+import ../../src/desk { Summary, Trouble, Warning }
 import ../../src/matches
 import ../../src/pairings { ShownPairing }
 import ./chart { Chart }
@@ -10,11 +11,13 @@ import ./match_list { MatchList }
 
 view DeskScreen() at "/desk" in Shell {
   live summary = await Server.desk.summary()
+  live warnings = await Server.desk.warnings()
   live found = await Server.matches.list(none)
 
   <title>"Broker's desk"</title>
   <h1>"Broker's desk"</h1>
   <Figures summary={@summary} match_count={@found.ready_count}/>
+  if not @warnings.is_empty() { <Warnings warnings={@warnings}/> }
   <div class="with-aside">
     <div class="stack"><MatchList found={@found}/></div>
     <aside class="stack">
@@ -49,6 +52,41 @@ view Figures(summary: Summary, match_count: Int) {
       <dd>{match_count.with_noun("match", "matches")}</dd>
     </div>
   </dl>
+}
+
+view Warnings(warnings: [Warning]) {
+  <div class="card stack warnings">
+    <h2 class="danger">"Pairings that need your attention"</h2>
+    <ul class="list">
+      for warning in warnings key warning.pairing.standing.id {
+        <WarningRow pairing={warning.pairing} troubles={warning.troubles}/>
+      }
+    </ul>
+  </div>
+}
+
+view WarningRow(pairing: ShownPairing, troubles: [Trouble]) {
+  (status, start) = (pairing.standing.status, pairing.offer.schedule.outbound.start)
+
+  <li>
+    <div>
+      <a href="/pairings/{pairing.standing.id}">
+        "{pairing.route.both_ways()}, {dates.long(start)}"
+      </a>
+      <small>{troubles.map(it => describe(it, pairing)).join(" ")}</small>
+    </div>
+    <span class="badge {status.tone}">{status.label}</span>
+  </li>
+}
+
+fn describe(trouble: Trouble, pairing: ShownPairing) -> Text {
+  match trouble {
+    :laid_up => "{pairing.yacht.name} is laid up."
+    :disabled(side) => {
+      party = if side is :outbound { pairing.outbound } else { pairing.homeward }
+      "The account of {party.name} is disabled."
+    }
+  }
 }
 
 view Unanswered(pairing: ShownPairing) {
