@@ -72,6 +72,21 @@ test "a trip's page has its near misses for a broker, and only a count for its p
   })
 }
 
+test "an offer counts as on offer through its first day, and is then only listed"
+    with scenarios, test_tabs {
+  play(() => {
+    _ = Cast().propose()
+    move_clock(24h * (days_until_june_6 - 1))
+    tab = signed_in("admin").open_tab("/desk")
+    expect tab.texts(css(".stats dd"))[2..4] == ["€1,484", "1 proposal"]
+    move_clock(24h)
+    tab.reload()
+    expect tab.texts(css(".stats dd"))
+      == ["€0", "0 firm pairings", "€0", "0 proposals", "0", "0 matches"]
+    expect tab.texts(css(".unanswered .badge")) == ["Lapsed"]
+  })
+}
+
 const warning_parts = ".warnings a, .warnings small, .warnings .badge"
 
 test "the desk warns of an offer just while its yacht is laid up" with scenarios, test_tabs {

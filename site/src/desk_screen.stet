@@ -35,6 +35,8 @@ view DeskScreen() at "/desk" in Shell {
 }
 
 view Figures(summary: Summary, match_count: Int) {
+  on_offer = summary.unanswered.filter(it => it.standing.status is :proposed)
+
   <dl class="stats">
     <div>
       <dt>"Fees saved"</dt>
@@ -43,8 +45,8 @@ view Figures(summary: Summary, match_count: Int) {
     </div>
     <div>
       <dt>"Savings on offer"</dt>
-      <dd>{euros(summary.unanswered.sum(it => it.saving))}</dd>
-      <dd>{summary.unanswered.size.with_noun("proposal", "proposals")}</dd>
+      <dd>{euros(on_offer.sum(it => it.saving))}</dd>
+      <dd>{on_offer.size.with_noun("proposal", "proposals")}</dd>
     </div>
     <div>
       <dt>"Trips looking"</dt>
