@@ -6,6 +6,7 @@ import smtp
 import server/jobs
 import server/mail
 import server/saved_state { Tx }
+import ../share/passages { Route }
 import ../share/schedules { Side }
 import ./mail_settings
 import ./mail_settings { Mailer }
@@ -18,6 +19,7 @@ pub table News | headline: Str {
   firm         | "Your pairing is firm"
   declined     | "The other party has declined"
   called_off   | "Your pairing has been called off"
+  withdrawn    | "A broker has withdrawn your trip"
 }
 
 data Letter { account_id: Text, trip_id: Text, subject: Text }
@@ -33,15 +35,15 @@ Letters is jobs.Queue {
 
 // The letter is queued in the change that it's about, so neither is saved without the other. It
 // replaces any that's still waiting for that trip, which would otherwise be tried again after it.
-pub fn tell(edit tx: Tx, pair: Pair, side: Side, news: News) {
-  (leg, route) = (pair.leg(side), pair.route_of(side))
+pub fn tell_owner(edit tx: Tx, account_id: Str, trip_id: Str, route: Route, news: News) {
   subject: Text = "{news.headline}: {route.from.label} to {route.to.label}"
-  Letters {}.remove_for(edit tx, leg.trip_id)
-  Letters {}.add(edit tx, leg.trip_id, Letter {
-    account_id: leg.owner_id,
-    trip_id: leg.trip_id,
-    subject,
-  })
+  Letters {}.remove_for(edit tx, trip_id)
+  Letters {}.add(edit tx, trip_id, Letter { account_id, trip_id, subject })
+}
+
+pub fn tell(edit tx: Tx, pair: Pair, side: Side, news: News) {
+  leg = pair.leg(side)
+  tell_owner(edit tx, leg.owner_id, leg.trip_id, pair.route_of(side), news)
 }
 
 pub fn tell_both(edit tx: Tx, pair: Pair, news: News) {

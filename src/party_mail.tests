@@ -1,8 +1,9 @@
 import server/scenarios
 import server/scenarios { checkpoint, last_as_reply, set_peer, wait }
-import ./cast { Cast }
+import ./cast { Cast, anns_trip }
 import ./main { play }
 import ./proposals
+import ./trips { withdraw_as }
 
 // Returns the subjects of the mail that `step` leads to, Ann's first.
 pub fn mail_after(step: fn()) -> List<Text> {
@@ -37,6 +38,23 @@ test "each party is mailed the news of its own trip" with scenarios {
   })
 }
 
+test "a party is mailed once if a broker withdraws its trip, and not if it does so itself"
+    with scenarios {
+  play(() => {
+    (cast, since) = (Cast(), checkpoint())
+    expect mail_after(() => withdraw_as(cast.broker, cast.out))
+      == ["ann: A broker has withdrawn your trip: Athens to Mykonos"]
+    expect last_as_reply(since.outgoing_calls("MAIL ann@example.com"))
+      .contains("https://app.example/trips/{cast.out}")
+
+    withdraw_as(cast.bo, cast.home)
+    brokers_own = cast.broker.send(Server.trips.add(anns_trip()))
+    for id in [cast.out, cast.home, brokers_own] { withdraw_as(cast.broker, id) }
+    wait(10s)
+    expect since.outgoing_calls("MAIL").size == 1
+  })
+}
+
 test "after an outage, a party isn't told that a pairing is firm once it's been called off"
     with scenarios {
   play(() => {
@@ -58,12 +76,14 @@ type Minutes = Int where 0 <= it <= 15
 // How the relay behaves from one piece of news until the next.
 data Spell { relay: Relay, minutes: Minutes }
 
-type Spells = List<Spell> where 1 <= it.size <= 7
+type Spells = List<Spell> where 1 <= it.size <= 8
 
 test "whatever the relay does, a party's last mail is its latest news" (spells: Spells)
     with scenarios {
   set_time_limit(5m)
-  story: List<News> = [:offered, :firm, :changed, :declined, :offered, :firm, :called_off]
+  story: List<News> = [
+    :offered, :firm, :changed, :declined, :offered, :firm, :called_off, :withdrawn,
+  ]
   play(() => {
     (cast, since) = (Cast(), checkpoint())
     for i, spell in spells {
@@ -94,6 +114,7 @@ fn make_news(cast: Cast, news: News) {
     :changed => cast.change(cast.later_offer())
     :declined => cast.decline(:outbound)
     :called_off => cast.broker.send(Server.proposals.call_off(cast.standing(), ""))
+    :withdrawn => withdraw_as(cast.broker, cast.home)
   }
 }
 

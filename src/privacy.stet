@@ -79,10 +79,20 @@ pub fn editing(worlds: Worlds, user: User, now: Now, id: Text, change: Edit<Deta
   worlds.agree(user, db => trips.update(user, edit db, now, id, change))
 }
 
-pub fn withdrawing(worlds: Worlds, user: User, seen: Seen<Request>) -> Proved fails nothing {
+pub fn withdrawing(
+  worlds: Worlds,
+  user: User,
+  edit tx: Tx,
+  edit same_tx: Tx,
+  seen: Seen<Request>,
+) -> Proved fails nothing {
+  proved require identical(tx, same_tx)
   claim result
 
-  worlds.agree(user, db => trips.withdraw(user, edit db, seen))
+  first = outcome(copy worlds.real, db => trips.withdraw(user, edit db, edit tx, seen))
+  second =
+    outcome(worlds.disguised_from(user), db => trips.withdraw(user, edit db, edit same_tx, seen))
+  proof_only(identical(first, second))
 }
 
 pub fn adding(worlds: Worlds, user: User, edit tx: Tx, edit same_tx: Tx, details: Details) -> Proved

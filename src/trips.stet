@@ -14,6 +14,7 @@ import ./access
 import ./greek_time { today }
 import ./holds
 import ./pairing { Pair, Pairing }
+import ./party_mail
 import ./state { Contact, State, Trip, max_trips_ever }
 
 // Anyone can join, so this keeps one account from flooding the brokers' desk.
@@ -174,7 +175,7 @@ export mutation update(
 // A trip as someone saw it when they chose to withdraw it, which can't be undone.
 pub data Request { id: Text, plan: Plan }
 
-export mutation withdraw(user: User, edit db: State, seen: Seen<Request>) {
+export mutation withdraw(user: User, edit db: State, edit tx: Tx, seen: Seen<Request>) {
   claim if succeeds { (old db).trips.row(seen.value.id)?.plan == seen.value.plan }
 
   id = seen.value.id
@@ -184,7 +185,11 @@ export mutation withdraw(user: User, edit db: State, seen: Seen<Request>) {
     fail calls.invalid("This trip is in a pairing, which has to be declined or called off first.")
   }
 
+  if trip.is_withdrawn { return }
   db.trips.put(id, Trip { ..trip, is_withdrawn: true })
+  if trip.owner_id != user.id {
+    party_mail.tell_owner(edit tx, trip.owner_id, id, trip.plan.route, :withdrawn)
+  }
 }
 
 // Someone whose account is disabled couldn't answer an offer, so their trips mustn't be matched.
