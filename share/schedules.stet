@@ -3,8 +3,9 @@ import time { Date, days_between }
 import ./dates
 import ./plans { Nights, Plan }
 
-// How long a clean yacht may wait in port for its second party.
-pub const max_idle_days = 3
+// How long a clean yacht may wait in port for its second party. It's just enough for two charters
+// that both run from Saturday to Saturday.
+pub const max_idle_days = 5
 
 // The outbound party takes the yacht from its home port, and the homeward one brings it back.
 pub type Side = outbound | homeward

@@ -18,10 +18,10 @@ fn start_days(first: Plan, second: Plan, today: Int) -> List<(Int, Int)> {
     .map(it => (Int(it.outbound.start.day), Int(it.homeward.start.day)))
 }
 
-test "a week from the 5th ends on the 12th, and the next trip starts on the 14th to the 17th" {
+test "a week from the 5th ends on the 12th, and the next trip starts on the 14th to the 19th" {
   expect weeks_from(5, 14).outbound.end() == june(12)
   expect weeks_from(5, 14).cleaning_date() == june(13)
-  expect start_days(plan(7, [5]), plan(3, [4, 12, 13, 14, 17, 18]), 1) == [(5, 14), (5, 17)]
+  expect start_days(plan(7, [5]), plan(3, [4, 12, 13, 14, 19, 20]), 1) == [(5, 14), (5, 19)]
 }
 
 test "the shortest wait is first, and a day that has passed isn't offered" {
@@ -59,7 +59,7 @@ test "the dates that are read carry over a month's end, a leap day and a new yea
 type Day = Int where 1 <= it <= 30
 type Days = List<Day> where 1 <= it.size <= 12
 
-// The first party leaves `nights` after its start. A cleaning day follows, and up to 3 in port.
+// The first party leaves `nights` after its start. A cleaning day follows, and up to 5 in port.
 test "the schedules are just those that trying every two days finds" (
   outs: Days,
   homes: Days,
@@ -67,7 +67,7 @@ test "the schedules are just those that trying every two days finds" (
   today: Day,
 ) {
   var expected = List<(Int, Int)>()
-  for days_after_leaving in 2..=5 {
+  for days_after_leaving in 2..=7 {
     for out in Int(today)..=30 {
       home = out + nights + days_after_leaving
       if outs.any(it => it == out) and homes.any(it => it == home) { expected.push((out, home)) }

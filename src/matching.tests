@@ -55,7 +55,7 @@ test "if the yacht is held on the best dates, later ones are found" {
 }
 
 test "dates that miss by a day or two are a near miss" {
-  fits = [11, 12, 13, 18, 19, 20].map(
+  fits = [11, 12, 13, 20, 21, 22].map(
     day => fit_of(ann(), seeker("bo", :rhodes, :kos, [day]), [boat("kyma", 6)], june(1))
   )
   expect fits
@@ -66,7 +66,7 @@ type Day = Int where 1 <= it <= 30
 type Days = List<Day> where 1 <= it.size <= 8
 
 // The yacht is held until she's been cleaned on the 6th. After a week aboard, the next start is 9
-// to 12 days on.
+// to 14 days on.
 test "a match is found whenever a day-by-day search finds one" (outs: Days, homes: Days) {
   today = each(1, 10)
   boats = [
@@ -79,7 +79,7 @@ test "a match is found whenever a day-by-day search finds one" (outs: Days, home
   ]
   held = [1, 2, 3, 4, 5, 6]
   workable = outs.filter(
-    out => out >= today and not held.has(out) and homes.any(home => [9, 10, 11, 12].has(home - out))
+    out => out >= today and not held.has(out) and homes.any(home => 9 <= home - out <= 14)
   )
 
   (first, second) = (

@@ -8,6 +8,7 @@ import ../share/schedules { Sailing, Side, weeks_from }
 import ./cast { Cast, anns_trip, bos_trip }
 import ./fleet { yacht }
 import ./main { play }
+import ./matches
 import ./trips { trip_of, withdraw_as }
 
 fn refusal(cast: Cast, homeward_id: Str, offer: Offer) -> Text {
@@ -66,6 +67,25 @@ test "a forged offer can't start the second trip on the cleaning day" with scena
     var call = cast.broker.new_call(Server.proposals.propose(cast.out, eager, cast.first_offer()))
     call.body = call.body.replace("2027-06-14", "2027-06-13")
     expect call.send().contains("just after the cleaning day")
+  })
+}
+
+test "a wait of 6 or 7 days is a near miss, one of 8 isn't listed, and none can be proposed"
+    with scenarios {
+  (day, expected) =
+    each<(Int, List<matches.Prospect>)>((20, [:days_off(1)]), (21, [:days_off(2)]), (22, []))
+  play(() => {
+    cast = Cast()
+    out = cast.ann.send(Server.trips.add(trip_of("Ann", :athens, :mykonos, [june(5)])))
+    late = cast.bo.send(Server.trips.add(trip_of("Bo", :mykonos, :athens, [june(day)])))
+    withdraw_as(cast.ann, cast.out)
+    found = cast.broker.send(Server.matches.list(late))
+    expect found.ready_count == 0 and found.near_misses.map(it => it.prospect) == expected
+    expect cast.broker.send(Server.proposals.choices(out, late)).is_empty()
+
+    var forged = cast.broker.new_call(Server.proposals.propose(out, late, cast.first_offer()))
+    forged.body = forged.body.replace("2027-06-14", "2027-06-{day}")
+    expect forged.send().contains("just after the cleaning day")
   })
 }
 
@@ -163,6 +183,23 @@ test "a broker proposes later dates on a larger yacht, and then changes them"
     tab.click("Send the new offer")
     expect tab.texts(css("main .badge")) == ["Proposed", "No answer", "No answer"]
     expect cast.offer(:outbound).terms.schedule == weeks_from(5, 14)
+  })
+}
+
+test "two charters from Saturday to Saturday match, and become firm" with scenarios, test_tabs {
+  play(() => {
+    cast = Cast()
+    var on_saturday = bos_trip()
+    on_saturday.plan.starts = [june(19)]
+    _ = cast.bo.send(Server.trips.update(cast.home, Edit.of(bos_trip(), on_saturday)))
+    tab = cast.broker.open_tab("/desk")
+    tab.click("Propose to The Lindqvists and Cork Sailing Club")
+    expect tab.is_visible("Waits 5 days in port")
+    tab.click("Send to both parties")
+    expect tab.texts(css(".itinerary span"))
+      == ["Sat 5 Jun – Sat 12 Jun 2027", "Sun 13 Jun 2027", "Sat 19 Jun – Sat 26 Jun 2027"]
+    for side in Side.all { cast.accept(side) }
+    expect cast.trip_statuses() == [:firm, :firm]
   })
 }
 
