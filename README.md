@@ -3,7 +3,7 @@
 A one-way yacht charter usually carries a fee for a crew to bring the boat home. This web app pairs a party sailing one way between Greek islands with another that will sail the same yacht back, so that neither pays it.
 
 - **A party** gives its ports, head count and trip length, and ticks the days that it could start on. It's emailed when there's an offer, which it accepts or declines.
-- **A broker** sees the matches, the near misses and the fees saved, and proposes a yacht and dates. Brokers also keep the fleet and set the fee.
+- **A broker** sees the matches, the near misses and the fees saved, and proposes a yacht and dates. The desk warns of any pairing whose yacht is laid up or whose party is disabled. Brokers also keep the fleet and set the fee.
 
 NOTES.md has the rules, and any question that's still open.
 
@@ -22,10 +22,12 @@ To see a match, base a yacht in Athens. Have one sailor ask for 7 nights from At
 - The second trip starts where the first ends, and ends where the first began.
 - The yacht is based where the first trip starts, and has berths for either party, until the pairing is over. That's the day after the second party leaves.
 - Each party is offered its own route and trip length, on one of its own start dates. A day that has passed or a laid-up yacht is never offered.
+- No pairing becomes firm while its yacht is laid up or either party's account is disabled.
 - Changing a pairing's dates, or moving it to another yacht, clears both acceptances.
 - While a party's acceptance stands, its yacht keeps her name, model, berths and home port. That stops when the pairing is over, so a past pairing shows the yacht as she is today.
 - A lapsed offer can't be accepted, and a firm pairing can't be changed or called off after its first day.
 - Nobody answers for another party, or edits its plans. Only a broker makes, changes or calls off an offer, keeps the fleet or sets the fee.
+- Only its party or a broker withdraws a trip. The one exception is that a sailor's decline withdraws the disabled account's trip that it frees.
 - No yacht is held for two pairings without a whole day between them, no trip is in two pairings at once, and no account is paired with itself.
 - A pairing that has been declined or called off stays that way.
 - A disabled account gets no new or changed offer, and its trip is withdrawn when its pairing is declined or called off. Withdrawing its other trips as it's disabled is only tested.
@@ -33,7 +35,9 @@ To see a match, base a yacht in Athens. Have one sailor ask for 7 nights from At
 
 **These are proved of the code that answers a party or a broker.**
 - A pairing, an offer or a party's own trip is firm, under way or sailed just when the pairing hasn't been declined or called off, and both parties have accepted its current dates and yacht.
-- While a trip is in a pairing, that's the offer that its party is sent, with the pairing's own dates, yacht, fee and answers. Accepting succeeds just when the party sends those terms back unchanged, and the offer hasn't lapsed or ended. No other route may call the function that records an acceptance. The wording of the yacht's model and berths is only tested.
+- While a trip is in a pairing, that's the offer that its party is sent, with the pairing's own dates, yacht, fee and answers. Accepting succeeds just when the party sends those terms back unchanged, the offer hasn't lapsed or ended, the yacht is in service and neither account is disabled. No other route may call the function that records an acceptance. The wording of the yacht's model and berths is only tested.
+- Laying up a yacht changes no pairing. Disabling an account changes no firm pairing, and leaves none of its trips in any other. That it spares other people's offers is only tested.
+- A pairing has a reason for a warning just when it's on offer, firm or under way, and its yacht is laid up or a party is disabled. Gathering those into the desk's list, soonest first, is only tested.
 - A pairing is saved with the fee that the tariff gives for its route, and a broker is sent its own dates and each party's own answer. The sums of fees are only tested.
 - The rows that are picked for the brokers' tables include every trip and pairing that's still to come or under way, however many newer ones there are.
 - A trip's last date is its start plus its nights. The cleaning date is the next day, and is before the second trip's start.
@@ -45,8 +49,8 @@ To see a match, base a yacht in Athens. Have one sailor ask for 7 nights from At
 - They count from "today". Working out that date in Greece is only tested.
 - A yacht is an entry in the fleet, and a party is an account. That two entries can't share a name is only tested, and nothing stops one person from having two accounts.
 - They end at the server's replies and at the dates that the page is given. Drawing those, and sending back what was drawn, is only tested.
-- That a party's details aren't copied elsewhere or mailed, and that no refusal gives away a reason for declining, is only tested. Nothing checks how long a reply takes.
-- They cover this release's changes, so they can't tell whether an earlier one let a yacht be edited under an acceptance, or left a disabled account's trip on the desk.
+- That a party's details aren't copied elsewhere or mailed, that no refusal gives away a reason for declining, and that a party isn't told that the other is disabled, is only tested. Nothing checks how long a reply takes.
+- They cover this release's changes, so they can't tell whether an earlier one let a yacht be edited under an acceptance, made a pairing firm that couldn't be sailed, or left a disabled account's trip on the desk.
 
 ## What's checked at run time
 - The second trip starts after the cleaning day. That's checked whenever dates are received or put together, and it's proved that dates which pass leave a whole day with nobody aboard.
@@ -56,7 +60,9 @@ To see a match, base a yacht in Athens. Have one sailor ask for 7 nights from At
 Everything else, including that a good request succeeds (apart from a party's answer), finding and ranking matches, the miles and fees, the limit of ten trips to come, mail and its order, and all that the page shows. The tests break each of the store's rules on purpose, and cover stale screens, people acting at once, lost replies, forged calls, dates that have passed and restarts. The secrecy tests play a scene twice with different secrets, and compare all that an outsider is sent. test/busy_season.py has the built server match 400 trips on one route while its fleet is booked up, and fails if that slows it down.
 
 ## Limits
-It's made for a few hundred trips looking at once. The desk compares every two opposite trips, so with all of them on one route and the same 60 days, 660 take under a second, and with 2,000 it doesn't load. Anyone may join, so 200 made-up accounts could do that. Limiting it to invited people is one line in share/joining.stet.
+It's made for a few hundred trips looking at once. The desk compares every two opposite trips, so with all of them on one route and the same 60 days, 660 take about a second, and with 2,000 it doesn't load. Anyone may join, so 200 made-up accounts could do that. Limiting it to invited people is one line in share/joining.stet.
+
+Once a wait of 4 or 5 days has been offered, a release that allowed only 3 can't open the data.
 
 ## Reading the code
 - share/ has what the server and the page both use. Start with schedules.stet, for the cleaning day.
