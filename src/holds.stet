@@ -18,7 +18,7 @@ pub spec fn is_unpaired(db: State, trip_id: Str) -> Bool {
   }
 }
 
-// Whether any pairing that holds the trip is firm.
+// Whether the trip is either in a firm pairing or in none.
 pub spec fn has_no_open_offer(db: State, trip_id: Str) -> Bool {
   every id: Text {
     if db.pairings.row(id) is some(other) and other.is_live() and not other.is_agreed() {
