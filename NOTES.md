@@ -1,7 +1,7 @@
 # Notes
 
 ## Open questions
-- **Should a party whose pairing is already firm read that its yacht is laid up?** The owner asked for that notice where an offer can't be accepted. Here a firm party's page has it too, until its own trip ends, since it may be about to book flights. So a short lay-up in winter shows to a party that sails in June.
+- **Do blank lines count toward the 500 that can be pasted?** Here they don't, since they're "ignored". So a line's number can be over 500.
 
 ## Rules that must always hold
 ### Who may see and do what
@@ -10,6 +10,7 @@
 - A sailor never sees another party's name, phone number, email address, notes or reason for declining, and isn't told that its account is disabled. They see how many trips match theirs and, in an offer, the other party's dates and whether it has accepted.
 - A **broker** sees every trip and pairing. Only a broker keeps the fleet, sets the fee, and proposes, changes or calls off a pairing. A broker may withdraw a party's trip, but can't edit it.
 - Only its party or a broker may withdraw a trip. The one exception is for an offer that an earlier release left open with a disabled account: the other party's decline withdraws the trip that it frees.
+- Only brokers see or change the entries on a yacht's calendar. A party's count of matches does depend on the days that they take.
 - Nobody answers for another party, not even a broker.
 - An **admin** is a broker who also gives out roles.
 
@@ -31,13 +32,18 @@
 - A broker may change or call off a firm pairing through its first day, and not after. Later drop-outs are settled outside the app.
 - A pairing that has been declined or called off stays that way.
 
+### Calendars
+- No pairing ever clashes with its yacht's calendar, whichever came first. An entry and a pairing clash if they share a day.
+- A pairing needs its yacht from its first start through her cleaning day at home, unless it's declined or called off. Yard time takes just its own days, first and last included. A charter also takes the next day, for cleaning.
+- No change to a calendar alters a firm pairing, or ends an offer that the broker wasn't shown.
+
 ## Other rules
 - "Today" is the date in Greece. A new start date has to be from today to 730 days ahead.
 - A trip has 1 to 12 people, 1 to 28 nights and up to 60 start dates. An account has at most 10 trips to come, and a firm one stops counting after the day that it starts. It can ask for 200 in all, including those that it withdraws.
 - The fee is a call-out charge plus a rate for each nautical mile. Each party would have paid it, so a pairing saves it twice.
 - Miles are counted in a straight line, which may cross land, or through the Corinth Canal between the Ionian and the Aegean.
 - Two yachts can't share a name, whatever its case, accents or spaces, and a Greek capital counts as the Latin one that it looks like.
-- Laying a yacht up always succeeds, ends no pairing, clears no acceptance and sends no mail. Until she's back in service, her offers can be declined but not accepted, and her parties' pages say that she's unavailable.
+- Laying a yacht up is for trouble with no end date. It always succeeds, ends no pairing, clears no acceptance and sends no mail. Until she's back in service, her offers can be declined but not accepted, and her parties' pages say that she's unavailable, even if they're firm.
 - A past pairing shows its yacht as she is today.
 - A proposal holds its two trips and its yacht, just as a firm pairing does. The yacht also gets a cleaning day when it comes home.
 - While a trip is in a pairing, its party can edit only its contact details and its other start dates.
@@ -47,8 +53,24 @@
 - The desk warns, soonest first, of each pairing that's on offer, firm or under way whose yacht is laid up or either of whose parties is disabled. Each is listed once, with all its reasons.
 - A pairing keeps the fee that it was proposed with, whatever the brokers set later.
 - The brokers' tables list the newest 2,000 rows, and every older trip or pairing that's still to come or under way.
-- Two trips match if a yacht that suits them is free on dates that suit both. The 30 best are listed: pairs that haven't been tried, then the largest savings, then the soonest. The shortest wait and the smallest yacht that fits are suggested.
+- Two trips match if a yacht that suits them is free of pairings and entries on dates that suit both. The 30 best are listed: pairs that haven't been tried, then the largest savings, then the soonest. The shortest wait and the smallest yacht that fits are suggested.
 - A near miss lacks only a yacht, or has a suitable yacht in the fleet and dates that are 1 or 2 days outside a wait of 0 to 5.
 - A party is emailed when its offer is made, changed, firm, called off, or declined by the other party, and when a broker withdraws its trip. News of a trip replaces any that hasn't been sent yet. Brokers and disabled accounts get no mail.
-- Disabling an account calls off each of its pairings that isn't firm, lapsed ones too, with no note, and withdraws its trips. A trip in a firm pairing stays, and is withdrawn if a broker calls that off. Enabling the account brings nothing back.
+- The page asks before it disables an account. Disabling calls off each of its pairings that isn't firm, lapsed ones too, with no note, and withdraws its trips. A trip in a firm pairing stays, and is withdrawn if a broker calls that off. Enabling the account brings nothing back.
 - An offer that an earlier release left open can't be accepted while either party is disabled. The refusal doesn't say why.
+
+### Entries
+- An entry is a charter or yard time, with a note of up to 200 characters. Any yacht can have them, even one that's accepted or laid up, and they may overlap.
+- New or changed dates cover 1 to 366 days, and end from today to 730 days ahead. An entry that has ended can still be removed, or edited in other ways. An edit may move an entry to another yacht.
+- An entry has ended from the day after its last, though a charter still takes that day. A yacht has at most 200 that haven't ended, and the fleet list doesn't call her "Free" while she has one.
+- Editing or removing an entry is refused if it's no longer as the broker saw it.
+- An entry that would clash with a pairing that's firm, under way or sailed is refused, naming the earliest.
+- If it would clash only with offers, lapsed ones too, the broker is shown them and may confirm. That saves it and calls them all off, with the usual mail and no note. Removing the entry brings none back.
+- Confirming saves nothing if the clashing offers, their dates or their yacht are no longer as shown, even if there are now fewer. One party's acceptance, or a lapse, makes no difference.
+
+### Pasting a season
+- A paste has up to 500 lines of yacht, first day, last day, `charter` or `yard` in any case, and an optional note, which is the rest of the line. Dates look like 2027-07-03.
+- Tabs separate the fields, or commas in a line with no tab. Spaces around a field are ignored, and quotes mean nothing. Blank lines are ignored, but keep their numbers.
+- A name is compared as the fleet compares them, and has to fit exactly one yacht.
+- A line with the same yacht, kind and days as an entry or an earlier line is skipped, whatever its note, even if it has ended or that earlier line is bad.
+- If any other line is bad, clashes with any pairing or would be a yacht's 201st, nothing is saved, and each is listed by number with its reason. Pasting never calls anything off.
