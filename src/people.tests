@@ -61,7 +61,27 @@ test "an admin invites a broker, demotes them, and disables them" with scenarios
     office.click("Make ann@example.com sailor")
     expect ann.send(Server.people.list()) fails e and e.kind is :forbidden
     office.click("Disable ann@example.com")
+    office.click("Disable the account")
     expect ann.send(Server.people.list()) fails e and e.kind is :signed_out
+  })
+}
+
+test "the page asks before it disables an account, and not before it enables one"
+    with scenarios, test_tabs {
+  play(() => {
+    cast = Cast()
+    _ = cast.propose()
+    tab = cast.broker.open_tab("/people")
+    tab.click("Disable ann@example.com")
+    expect tab.has_text(css("dialog"), "Its offers will be called off")
+    tab.click("Cancel")
+    expect cast.trip_statuses() == [:offered, :offered]
+
+    tab.click("Disable ann@example.com")
+    tab.click("Disable the account")
+    expect cast.statuses_for_broker() == [:withdrawn, :looking]
+    tab.click("Enable ann@example.com")
+    expect tab.is_visible("Disable ann@example.com") and tab.count(css("dialog")) == 0
   })
 }
 

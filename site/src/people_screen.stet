@@ -1,4 +1,5 @@
 // The brokers' list of accounts. For anyone else the query is refused, and they get the error page.
+import widgets/dialog
 import ../../src/account
 import ../../src/people { Person }
 import ../../src/roles { Role }
@@ -60,7 +61,13 @@ view PersonRow(person: Person, is_admin: Bool) {
       verb = if person.is_disabled { "Enable" } else { "Disable" }
       <button
         aria-label="{verb} {person.email}"
-        on.click={await Server.people.set_disabled(person.id, not person.is_disabled)}
+        on.click={
+          if person.is_disabled {
+            await Server.people.set_disabled(person.id, false)
+          } else if await confirm_disabling(person) {
+            await Server.people.set_disabled(person.id, true)
+          }
+        }
       >
         {verb}
       </button>
@@ -74,4 +81,13 @@ view PersonRow(person: Person, is_admin: Bool) {
       }
     }
   </li>
+}
+
+fn confirm_disabling(person: Person) -> Bool {
+  await dialog.confirm(
+    "Disable {person.email}?",
+    detail: "Its offers will be called off, and its trips withdrawn. Firm pairings stay. Enabling it again brings nothing back.",
+    accept: "Disable the account",
+    is_destructive: true,
+  )
 }
