@@ -2,6 +2,7 @@
 import time { Date, days_between }
 import ./dates
 import ./plans { Nights, Plan }
+import ./spans { Span }
 
 // How long a clean yacht may wait in port for its second party. It's just enough for two charters
 // that both run from Saturday to Saturday.
@@ -69,10 +70,11 @@ pub fn Schedule.is_over(self, today: Date) -> Bool {
 }
 
 // A yacht is also cleaned when it gets home, so it isn't free until the day after that.
-pub fn Schedule.clashes_with(self, other: Schedule) -> Bool {
-  @outbound.first_day() <= other.homeward.cleaning_day()
-    and other.outbound.first_day() <= @homeward.cleaning_day()
+pub fn Schedule.span(self) -> Span {
+  Span { first: @outbound.first_day(), last: @homeward.cleaning_day() }
 }
+
+pub fn Schedule.clashes_with(self, other: Schedule) -> Bool { @span().overlaps(other.span()) }
 
 // From the first start to the cleaning day at home, counting both.
 pub fn Schedule.days_held(self) -> Int { @homeward.cleaning_day() - @outbound.first_day() + 1 }
@@ -129,7 +131,7 @@ pub fn sailings_apart(
 
 // ## What must never happen
 
-spec fn is_aboard(sailing: Sailing, day: Int) -> Bool {
+pub spec fn is_aboard(sailing: Sailing, day: Int) -> Bool {
   sailing.start.day_number() <= day <= sailing.start.day_number() + sailing.nights
 }
 

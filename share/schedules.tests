@@ -1,4 +1,4 @@
-import ./dates { june }
+import ./dates { date, june }
 import ./passages { Route }
 
 // Two trips of a week each, starting on these days of June.
@@ -38,8 +38,6 @@ test "a yacht that's home on the 17th can leave again on the 19th" {
   expect not earlier.clashes_with(weeks_from(19, 28))
   expect not weeks_from(19, 28).clashes_with(earlier)
 }
-
-fn date(text: Str) -> Date { Date.parse(text) else panic("that's a date") }
 
 test "the dates that are read carry over a month's end, a leap day and a new year" {
   (start, end, cleaning, next) = each(

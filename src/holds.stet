@@ -1,5 +1,6 @@
-// Which live pairings hold a trip or a yacht.
+// Which live pairings hold a trip or a yacht, and what clashes with her calendar.
 import time { Date }
+import ../share/entries { Entry }
 import ../share/yachts { Yacht }
 import ./pairing { Offer, Pairing }
 import ./state { State }
@@ -79,4 +80,35 @@ pub fn nobody_counts_on(db: State, yacht_id: Str, today: Date) -> Bool {
     held.offer.schedule.is_over(today)
       or not (held.answer(:outbound) is :accepted or held.answer(:homeward) is :accepted)
   })
+}
+
+// Whether no entry takes the offer's yacht on a day that it needs her.
+pub fn is_calendar_clear(db: State, offer: Offer) -> Bool {
+  claim result == every id: Text {
+    if db.entries.row(id) is some(entry) and entry.yacht_id == offer.yacht_id {
+      not entry.clashes_with(offer.schedule)
+    }
+  }
+
+  db.entries.all_with_key(it => it.yacht, offer.yacht_id).to_list()
+    .all(((_, entry)) => not entry.clashes_with(offer.schedule))
+}
+
+// The pairings that need the entry's yacht on a day that it takes her.
+pub fn clashing_with(db: State, entry: Entry) -> List<(Text, Pairing)> {
+  claim every (id, held) in result {
+    db.pairings.row(id) is some(saved) and identical(saved, held) and is_in_way(held, entry)
+  }
+
+  claim every id: Text {
+    if db.pairings.row(id) is some(saved) and is_in_way(saved, entry) {
+      result.any(it => it.0 == id)
+    }
+  }
+
+  on_yacht(db, entry.yacht_id).filter(((_, held)) => entry.clashes_with(held.offer.schedule))
+}
+
+pub spec fn is_in_way(saved: Pairing, entry: Entry) -> Bool {
+  holds_yacht(saved, entry.yacht_id) and entry.clashes_with(saved.offer.schedule)
 }

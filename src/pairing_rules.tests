@@ -9,7 +9,7 @@ import ./trips { trip_of }
 
 const now = Moment.epoch()
 
-fn unpaired() -> State {
+pub fn unpaired() -> State {
   var db = State {}
   out = trip_of("Ann", :athens, :mykonos, [june(5), june(6)]).plan
   home = trip_of("Bo", :mykonos, :athens, [june(14), june(15)], people: 6).plan
@@ -22,19 +22,19 @@ fn unpaired() -> State {
   db
 }
 
-fn proposed() -> State {
+pub fn proposed() -> State {
   var db = unpaired()
   db.pairings.insert("p", proposal())
   db
 }
 
-fn with_answers(sides: [Side]) -> State {
+pub fn with_answers(sides: [Side]) -> State {
   var db = proposed()
   for side in sides { _ = db.pairings.update("p", it => it.accept(side, now)) }
   db
 }
 
-fn broken_by(
+pub fn broken_by(
   before: State,
   user_id: Str,
   make_edit: fn(edit Pairing),
@@ -47,7 +47,7 @@ fn broken_by_proposing(before: State, pairing: Pairing, today: Date = june(1)) -
   broken_rule(before, "broker", db => db.pairings.insert("new", pairing), today: today)
 }
 
-fn offer(yacht_id: Str, outbound: Int = 5, homeward: Int = 14) -> Offer {
+pub fn offer(yacht_id: Str, outbound: Int = 5, homeward: Int = 14) -> Offer {
   Offer { yacht_id, schedule: weeks_from(outbound, homeward) }
 }
 

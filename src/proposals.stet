@@ -225,4 +225,8 @@ fn check_offer(db: State, id: Str, proposed: Pairing, day: Date) {
   if not holds.is_free(db, offer, id) {
     fail calls.invalid("{yacht.name} is already held for those dates.")
   }
+
+  if not holds.is_calendar_clear(db, offer) {
+    fail calls.invalid("{yacht.name} has a charter or yard time that clashes with those dates.")
+  }
 }

@@ -5,10 +5,12 @@ import server/members
 import server/private_rows { Private }
 import server/saved_state
 import server/store
+import ../share/entries { Entry }
 import ../share/fees { Tariff }
 import ../share/plans { Party, Plan }
 import ../share/yachts { Yacht }
 import ./access
+import ./calendar_rules
 import ./greek_time
 import ./pairing { Offer, Pairing }
 import ./pairing_rules
@@ -60,6 +62,16 @@ pub PairingIndexes is store.Indexes<Text, Pairing> {
   }
 }
 
+// `taken_until` is the number of the last day that an entry takes, so the past can be passed over.
+pub data EntryIndexes { yacht: store.Index<Text>, taken_until: store.Index<Int> }
+
+pub EntryIndexes is store.Indexes<Text, Entry> {
+  fn add_keys(edit self, _id: Text, entry: Entry) {
+    @yacht.add(entry.yacht_id)
+    @taken_until.add(entry.span().last)
+  }
+}
+
 pub type State {
   // By user id. Show these to others, and not email addresses.
   pub names: store.Table<Text, UserName> = store.Table(),
@@ -67,6 +79,7 @@ pub type State {
   pub trips: store.Table<Text, Trip, store.InMemory, TripIndexes> = store.Table(),  // by id
   pub contacts: store.Table<Text, Private<Contact>> = store.Table(),                // by trip id
   pub pairings: store.Table<Text, Pairing, store.InMemory, PairingIndexes> = store.Table(),
+  pub entries: store.Table<Text, Entry, store.InMemory, EntryIndexes> = store.Table(),
   pub tariff: Tariff = Tariff {},
 }
 
@@ -95,9 +108,9 @@ pub State is saved_state.Stored {
   staff_role = Role.broker.rank()  // The lowest rank for an export that takes `Staff`.
 
   // This runs after every change, whichever mutation, job or sign-up made it. If a rule is broken,
-  // nothing is saved. state.tests and pairing_rules.tests break each rule on purpose.
+  // nothing is saved. state.tests and the two *_rules.tests break each rule on purpose.
   fn rules(before: State, after: State, edit tx: saved_state.Tx) {
-    State { names, yachts, trips, contacts, pairings: _, tariff } = after
+    State { names, yachts, trips, contacts, pairings: _, entries: _, tariff } = after
     is_broker = tx.role >= Role.broker.rank()
     today = greek_time.today(tx.now)
 
@@ -236,6 +249,16 @@ pub State is saved_state.Stored {
       pairing_rules.freed_trips_are_wanted(before, after, tx.members),
     )
     proved require kept_wanted
+
+    same_calendars = calendar_rules.entries_are_unchanged(before, after)
+    kept_calendars = tx.keeps_rule("only a broker keeps a calendar", same_calendars or is_broker)
+    proved require kept_calendars
+
+    kept_promises = tx.keeps_rule(
+      "no change to a calendar alters a firm pairing",
+      same_calendars or calendar_rules.firm_pairings_are_unchanged(before, after),
+    )
+    proved require kept_promises
   }
 
   // These are also tested on all the saved rows when a new release starts.
@@ -249,6 +272,12 @@ pub State is saved_state.Stored {
     kept_yachts =
       checks.keeps_rule("no yacht is promised twice", pairing_rules.yachts_are_free(before, after))
     proved require kept_yachts
+
+    kept_clear = checks.keeps_rule(
+      "no pairing clashes with its yacht's calendar",
+      calendar_rules.nothing_clashes(before, after),
+    )
+    proved require kept_clear
 
     kept_trips = checks.keeps_rule(
       "no trip is in two pairings at once",
