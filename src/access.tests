@@ -164,6 +164,7 @@ fn try_writes(cast: Cast, outsiders: [TestClient]) {
 }
 
 const only_for_brokers: List<Text> = [
+  "/_calls/calendar/*",
   "/_calls/desk/*",
   "/_calls/fleet/*",
   "/_calls/matches/list",

@@ -2,11 +2,13 @@
 import calls { Edit, Seen }
 import server/scenarios { TestClient }
 import ../share/dates { june }
+import ../share/entries { Entry }
 import ../share/plans { Note }
 import ../share/schedules { Side, weeks_from }
 import ../share/statuses { TripStatus }
 import ../share/yachts { Yacht, YachtName }
 import ./account { joined, signed_in }
+import ./calendar { ListedEntry }
 import ./fleet { yacht }
 import ./offers { ShownOffer }
 import ./pairing { Offer }
@@ -116,4 +118,17 @@ pub fn Cast.set_kyma_laid_up(self, is_laid_up: Bool) {
 
 pub fn Cast.set_disabled(self, name: Str, is_disabled: Bool) {
   @broker.send(Server.people.set_disabled(id_of(@broker, name), is_disabled))
+}
+
+// Returns the entry's id.
+pub fn Cast.enter(self, entry: Entry) -> Text { @broker.send(Server.calendar.add(entry)) }
+
+pub fn Cast.entry(self, id: Str) -> Entry? { @broker.send(Server.calendar.one(id)) }
+
+pub fn Cast.edit_entry(self, id: Str, seen: Entry, wanted: Entry) {
+  _ = @broker.send(Server.calendar.update(id, Edit.of(seen, wanted)))
+}
+
+pub fn Cast.remove_entry(self, id: Str, seen: Entry) {
+  @broker.send(Server.calendar.remove(Seen.of(ListedEntry { id, entry: seen })))
 }

@@ -1,0 +1,107 @@
+// A broker adds, edits and removes the entries on the yachts' calendars.
+import calls
+import calls { Edit, Seen }
+import time { Date, days_between }
+import server/backend { Staff, Tx, User }
+import ../share/dates
+import ../share/entries { Entry }
+import ../share/plans { max_days_ahead }
+import ./greek_time { today }
+import ./holds
+import ./pairing { Pairing }
+import ./pairings
+import ./state { State }
+
+const max_days = 366
+const max_not_ended = 200
+
+// This is none once the entry has been removed.
+export query one(_: Staff, db: State, id: Text) -> Entry? { db.entries.get(id) }
+
+// allow(mass-assignment): A broker sets every field of an entry.
+export mutation add(staff: Staff, edit db: State, edit tx: Tx, entry: Entry) -> Text {
+  id = tx.new_id()
+  save(edit db, edit tx, User.of_staff(staff), id, entry)
+  id
+}
+
+// allow(mass-assignment): A broker sets every field of an entry.
+export mutation update(
+  staff: Staff,
+  edit db: State,
+  edit tx: Tx,
+  id: Text,
+  change: Edit<Entry>,
+) -> Entry {
+  entry = change.over(saved_entry(db, id))
+  save(edit db, edit tx, User.of_staff(staff), id, entry)
+  entry
+}
+
+pub data ListedEntry { key id: Text, entry: Entry }
+
+// allow(mass-assignment): The entry is only compared.
+export mutation remove(_: Staff, edit db: State, seen: Seen<ListedEntry>) {
+  claim succeeds == ((old db).entries.row(seen.value.id) == seen.value.entry)
+  claim identical(db.pairings, (old db).pairings)
+
+  id = seen.value.id
+  seen.check_unchanged(ListedEntry { id, entry: saved_entry(db, id) })
+  db.entries.remove(id)
+}
+
+fn saved_entry(db: State, id: Str) -> Entry {
+  db.entries.get(id) else fail calls.not_found("This entry has been removed.")
+}
+
+fn save(edit db: State, edit tx: Tx, broker: User, id: Str, entry: Entry) {
+  check_limits(db, db.entries.get(id), entry, today(tx.now))
+  check_none_clash(db, broker, holds.clashing_with(db, entry), today(tx.now))
+  db.entries.put(id, entry)
+}
+
+// `was` is the entry that this one replaces.
+pub fn check_limits(db: State, was: Entry?, entry: Entry, day: Date) {
+  yacht = db.yachts.get(entry.yacht_id) else fail calls.not_found("There's no such yacht.")
+  if was?.first != entry.first or was?.last != entry.last { check_dates(entry, day) }
+
+  was_counted = was is some(it) and it.yacht_id == entry.yacht_id and not it.has_ended(day)
+  if was_counted or entry.has_ended(day) { return }
+  if not_ended(db, entry.yacht_id, day).size >= max_not_ended {
+    fail calls.invalid(
+      "{yacht.name} can't have more than {max_not_ended} entries that haven't ended."
+    )
+  }
+}
+
+fn check_dates(entry: Entry, day: Date) {
+  claim succeeds
+    == (1 <= days_between(entry.first, entry.last) + 1 <= 366
+      and 0 <= days_between(day, entry.last) <= 730)
+
+  if days_between(entry.first, entry.last) >= max_days {
+    fail calls.invalid("An entry can cover at most {max_days} days.")
+  }
+
+  if entry.has_ended(day) { fail calls.invalid("The last day has already passed.") }
+  if days_between(day, entry.last) > max_days_ahead {
+    fail calls.invalid("The last day can be at most {max_days_ahead} days ahead.")
+  }
+}
+
+pub fn not_ended(db: State, yacht_id: Str, day: Date) -> List<Entry> {
+  db.entries.all_with_key(it => it.yacht, yacht_id).values().filter(it => not it.has_ended(day))
+}
+
+// The refusal names the earliest of the pairings.
+pub fn check_none_clash(db: State, broker: User, clashing: [(Text, Pairing)], day: Date) {
+  (id, held) = clashing.min_by(((_, it)) => it.offer.schedule.outbound.start) else return
+  fail calls.invalid("This clashes with a pairing. {describe(db, broker, id, held, day)}")
+}
+
+fn describe(db: State, broker: User, id: Str, held: Pairing, day: Date) -> Text {
+  (it, schedule) = (pairings.shown(db, broker, id, held, day), held.offer.schedule)
+  parties = "{it.outbound.name}, then {it.homeward.name}"
+  days = dates.span(schedule.outbound.start, dates.after(schedule.homeward.end(), 1))
+  "{it.standing.status.label}: {parties}, {it.route.both_ways()}. It needs {it.yacht.name} for {days}, with cleaning."
+}

@@ -1,0 +1,183 @@
+import server/scenarios
+import server/scenarios { anonymous, move_clock }
+import ../share/dates { date, june, march }
+import ../share/entries { at_the_edges, charter, yard }
+import ./cast { Cast }
+import ./main { play }
+import ./offers { days_later, days_until_june_6 }
+import ./pairing_rules { unpaired }
+import ./party_mail { mail_after }
+import ./proposals
+
+test "an entry is refused just where it would clash with a firm pairing, which it names"
+    with scenarios {
+  play(() => {
+    cast = Cast()
+    _ = mail_after(() => { _ = cast.make_firm() })
+    refusal = "This clashes with a pairing. Firm: The Lindqvists, then Cork Sailing Club, Athens ⇄ Mykonos. It needs Kyma for 5 Jun – 22 Jun 2027, with cleaning."
+    mail = mail_after(() => {
+      for (entry, clashes) in at_the_edges(cast.kyma) {
+        if clashes {
+          expect cast.enter(entry) fails e and e.message == refusal
+        } else {
+          expect cast.entry(cast.enter(entry)) == entry
+        }
+      }
+
+      early = charter(cast.kyma, date("2027-05-29"), june(3))
+      id = cast.enter(early)
+      expect cast.edit_entry(id, early, Entry { ..early, last: june(4) }) fails e
+        and e.message == refusal
+      expect cast.entry(id) == early
+    })
+
+    expect mail.is_empty() and cast.trip_statuses() == [:firm, :firm]
+  })
+}
+
+test "changing only an entry's kind or its yacht can't make a clash" with scenarios {
+  play(() => {
+    cast = Cast()
+    _ = cast.make_firm()
+    clashing = charter(cast.kyma, june(1), june(4))
+    for was in [Entry { ..clashing, kind: :yard }, Entry { ..clashing, yacht_id: cast.avra }] {
+      expect cast.edit_entry(cast.enter(was), was, clashing) fails e and e.message.contains("Firm")
+    }
+  })
+}
+
+test "an entry can't clash with a pairing that's under way or sailed" with scenarios {
+  (days_after_june_6, status) = each((0, "Under way"), (20, "Sailed"))
+  play(() => {
+    var cast = Cast()
+    _ = cast.make_firm()
+    cast = days_later(cast, days_until_june_6 + days_after_june_6)
+    expect cast.enter(yard(cast.kyma, june(22), june(30))) fails e and e.message.contains(status)
+  })
+}
+
+test "with the entry made first, an offer is refused in the same places" with scenarios {
+  edge = each(0..8)
+  play(() => {
+    cast = Cast()
+    (entry, clashes) = at_the_edges(cast.kyma)[edge]
+    _ = cast.enter(entry)
+    if clashes {
+      expect cast.propose() fails e and e.message.contains("Kyma has a charter or yard time")
+    } else {
+      expect cast.propose() succeeds
+    }
+  })
+}
+
+test "an offer can't be changed into a clash, and keeps its acceptance" with scenarios {
+  play(() => {
+    cast = Cast()
+    _ = cast.propose()
+    cast.accept(:outbound)
+    from_old_screen = Server.proposals.change(cast.standing(), cast.later_offer())
+    _ = cast.enter(yard(cast.kyma, date("2027-07-01"), date("2027-07-01")))
+    expect cast.broker.send(from_old_screen) fails e
+      and e.message.contains("Kyma has a charter or yard time")
+    expect cast.trip_statuses() == [:accepted, :offered]
+  })
+}
+
+test "new or changed dates cover up to 366 days, and end from today to 730 days ahead"
+    with scenarios {
+  cases: List<(Text, Text, Text?)> = [
+    ("2027-02-20", "2027-03-01", none),
+    ("2027-03-01", "2028-02-29", none),
+    ("2029-02-28", "2029-02-28", none),
+    ("2027-02-20", "2027-02-28", "The last day has already passed."),
+    ("2027-03-01", "2028-03-01", "An entry can cover at most 366 days."),
+    ("2029-03-01", "2029-03-01", "The last day can be at most 730 days ahead."),
+    ("9999-12-31", "9999-12-31", "The last day can be at most 730 days ahead."),
+  ]
+  play(() => {
+    cast = Cast()
+    cast.set_kyma_laid_up(true)
+    was = charter(cast.kyma, march(1), march(1))
+    for (first, last, refusal) in cases {
+      (id, entry) = (cast.enter(was), charter(cast.kyma, date(first), date(last)))
+      if refusal is some(message) {
+        expect cast.enter(entry) fails e and e.message == message
+        expect cast.edit_entry(id, was, entry) fails e and e.message == message
+      } else {
+        cast.edit_entry(id, was, entry)
+        expect cast.entry(id) == entry and cast.entry(cast.enter(entry)) == entry
+      }
+    }
+  })
+}
+
+test "an entry that has ended can be annotated or removed, but not moved within the past"
+    with scenarios {
+  play(() => {
+    cast = Cast()
+    was = charter(cast.kyma, date("2027-02-20"), march(1))
+    (id, paid) = (cast.enter(was), Entry { ..was, note: "Paid" })
+    move_clock(24h)
+    expect cast.edit_entry(id, was, Entry { ..was, first: march(1) }) fails e
+      and e.message.contains("passed")
+    cast.edit_entry(id, was, paid)
+    cast.remove_entry(id, paid)
+    expect cast.entry(id) is none
+  })
+}
+
+test "a yacht has at most 200 entries that haven't ended, however she comes by them" {
+  var db = unpaired()
+  (ended, entry) = (charter("kyma", june(1), june(1)), yard("kyma", june(2), june(2)))
+  db.entries.insert("ended", ended)
+  for i in 0..200 {
+    expect check_limits(db, none, entry, june(2)) succeeds
+    db.entries.insert("{i}", entry)
+  }
+
+  on_avra = Entry { ..entry, yacht_id: "avra" }
+  was: Entry? = each(none, some(ended), some(on_avra))
+  expect check_limits(db, was, entry, june(2)) fails e and e.message.contains("more than 200")
+  expect check_limits(db, entry, Entry { ..entry, last: june(9) }, june(2)) succeeds
+  expect check_limits(db, ended, Entry { ..ended, note: "Paid" }, june(2)) succeeds
+  expect check_limits(db, none, on_avra, june(2)) succeeds
+}
+
+test "an entry that someone has since changed or removed can't be edited or removed"
+    with scenarios {
+  play(() => {
+    cast = Cast()
+    was = charter(cast.kyma, june(1), june(8))
+    (id, theirs, mine) =
+      (cast.enter(was), Entry { ..was, note: "Paid" }, Entry { ..was, last: june(9) })
+    cast.edit_entry(id, was, theirs)
+    expect cast.edit_entry(id, was, mine) fails e and e.code == "changed_elsewhere"
+    expect cast.remove_entry(id, was) fails e and e.code == "changed_elsewhere"
+    expect cast.entry(id) == theirs
+
+    cast.remove_entry(id, theirs)
+    expect cast.edit_entry(id, theirs, mine) fails e and e.kind is :not_found
+    expect cast.entry(id) is none
+  })
+}
+
+test "neither a sailor nor a visitor can read or change an entry" with scenarios {
+  play(() => {
+    cast = Cast()
+    entry = charter(cast.kyma, june(1), june(8))
+    id = cast.enter(entry)
+    for (caller, kind) in [
+      (cast.ann, calls.CallErrorKind.forbidden),
+      (anonymous(), calls.CallErrorKind.signed_out),
+    ] {
+      forged = Cast { ..cast, broker: caller }
+      expect forged.entry(id) fails e and e.kind == kind
+      expect forged.enter(entry) fails e and e.kind == kind
+      expect forged.edit_entry(id, entry, Entry { ..entry, note: "Mine" }) fails e
+        and e.kind == kind
+      expect forged.remove_entry(id, entry) fails e and e.kind == kind
+    }
+
+    expect cast.entry(id) == entry
+  })
+}
