@@ -2,14 +2,15 @@
 import calls
 import calls { Edit, Seen }
 import time { Date, days_between }
-import server/backend { Staff, Tx, User }
+import server/backend { Now, Staff, Tx, User }
 import ../share/dates
 import ../share/entries { Entry }
 import ../share/plans { max_days_ahead }
 import ./greek_time { today }
 import ./holds
-import ./pairing { Pairing }
+import ./pairing { Offer, Pairing }
 import ./pairings
+import ./proposals
 import ./state { State }
 
 const max_days = 366
@@ -18,10 +19,44 @@ const max_not_ended = 200
 // This is none once the entry has been removed.
 export query one(_: Staff, db: State, id: Text) -> Entry? { db.entries.get(id) }
 
+// What a broker's agreement to call an offer off depends on. One party's answer isn't part of it.
+pub data Clash { pairing_id: Text, offer: Offer, yacht_name: Text }
+
+fn Clash.new(db: State, pairing_id: Str, offer: Offer) -> Clash {
+  Clash { pairing_id, offer, yacht_name: db.yacht_of(offer).name }
+}
+
+pub data ShownClash { clash: Clash, text: Text }
+
+// The offers that saving this entry would call off. `id` is that of the entry that it replaces.
+// This refuses an entry that can't be saved, so that a broker isn't asked about one.
+// allow(mass-assignment): Nothing is saved.
+export query offers_in_way(
+  staff: Staff,
+  db: State,
+  now: Now,
+  id: Text?,
+  entry: Entry,
+) -> List<ShownClash> {
+  (broker, day) = (User.of_staff(staff), today(now))
+  check_limits(db, if id is some(it) { saved_entry(db, it) } else { none }, entry, day)
+  clashing_offers(db, broker, entry, day).map(((pairing_id, held)) => ShownClash {
+    clash: Clash(db, pairing_id, held.offer),
+    text: describe(db, broker, pairing_id, held, day),
+  })
+}
+
+// `confirmed` has the offers that the broker was shown, and has agreed to call off.
 // allow(mass-assignment): A broker sets every field of an entry.
-export mutation add(staff: Staff, edit db: State, edit tx: Tx, entry: Entry) -> Text {
+export mutation add(
+  staff: Staff,
+  edit db: State,
+  edit tx: Tx,
+  confirmed: List<Clash>,
+  entry: Entry,
+) -> Text {
   id = tx.new_id()
-  save(edit db, edit tx, User.of_staff(staff), id, entry)
+  save(edit db, edit tx, User.of_staff(staff), id, entry, confirmed)
   id
 }
 
@@ -31,10 +66,11 @@ export mutation update(
   edit db: State,
   edit tx: Tx,
   id: Text,
+  confirmed: List<Clash>,
   change: Edit<Entry>,
 ) -> Entry {
   entry = change.over(saved_entry(db, id))
-  save(edit db, edit tx, User.of_staff(staff), id, entry)
+  save(edit db, edit tx, User.of_staff(staff), id, entry, confirmed)
   entry
 }
 
@@ -54,10 +90,27 @@ fn saved_entry(db: State, id: Str) -> Entry {
   db.entries.get(id) else fail calls.not_found("This entry has been removed.")
 }
 
-fn save(edit db: State, edit tx: Tx, broker: User, id: Str, entry: Entry) {
+fn save(edit db: State, edit tx: Tx, broker: User, id: Str, entry: Entry, confirmed: [Clash]) {
   check_limits(db, db.entries.get(id), entry, today(tx.now))
-  check_none_clash(db, broker, holds.clashing_with(db, entry), today(tx.now))
+  offers = clashing_offers(db, broker, entry, today(tx.now))
+  if offers.map(((pairing_id, held)) => Clash(db, pairing_id, held.offer)) != confirmed {
+    fail calls.invalid(
+      "The offers on those days have changed, so nothing was saved. Try again to see how they stand."
+    )
+  }
+
+  for (pairing_id, held) in offers {
+    proposals.save_call_off(edit db, edit tx, pairing_id, held, "")
+  }
+
   db.entries.put(id, entry)
+}
+
+// Only an offer can make way for an entry, so this refuses one that clashes with anything else.
+fn clashing_offers(db: State, broker: User, entry: Entry, day: Date) -> List<(Text, Pairing)> {
+  clashing = holds.clashing_with(db, entry)
+  check_none_clash(db, broker, clashing.filter(((_, held)) => held.is_firm()), day)
+  clashing
 }
 
 // `was` is the entry that this one replaces.

@@ -1,13 +1,17 @@
+import tasks
 import server/scenarios
-import server/scenarios { anonymous, move_clock }
+import server/scenarios { anonymous, checkpoint, last_as_reply, move_clock }
 import ../share/dates { date, june, march }
 import ../share/entries { at_the_edges, charter, yard }
+import ../share/schedules { Sailing, Schedule, Side }
 import ./cast { Cast }
+import ./fleet { yacht }
 import ./main { play }
 import ./offers { days_later, days_until_june_6 }
 import ./pairing_rules { unpaired }
 import ./party_mail { mail_after }
 import ./proposals
+import ./trips { trip_of }
 
 test "an entry is refused just where it would clash with a firm pairing, which it names"
     with scenarios {
@@ -172,6 +176,7 @@ test "neither a sailor nor a visitor can read or change an entry" with scenarios
     ] {
       forged = Cast { ..cast, broker: caller }
       expect forged.entry(id) fails e and e.kind == kind
+      expect forged.offers_in_way(entry) fails e and e.kind == kind
       expect forged.enter(entry) fails e and e.kind == kind
       expect forged.edit_entry(id, entry, Entry { ..entry, note: "Mine" }) fails e
         and e.kind == kind
@@ -180,4 +185,163 @@ test "neither a sailor nor a visitor can read or change an entry" with scenarios
 
     expect cast.entry(id) == entry
   })
+}
+
+// ## Calling offers off
+
+fn meyers_charter(cast: Cast) -> Entry { charter(cast.kyma, june(19), june(26), "Meyer") }
+
+test "confirming calls the offer off with the usual mail and no note, for good" with scenarios {
+  play(() => {
+    cast = Cast()
+    _ = mail_after(() => { _ = cast.propose() })
+    cast.accept(:outbound)
+    (entry, since) = (meyers_charter(cast), checkpoint())
+    shown = cast.offers_in_way(entry)
+    expect shown.map(it => it.offer) == [cast.first_offer()]
+    expect cast.enter(entry) fails e and e.message.contains("nothing was saved")
+    expect cast.trip_statuses() == [:accepted, :offered]
+
+    var id = ""
+    expect mail_after(() => { id = cast.enter(entry, shown) }) == [
+      "ann: Your pairing has been called off: Athens to Mykonos",
+      "bo: Your pairing has been called off: Mykonos to Athens",
+    ]
+    expect cast.entry(id) == entry and cast.trip_statuses() == [:looking, :looking]
+    expect Side.all.all(side => cast.offer(side).brokers_note == "")
+    for name in ["ann", "bo"] {
+      expect not last_as_reply(since.outgoing_calls("MAIL {name}@example.com")).contains("Meyer")
+    }
+
+    cast.remove_entry(id, entry)
+    expect cast.trip_statuses() == [:looking, :looking]
+  })
+}
+
+type Meanwhile = made_firm | new_dates | new_yacht | renamed | declined | proposed_afresh
+
+test "confirming is refused if the offer is no longer as it was shown" with scenarios {
+  meanwhile = Meanwhile.all[each(0..Meanwhile.all.size)]
+  play(() => {
+    cast = Cast()
+    _ = cast.propose()
+    was = yard(cast.kyma, june(1), june(1))
+    (id, shown) = (cast.enter(was), cast.offers_in_way(meyers_charter(cast)))
+    match meanwhile {
+      :made_firm => {
+        for side in Side.all { cast.accept(side) }
+      }
+      :new_dates => cast.change(cast.later_offer())
+      :new_yacht => cast.change(Offer { ..cast.first_offer(), yacht_id: cast.avra })
+      :renamed => {
+        renaming = Edit.of(yacht("Kyma", 6, :athens), yacht("Tub", 6, :athens))
+        _ = cast.broker.send(Server.fleet.update(cast.kyma, renaming))
+      }
+      :declined => cast.decline(:homeward)
+      :proposed_afresh => {
+        cast.decline(:homeward)
+        _ = cast.propose()
+      }
+    }
+
+    standing = cast.offer(:homeward)
+    reason = if meanwhile is :made_firm { "Firm: The Lindqvists" } else { "nothing was saved" }
+    expect cast.enter(meyers_charter(cast), shown) fails e and e.message.contains(reason)
+    expect cast.edit_entry(id, was, meyers_charter(cast), shown) fails e
+      and e.message.contains(reason)
+    expect cast.offer(:homeward) == standing and cast.entry(id) == was
+  })
+}
+
+test "an offer still has to be confirmed once it has lapsed, and one acceptance doesn't spoil that"
+    with scenarios {
+  play(() => {
+    var cast = Cast()
+    _ = cast.propose()
+    entry = yard(cast.kyma, june(10), june(11))
+    shown = cast.offers_in_way(entry)
+    cast.accept(:outbound)
+    cast = days_later(cast, days_until_june_6)
+    expect cast.enter(entry) fails e and e.message.contains("nothing was saved")
+    expect cast.offers_in_way(entry) == shown and cast.trip_statuses() == [:lapsed, :lapsed]
+    _ = cast.enter(entry, shown)
+    expect cast.offer(:outbound).status is :called_off
+  })
+}
+
+// Offers Kyma to two more trips, from 24 June and 3 July.
+fn offer_kyma_again(cast: Cast) -> Cast {
+  (out, home) = (june(24), date("2027-07-03"))
+  later = Cast {
+    ..cast,
+    out: cast.ann.send(Server.trips.add(trip_of("Ann again", :athens, :mykonos, [out]))),
+    home: cast.bo.send(Server.trips.add(trip_of("Bo again", :mykonos, :athens, [home]))),
+  }
+
+  schedule = Schedule {
+    outbound: Sailing { start: out, nights: 7 },
+    homeward: Sailing { start: home, nights: 7 },
+  }
+
+  offer = Offer { yacht_id: cast.kyma, schedule }
+  _ = cast.broker.send(Server.proposals.propose(later.out, later.home, offer))
+  later
+}
+
+test "an edit calls off all the offers in its way, or none if one is unconfirmed or firm"
+    with scenarios {
+  is_later_firm = each(false, true)
+  play(() => {
+    cast = Cast()
+    was = yard(cast.kyma, june(23), june(23))
+    (id, entry) = (cast.enter(was), meyers_charter(cast))
+    _ = cast.propose()
+    first_only = cast.offers_in_way(entry)
+    (later, elsewhere) = (offer_kyma_again(cast), cast.another(cast.ann, cast.bo, "Elsewhere"))
+    _ = elsewhere.propose()
+    expect cast.edit_entry(id, was, entry, first_only) fails e
+      and e.message.contains("nothing was saved")
+
+    both = cast.offers_in_way(entry)
+    if is_later_firm {
+      for side in Side.all { later.accept(side) }
+    }
+
+    expect (cast.edit_entry(id, was, entry, both) succeeds) != is_later_firm
+    expect [cast, later, elsewhere].map(it => it.offer(:outbound).status)
+      == if is_later_firm {
+        [:proposed, :firm, :proposed]
+      } else {
+        [:called_off, :called_off, :proposed]
+      }
+  })
+}
+
+test "of a confirmation and the last acceptance at once, just one is saved" with scenarios {
+  set_time_limit(3m)
+  simulate(only: [], () => play(() => {
+    cast = Cast()
+    _ = cast.propose()
+    cast.accept(:outbound)
+    shown = cast.offers_in_way(meyers_charter(cast))
+    accepting = Server.offers.accept(Seen.of(cast.offer(:homeward).terms))
+    (was_accepted, was_entered) = tasks.all(
+      () => cast.bo.send(accepting) succeeds,
+      () => cast.enter(meyers_charter(cast), shown) succeeds,
+    )
+
+    expect was_accepted != was_entered
+    expect cast.offer(:homeward).status == if was_accepted { :firm } else { :called_off }
+  }))
+}
+
+test "of an entry and a clashing proposal at once, just one is saved" with scenarios {
+  set_time_limit(3m)
+  simulate(only: [], () => play(() => {
+    cast = Cast()
+    (was_proposed, was_entered) =
+      tasks.all(() => cast.propose() succeeds, () => cast.enter(meyers_charter(cast)) succeeds)
+
+    expect was_proposed != was_entered
+  }))
 }

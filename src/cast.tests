@@ -8,7 +8,7 @@ import ../share/schedules { Side, weeks_from }
 import ../share/statuses { TripStatus }
 import ../share/yachts { Yacht, YachtName }
 import ./account { joined, signed_in }
-import ./calendar { ListedEntry }
+import ./calendar { Clash, ListedEntry }
 import ./fleet { yacht }
 import ./offers { ShownOffer }
 import ./pairing { Offer }
@@ -120,13 +120,17 @@ pub fn Cast.set_disabled(self, name: Str, is_disabled: Bool) {
   @broker.send(Server.people.set_disabled(id_of(@broker, name), is_disabled))
 }
 
+pub fn Cast.offers_in_way(self, entry: Entry) -> List<Clash> {
+  @broker.send(Server.calendar.offers_in_way(none, entry)).map(it => it.clash)
+}
+
 // Returns the entry's id.
-pub fn Cast.enter(self, entry: Entry) -> Text { @broker.send(Server.calendar.add(entry)) }
+pub fn Cast.enter(self, entry: Entry, confirmed: List<Clash> = []) -> Text { @broker.send(Server.calendar.add(confirmed, entry)) }
 
 pub fn Cast.entry(self, id: Str) -> Entry? { @broker.send(Server.calendar.one(id)) }
 
-pub fn Cast.edit_entry(self, id: Str, seen: Entry, wanted: Entry) {
-  _ = @broker.send(Server.calendar.update(id, Edit.of(seen, wanted)))
+pub fn Cast.edit_entry(self, id: Str, seen: Entry, wanted: Entry, confirmed: List<Clash> = []) {
+  _ = @broker.send(Server.calendar.update(id, confirmed, Edit.of(seen, wanted)))
 }
 
 pub fn Cast.remove_entry(self, id: Str, seen: Entry) {

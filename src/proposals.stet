@@ -160,7 +160,7 @@ spec fn is_offer_called_off(before: Pairing?, after: Pairing?) -> Bool {
     and now.homeward_accepted == was.homeward_accepted
 }
 
-fn save_call_off(edit db: State, edit tx: Tx, id: Str, take ended: Pairing, reason: Note) {
+pub fn save_call_off(edit db: State, edit tx: Tx, id: Str, take ended: Pairing, reason: Note) {
   ended.end(:called_off(reason), tx.now)
   db.pairings.put(id, ended)
   trips.withdraw_abandoned(edit db, ended.pair, tx.members)
