@@ -79,16 +79,6 @@ pub fn Schedule.clashes_with(self, other: Schedule) -> Bool { @span().overlaps(o
 // From the first start to the cleaning day at home, counting both.
 pub fn Schedule.days_held(self) -> Int { @homeward.cleaning_day() - @outbound.first_day() + 1 }
 
-// The longest that another pairing could hold the same yacht, if it began on `start`.
-pub fn Schedule.room_from(self, start: Date) -> Int {
-  claim every other: Schedule {
-    if other.outbound.start == start { @clashes_with(other) == (result < other.days_held()) }
-  }
-
-  if @homeward.cleaning_day() < start.day_number() { return Int.max_value() }
-  @outbound.first_day() - start.day_number()
-}
-
 // Every way to follow one plan with the other. The shortest wait is first, and then the earliest.
 pub fn between(first: Plan, second: Plan, today: Date) -> List<Schedule> {
   var found = List<Schedule>()

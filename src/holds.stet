@@ -112,3 +112,14 @@ pub fn clashing_with(db: State, entry: Entry) -> List<(Text, Pairing)> {
 pub spec fn is_in_way(saved: Pairing, entry: Entry) -> Bool {
   holds_yacht(saved, entry.yacht_id) and entry.clashes_with(saved.offer.schedule)
 }
+
+// The entries that take `day` or a later one, with their ids. The key is the yacht's id.
+pub fn entries_from(db: State, day: Date) -> Map<Text, List<(Text, Entry)>> {
+  var found = Map<Text, List<(Text, Entry)>>()
+  for row in db.entries.all_by(it => it.taken_until).from(day.day_number()) {
+    entry = row.value()
+    found.get_or_insert(entry.yacht_id, []).push((row.key(), entry))
+  }
+
+  found
+}

@@ -1,5 +1,6 @@
 // Reads from the store what matching needs.
 import time { Date }
+import ../share/spans { Span }
 import ./holds
 import ./matching { Boat, Seeker }
 import ./state { State, Trip }
@@ -15,13 +16,16 @@ pub fn seekers(db: State, today: Date) -> List<Seeker> {
 }
 
 // A pairing that's being changed isn't in its own way, so `except` leaves out its booking.
-pub fn boats(db: State, except: Str = "") -> List<Boat> {
+pub fn boats(db: State, today: Date, except: Str = "") -> List<Boat> {
+  entries = holds.entries_from(db, today)
   var in_service = List<Boat>()
   for row in db.yachts.all() {
     (id, yacht) = (row.key(), row.value())
     if yacht.is_laid_up { continue }
     others = holds.on_yacht(db, id).filter(((pairing_id, _)) => pairing_id != except)
-    in_service.push(Boat { id, yacht, bookings: others.map(((_, held)) => held.offer.schedule) })
+    var taken = others.map(((_, held)) => held.offer.schedule.span())
+    if entries.get(id) is some(hers) { taken.append(hers.map(((_, entry)) => entry.span())) }
+    in_service.push(Boat { id, yacht, taken })
   }
 
   in_service

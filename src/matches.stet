@@ -35,7 +35,7 @@ pub data Found { ready: List<Match>, ready_count: Int, near_misses: List<Match> 
 export query list(staff: Staff, db: State, now: Now, trip_id: Text?) -> Found {
   broker = User.of_staff(staff)
   seekers = market.seekers(db, today(now))
-  all = matching.candidates(seekers, market.boats(db), today(now), trip_id)
+  all = matching.candidates(seekers, market.boats(db, today(now)), today(now), trip_id)
   (ready, near) =
     (all.filter(it => it.fit is :matches(_)), all.filter(it => it.fit is not :matches(_)))
   Found {
@@ -49,7 +49,7 @@ export query list(staff: Staff, db: State, now: Now, trip_id: Text?) -> Found {
 export query count_for(user: User, db: State, now: Now, trip_id: Text) -> Int {
   _ = access.trip(db, user, trip_id, :see)
   seekers = market.seekers(db, today(now))
-  found = matching.candidates(seekers, market.boats(db), today(now), trip_id)
+  found = matching.candidates(seekers, market.boats(db, today(now)), today(now), trip_id)
 
   // Two trips may match in either order, which counts once.
   Set.of(

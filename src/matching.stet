@@ -5,6 +5,7 @@ import ../share/plans { Plan }
 import ../share/ports { Port }
 import ../share/schedules
 import ../share/schedules { Schedule, max_idle_days }
+import ../share/spans { Span }
 import ../share/yachts { Yacht }
 import ./pairing { Offer }
 
@@ -14,24 +15,46 @@ const max_days_off = 2
 // A trip that's looking for a partner.
 pub data Seeker { id: Text, owner_id: Text, plan: Plan }
 
-// A yacht that's in service, and the dates that she's held for.
-pub data Boat { id: Text, yacht: Yacht, bookings: List<Schedule> }
+// A yacht that's in service, and the days that her pairings and her entries take.
+pub data Boat { id: Text, yacht: Yacht, taken: List<Span> }
 
 fn Boat.days_free(self, start: Date) -> Int {
-  @bookings.map(it => it.room_from(start)).min() else Int.max_value()
+  first_day = start.day_number()
+  @taken.map(it => it.room_from(first_day)).min() else Int.max_value()
 }
 
-// Many trips ask about the same days, so this remembers how long a yacht is free from each. The key
-// is her port, the berths needed and the first day.
-type Availability { boats: [Boat], known: Map<(Port, Int, Date), Int> = Map() }
+// A position in the list of boats, and how long that one is free from some day.
+data Opening { boat: Int, days: Int }
 
-fn Availability.days_free(edit self, first: Plan, second: Plan, start: Date) -> Int {
+// Many trips ask about the same days, so this remembers the openings from each, and a full calendar
+// isn't read again for every pair. The key is the port, the berths needed and the first day.
+type Availability { boats: [Boat], known: Map<(Port, Int, Date), List<Opening>> = Map() }
+
+// The position of the smallest yacht that suits both parties, and is free for that long.
+fn Availability.smallest_free(
+  edit self,
+  first: Plan,
+  second: Plan,
+  start: Date,
+  days: Int,
+) -> Int? {
   key = (first.route.from, Int(max(first.people, second.people)), start)
-  if @known.get(key) is some(days) { return days }
-  suitable = @boats.filter(boat => suits(boat.yacht, first, second))
-  longest = suitable.map(boat => boat.days_free(start)).max() else 0
-  @known[key] = longest
-  longest
+  if @known.get(key) is some(known) { return known.first_where(it => it.days >= days)?.boat }
+  openings = find_openings(@boats, first, second, start)
+  @known[key] = openings
+  openings.first_where(it => it.days >= days)?.boat
+}
+
+// The smallest yacht is first, and a larger one is only listed if she's free for longer.
+fn find_openings(boats: [Boat], first: Plan, second: Plan, start: Date) -> List<Opening> {
+  suitable = List.filled_by(boats.size, i => i).filter(i => suits(boats[i].yacht, first, second))
+  var found = List<Opening>()
+  for boat in suitable.sorted_by(i => boats[i].yacht.berths) {
+    days = boats[boat].days_free(start)
+    if days > (found.last()?.days else 0) { found.push(Opening { boat, days }) }
+  }
+
+  found
 }
 
 pub type Fit = matches(Offer) | needs_yacht(Schedule) | days_off(Int)
@@ -79,11 +102,10 @@ fn best_on_shared_dates(first: Plan, second: Plan, edit fleet: Availability, tod
 
     // A longer wait would need a yacht for longer still.
     days = earliest.days_held()
-    if first.starts.all(start => fleet.days_free(first, second, start) < days) { break }
+    if first.starts.all(start => fleet.smallest_free(first, second, start, days) is none) { break }
     for schedule in possible {
-      if fleet.days_free(first, second, schedule.outbound.start) < days { continue }
-      free = free_boats(first, second, fleet.boats, schedule)
-      return :matches(Offer { yacht_id: free[0].id, schedule })
+      boat = fleet.smallest_free(first, second, schedule.outbound.start, days) else continue
+      return :matches(Offer { yacht_id: fleet.boats[boat].id, schedule })
     }
   }
 
@@ -92,8 +114,9 @@ fn best_on_shared_dates(first: Plan, second: Plan, edit fleet: Availability, tod
 
 // The smallest is first, which leaves the large ones for large parties.
 pub fn free_boats(first: Plan, second: Plan, boats: [Boat], schedule: Schedule) -> List<Boat> {
+  needed = schedule.span()
   free = boats.filter(boat => {
-    suits(boat.yacht, first, second) and not boat.bookings.any(it => it.clashes_with(schedule))
+    suits(boat.yacht, first, second) and not boat.taken.any(it => it.overlaps(needed))
   })
 
   free.sorted_by(boat => boat.yacht.berths)

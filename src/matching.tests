@@ -1,4 +1,5 @@
 import ../share/dates { june }
+import ../share/entries { yard }
 import ../share/plans { HeadCount }
 import ../share/ports { Port }
 import ../share/schedules { Sailing, weeks_from }
@@ -15,7 +16,7 @@ fn seeker(owner_id: Str, from: Port, to: Port, days: [Int], people: HeadCount = 
 }
 
 fn boat(id: Str, berths: Berths, home: Port = :kos, bookings: List<Schedule> = []) -> Boat {
-  Boat { id, yacht: yacht("A yacht", berths, home), bookings }
+  Boat { id, yacht: yacht("A yacht", berths, home), taken: bookings.map(it => it.span()) }
 }
 
 fn fit_of(first: Seeker, second: Seeker, boats: [Boat], today: Date) -> Fit? {
@@ -96,7 +97,7 @@ test "a match is found whenever a day-by-day search finds one" (outs: Days, home
 type Few = Int where 1 <= it <= 3
 
 data Wish { is_from_kos: Bool, people: Few, nights: Few, days: Days }
-data Hull { is_in_kos: Bool, berths: Few, booked_from: List<Day> }
+data Hull { is_in_kos: Bool, berths: Few, booked_from: List<Day>, in_yard_on: List<Day> }
 
 fn wishing(id: Int, wish: Wish) -> Seeker {
   (from, to) = if wish.is_from_kos { (Port.kos, Port.rhodes) } else { (Port.rhodes, Port.kos) }
@@ -111,7 +112,9 @@ fn launched(id: Int, hull: Hull) -> Boat {
     homeward: Sailing { start: dates.after(june(day), 3), nights: 1 },
   })
 
-  boat("{id}", hull.berths, if hull.is_in_kos { :kos } else { :rhodes }, bookings)
+  var made = boat("{id}", hull.berths, if hull.is_in_kos { :kos } else { :rhodes }, bookings)
+  for day in hull.in_yard_on { made.taken.push(yard(made.id, june(day), june(day)).span()) }
+  made
 }
 
 fn by_trying_everything(first: Plan, second: Plan, boats: [Boat]) -> Fit? {
@@ -121,7 +124,7 @@ fn by_trying_everything(first: Plan, second: Plan, boats: [Boat]) -> Fit? {
     for it in boats.sorted_by(it => it.yacht.berths) {
       if it.yacht.home != first.route.from { continue }
       if it.yacht.berths < first.people or it.yacht.berths < second.people { continue }
-      if it.bookings.any(booked => booked.clashes_with(schedule)) { continue }
+      if it.taken.any(days => days.overlaps(schedule.span())) { continue }
       return :matches(Offer { yacht_id: it.id, schedule })
     }
   }

@@ -31,7 +31,7 @@ export query choices(
   homeward_id: Text,
 ) -> List<Choice> {
   (first, second) = opposite_trips(db, outbound_id, homeward_id)
-  boats = market.boats(db, except: holds.on_trip(db, outbound_id)?.0 else "")
+  boats = market.boats(db, today(now), except: holds.on_trip(db, outbound_id)?.0 else "")
   schedules.between(first.plan, second.plan, today(now)).filter_map(schedule => {
     free = matching.free_boats(first.plan, second.plan, boats, schedule)
     if free.is_empty() { return none }
