@@ -1,7 +1,7 @@
 // Finds the trips that could share a yacht. Nothing here reads the store.
 import time { Date }
 import ../share/passages { Route }
-import ../share/plans { Plan }
+import ../share/plans { Plan, StartDates }
 import ../share/ports { Port }
 import ../share/schedules
 import ../share/schedules { Schedule, max_idle_days }
@@ -94,19 +94,24 @@ fn fit(first: Seeker, second: Seeker, edit fleet: Availability, today: Date) -> 
 
 // This is none if no dates suit both.
 fn best_on_shared_dates(first: Plan, second: Plan, edit fleet: Availability, today: Date) -> Fit? {
-  var best: Fit? = none
+  var best: Fit? = none, narrowed = copy first
   for wait in 0..=max_idle_days {
-    possible = schedules.with_wait(first, second, today, wait)
+    possible = schedules.with_wait(narrowed, second, today, wait)
     earliest = possible.first() else continue
     if best is none { best = :needs_yacht(earliest) }
 
-    // A longer wait would need a yacht for longer still.
     days = earliest.days_held()
-    if first.starts.all(start => fleet.smallest_free(first, second, start, days) is none) { break }
     for schedule in possible {
       boat = fleet.smallest_free(first, second, schedule.outbound.start, days) else continue
       return :matches(Offer { yacht_id: fleet.boats[boat].id, schedule })
     }
+
+    // A longer wait needs a yacht for longer still, so only the starts that have one are tried
+    // again.
+    left = narrowed.starts.filter(
+      start => fleet.smallest_free(first, second, start, days + 1) is not none
+    )
+    narrowed.starts = StartDates.of(left) else break
   }
 
   best
