@@ -171,6 +171,7 @@ const only_for_brokers: List<Text> = [
   "/_calls/pairings/*",
   "/_calls/people/*",
   "/_calls/proposals/*",
+  "/_calls/seasons/*",
   "/_calls/tariff/update",
   "/_calls/trips/everyones",
 ]

@@ -113,14 +113,14 @@ fn clashing_offers(db: State, broker: User, entry: Entry, day: Date) -> List<(Te
   clashing
 }
 
-// `was` is the entry that this one replaces.
-pub fn check_limits(db: State, was: Entry?, entry: Entry, day: Date) {
+// `was` is the entry that this one replaces, and `unsaved` counts her others that are being added.
+pub fn check_limits(db: State, was: Entry?, entry: Entry, day: Date, unsaved: Size = 0) {
   yacht = db.yachts.get(entry.yacht_id) else fail calls.not_found("There's no such yacht.")
   if was?.first != entry.first or was?.last != entry.last { check_dates(entry, day) }
 
   was_counted = was is some(it) and it.yacht_id == entry.yacht_id and not it.has_ended(day)
   if was_counted or entry.has_ended(day) { return }
-  if not_ended(db, entry.yacht_id, day).size >= max_not_ended {
+  if not_ended(db, entry.yacht_id, day).size + unsaved >= max_not_ended {
     fail calls.invalid(
       "{yacht.name} can't have more than {max_not_ended} entries that haven't ended."
     )

@@ -79,7 +79,7 @@ fn check_name_is_free(db: State, id: Str, name: Str) {
 
 // A name as it's read off a stern: in capitals, which in Greek have no accents and often look just
 // like Latin ones. Gaps don't count either.
-fn as_painted(name: Str) -> Text {
+pub fn as_painted(name: Str) -> Text {
   var painted = ""
   for letter in unicode.upper(unicode.nfkd(name)).chars {
     is_gap = "{letter}".is_blank() or unicode.is_default_ignorable(letter)

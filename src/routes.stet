@@ -13,6 +13,7 @@ import ./party_mail
 import ./people
 import ./proposals
 import ./reset
+import ./seasons
 import ./state { database }
 import ./tariff
 import ./trips
@@ -36,6 +37,7 @@ pub fn add(edit router: backend.Router) {
   people.add_routes(edit router)
   proposals.add_routes(edit router)
   reset.add_routes(edit router)
+  seasons.add_routes(edit router)
   tariff.add_routes(edit router)
   trips.add_routes(edit router)
   backend.add_sign_out(edit router, database)
