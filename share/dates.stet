@@ -10,6 +10,10 @@ pub fn short(day: Date) -> Text { "{day.day} {time.month_names[day.month - 1].fi
 
 pub fn long(day: Date) -> Text { "{weekday(day)} {short(day)} {day.year}" }
 
+pub fn month_name(month: time.YearMonth) -> Text {
+  "{time.month_names[month.month - 1]} {month.year}"
+}
+
 // The server refuses a start date that's years away, so this can't run off the calendar.
 pub fn after(day: Date, days: Int) -> Date {
   claim time.days_between(day, result) == days

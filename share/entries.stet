@@ -19,7 +19,15 @@ pub data Entry { yacht_id: Text, kind: EntryKind, first: Date, last: Date, note:
 // Brokers may see and set all of it.
 pub Entry is Json
 
-pub fn Entry.label(self) -> Text { "{@kind.label}: {dates.span(@first, @last)}" }
+pub fn Entry.label(self) -> Text {
+  days = if @first == @last {
+    "{dates.short(@first)} {@first.year}"
+  } else {
+    dates.span(@first, @last)
+  }
+
+  "{@kind.label}: {days}"
+}
 
 pub fn Entry.has_ended(self, today: Date) -> Bool { @last < today }
 

@@ -1,8 +1,13 @@
 // A run of days for which a yacht is taken, by a pairing or by an entry on her calendar.
+import time { YearMonth }
 import ./schedules { Schedule }
 
 // Both ends are included. They're day numbers, which can't run off the calendar.
 pub data Span { first: Int, last: Int }
+
+pub fn Span.of_month(month: YearMonth) -> Span {
+  Span { first: month.first_day().day_number(), last: month.last_day().day_number() }
+}
 
 pub fn Span.overlaps(self, other: Span) -> Bool { @first <= other.last and other.first <= @last }
 

@@ -40,6 +40,12 @@ a.badge { text-decoration: none }
 .saving strong { color: light-dark(#17703c, #6fd398); font-family: var(--font-heading); font-size: 1.625rem }
 .typed { white-space: pre-line }
 
+/* The fleet's calendar */
+@media screen and (min-width: 56.001rem) {
+  .fleet-month { max-height: calc(100dvh - var(--look-bars) - 2rem) }
+  .fleet-month .month-days { width: 86%; padding: 0 }
+}
+
 /* Forms */
 .short-form { max-width: 30rem }
 dialog.roomy { width: 44rem }

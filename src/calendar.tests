@@ -1,9 +1,11 @@
 import tasks
+import test_tabs { css }
 import server/scenarios
-import server/scenarios { anonymous, checkpoint, last_as_reply, move_clock }
+import server/scenarios { anonymous, checkpoint, kill, last_as_reply, move_clock, start }
 import ../share/dates { date, june, march }
 import ../share/entries { at_the_edges, charter, yard }
 import ../share/schedules { Sailing, Schedule, Side }
+import ./account { signed_in }
 import ./cast { Cast }
 import ./fleet { yacht }
 import ./main { play }
@@ -175,6 +177,7 @@ test "neither a sailor nor a visitor can read or change an entry" with scenarios
       (anonymous(), calls.CallErrorKind.signed_out),
     ] {
       forged = Cast { ..cast, broker: caller }
+      expect caller.send(Server.fleet.month(june(1))) fails e and e.kind == kind
       expect forged.entry(id) fails e and e.kind == kind
       expect forged.offers_in_way(entry) fails e and e.kind == kind
       expect forged.enter(entry) fails e and e.kind == kind
@@ -344,4 +347,69 @@ test "of an entry and a clashing proposal at once, just one is saved" with scena
 
     expect was_proposed != was_entered
   }))
+}
+
+// ## The page
+
+// Each yacht's name, followed by her bars.
+fn rows(tab: test_tabs.BrowserTab) -> List<Text> {
+  tab.texts(css("tbody td:first-child, .bars li"))
+}
+
+test "a month has a row for each yacht by name, with all that takes her, after a restart"
+    with scenarios, test_tabs {
+  play(() => {
+    cast = Cast()
+    pairing_id = cast.make_firm()
+    _ = cast.another(cast.ann, cast.bo, "borea").propose()
+    cast.set_kyma_laid_up(true)
+    _ = cast.enter(yard(cast.avra, june(28), june(28)))
+    _ = cast.enter(charter(cast.avra, june(26), date("2027-07-03"), "Meyer"))
+    kill()
+    start([])
+
+    tab = cast.broker.open_tab("/desk")
+    tab.click("Calendar")
+    expect tab.is_visible("March 2027") and rows(tab) == ["Avra", "borea", "Kyma Laid up"]
+    for _ in 0..3 { tab.click("Later month") }
+    expect rows(tab) == [
+      "Avra", "Charter: 26 Jun – 3 Jul 2027 · Meyer", "Yard time: 28 Jun 2027",
+      "borea", "Proposed: 5 Jun – 21 Jun 2027",
+      "Kyma Laid up", "Firm: 5 Jun – 21 Jun 2027",
+    ]
+    expect ["charter", "yard", "offer", "firm"].map(look => columns_of(tab, look))
+      == ["26+5", "28+1", "5+18, cleaned", "5+18, cleaned"]
+
+    tab.click("Later month")
+    expect rows(tab) == ["Avra", "Charter: 26 Jun – 3 Jul 2027 · Meyer", "borea", "Kyma Laid up"]
+    expect columns_of(tab, "charter") == "1+4, cleaned"
+    tab.click("Earlier month")
+    tab.click("Firm: 5 Jun – 21 Jun 2027")
+    expect tab.address() == "/pairings/{pairing_id}"
+  })
+}
+
+// The day on which a bar begins, its length, and whether its last day is drawn as a cleaning day.
+fn columns_of(tab: test_tabs.BrowserTab, look: Str) -> Text {
+  style = tab.attribute(css(".bars .bar-{look}"), "style") else panic("a bar has a place")
+  place = style.split(';').list().filter_map(it => it.cut(':').1?.trim()).join("+")
+  if tab.count(css(".bar-{look}.is-cleaned")) == 1 { "{place}, cleaned" } else { place }
+}
+
+test "a month shows a cleaning day that spills into it, and any month opens"
+    with scenarios, test_tabs {
+  play(() => {
+    tab = signed_in("admin").open_tab("/calendar?month=9999-12")
+    expect tab.is_visible("Add a yacht under Fleet, and she gets a row here.")
+    cast = Cast()
+    _ = cast.enter(charter(cast.kyma, june(29), june(30)))
+    _ = cast.enter(yard(cast.avra, june(1), june(30)))
+    tab.visit("/calendar?month=2027-07")
+    expect rows(tab) == ["Avra", "Kyma", "Charter: 29 Jun – 30 Jun 2027"]
+    expect columns_of(tab, "charter") == "1+1, cleaned"
+    for month in ["2027-05", "0000-01"] {
+      tab.visit("/calendar?month={month}")
+      expect rows(tab) == ["Avra", "Kyma"]
+    }
+  })
 }

@@ -125,7 +125,9 @@ pub fn Cast.offers_in_way(self, entry: Entry) -> List<Clash> {
 }
 
 // Returns the entry's id.
-pub fn Cast.enter(self, entry: Entry, confirmed: List<Clash> = []) -> Text { @broker.send(Server.calendar.add(confirmed, entry)) }
+pub fn Cast.enter(self, entry: Entry, confirmed: List<Clash> = []) -> Text {
+  @broker.send(Server.calendar.add(confirmed, entry))
+}
 
 pub fn Cast.entry(self, id: Str) -> Entry? { @broker.send(Server.calendar.one(id)) }
 

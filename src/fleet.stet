@@ -5,8 +5,10 @@ import time { Date }
 import unicode
 import server/backend { Now, Staff, Tx }
 import ../share/schedules { Schedule }
+import ../share/spans { Span }
 import ../share/statuses { PairingStatus }
 import ../share/yachts { Yacht }
+import ./calendar { ListedEntry }
 import ./greek_time { today }
 import ./holds
 import ./state { State }
@@ -18,18 +20,42 @@ export query list(_: Staff, db: State, now: Now) -> List<ListedYacht> {
   db.yachts.all().map(row => ListedYacht {
     id: row.key(),
     yacht: row.value(),
-    bookings: coming_bookings(db, row.key(), today(now)),
+    bookings: bookings(db, row.key(), today(now)).filter(it => not it.schedule.is_over(today(now))),
   })
 }
 
-fn coming_bookings(db: State, yacht_id: Str, day: Date) -> List<Booking> {
+pub data YachtMonth {
+  key id: Text,
+  yacht: Yacht,
+  bookings: List<Booking>,
+  entries: List<ListedEntry>,
+}
+
+pub data FleetMonth { first_day: Date, today: Date, yachts: List<YachtMonth> }
+
+// All that takes a yacht in the month of `day`, or else in this one, even if just for cleaning.
+export query month(_: Staff, db: State, now: Now, day: Date?) -> FleetMonth {
+  wanted = (day else today(now)).year_month()
+  (days, from_then) = (Span.of_month(wanted), holds.entries_from(db, wanted.first_day()))
+  yachts = db.yachts.all().to_list().map(((id, yacht)) => YachtMonth {
+    id,
+    yacht,
+    bookings: bookings(db, id, today(now)).filter(it => it.schedule.span().overlaps(days)),
+    entries: (from_then.get(id) else [])
+      .filter(((_, entry)) => entry.span().overlaps(days))
+      .map(((entry_id, entry)) => ListedEntry { id: entry_id, entry }),
+  })
+
+  FleetMonth { first_day: wanted.first_day(), today: today(now), yachts }
+}
+
+fn bookings(db: State, yacht_id: Str, day: Date) -> List<Booking> {
   holds.on_yacht(db, yacht_id)
     .map(((pairing_id, held)) => Booking {
       pairing_id,
       schedule: held.offer.schedule,
       status: held.status(day),
     })
-    .filter(it => not it.schedule.is_over(day))
     .sorted_by(it => it.schedule.outbound.start)
 }
 

@@ -90,7 +90,9 @@ pub fn is_calendar_clear(db: State, offer: Offer) -> Bool {
     }
   }
 
-  db.entries.all_with_key(it => it.yacht, offer.yacht_id).to_list()
+  db.entries
+    .all_with_key(it => it.yacht, offer.yacht_id)
+    .to_list()
     .all(((_, entry)) => not entry.clashes_with(offer.schedule))
 }
 

@@ -4,6 +4,7 @@ import calls { CallError }
 import site
 import ./layout { Layout }
 import ./account_screen
+import ./calendar_screen
 import ./desk_screen
 import ./fleet_screen
 import ./home_screen

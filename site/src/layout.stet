@@ -44,6 +44,7 @@ pub view Shell(children: view()) in Layout {
           <NavLink section="desk" icon={icons.compass} label="Desk"/>
           <NavLink section="requests" icon={icons.inbox} label="Requests"/>
           <NavLink section="pairings" icon={icons.handshake} label="Pairings"/>
+          <NavLink section="calendar" icon={icons.calendar_days} label="Calendar"/>
           <NavLink section="fleet" icon={icons.anchor} label="Fleet"/>
         } else {
           <NavLink section="trips" icon={icons.compass} label="Your trips"/>

@@ -56,7 +56,7 @@ view Month(month: YearMonth, today: Date, edit starts: Draft<StartDates>) {
   first_day = month.first_day()
 
   <div class="month">
-    <h3>"{time.month_names[month.month - 1]} {month.year}"</h3>
+    <h3>{dates.month_name(month)}</h3>
     for name in dates.weekday_names { <small aria-hidden="true">{name}</small> }
     for _ in 0..time.days_between(first_day.monday(), first_day) { <span></span> }
     for day in first_day.through(month.last_day()) key day {

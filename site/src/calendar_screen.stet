@@ -1,0 +1,80 @@
+// The brokers' calendar of the fleet, a month at a time.
+import fields
+import icons { Icon }
+import time { YearMonth }
+import extra/data_table
+import ../../share/dates
+import ../../src/fleet { FleetMonth }
+import ./layout { Shell }
+import ./month_bars { DayRuler, Legend, MonthBars }
+
+view CalendarScreen(month: YearMonth? = none) at "/calendar" in Shell {
+  live shown = await Server.fleet.month(month?.first_day())
+
+  <title>"Calendar"</title>
+  <header>
+    <h1>"Calendar"</h1>
+  </header>
+  <div class="spread">
+    <MonthLinks month={@shown.first_day.year_month()}/>
+    <Legend/>
+  </div>
+  <MonthTable shown={@shown}/>
+}
+
+view MonthLinks(month: YearMonth) {
+  <div class="row">
+    <MonthLink month={month.plus_months(-1)} icon={icons.chevron_left} label="Earlier month"/>
+    <MonthLink month={month.plus_months(1)} icon={icons.chevron_right} label="Later month"/>
+    <h2 aria-live="polite">{dates.month_name(month)}</h2>
+  </div>
+}
+
+view MonthLink(month: YearMonth?, icon: icons.Drawing, label: Str) {
+  target = month else return
+
+  <a class="button icon" href="/calendar?month={target}" aria-label={label}><Icon name={icon}/></a>
+}
+
+data YachtRow { id: Text, name: Text }
+
+YachtRow is fields.Fields
+
+view MonthTable(shown: FleetMonth) {
+  live month = shown.first_day.year_month()
+  live columns = [
+    data_table.column("name", "Yacht", cell_class: "wrap"),
+    data_table.column("days", "Days", cell_class: "month-days", has_data: false),
+  ]
+  live rows = shown.yachts.map(it => YachtRow { id: it.id, name: it.yacht.name })
+  var query = data_table.Query { page_size: 100 }
+  live table =
+    data_table.table(@rows, row => row.id, @columns, @query, default_sort: "name", on.query: @query = value)
+
+  <data_table.Table
+    table={@table}
+    label="Calendar"
+    class="fleet-month"
+    empty="Add a yacht under Fleet, and she gets a row here."
+  >
+    view header(index, column) {
+      if column.field == "days" {
+        <th scope="col" class="month-days" aria-label="Days">
+          <DayRuler month={@month} today={shown.today}/>
+        </th>
+      } else {
+        <data_table.Header table={@table} index={index} column={column}/>
+      }
+    }
+    view cell(row, field) {
+      listed = shown.yachts.first_where(it => it.id == row.id) else return
+      if field == "days" {
+        <MonthBars listed={listed} month={@month}/>
+      } else {
+        <strong>{row.name}</strong>
+        if listed.yacht.is_laid_up { " " <span class="badge">"Laid up"</span> }
+      }
+    }
+  </data_table.Table>
+  if @table.page_count > 1 { <data_table.Footer table={@table}/> }
+}
