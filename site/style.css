@@ -38,7 +38,7 @@ a.badge { text-decoration: none }
 .facts dd:last-child { margin-bottom: 0 }
 .saving { color: var(--muted-foreground); white-space: nowrap }
 .saving strong { color: light-dark(#17703c, #6fd398); font-family: var(--font-heading); font-size: 1.625rem }
-.typed { white-space: pre-line }
+.typed, dialog.confirm p { white-space: pre-line }
 
 /* The fleet's calendar */
 @media screen and (min-width: 56.001rem) {

@@ -1,7 +1,7 @@
 import tasks
-import test_tabs { css }
+import test_tabs { BrowserTab, css }
 import server/scenarios
-import server/scenarios { anonymous, checkpoint, kill, last_as_reply, move_clock, start }
+import server/scenarios { anonymous, checkpoint, kill, last_as_reply, move_clock, start, wait }
 import ../share/dates { date, june, march }
 import ../share/entries { at_the_edges, charter, yard }
 import ../share/schedules { Sailing, Schedule, Side }
@@ -352,9 +352,7 @@ test "of an entry and a clashing proposal at once, just one is saved" with scena
 // ## The page
 
 // Each yacht's name, followed by her bars.
-fn rows(tab: test_tabs.BrowserTab) -> List<Text> {
-  tab.texts(css("tbody td:first-child, .bars li"))
-}
+fn rows(tab: BrowserTab) -> List<Text> { tab.texts(css("tbody td:first-child, .bars li")) }
 
 test "a month has a row for each yacht by name, with all that takes her, after a restart"
     with scenarios, test_tabs {
@@ -390,7 +388,7 @@ test "a month has a row for each yacht by name, with all that takes her, after a
 }
 
 // The day on which a bar begins, its length, and whether its last day is drawn as a cleaning day.
-fn columns_of(tab: test_tabs.BrowserTab, look: Str) -> Text {
+fn columns_of(tab: BrowserTab, look: Str) -> Text {
   style = tab.attribute(css(".bars .bar-{look}"), "style") else panic("a bar has a place")
   place = style.split(';').list().filter_map(it => it.cut(':').1?.trim()).join("+")
   if tab.count(css(".bar-{look}.is-cleaned")) == 1 { "{place}, cleaned" } else { place }
@@ -411,5 +409,137 @@ test "a month shows a cleaning day that spills into it, and any month opens"
       tab.visit("/calendar?month={month}")
       expect rows(tab) == ["Avra", "Kyma"]
     }
+  })
+}
+
+fn open_june(cast: Cast) -> BrowserTab { cast.broker.open_tab("/calendar?month=2027-06") }
+
+fn add_meyers_charter(tab: BrowserTab, first: Str = "2027-06-19", last: Str = "2027-06-26") {
+  tab.click("Add an entry")
+  tab.type("Which yacht", "Kyma")
+  tab.type("First day", first)
+  tab.type("Last day", last)
+  tab.type("Note, for brokers only", "Meyer")
+  tab.click("Add to the calendar")
+}
+
+test "a broker adds an entry over another, and opens each to edit or remove it"
+    with scenarios, test_tabs {
+  play(() => {
+    cast = Cast()
+    _ = cast.enter(yard(cast.kyma, june(28), june(28)))
+    tab = open_june(cast)
+    add_meyers_charter(tab, "2027-07-10", "2027-07-09")
+    expect tab.is_visible("The last day can't be before the first.")
+    tab.type("First day", "2026-07-01")
+    tab.click("Add to the calendar")
+    expect tab.is_visible("An entry can cover at most 366 days.")
+    tab.type("First day", "2027-06-26")
+    tab.click("Add to the calendar")
+
+    tab.click("Yard time: 28 Jun 2027")
+    tab.click("Remove")
+    tab.click("Remove it")
+    tab.click("Charter: 26 Jun – 9 Jul 2027 · Meyer")
+    tab.type("Which yacht", "Avra")
+    tab.type("Kind", "Yard time")
+    tab.type("First day", "2027-07-01")
+    tab.click("Save")
+    expect rows(tab) == ["Avra", "Kyma"] and tab.count(css("dialog")) == 0
+    tab.click("Later month")
+    expect rows(tab) == ["Avra", "Yard time: 1 Jul – 9 Jul 2027 · Meyer", "Kyma"]
+  })
+}
+
+test "a broker is shown the offer in an entry's way, and may back out or confirm"
+    with scenarios, test_tabs {
+  button = each("Add to the calendar", "Save")
+  play(() => {
+    cast = Cast()
+    _ = cast.propose()
+    cast.accept(:outbound)
+    if button == "Save" {
+      _ = cast.enter(charter(cast.kyma, june(26), june(26), "Meyer"))
+    }
+
+    tab = open_june(cast)
+    before = rows(tab)
+    if button == "Save" {
+      tab.click("Charter: 26 Jun 2027 · Meyer")
+      tab.type("First day", "2027-06-19")
+      tab.click(button)
+    } else {
+      add_meyers_charter(tab)
+    }
+
+    expect tab.has_text(
+      css("dialog.confirm"),
+      "Proposed: The Lindqvists, then Cork Sailing Club, Athens ⇄ Mykonos. It needs Kyma for 5 Jun – 22 Jun 2027",
+    )
+    tab.click("Go back")
+    expect cast.trip_statuses() == [:accepted, :offered] and rows(open_june(cast)) == before
+
+    tab.click(button)
+    tab.click("Save and call off")
+    expect rows(tab) == ["Avra", "Kyma", "Charter: 19 Jun – 26 Jun 2027 · Meyer"]
+    expect cast.trip_statuses() == [:looking, :looking]
+  })
+}
+
+test "a question that's open doesn't take in a change to its offer" with scenarios, test_tabs {
+  is_made_firm = each(true, false)
+  play(() => {
+    cast = Cast()
+    _ = cast.propose()
+    cast.accept(:outbound)
+    tab = open_june(cast)
+    add_meyers_charter(tab)
+    if is_made_firm { cast.accept(:homeward) } else { cast.change(cast.later_offer()) }
+    wait(5s)
+    tab.click("Save and call off")
+    expect tab.has_text(
+      css("dialog"),
+      if is_made_firm { "Firm: The Lindqvists" } else { "nothing was saved" },
+    )
+    tab.click("Cancel")
+    bar = if is_made_firm { "Firm: 5 Jun – 21 Jun 2027" } else { "Proposed: 12 Jun – 30 Jun 2027" }
+    expect rows(tab) == ["Avra", "Kyma", bar]
+  })
+}
+
+test "an open entry that someone else changes isn't saved over or removed"
+    with scenarios, test_tabs {
+  (buttons, delay): (List<Text>, Duration) = (each(["Save"], ["Remove", "Remove it"]), each(0s, 5s))
+  play(() => {
+    cast = Cast()
+    (was, theirs) = (yard(cast.kyma, june(1), june(1)), yard(cast.kyma, march(9), march(9)))
+    (id, tab) = (cast.enter(was), open_june(cast))
+    tab.click("Yard time: 1 Jun 2027")
+    tab.type("Note, for brokers only", "Mine")
+    cast.edit_entry(id, was, theirs)
+    wait(delay)
+    for button in buttons { tab.click(button) }
+    expect cast.entry(id) == theirs and tab.screen().contains("changed")
+
+    cast.remove_entry(id, theirs)
+    wait(5s)
+    expect tab.is_visible("This entry has been removed.")
+  })
+}
+
+test "an entry that's changed while its question is open calls nothing off"
+    with scenarios, test_tabs {
+  play(() => {
+    cast = Cast()
+    _ = cast.propose()
+    was = yard(cast.kyma, june(1), june(1))
+    (id, tab, theirs) = (cast.enter(was), open_june(cast), Entry { ..was, note: "Theirs" })
+    tab.click("Yard time: 1 Jun 2027")
+    tab.type("Last day", "2027-06-09")
+    tab.click("Save")
+    cast.edit_entry(id, was, theirs)
+    wait(5s)
+    tab.click("Save and call off")
+    expect cast.entry(id) == theirs and cast.trip_statuses() == [:offered, :offered]
   })
 }

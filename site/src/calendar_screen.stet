@@ -5,21 +5,35 @@ import time { YearMonth }
 import extra/data_table
 import ../../share/dates
 import ../../src/fleet { FleetMonth }
+import ./entry_dialogs { EditEntryDialog, NewEntryDialog }
 import ./layout { Shell }
 import ./month_bars { DayRuler, Legend, MonthBars }
 
 view CalendarScreen(month: YearMonth? = none) at "/calendar" in Shell {
   live shown = await Server.fleet.month(month?.first_day())
+  var is_adding = false
+  var edited_id: Text? = none
 
   <title>"Calendar"</title>
   <header>
     <h1>"Calendar"</h1>
+    <div class="row">
+      <button class="primary" on.click={@is_adding = true}>
+        <Icon name={icons.plus}/>"Add an entry"
+      </button>
+    </div>
   </header>
   <div class="spread">
     <MonthLinks month={@shown.first_day.year_month()}/>
     <Legend/>
   </div>
-  <MonthTable shown={@shown}/>
+  <MonthTable shown={@shown} on.open_entry={@edited_id = value}/>
+  if @is_adding {
+    <NewEntryDialog yachts={@shown.yachts} on.close={@is_adding = false}/>
+  }
+  if @edited_id is some(id) {
+    <EditEntryDialog id={id} yachts={@shown.yachts} on.close={@edited_id = none}/>
+  }
 }
 
 view MonthLinks(month: YearMonth) {
@@ -40,7 +54,7 @@ data YachtRow { id: Text, name: Text }
 
 YachtRow is fields.Fields
 
-view MonthTable(shown: FleetMonth) {
+view MonthTable(shown: FleetMonth, on.open_entry: Text) {
   live month = shown.first_day.year_month()
   live columns = [
     data_table.column("name", "Yacht", cell_class: "wrap"),
@@ -48,8 +62,14 @@ view MonthTable(shown: FleetMonth) {
   ]
   live rows = shown.yachts.map(it => YachtRow { id: it.id, name: it.yacht.name })
   var query = data_table.Query { page_size: 100 }
-  live table =
-    data_table.table(@rows, row => row.id, @columns, @query, default_sort: "name", on.query: @query = value)
+  live table = data_table.table(
+    @rows,
+    row => row.id,
+    @columns,
+    @query,
+    default_sort: "name",
+    on.query: @query = value,
+  )
 
   <data_table.Table
     table={@table}
@@ -69,7 +89,7 @@ view MonthTable(shown: FleetMonth) {
     view cell(row, field) {
       listed = shown.yachts.first_where(it => it.id == row.id) else return
       if field == "days" {
-        <MonthBars listed={listed} month={@month}/>
+        <MonthBars listed={listed} month={@month} on.open_entry={on.open_entry(value)}/>
       } else {
         <strong>{row.name}</strong>
         if listed.yacht.is_laid_up { " " <span class="badge">"Laid up"</span> }

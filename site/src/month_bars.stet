@@ -44,7 +44,7 @@ fn entry_bar(listed: ListedEntry) -> Bar {
   }
 }
 
-pub view MonthBars(listed: YachtMonth, month: YearMonth) {
+pub view MonthBars(listed: YachtMonth, month: YearMonth, on.open_entry: Text) {
   live bars = (listed.bookings.map(pairing_bar) + listed.entries.map(entry_bar)).sorted_by(
     it => it.days.first
   )
@@ -62,7 +62,9 @@ pub view MonthBars(listed: YachtMonth, month: YearMonth) {
         if bar.look is :offer | :firm {
           <a class="bar" href="/pairings/{bar.id}" title={bar.text}><Caption bar={bar}/></a>
         } else {
-          <span class="bar" title={bar.text}><Caption bar={bar}/></span>
+          <button class="bar" title={bar.text} on.click={on.open_entry(bar.id)}>
+            <Caption bar={bar}/>
+          </button>
         }
       </li>
     }
