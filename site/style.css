@@ -50,6 +50,8 @@ a.badge { text-decoration: none }
 .short-form { max-width: 30rem }
 dialog.roomy { width: 44rem }
 .field-pair { display: grid; grid-template-columns: 1fr 1fr; gap: 1rem }
+.pasted { min-height: 8rem; max-height: 30dvh }
+.bad-lines { max-height: 25dvh; margin: 0; overflow: auto; overflow-wrap: anywhere }
 
 /* Signing in */
 .sign-in { width: 100%; max-width: 24rem; margin-inline: auto }

@@ -1,4 +1,5 @@
 import tasks
+import test_tabs { css }
 import server/scenarios
 import server/scenarios { anonymous }
 import ../share/dates { date, june, march }
@@ -54,6 +55,27 @@ test "if any line is bad or clashes, each is listed, and nothing is saved or cal
     ])
     expect cast.offer(:outbound).status.label == status
     expect paste_as(cast.broker, four_lines) == :saved(2, 1)
+  })
+}
+
+test "the page lists the bad lines and keeps the text, or says how many were added"
+    with scenarios, test_tabs {
+  play(() => {
+    cast = Cast()
+    _ = cast.propose()
+    (tab, field) = (cast.broker.open_tab("/calendar?month=2027-07"), "Up to 500 lines")
+    tab.click("Paste a season")
+    tab.type(field, "\n{four_lines}\n{three_bad_lines}")
+    tab.click("Add these lines")
+    expect tab.texts(css(".bad-lines strong")) == ["Line 6:", "Line 7:", "Line 8:"]
+    expect tab.is_visible("Line 6: No yacht is called “Zefyros”.")
+    expect tab.value(field) == "\n{four_lines}\n{three_bad_lines}"
+
+    tab.type(field, four_lines)
+    tab.click("Add these lines")
+    expect tab.is_visible("Added 2 and skipped 1.")
+    expect tab.texts(css(".bars li"))
+      == ["Charter: 3 Jul – 10 Jul 2027 · Meyer, paid", "Charter: 10 Jul – 17 Jul 2027"]
   })
 }
 

@@ -8,16 +8,19 @@ import ../../src/fleet { FleetMonth }
 import ./entry_dialogs { EditEntryDialog, NewEntryDialog }
 import ./layout { Shell }
 import ./month_bars { DayRuler, Legend, MonthBars }
+import ./paste_dialog { PasteDialog }
 
 view CalendarScreen(month: YearMonth? = none) at "/calendar" in Shell {
   live shown = await Server.fleet.month(month?.first_day())
   var is_adding = false
+  var is_pasting = false
   var edited_id: Text? = none
 
   <title>"Calendar"</title>
   <header>
     <h1>"Calendar"</h1>
     <div class="row">
+      <button on.click={@is_pasting = true}>"Paste a season"</button>
       <button class="primary" on.click={@is_adding = true}>
         <Icon name={icons.plus}/>"Add an entry"
       </button>
@@ -31,6 +34,7 @@ view CalendarScreen(month: YearMonth? = none) at "/calendar" in Shell {
   if @is_adding {
     <NewEntryDialog yachts={@shown.yachts} on.close={@is_adding = false}/>
   }
+  if @is_pasting { <PasteDialog on.close={@is_pasting = false}/> }
   if @edited_id is some(id) {
     <EditEntryDialog id={id} yachts={@shown.yachts} on.close={@edited_id = none}/>
   }
