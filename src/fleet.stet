@@ -4,23 +4,39 @@ import calls { Edit }
 import time { Date }
 import unicode
 import server/backend { Now, Staff, Tx }
+import ../share/entries { Entry }
 import ../share/schedules { Schedule }
 import ../share/spans { Span }
 import ../share/statuses { PairingStatus }
 import ../share/yachts { Yacht }
+import ./calendar
 import ./calendar { ListedEntry }
 import ./greek_time { today }
 import ./holds
 import ./state { State }
 
 pub data Booking { key pairing_id: Text, schedule: Schedule, status: PairingStatus }
-pub data ListedYacht { key id: Text, yacht: Yacht, bookings: List<Booking> }
+
+// `entry_count` is of her entries that haven't ended, and `next_entry` is the earliest of those.
+pub data ListedYacht {
+  key id: Text,
+  yacht: Yacht,
+  bookings: List<Booking>,
+  next_entry: Entry?,
+  entry_count: Int,
+}
 
 export query list(_: Staff, db: State, now: Now) -> List<ListedYacht> {
-  db.yachts.all().map(row => ListedYacht {
-    id: row.key(),
-    yacht: row.value(),
-    bookings: bookings(db, row.key(), today(now)).filter(it => not it.schedule.is_over(today(now))),
+  day = today(now)
+  db.yachts.all().to_list().map(((id, yacht)) => {
+    entries = calendar.not_ended(db, id, day)
+    ListedYacht {
+      id,
+      yacht,
+      bookings: bookings(db, id, day).filter(it => not it.schedule.is_over(day)),
+      next_entry: entries.min_by(it => it.first),
+      entry_count: entries.size,
+    }
   })
 }
 

@@ -2,6 +2,8 @@ import calls { Seen }
 import tasks
 import test_tabs { css }
 import server/scenarios
+import ../share/dates { june, march }
+import ../share/entries { charter, yard }
 import ../share/ports { Port }
 import ../share/schedules { Side }
 import ../share/yachts { Berths, YachtName }
@@ -214,6 +216,7 @@ test "a broker adds a yacht, corrects it and lays it up" with scenarios, test_ta
 
     tab.click("Edit Kyma")
     tab.type("Number of berths", "8")
+    expect tab.has_text(css("dialog"), "Planned work belongs on the calendar.")
     tab.click("Laid up, and not to be offered")
     tab.click("Save")
     expect tab.texts(css("tbody td")) == ["Kyma Laid up", "Dufour 390", "Paros", "8", "Free", ""]
@@ -229,5 +232,23 @@ test "the fleet shows the dates that each yacht is held for" with scenarios, tes
     cast.decline(:outbound)
     tab.reload()
     expect tab.texts(css("tbody .chips")) == ["Free", "Free"]
+  })
+}
+
+test "a yacht isn't called free until her entries have ended" with scenarios, test_tabs {
+  play(() => {
+    cast = Cast()
+    _ = cast.enter(yard(cast.avra, june(28), june(28)))
+    _ = cast.enter(charter(cast.avra, june(26), june(30)))
+    _ = cast.enter(charter(cast.kyma, march(1), march(1)))
+    tab = cast.broker.open_tab("/fleet")
+    expect tab.texts(css("tbody .chips > *"))
+      == ["Charter: 26 Jun – 30 Jun 2027", "and 1 more", "Charter: 1 Mar 2027"]
+    scenarios.move_clock(24h)
+    tab.reload()
+    expect tab.texts(css("tbody .chips > *"))
+      == ["Charter: 26 Jun – 30 Jun 2027", "and 1 more", "Free"]
+    tab.click("Charter: 26 Jun – 30 Jun 2027")
+    expect tab.is_visible("June 2027")
   })
 }

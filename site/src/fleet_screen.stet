@@ -3,7 +3,7 @@ import fields
 import icons { Icon }
 import extra/data_table
 import ../../share/dates
-import ../../src/fleet { Booking, ListedYacht }
+import ../../src/fleet { ListedYacht }
 import ../../src/tariff
 import ./layout { Shell }
 import ./tariff_form { TariffForm }
@@ -78,7 +78,11 @@ view YachtTable(yachts: [ListedYacht], on.open: Text) {
           <strong>{row.name}</strong>
           if row.is_laid_up { " " <span class="badge">"Laid up"</span> }
         }
-        "bookings" => <Bookings held={yachts.first_where(it => it.id == row.id)?.bookings else []}/>
+        "bookings" => {
+          if yachts.first_where(it => it.id == row.id) is some(listed) {
+            <Bookings listed={listed}/>
+          }
+        }
         "actions" => {
           <button class="ghost icon small" aria-label="Edit {row.name}" on.click={on.open(row.id)}>
             <Icon name={icons.pencil}/>
@@ -90,14 +94,22 @@ view YachtTable(yachts: [ListedYacht], on.open: Text) {
   </data_table.DataTable>
 }
 
-view Bookings(held: List<Booking>) {
+view Bookings(listed: ListedYacht) {
   <div class="chips">
-    if held.is_empty() { <span class="muted">"Free"</span> }
-    for booking in held {
+    if listed.bookings.is_empty() and listed.next_entry is none {
+      <span class="muted">"Free"</span>
+    }
+    for booking in listed.bookings {
       days = dates.span(booking.schedule.outbound.start, booking.schedule.homeward.end())
       <a class="badge {booking.status.tone}" href="/pairings/{booking.pairing_id}">
         "{booking.status.label}: {days}"
       </a>
+    }
+    if listed.next_entry is some(entry) {
+      <a class="badge" href="/calendar?month={entry.first.year_month()}">{entry.label()}</a>
+    }
+    if listed.entry_count > 1 {
+      <span class="muted">"and {listed.entry_count - 1} more"</span>
     }
   </div>
 }

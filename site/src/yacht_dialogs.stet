@@ -45,6 +45,9 @@ pub view EditYachtDialog(listed: ListedYacht, on.close) {
         <input type="checkbox" checked={edit @draft.is_laid_up}/>
         "Laid up, and not to be offered"
       </label>
+      <p class="muted">
+        "Laying up is for trouble with no end date. Planned work belongs on the calendar."
+      </p>
       <footer>
         <button type="button" on.click={on.close()}>"Cancel"</button>
         <button class="primary">"Save"</button>
