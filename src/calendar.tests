@@ -403,7 +403,7 @@ test "a month shows a cleaning day that spills into it, and any month opens"
     _ = cast.enter(charter(cast.kyma, june(29), june(30)))
     _ = cast.enter(yard(cast.avra, june(1), june(30)))
     tab.visit("/calendar?month=2027-07")
-    expect rows(tab) == ["Avra", "Kyma", "Charter: 29 Jun – 30 Jun 2027"]
+    expect rows(tab) == ["Avra", "Kyma", "Cleaning after Charter: 29 Jun – 30 Jun 2027"]
     expect columns_of(tab, "charter") == "1+1, cleaned"
     for month in ["2027-05", "0000-01"] {
       tab.visit("/calendar?month={month}")

@@ -30,6 +30,8 @@ li { display: flex; min-width: 0; max-width: none; margin: 0 }
   .nothing { display: none }
   .bar span { overflow: hidden; text-overflow: ellipsis; white-space: nowrap }
   .is-cleaned::after { content: ""; flex: 0 1 calc(100% / var(--length)); margin-block: 0.375rem; background: var(--hatching) }
+  .only-cleaning::after { display: none }
+  .only-cleaning .bar { border: 0; background: var(--hatching); color: transparent }
 }
 
 /* A day is too narrow to tap on a phone, so the bars become a list. */

@@ -53,17 +53,23 @@ pub view MonthBars(listed: YachtMonth, month: YearMonth, on.open_entry: Text) {
   <ul class="bars" class.laid-up={listed.yacht.is_laid_up} style.--days={month.last_day().day}>
     for bar in @bars {
       (first, last) = (max(bar.days.first, @whole.first), min(bar.days.last, @whole.last))
+      is_cleaned = bar.look is not :yard and last == bar.days.last
+      is_only_cleaning = is_cleaned and first == last
+      text = if is_only_cleaning { "Cleaning after {bar.text}" } else { bar.text }
       <li
         class="bar-{bar.look.name}"
-        class.is-cleaned={bar.look is not :yard and last == bar.days.last}
+        class.is-cleaned={is_cleaned}
+        class.only-cleaning={is_only_cleaning}
         style.--first={first - @whole.first + 1}
         style.--length={last - first + 1}
       >
         if bar.look is :offer | :firm {
-          <a class="bar" href="/pairings/{bar.id}" title={bar.text}><Caption bar={bar}/></a>
+          <a class="bar" href="/pairings/{bar.id}" title={text}>
+            <Caption look={bar.look} text={text}/>
+          </a>
         } else {
-          <button class="bar" title={bar.text} on.click={on.open_entry(bar.id)}>
-            <Caption bar={bar}/>
+          <button class="bar" title={text} on.click={on.open_entry(bar.id)}>
+            <Caption look={bar.look} text={text}/>
           </button>
         }
       </li>
@@ -72,7 +78,7 @@ pub view MonthBars(listed: YachtMonth, month: YearMonth, on.open_entry: Text) {
   if @bars.is_empty() { <span class="muted nothing">"Nothing this month"</span> }
 }
 
-view Caption(bar: Bar) { <Icon name={bar.look.icon()}/><span>{bar.text}</span> }
+view Caption(look: Look, text: Str) { <Icon name={look.icon()}/><span>{text}</span> }
 
 pub view DayRuler(month: YearMonth, today: Date) {
   <div class="ruler" aria-hidden="true" style.--days={month.last_day().day}>
