@@ -3,10 +3,12 @@ import server/access_test { Customer }
 import server/scenarios { TestClient, anonymous, checkpoint }
 import server/two_worlds
 import ../share/dates { june }
+import ../share/entries { charter, yard }
 import ../share/plans { Party }
 import ../share/ports { Port }
 import ../share/schedules { weeks_from }
 import ./account { joined, mailed_code, signed_in }
+import ./calendar
 import ./cast { Cast, anns_trip }
 import ./fleet { yacht }
 import ./main { play }
@@ -135,16 +137,41 @@ test "a party can't tell that its offer was called off because the other was dis
   )
 }
 
+// Both entries take the same days, so even a party's count of matches has to agree.
+test "a party can't tell what kind of entry called its offer off, or what its note says"
+    with scenarios {
+  set_time_limit(5m)
+  two_worlds.run(play, worlds => {
+    cast = Cast()
+    _ = cast.propose()
+    (let_out, in_yard) =
+      (charter(cast.kyma, june(19), june(26), "Meyer"), yard(cast.kyma, june(19), june(27)))
+    (shown, outsiders) = (cast.offers_in_way(let_out), [copy cast.ann, copy cast.bo, anonymous()])
+    _ = worlds.secretly_either(
+      owner: cast.broker,
+      outsiders: outsiders,
+      () => cast.broker.post_call(Server.calendar.add(shown, let_out)),
+      () => cast.broker.post_call(Server.calendar.add(shown, in_yard)),
+    )
+    try_writes(cast, outsiders)
+  })
+}
+
 // two_worlds can't make up these writes, whose arguments have to agree with what's saved. It
 // compares their replies, so nothing is expected of them here.
 fn try_writes(cast: Cast, outsiders: [TestClient]) {
   (terms, standing) = (cast.offer(:homeward).terms, cast.standing())
   refit = Edit.of(yacht("Kyma", 6, :athens), yacht("Kyma", 4, :athens))
+  entry = yard(cast.avra, june(1), june(1))
+  listed = calendar.ListedEntry { id: cast.enter(entry), entry }
 
   // A reset signs its member out, which would hide every later leak to Bo. So it's a friend's.
   _ = joined("cy")
   for outsider in outsiders {
     _ = outsider.post_call(Server.fleet.update(cast.kyma, refit))
+    _ = outsider.post_call(Server.calendar.add([], entry))
+    _ = outsider.post_call(Server.calendar.update(listed.id, [], Edit.of(entry, entry)))
+    _ = outsider.post_call(Server.calendar.remove(Seen.of(listed)))
     _ = outsider.post_call(Server.proposals.propose(cast.out, cast.home, cast.later_offer()))
     _ = outsider.post_call(Server.proposals.change(standing, cast.later_offer()))
     _ = outsider.post_call(Server.proposals.call_off(standing, ""))
@@ -204,6 +231,8 @@ fn set_up_users(name: Str) -> Customer {
 // The user accepts one offer and then declines it, and is left with another to answer.
 fn set_up_offers(name: Str, user: TestClient, broker: TestClient, home: Str) {
   yacht_id = broker.send(Server.fleet.add(yacht("Lady {name}", 4, :kos)))
+  entry = charter(yacht_id, june(1), june(2), "{name}'s broker's note")
+  _ = broker.send(Server.calendar.offers_in_way(broker.send(Server.calendar.add([], entry)), entry))
   _ = user.send(Server.trips.add(trip_of("{name} alone", :kos, :samos, [june(25)])))
   out = user.send(Server.trips.add(trip_of("{name} out", :kos, :rhodes, [june(5), june(6)])))
   proposing = Server.proposals.propose(out, home, Offer { yacht_id, schedule: weeks_from(5, 15) })

@@ -2,9 +2,13 @@
 import calls { Seen }
 import server/scenarios
 import server/scenarios { kill, start }
+import ../share/dates
+import ../share/dates { june }
+import ../share/entries { Entry, EntryKind }
 import ../share/schedules { Side }
 import ../share/statuses { TripStatus }
 import ./account { joined, signed_in }
+import ./calendar { ListedEntry }
 import ./cast { Cast, anns_trip }
 import ./main { play }
 import ./offers
@@ -12,6 +16,12 @@ import ./pairing { Offer }
 import ./proposals
 import ./state { max_trips_ever }
 import ./trips
+
+// An entry for Kyma, which begins `offset` days after 1 June.
+data Absence { kind: EntryKind, offset: Offset, extra_days: ExtraDays }
+
+type Offset = Int where 0 <= it <= 32
+type ExtraDays = Int where 0 <= it <= 2
 
 type Step =
   | accept(Side)
@@ -22,6 +32,8 @@ type Step =
   | call_off
   | lay_up_or_return_kyma
   | disable_and_enable_ann
+  | add_or_move_entry(Absence)
+  | remove_entry
   | restart
 
 data Model {
@@ -29,6 +41,7 @@ data Model {
   accepted: List<Side> = [],
   is_first_offer: Bool = true,
   laid_up_id: Text? = none,
+  listed: ListedEntry? = none,
 }
 
 fn Model.is_firm(self) -> Bool { @accepted.has(:outbound) and @accepted.has(:homeward) }
@@ -37,10 +50,20 @@ fn Model.status(self, side: Side) -> TripStatus {
   if @is_firm() { :firm } else if @accepted.has(side) { :accepted } else { :offered }
 }
 
-fn Model.can_sail(self, offer: Offer) -> Bool { @laid_up_id != offer.yacht_id }
+fn Model.can_sail(self, offer: Offer) -> Bool {
+  @laid_up_id != offer.yacht_id and not (@listed is some(it) and share_a_day(it.entry, offer))
+}
+
+// The second party is aboard for 7 nights, and then there's a cleaning day.
+fn share_a_day(entry: Entry, offer: Offer) -> Bool {
+  needed = offer.schedule.outbound.start.through(dates.after(offer.schedule.homeward.start, 8))
+  var taken = entry.first.through(entry.last)
+  if entry.kind is :charter { taken.push(dates.after(entry.last, 1)) }
+  entry.yacht_id == offer.yacht_id and taken.any(day => needed.has(day))
+}
 
 fn Model.unanswered(self, offer: Offer) -> Model {
-  Model { offer, is_first_offer: false, laid_up_id: @laid_up_id }
+  Model { offer, is_first_offer: false, laid_up_id: @laid_up_id, listed: @listed }
 }
 
 test "a pairing is firm exactly when both have accepted since its last change" (steps: List<Step>)
@@ -55,6 +78,7 @@ test "a pairing is firm exactly when both have accepted since its last change" (
       play_step(edit cast, edit model, step, old_screen)
       expect cast.trip_statuses() == Side.all.map(side => model.status(side))
       expect cast.offer(:homeward).terms.schedule == model.offer.schedule
+      if model.listed is some(it) { expect cast.entry(it.id) == it.entry }
     }
   })
 }
@@ -90,6 +114,10 @@ fn play_step(edit cast: Cast, edit model: Model, step: Step, old_screen: Seen<of
       cast.set_kyma_laid_up(model.laid_up_id is not none)
     }
     :disable_and_enable_ann => disable_and_enable_ann(edit cast, edit model)
+    :add_or_move_entry(absence) => add_or_move_entry(cast, edit model, absence)
+    :remove_entry => {
+      if model.listed.take() is some(it) { cast.remove_entry(it.id, it.entry) }
+    }
     :restart => {
       kill()
       start([])
@@ -108,6 +136,34 @@ fn disable_and_enable_ann(edit cast: Cast, edit model: Model) {
   if cast.ann.send(Server.trips.mine()).size == max_trips_ever { cast.ann = joined("new-{name}") }
   cast.out = cast.ann.send(Server.trips.add(anns_trip()))
   model = propose_again(cast, model)
+}
+
+fn add_or_move_entry(cast: Cast, edit model: Model, absence: Absence) {
+  first = dates.after(june(1), absence.offset)
+  entry = Entry {
+    yacht_id: cast.kyma,
+    kind: absence.kind,
+    first,
+    last: dates.after(first, absence.extra_days),
+  }
+
+  clashes = share_a_day(entry, model.offer)
+  if clashes { expect cast.enter(entry) fails e and e.kind is :invalid }
+  if clashes and model.is_firm() {
+    expect cast.offers_in_way(entry) fails e and e.kind is :invalid
+    return
+  }
+
+  shown = cast.offers_in_way(entry)
+  expect shown.map(it => it.offer) == if clashes { [model.offer] } else { [] }
+  if edit model.listed is some(it) {
+    cast.edit_entry(it.id, it.entry, entry, shown)
+    it.entry = entry
+  } else {
+    model.listed = ListedEntry { id: cast.enter(entry, shown), entry }
+  }
+
+  if clashes { model = propose_again(cast, model) }
 }
 
 fn propose_again(cast: Cast, model: Model) -> Model {
