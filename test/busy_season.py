@@ -123,17 +123,22 @@ def play(log):
     assert current <= listed, f"{len(current - listed)} current trips aren't listed"
 
 
-with tempfile.TemporaryDirectory() as folder, open(f"{folder}/log", "w") as output:
-    settings = {
-        "PORT": str(PORT),
-        "SMTP": "log",
-        "DATA": f"{folder}/data",
-        "ADMIN_EMAIL": "admin@example.com",
-        "ADMIN_PASSWORD": PASSWORD,
-    }
-    server = subprocess.Popen([os.environ["PROGRAM"]], env=settings, stdout=output, stderr=output)
-    try:
-        play(output.name)
-    finally:
-        server.terminate()
-        server.wait()
+def with_server(scene):
+    with tempfile.TemporaryDirectory() as folder, open(f"{folder}/log", "w") as output:
+        settings = {
+            "PORT": str(PORT),
+            "SMTP": "log",
+            "DATA": f"{folder}/data",
+            "ADMIN_EMAIL": "admin@example.com",
+            "ADMIN_PASSWORD": PASSWORD,
+        }
+        server = subprocess.Popen([os.environ["PROGRAM"]], env=settings, stdout=output, stderr=output)
+        try:
+            scene(output.name)
+        finally:
+            server.terminate()
+            server.wait()
+
+
+if __name__ == "__main__":
+    with_server(play)
