@@ -55,6 +55,10 @@ export mutation add(
   confirmed: List<Clash>,
   entry: Entry,
 ) -> Text {
+  claim if succeeds {
+    db.entries.row(result) == entry and made_way(old db, db, entry, confirmed)
+  }
+
   id = tx.new_id()
   save(edit db, edit tx, User.of_staff(staff), id, entry, confirmed)
   id
@@ -69,9 +73,26 @@ export mutation update(
   confirmed: List<Clash>,
   change: Edit<Entry>,
 ) -> Entry {
+  claim if succeeds {
+    db.entries.row(id) == result and made_way(old db, db, result, confirmed)
+  }
+
   entry = change.over(saved_entry(db, id))
   save(edit db, edit tx, User.of_staff(staff), id, entry, confirmed)
   entry
+}
+
+// Whether each pairing in the entry's way was an offer that the broker confirmed, on its own dates
+// and yacht, and has been called off with no note, while no other pairing has been touched.
+spec fn made_way(before: State, after: State, entry: Entry, confirmed: [Clash]) -> Bool {
+  every id: Text {
+    if before.pairings.row(id) is some(was) and holds.is_in_way(was, entry) {
+      proposals.is_offer_called_off(was, after.pairings.row(id))
+        and confirmed.any(it => it.pairing_id == id and it.offer == was.offer)
+    } else {
+      identical(after.pairings.row(id), before.pairings.row(id))
+    }
+  }
 }
 
 pub data ListedEntry { key id: Text, entry: Entry }
@@ -91,6 +112,10 @@ fn saved_entry(db: State, id: Str) -> Entry {
 }
 
 fn save(edit db: State, edit tx: Tx, broker: User, id: Str, entry: Entry, confirmed: [Clash]) {
+  claim if succeeds {
+    db.entries.row(id) == entry and made_way(old db, db, entry, confirmed)
+  }
+
   check_limits(db, db.entries.get(id), entry, today(tx.now))
   offers = clashing_offers(db, broker, entry, today(tx.now))
   if offers.map(((pairing_id, held)) => Clash(db, pairing_id, held.offer)) != confirmed {
@@ -99,10 +124,7 @@ fn save(edit db: State, edit tx: Tx, broker: User, id: Str, entry: Entry, confir
     )
   }
 
-  for (pairing_id, held) in offers {
-    proposals.save_call_off(edit db, edit tx, pairing_id, held, "")
-  }
-
+  proposals.call_off_offers(edit db, edit tx, offers)
   db.entries.put(id, entry)
 }
 

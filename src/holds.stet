@@ -115,6 +115,12 @@ pub spec fn is_in_way(saved: Pairing, entry: Entry) -> Bool {
   holds_yacht(saved, entry.yacht_id) and entry.clashes_with(saved.offer.schedule)
 }
 
+pub spec fn nothing_is_in_way(db: State, entry: Entry) -> Bool {
+  every id: Text {
+    if db.pairings.row(id) is some(saved) { not is_in_way(saved, entry) }
+  }
+}
+
 // The entries that take `day` or a later one, with their ids. The key is the yacht's id.
 pub fn entries_from(db: State, day: Date) -> Map<Text, List<(Text, Entry)>> {
   var found = Map<Text, List<(Text, Entry)>>()

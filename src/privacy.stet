@@ -1,25 +1,34 @@
 // Proves that what a sailor is sent doesn't depend on another party's saved name, phone number,
-// notes or email address. Nothing calls this code. Add a proof for each new export that sailors
-// may use.
+// notes or email address, or on the yachts' calendars. Nothing calls this code. Add a proof for
+// each new export that sailors may use.
 import calls { Edit, Seen }
 import server/backend { Now, Tx, User }
 import server/private_rows { Private }
+import server/store
+import ../share/entries { Entry }
 import ../share/plans { Note }
 import ./matches
 import ./offers
 import ./offers { ShownOffer, Terms }
 import ./roles { Role }
-import ./state { Contact, State }
+import ./state { Contact, EntryIndexes, State }
 import ./trips
 import ./trips { Details, Request, ShownTrip }
 
-// The saved data, and other details that the party on one trip might have given.
-pub data Worlds { real: State, trip_id: Text, other_contact: Contact }
+// The saved data, other details that the party on one trip might have given, and other entries that
+// the brokers might have made.
+pub data Worlds {
+  real: State,
+  trip_id: Text,
+  other_contact: Contact,
+  other_entries: store.Table<Text, Entry, store.InMemory, EntryIndexes>,
+}
 
 // Leaves the details alone if `user` may see them. This doesn't ask access.stet, or a mistake there
 // would change the rule along with the code.
 fn Worlds.disguised_from(self, user: User) -> State {
   var db = copy @real
+  if user.role < Role.broker.rank() { db.entries = copy @other_entries }
   stored = db.contacts.get(@trip_id) else return db
   if stored.owner != user.id and user.role < Role.broker.rank() {
     db.contacts.put(@trip_id, Private(stored.owner, @other_contact))
@@ -65,6 +74,8 @@ pub fn latest_offer(worlds: Worlds, user: User, now: Now, id: Text) -> Proved fa
 }
 
 pub fn match_count(worlds: Worlds, user: User, now: Now, id: Text) -> Proved fails nothing {
+  // The count is meant to avoid clashes, so it does depend on the calendars.
+  proved require identical(worlds.other_entries, worlds.real.entries)
   claim result
 
   worlds.agree(user, db => matches.count_for(user, db, now, id))

@@ -147,9 +147,36 @@ pub fn call_off_unless_firm(edit db: State, edit tx: Tx, owner_id: Str) {
   }
 }
 
+// For the offers in an entry's way. There's no note, since only brokers may know of an entry.
+pub fn call_off_offers(edit db: State, edit tx: Tx, offers: [(Text, Pairing)]) {
+  for done, (id, _) in offers {
+    invariant every i in 0..done {
+      is_offer_called_off((old db).pairings.row(offers[i].0), db.pairings.row(offers[i].0))
+    }
+
+    invariant every other: Text {
+      identical(db.pairings.row(other), (old db).pairings.row(other))
+        or (offers.any(it => it.0 == other)
+          and is_offer_called_off((old db).pairings.row(other), db.pairings.row(other)))
+    }
+
+    invariant every other: Text {
+      db.trips.row(other)?.owner_id == (old db).trips.row(other)?.owner_id
+    }
+
+    invariant every other: Text {
+      identical(db.trips.row(other), (old db).trips.row(other)) or holds.is_unpaired(db, other)
+    }
+
+    held = db.pairings.get(id) else panic("a pairing is never removed")
+    if held.is_firm() or not held.is_live() { panic("each is an open offer, and is listed once") }
+    save_call_off(edit db, edit tx, id, held, "")
+  }
+}
+
 // Whether a pairing that wasn't firm has been called off with no note, and keeps its terms and
 // answers.
-spec fn is_offer_called_off(before: Pairing?, after: Pairing?) -> Bool {
+pub spec fn is_offer_called_off(before: Pairing?, after: Pairing?) -> Bool {
   (some(was), some(now)) = (before, after) else return false
   was.ending is none
     and not was.is_agreed()
@@ -160,7 +187,7 @@ spec fn is_offer_called_off(before: Pairing?, after: Pairing?) -> Bool {
     and now.homeward_accepted == was.homeward_accepted
 }
 
-pub fn save_call_off(edit db: State, edit tx: Tx, id: Str, take ended: Pairing, reason: Note) {
+fn save_call_off(edit db: State, edit tx: Tx, id: Str, take ended: Pairing, reason: Note) {
   ended.end(:called_off(reason), tx.now)
   db.pairings.put(id, ended)
   trips.withdraw_abandoned(edit db, ended.pair, tx.members)

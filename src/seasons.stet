@@ -21,7 +21,14 @@ export mutation paste(staff: Staff, edit db: State, edit tx: Tx, text: Text) -> 
 
   season = read_season(db, User.of_staff(staff), text, today(tx.now))
   if not season.bad.is_empty() { return :refused(season.bad) }
-  for entry in season.fresh { db.entries.insert(tx.new_id(), entry) }
+  for entry in season.fresh {
+    invariant every id: Text {
+      identical(db.entries.row(id), (old db).entries.row(id))
+        or (db.entries.row(id) is some(added) and holds.nothing_is_in_way(old db, added))
+    }
+
+    db.entries.insert(tx.new_id(), entry)
+  }
 
   :saved(season.fresh.size, season.skipped)
 }
@@ -29,6 +36,10 @@ export mutation paste(staff: Staff, edit db: State, edit tx: Tx, text: Text) -> 
 data Season { fresh: List<Entry> = [], skipped: Int = 0, bad: List<BadLine> = [] }
 
 fn read_season(db: State, broker: User, text: Str, day: Date) -> Season {
+  claim if succeeds {
+    every entry in result.fresh { holds.nothing_is_in_way(db, entry) }
+  }
+
   lines = text.lines()
   if lines.count(line => not is_blank(line)) > max_lines {
     fail calls.invalid("Paste at most {max_lines} lines at a time.")
@@ -37,6 +48,8 @@ fn read_season(db: State, broker: User, text: Str, day: Date) -> Season {
   names = ids_by_name(db)
   var season = Season {}, known = Set.of(db.entries.all().map(row => Slot(row.value())))
   for index, line in lines {
+    invariant every entry in season.fresh { holds.nothing_is_in_way(db, entry) }
+
     if is_blank(line) { continue }
     {
       if fresh_entry(line, names, edit known) is some(entry) {
