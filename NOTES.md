@@ -67,6 +67,7 @@
 - An entry that would clash with a pairing that's firm, under way or sailed is refused, naming the earliest.
 - If it would clash only with offers, lapsed ones too, the broker is shown them and may confirm. That saves it and calls them all off, with the usual mail and no note. Removing the entry brings none back.
 - Confirming saves nothing if the clashing offers, their dates or their yacht are no longer as shown, even if there are now fewer. One party's acceptance, or a lapse, makes no difference.
+- A month of the calendar shows whatever takes a yacht in it, even just for a cleaning day. Lapsed offers are drawn as offers, and pairings that are under way or sailed as firm.
 
 ### Pasting a season
 - A paste has up to 500 lines of yacht, first day, last day, `charter` or `yard` in any case, and an optional note, which is the rest of the line. Dates look like 2027-07-03.
