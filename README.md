@@ -77,7 +77,7 @@ Entries that have ended are kept until a broker removes them, and matching doesn
 - src/ is the server. pairing.stet is a pairing, state.stet, pairing_rules.stet and calendar_rules.stet have the rules, access.stet says who may see what, privacy.stet proves what a sailor can't learn, and matching.stet finds the matches. calendar.stet saves entries, and seasons.stet reads a paste.
 - site/ is the page, which starts in site/src/app.stet. Its coastline is a sketch, and no use for navigation.
 
-The page uses Stet's look, data tables, dialogs, menus, toasts and icons. It leaves out the combobox, since 21 ports or a fleet's names fit a select; zoomable, since each chart frames its own routes; tabs, since each screen has an address; and tooltips, since the dates are written out. Stet's date picker wasn't available, so the calendar of start dates is made of checkboxes. The fleet's calendar is a data table with a grid of bars in each row, which become a list on a phone.
+The page uses Stet's look, data tables, dialogs, menus, toasts, tooltips and icons. It leaves out the combobox, since 21 ports or a fleet's names fit a select; zoomable, since each chart frames its own routes; and tabs, since each screen has an address. Stet's date picker wasn't available, so the calendar of start dates is made of checkboxes. The fleet's calendar is a data table with a grid of bars in each row, which become a list on a phone.
 
 ## Putting it online
 Stet's pages are experimental, and `stet doc KNOWN.pages` lists their known bugs.

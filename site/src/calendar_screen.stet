@@ -3,6 +3,7 @@ import fields
 import icons { Icon }
 import time { YearMonth }
 import extra/data_table
+import widgets/tooltips
 import ../../share/dates
 import ../../src/fleet { FleetMonth }
 import ./entry_dialogs { EditEntryDialog, NewEntryDialog }
@@ -31,6 +32,7 @@ view CalendarScreen(month: YearMonth? = none) at "/calendar" in Shell {
     <Legend/>
   </div>
   <MonthTable shown={@shown} on.open_entry={@edited_id = value}/>
+  <tooltips.Tooltips/>
   if @is_adding {
     <NewEntryDialog yachts={@shown.yachts} on.close={@is_adding = false}/>
   }

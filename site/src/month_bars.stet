@@ -64,11 +64,11 @@ pub view MonthBars(listed: YachtMonth, month: YearMonth, on.open_entry: Text) {
         style.--length={last - first + 1}
       >
         if bar.look is :offer | :firm {
-          <a class="bar" href="/pairings/{bar.id}" title={text}>
+          <a class="bar" href="/pairings/{bar.id}" data-tip={text}>
             <Caption look={bar.look} text={text}/>
           </a>
         } else {
-          <button class="bar" title={text} on.click={on.open_entry(bar.id)}>
+          <button class="bar" data-tip={text} on.click={on.open_entry(bar.id)}>
             <Caption look={bar.look} text={text}/>
           </button>
         }
