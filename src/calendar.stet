@@ -116,6 +116,9 @@ fn save(edit db: State, edit tx: Tx, broker: User, id: Str, entry: Entry, confir
     db.entries.row(id) == entry and made_way(old db, db, entry, confirmed)
   }
 
+  claim if succeeds { holds.clashing_with(db, entry).is_empty() }
+  claim db.entries.differs_only_at((old db).entries, id)
+
   check_limits(db, db.entries.get(id), entry, today(tx.now))
   offers = clashing_offers(db, broker, entry, today(tx.now))
   if offers.map(((pairing_id, held)) => Clash(db, pairing_id, held.offer)) != confirmed {
@@ -124,12 +127,20 @@ fn save(edit db: State, edit tx: Tx, broker: User, id: Str, entry: Entry, confir
     )
   }
 
+  prove every (pairing_id, held) in offers {
+    confirmed.any(it => it.pairing_id == pairing_id and it.offer == held.offer)
+  }
+
   proposals.call_off_offers(edit db, edit tx, offers)
+  prove made_way(old db, db, entry, confirmed)
+  prove holds.nothing_is_in_way(db, entry)
   db.entries.put(id, entry)
 }
 
 // Only an offer can make way for an entry, so this refuses one that clashes with anything else.
 fn clashing_offers(db: State, broker: User, entry: Entry, day: Date) -> List<(Text, Pairing)> {
+  claim if succeeds { identical(result, holds.clashing_with(db, entry)) }
+
   clashing = holds.clashing_with(db, entry)
   check_none_clash(db, broker, clashing.filter(((_, held)) => held.is_firm()), day)
   clashing

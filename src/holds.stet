@@ -108,6 +108,8 @@ pub fn clashing_with(db: State, entry: Entry) -> List<(Text, Pairing)> {
     }
   }
 
+  claim result.is_empty() == nothing_is_in_way(db, entry)
+
   on_yacht(db, entry.yacht_id).filter(((_, held)) => entry.clashes_with(held.offer.schedule))
 }
 

@@ -149,6 +149,16 @@ pub fn call_off_unless_firm(edit db: State, edit tx: Tx, owner_id: Str) {
 
 // For the offers in an entry's way. There's no note, since only brokers may know of an entry.
 pub fn call_off_offers(edit db: State, edit tx: Tx, offers: [(Text, Pairing)]) {
+  claim if succeeds {
+    every id: Text {
+      if offers.any(it => it.0 == id) {
+        is_offer_called_off((old db).pairings.row(id), db.pairings.row(id))
+      } else {
+        identical(db.pairings.row(id), (old db).pairings.row(id))
+      }
+    }
+  }
+
   for done, (id, _) in offers {
     invariant every i in 0..done {
       is_offer_called_off((old db).pairings.row(offers[i].0), db.pairings.row(offers[i].0))
