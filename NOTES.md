@@ -1,13 +1,15 @@
 # Notes
 
 ## Open questions
-- **Do blank lines count toward the 500 that can be pasted?** Here they don't, since they're "ignored". So a line's number can be over 500.
+- **May a paired party grow past its yacht's berths?** The ticket allows 1 to 12 people and keeps the yacht, but the yacht must have berths for either party. So here that's refused: on Kyma, with 6 berths, Bo can't go from 6 to 7 until a broker has moved the pairing to a larger yacht, which clears both acceptances.
+- **Should there be a limit on how often a paired party changes its head count?** Here there's none, and each change adds a line to the pairing's history.
 
 ## Rules that must always hold
 ### Who may see and do what
 - A **visitor** can only join or sign in.
 - A **sailor** speaks for a party. They add, edit and withdraw their own trips, and accept or decline the offers that are made for them.
 - A sailor never sees another party's name, phone number, email address, notes or reason for declining, and isn't told that its account is disabled. They see how many trips match theirs and, in an offer, the other party's dates and whether it has accepted.
+- Only a party changes its own head count, and the other party is never shown it.
 - A **broker** sees every trip and pairing. Only a broker keeps the fleet, sets the fee, and proposes, changes or calls off a pairing. A broker may withdraw a party's trip, but can't edit it.
 - Only its party or a broker may withdraw a trip. The one exception is for an offer that an earlier release left open with a disabled account: the other party's decline withdraws the trip that it frees.
 - Only brokers see or change the entries on a yacht's calendar. A party's count of matches does depend on the days that they take.
@@ -23,6 +25,8 @@
 - No pairing becomes firm while its yacht is laid up or either party's account is disabled.
 - Laying up a yacht or disabling an account never undoes a firm pairing.
 - Changing the dates or the yacht clears both acceptances.
+- Changing a head count never ends a pairing or clears an acceptance.
+- While a trip is in a pairing, the two show the same head count.
 - A party can only accept the dates and the yacht that it was shown. From then until the pairing is over, that yacht's name, model, berths and home port can't be edited, even to correct them.
 - No yacht is promised to two pairings at once, and no trip is in two pairings at once.
 - No account is paired with itself. Spotting one person with two accounts is the broker's job.
@@ -30,7 +34,7 @@
 - A day that has passed isn't offered, and nor is a yacht that's laid up.
 - An offer that isn't firm by the end of its first day lapses, and can't be accepted.
 - A broker may change or call off a firm pairing through its first day, and not after. Later drop-outs are settled outside the app.
-- A pairing that has been declined or called off stays that way.
+- A pairing that has been declined or called off stays that way, and keeps the head counts that it had then.
 
 ### Calendars
 - No pairing ever clashes with its yacht's calendar, whichever came first. An entry and a pairing clash if they share a day.
@@ -46,7 +50,10 @@
 - Laying a yacht up is for trouble with no end date. It always succeeds, ends no pairing, clears no acceptance and sends no mail. Until she's back in service, her offers can be declined but not accepted, and her parties' pages say that she's unavailable, even if they're firm.
 - A past pairing shows its yacht as she is today.
 - A proposal holds its two trips and its yacht, just as a firm pairing does. The yacht also gets a cleaning day when it comes home.
-- While a trip is in a pairing, its party can edit only its contact details and its other start dates.
+- While a trip is in a pairing, its party can edit only its contact details, its other start dates and its head count. If any part of an edit is refused, none of it is saved.
+- A paired party can change its head count through the pairing's first day, even if it sails second, and up to the yacht's berths. A laid-up yacht or a disabled partner makes no difference. Once an offer has lapsed, that takes new dates.
+- A new head count leaves the pairing's yacht, dates, fee and answers alone, and sends no mail. An offer that's already open on a page can still be accepted. The trip keeps the number if the pairing ends.
+- Each new head count adds a line to the pairing's history, which only brokers see.
 - A yacht can't be moved, or lose berths that are needed, until its pairings are over.
 - A party may decline until the pairing is firm, even after accepting. That ends the pairing and frees both trips and the yacht. Once it's firm, only a broker can change it or call it off.
 - A lapsed offer holds its trips and its yacht until it's declined, called off or given new dates. The desk lists it, but leaves it out of "Savings on offer" and its count of proposals.
@@ -68,10 +75,11 @@
 - If it would clash only with offers, lapsed ones too, the broker is shown them and may confirm. That saves it and calls them all off, with the usual mail and no note. Removing the entry brings none back.
 - Confirming saves nothing if the clashing offers, their dates or their yacht are no longer as shown, even if there are now fewer. One party's acceptance, or a lapse, makes no difference.
 - A month of the calendar shows whatever takes a yacht in it, even just for a cleaning day. Lapsed offers are drawn as offers, and pairings that are under way or sailed as firm.
+- An entry's bar begins with its note, if it has one, and then gives its kind and dates.
 
 ### Pasting a season
 - A paste has up to 500 lines of yacht, first day, last day, `charter` or `yard` in any case, and an optional note, which is the rest of the line. Dates look like 2027-07-03.
-- Tabs separate the fields, or commas in a line with no tab. Spaces around a field are ignored, and quotes mean nothing. Blank lines are ignored, but keep their numbers.
+- Tabs separate the fields, or commas in a line with no tab. Spaces around a field are ignored, and quotes mean nothing. Blank lines are ignored and don't count toward the 500, but keep their numbers.
 - A name is compared as the fleet compares them, and has to fit exactly one yacht.
 - A line with the same yacht, kind and days as an entry or an earlier line is skipped, whatever its note, even if it has ended or that earlier line is bad.
 - If any other line is bad, clashes with any pairing or would be a yacht's 201st, nothing is saved, and each is listed by number with its reason. Pasting never calls anything off.
