@@ -371,7 +371,7 @@ test "a month has a row for each yacht by name, with all that takes her, after a
     expect tab.is_visible("March 2027") and rows(tab) == ["Avra", "borea", "Kyma Laid up"]
     for _ in 0..3 { tab.click("Later month") }
     expect rows(tab) == [
-      "Avra", "Charter: 26 Jun – 3 Jul 2027 · Meyer", "Yard time: 28 Jun 2027",
+      "Avra", "Meyer · Charter: 26 Jun – 3 Jul 2027", "Yard time: 28 Jun 2027",
       "borea", "Proposed: 5 Jun – 21 Jun 2027",
       "Kyma Laid up", "Firm: 5 Jun – 21 Jun 2027",
     ]
@@ -379,7 +379,7 @@ test "a month has a row for each yacht by name, with all that takes her, after a
       == ["26+5", "28+1", "5+18, cleaned", "5+18, cleaned"]
 
     tab.click("Later month")
-    expect rows(tab) == ["Avra", "Charter: 26 Jun – 3 Jul 2027 · Meyer", "borea", "Kyma Laid up"]
+    expect rows(tab) == ["Avra", "Meyer · Charter: 26 Jun – 3 Jul 2027", "borea", "Kyma Laid up"]
     expect columns_of(tab, "charter") == "1+4, cleaned"
     tab.click("Earlier month")
     tab.click("Firm: 5 Jun – 21 Jun 2027")
@@ -412,6 +412,20 @@ test "a month shows a cleaning day that spills into it, and any month opens"
   })
 }
 
+test "a bar begins with its entry's note, and its tooltip still has the kind and the dates"
+    with scenarios, test_tabs {
+  play(() => {
+    cast = Cast()
+    _ = cast.enter(charter(cast.kyma, date("2027-07-03"), date("2027-07-10"), "Meyer"))
+    _ = cast.enter(charter(cast.avra, june(29), june(30), "Okafor"))
+    (tab, meyers) =
+      (cast.broker.open_tab("/calendar?month=2027-07"), "Meyer · Charter: 3 Jul – 10 Jul 2027")
+    expect rows(tab)
+      == ["Avra", "Okafor · Cleaning after Charter: 29 Jun – 30 Jun 2027", "Kyma", meyers]
+    expect tab.attribute(css(".bars .bar", text: meyers), "data-tip") == meyers
+  })
+}
+
 fn open_june(cast: Cast) -> BrowserTab { cast.broker.open_tab("/calendar?month=2027-06") }
 
 fn add_meyers_charter(tab: BrowserTab, first: Str = "2027-06-19", last: Str = "2027-06-26") {
@@ -440,14 +454,14 @@ test "a broker adds an entry over another, and opens each to edit or remove it"
     tab.click("Yard time: 28 Jun 2027")
     tab.click("Remove")
     tab.click("Remove it")
-    tab.click("Charter: 26 Jun – 9 Jul 2027 · Meyer")
+    tab.click("Meyer · Charter: 26 Jun – 9 Jul 2027")
     tab.type("Which yacht", "Avra")
     tab.type("Kind", "Yard time")
     tab.type("First day", "2027-07-01")
     tab.click("Save")
     expect rows(tab) == ["Avra", "Kyma"] and tab.count(css("dialog")) == 0
     tab.click("Later month")
-    expect rows(tab) == ["Avra", "Yard time: 1 Jul – 9 Jul 2027 · Meyer", "Kyma"]
+    expect rows(tab) == ["Avra", "Meyer · Yard time: 1 Jul – 9 Jul 2027", "Kyma"]
   })
 }
 
@@ -465,7 +479,7 @@ test "a broker is shown the offer in an entry's way, and may back out or confirm
     tab = open_june(cast)
     before = rows(tab)
     if button == "Save" {
-      tab.click("Charter: 26 Jun 2027 · Meyer")
+      tab.click("Meyer · Charter: 26 Jun 2027")
       tab.type("First day", "2027-06-19")
       tab.click(button)
     } else {
@@ -481,7 +495,7 @@ test "a broker is shown the offer in an entry's way, and may back out or confirm
 
     tab.click(button)
     tab.click("Save and call off")
-    expect rows(tab) == ["Avra", "Kyma", "Charter: 19 Jun – 26 Jun 2027 · Meyer"]
+    expect rows(tab) == ["Avra", "Kyma", "Meyer · Charter: 19 Jun – 26 Jun 2027"]
     expect cast.trip_statuses() == [:looking, :looking]
   })
 }

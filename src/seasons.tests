@@ -75,7 +75,7 @@ test "the page lists the bad lines and keeps the text, or says how many were add
     tab.click("Add these lines")
     expect tab.is_visible("Added 2 and skipped 1.")
     expect tab.texts(css(".bars li"))
-      == ["Charter: 3 Jul – 10 Jul 2027 · Meyer, paid", "Charter: 10 Jul – 17 Jul 2027"]
+      == ["Meyer, paid · Charter: 3 Jul – 10 Jul 2027", "Charter: 10 Jul – 17 Jul 2027"]
   })
 }
 

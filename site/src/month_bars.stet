@@ -22,7 +22,13 @@ table Look.icon(self) -> icons.Drawing {
 }
 
 // `id` is a pairing's or an entry's, and `days` includes any cleaning day.
-data Bar { key id: Text, look: Look, days: Span, text: Text }
+data Bar { key id: Text, look: Look, days: Span, text: Text, note: Text = "" }
+
+// The note comes first, since a short bar is cut off and the note says whose it is.
+fn Bar.caption(self, is_only_cleaning: Bool) -> Text {
+  what = if is_only_cleaning { "Cleaning after {@text}" } else { @text }
+  if @note.is_blank() { what } else { "{@note} · {what}" }
+}
 
 fn pairing_bar(booking: Booking) -> Bar {
   (status, schedule) = (booking.status, booking.schedule)
@@ -40,7 +46,8 @@ fn entry_bar(listed: ListedEntry) -> Bar {
     id: listed.id,
     look: if entry.kind is :charter { :charter } else { :yard },
     days: entry.span(),
-    text: if entry.note.is_blank() { entry.label() } else { "{entry.label()} · {entry.note}" },
+    text: entry.label(),
+    note: entry.note,
   }
 }
 
@@ -55,7 +62,7 @@ pub view MonthBars(listed: YachtMonth, month: YearMonth, on.open_entry: Text) {
       (first, last) = (max(bar.days.first, @whole.first), min(bar.days.last, @whole.last))
       is_cleaned = bar.look is not :yard and last == bar.days.last
       is_only_cleaning = is_cleaned and first == last
-      text = if is_only_cleaning { "Cleaning after {bar.text}" } else { bar.text }
+      text = bar.caption(is_only_cleaning)
       <li
         class="bar-{bar.look.name}"
         class.is-cleaned={is_cleaned}
