@@ -9,8 +9,8 @@ import ../share/yachts { Yacht }
 
 pub data Leg { trip_id: Text, owner_id: Text, people: HeadCount }
 
-// The part of a pairing that never changes. `route` is the way out, and `fee` is what each party
-// saves.
+// The part of a pairing that never changes, apart from the head counts. `route` is the way out, and
+// `fee` is what each party saves.
 pub data Pair { route: Route, outbound: Leg, homeward: Leg, fee: Int }
   where outbound.owner_id != homeward.owner_id
 
@@ -46,7 +46,12 @@ pub data Offer { yacht_id: Text, schedule: Schedule }
 
 pub type Ending = declined(side: Side, reason: Note) | called_off(reason: Note)
 
-pub type Happening = offered(Offer) | accepted(Side) | ended(Ending)
+pub type Happening =
+  | offered(Offer)
+  | accepted(Side)
+  | ended(Ending)
+  | head_count_changed(side: Side, before: HeadCount, after: HeadCount)
+
 pub data Event { at: Moment, what: Happening }
 
 // An acceptance is saved as the offer that was accepted, so it can't count for any other. Other
@@ -155,6 +160,13 @@ pub fn Pairing.change_offer(edit self, offer: Offer, now: Moment) {
   @revision += 1
   (@outbound_accepted, @homeward_accepted) = (none, none)
   @history.push(Event { at: now, what: :offered(offer) })
+}
+
+// The revision stays, so an offer that's open on someone's screen can still be answered.
+pub fn Pairing.change_head_count(edit self, side: Side, people: HeadCount, now: Moment) {
+  edit leg = if side is :outbound { @pair.outbound } else { @pair.homeward }
+  before = replace(edit leg.people, people)
+  @history.push(Event { at: now, what: :head_count_changed(side, before, people) })
 }
 
 pub fn Pairing.accept(edit self, side: Side, now: Moment) {

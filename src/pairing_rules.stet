@@ -21,14 +21,12 @@ pub fn new_offers_are_unanswered(before: State, after: State) -> Bool {
 }
 
 pub fn answers_are_by(before: State, after: State, user_id: Str) -> Bool {
-  names_the_owners = after.pairings.all_new_values(
-    before.pairings,
-    it => it.pair,
-    pair => {
-      after.trips.get(pair.outbound.trip_id)?.owner_id == pair.outbound.owner_id
-        and after.trips.get(pair.homeward.trip_id)?.owner_id == pair.homeward.owner_id
-    },
-  )
+  names_the_owners = after.pairings.all_changes(before.pairings, (_, was, changed) => {
+    pair = changed?.pair else return true
+    is_same_pair(was, pair)
+      or (after.trips.get(pair.outbound.trip_id)?.owner_id == pair.outbound.owner_id
+        and after.trips.get(pair.homeward.trip_id)?.owner_id == pair.homeward.owner_id)
+  })
 
   names_the_owners and after.pairings.all_changes(before.pairings, (_, was, changed) => {
     now = changed else return true
@@ -52,7 +50,38 @@ pub fn nothing_is_called_off(before: State, after: State) -> Bool {
 pub fn settled_facts_stay(before: State, after: State) -> Bool {
   after.pairings.all_changes(before.pairings, (_, saved, changed) => {
     was = saved else return true
-    was.is_live() and changed?.pair == was.pair
+    was.is_live() and changed is some(now) and is_same_pair(saved, now.pair)
+  })
+}
+
+// ## Head counts
+
+pub fn head_counts_are_by(before: State, after: State, user_id: Str) -> Bool {
+  all_head_count_changes(before, after, (_, now, side) => {
+    after.trips.get(now.pair.leg(side).trip_id)?.owner_id == user_id
+  })
+}
+
+pub fn head_counts_leave_the_rest(before: State, after: State) -> Bool {
+  all_head_count_changes(before, after, (was, now, _) => {
+    now.offer == was.offer
+      and now.revision == was.revision
+      and now.outbound_accepted == was.outbound_accepted
+      and now.homeward_accepted == was.homeward_accepted
+      and now.ending == was.ending
+  })
+}
+
+// Tests each side whose head count has changed, with its pairing as it was and as it is now.
+fn all_head_count_changes(
+  before: State,
+  after: State,
+  is_allowed: fn(Pairing, Pairing, Side) -> Bool,
+) -> Bool {
+  after.pairings.all_changes(before.pairings, (_, saved, changed) => {
+    (some(was), some(now)) = (saved, changed) else return true
+    (now.pair.outbound.people == was.pair.outbound.people or is_allowed(was, now, :outbound))
+      and (now.pair.homeward.people == was.pair.homeward.people or is_allowed(was, now, :homeward))
   })
 }
 
@@ -74,6 +103,10 @@ pub fn acceptances_are_in_time(before: State, after: State, today: Date) -> Bool
       it => it.homeward_accepted,
       it => is_in_time(it, today),
     )
+}
+
+pub fn head_counts_are_in_time(before: State, after: State, today: Date) -> Bool {
+  all_head_count_changes(before, after, (was, _, _) => is_in_time(was.offer, today))
 }
 
 pub fn sailed_pairings_stay(before: State, after: State, today: Date) -> Bool {
@@ -177,13 +210,18 @@ pub fn plans_are_followed(before: State, after: State) -> Bool {
       or (follows_trip(after, now, :outbound) and follows_trip(after, now, :homeward))
   })
 
-  offers_follow and after.trips.all_changes(before.trips, (id, saved, changed) => {
-    (_, held) = holds.on_trip(after, id) else return true
-    saved is none
-      or (changed is some(trip)
-        and not trip.is_withdrawn
-        and held.follows(held.pair.side_of(id), trip.plan))
-  })
+  head_counts_follow =
+    all_head_count_changes(before, after, (_, now, side) => follows_trip(after, now, side))
+
+  offers_follow
+    and head_counts_follow
+    and after.trips.all_changes(before.trips, (id, saved, changed) => {
+      (_, held) = holds.on_trip(after, id) else return true
+      saved is none
+        or (changed is some(trip)
+          and not trip.is_withdrawn
+          and held.follows(held.pair.side_of(id), trip.plan))
+    })
 }
 
 fn follows_trip(db: State, held: Pairing, side: Side) -> Bool {
@@ -201,7 +239,7 @@ pub fn yachts_are_free(before: State, after: State) -> Bool {
 pub fn trips_are_free(before: State, after: State) -> Bool {
   after.pairings.all_changes(before.pairings, (_, saved, changed) => {
     now = changed else return true
-    held_them_already = saved is some(was) and was.is_live() and was.pair == now.pair
+    held_them_already = saved is some(was) and was.is_live() and is_same_pair(saved, now.pair)
     not now.is_live()
       or held_them_already
       or (is_held_once(after, now.pair.outbound.trip_id)
@@ -215,14 +253,22 @@ fn is_held_once(db: State, trip_id: Str) -> Bool {
 
 // `Pair` only compares the owners that it names. This asks the trips themselves.
 pub fn parties_differ(before: State, after: State) -> Bool {
-  after.pairings.all_new_values(
-    before.pairings,
-    it => it.pair,
-    pair => {
-      after.trips.get(pair.outbound.trip_id)?.owner_id
+  after.pairings.all_changes(before.pairings, (_, was, changed) => {
+    pair = changed?.pair else return true
+    is_same_pair(was, pair)
+      or after.trips.get(pair.outbound.trip_id)?.owner_id
         != after.trips.get(pair.homeward.trip_id)?.owner_id
-    },
-  )
+  })
+}
+
+// Whether it was saved with this pair, or with one that differs only in its head counts.
+fn is_same_pair(saved: Pairing?, pair: Pair) -> Bool {
+  was = saved?.pair else return false
+  pair == Pair {
+    ..was,
+    outbound: Leg { ..was.outbound, people: pair.outbound.people },
+    homeward: Leg { ..was.homeward, people: pair.homeward.people },
+  }
 }
 
 fn is_newly_offered(was: Pairing?, now: Pairing) -> Bool {

@@ -1,5 +1,6 @@
 // These break each rule about pairings on purpose, which no mutation does.
 import ../share/dates { june }
+import ../share/plans { HeadCount }
 import ../share/schedules { weeks_from }
 import ../share/yachts { Yacht }
 import ./fleet { yacht }
@@ -87,7 +88,63 @@ test "a pairing keeps its parties and its fee, and stays ended" {
   _ = ended.pairings.update("p", it => it.end(:called_off(""), now))
   expect broken_by(ended, "broker", it => { it.ending = none }) == rule
   expect broken_by(proposed(), "broker", it => { it.pair.fee = 1 }) == rule
+  expect broken_by(proposed(), "broker", it => { it.pair.route.to = :paros }) == rule
   expect broken_rule(proposed(), "broker", db => db.pairings.remove("p")) == rule
+
+  var declined = proposed()
+  _ = declined.pairings.update("p", it => it.end(:declined(:homeward, ""), now))
+  expect broken_rule(declined, "ann", db => set_head_count(edit db, :outbound, 3)) == rule
+}
+
+// Sets it on both the trip and the pairing.
+fn set_head_count(edit db: State, side: Side, people: HeadCount) {
+  _ = db.trips.update(proposal().pair.leg(side).trip_id, it => { it.plan.people = people })
+  _ = db.pairings.update("p", it => it.change_head_count(side, people, now))
+}
+
+test "only a party changes its own head count" {
+  (party, side, partner) = each(("ann", Side.outbound, "bo"), ("bo", Side.homeward, "ann"))
+  (firm, other) = (with_answers(Side.all), each(partner, "broker"))
+  expect broken_rule(firm, party, db => set_head_count(edit db, side, 3)) is none
+  expect broken_by(firm, other, it => it.change_head_count(side, 3, now))
+    == "only a party changes its own head count"
+}
+
+test "a new head count leaves the offer and its answers alone" {
+  slip = each(0..5)
+  broken = broken_rule(with_answers(if slip == 0 { [:outbound] } else { [] }), "ann", db => {
+    set_head_count(edit db, :outbound, 3)
+    _ = db.pairings.update("p", it => match slip {
+      0 => forget_outbound_acceptance(edit it)
+      1 => it.accept(:outbound, now)
+      2 => it.end(:declined(:outbound, ""), now)
+      3 => { it.revision += 1 }
+      else => {}
+    })
+  })
+
+  expect broken
+    == if slip < 4 {
+      some("a new head count leaves the offer and its answers alone")
+    } else {
+      none
+    }
+}
+
+test "a head count can't be changed after its pairing's first day" {
+  (party, side) = each(("ann", Side.outbound), ("bo", Side.homeward))
+  before = if each(true, false) { proposed() } else { with_answers(Side.all) }
+  expect broken_rule(before, party, db => set_head_count(edit db, side, 3), today: june(5)) is none
+  expect broken_rule(before, party, db => set_head_count(edit db, side, 3), today: june(6))
+    == "a head count can't be changed after its pairing's first day"
+}
+
+test "a party can't outgrow its yacht, and its trip and its pairing have one head count" {
+  (party, side) = each(("ann", Side.outbound), ("bo", Side.homeward))
+  expect broken_rule(proposed(), party, db => set_head_count(edit db, side, 7))
+    == "the yacht starts from home, with berths for either party"
+  expect broken_by(proposed(), party, it => it.change_head_count(side, 3, now))
+    == "each party is offered what it asked for"
 }
 
 test "the yacht starts from home, with berths for either party" {

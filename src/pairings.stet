@@ -104,6 +104,8 @@ fn describe(db: State, pairing: ShownPairing, what: Happening) -> Text {
   match what {
     :offered(offer) => "Offered {db.yacht_of(offer).name} from {offer.schedule.both_starts()}"
     :accepted(side) => "{pairing.name_of(side)} accepted"
+    :head_count_changed(side, before, after) =>
+      "{pairing.name_of(side)} went from {before.with_noun("person", "people")} to {after}"
     :ended(:declined(side, _)) => "{pairing.name_of(side)} declined"
     :ended(:called_off(_)) => "Called off"
   }

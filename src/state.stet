@@ -190,6 +190,24 @@ pub State is saved_state.Stored {
     )
     proved require kept_settled
 
+    kept_own_counts = tx.keeps_rule(
+      "only a party changes its own head count",
+      pairing_rules.head_counts_are_by(before, after, tx.user_id),
+    )
+    proved require kept_own_counts
+
+    kept_standing = tx.keeps_rule(
+      "a new head count leaves the offer and its answers alone",
+      pairing_rules.head_counts_leave_the_rest(before, after),
+    )
+    proved require kept_standing
+
+    kept_counts = tx.keeps_rule(
+      "a head count can't be changed after its pairing's first day",
+      pairing_rules.head_counts_are_in_time(before, after, today),
+    )
+    proved require kept_counts
+
     kept_berths = tx.keeps_rule(
       "the yacht starts from home, with berths for either party",
       pairing_rules.yachts_suit(before, after, today),
