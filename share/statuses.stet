@@ -25,6 +25,9 @@ pub table PairingStatus | label: Str   | tone: Literal {
 // Whether a broker can still change the pairing, or call it off.
 pub fn PairingStatus.can_change(self) -> Bool { self is :proposed | :lapsed | :firm }
 
+// Whether its parties can still change their head counts.
+pub fn PairingStatus.allows_new_head_count(self) -> Bool { self is :proposed | :firm }
+
 pub fn PairingStatus.has_ended(self) -> Bool { self is :declined | :called_off }
 
 pub table Answer | label: Str  | tone: Literal {

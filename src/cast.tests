@@ -3,7 +3,7 @@ import calls { Edit, Seen }
 import server/scenarios { TestClient }
 import ../share/dates { june }
 import ../share/entries { Entry }
-import ../share/plans { Note }
+import ../share/plans { HeadCount, Note }
 import ../share/schedules { Side, weeks_from }
 import ../share/statuses { TripStatus }
 import ../share/yachts { Yacht, YachtName }
@@ -12,6 +12,7 @@ import ./calendar { Clash, ListedEntry }
 import ./fleet { yacht }
 import ./offers { ShownOffer }
 import ./pairing { Offer }
+import ./pairings
 import ./people { id_of }
 import ./proposals { Standing }
 import ./trips { Details, trip_of }
@@ -97,6 +98,35 @@ pub fn Cast.accept(self, side: Side) {
 
 pub fn Cast.decline(self, side: Side, reason: Note = "") {
   @party(side).send(Server.offers.decline(Seen.of(@offer(side).terms), reason))
+}
+
+pub fn Cast.details(self, side: Side) -> Details {
+  @party(side).send(Server.trips.one(@trip_id(side))).details
+}
+
+pub fn Cast.edit_trip(self, side: Side, make_edit: fn(edit Details)) {
+  seen = @details(side)
+  var typed = copy seen
+  make_edit(edit typed)
+  _ = @party(side).send(Server.trips.update(@trip_id(side), Edit.of(seen, typed)))
+}
+
+pub fn Cast.set_people(self, side: Side, people: HeadCount) {
+  @edit_trip(side, it => { it.plan.people = people })
+}
+
+// The head counts that a broker is sent for the two trips.
+pub fn Cast.people_on_trips(self) -> List<Int> {
+  Side.all.map(side => Int(@broker.send(Server.trips.one(@trip_id(side))).details.plan.people))
+}
+
+pub fn Cast.people_on_pairing(self, id: Str) -> List<Int> {
+  shown = @broker.send(Server.pairings.one(id)).pairing
+  [shown.outbound.people, shown.homeward.people]
+}
+
+pub fn Cast.history(self, pairing_id: Str) -> List<Text> {
+  @broker.send(Server.pairings.one(pairing_id)).history.map(it => copy it.text)
 }
 
 pub fn Cast.standing(self) -> Seen<Standing> {

@@ -141,7 +141,7 @@ test "a proposal holds its trips and its yacht until it's called off" with scena
     growing = Server.trips.update(cast.out, Edit.of(anns_trip(), larger))
     shrinking =
       Server.fleet.update(cast.kyma, Edit.of(yacht("Kyma", 6, :athens), yacht("Kyma", 5, :athens)))
-    expect cast.ann.send(growing) fails e and e.message.contains("While this trip is in a pairing")
+    expect cast.ann.send(growing) fails e and e.message.contains("Kyma only has berths for 6")
     expect withdraw_as(cast.ann, cast.out) fails e and e.message.contains("is in a pairing")
     expect cast.broker.send(shrinking) fails e and e.message.contains("needs her berths")
     _ = cast.bo.send(Server.trips.update(cast.home, Edit.of(bos_trip(), more_dates)))

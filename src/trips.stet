@@ -166,7 +166,7 @@ export mutation update(
   plan = checked_plan(typed.plan, trip.plan.starts, today(now))
   edited = Trip { ..trip, plan }
   if is_to_come(db, id, edited, today(now)) { check_has_room(db, user, id, today(now)) }
-  check_keeps_offer(db, id, plan)
+  update_pairing(edit db, id, plan, now)
   db.trips.put(id, edited)
   db.contacts.put(id, Private(user.id, Contact { ..contact, party: typed.party }))
   Details { party: typed.party, plan }
@@ -244,13 +244,34 @@ fn check_start(start: Date, day: Date) {
   }
 }
 
-fn check_keeps_offer(db: State, id: Str, plan: Plan) {
-  (_, held) = holds.on_trip(db, id) else return
-  if not held.follows(held.pair.side_of(id), plan) {
+// If the trip is in a pairing, that takes the plan's head count, and has to suit the rest as it is.
+fn update_pairing(edit db: State, trip_id: Str, plan: Plan, now: Moment) {
+  (id, held) = holds.on_trip(db, trip_id) else return
+  side = held.pair.side_of(trip_id)
+  people_before = held.pair.leg(side).people
+  if not held.follows(side, Plan { ..plan, people: people_before }) {
     fail calls.invalid(
-      "While this trip is in a pairing, its ports, head count, length and offered date have to stay."
+      "While this trip is in a pairing, its ports, length and offered date have to stay."
     )
   }
+
+  if plan.people == people_before { return }
+  if not held.status(today(now)).allows_new_head_count() {
+    fail calls.invalid("This pairing's first day has passed, so your head count has to stay.")
+  }
+
+  var changed = copy held
+  changed.change_head_count(side, plan.people, now)
+  yacht = db.yacht_of(changed.offer)
+
+  // This doesn't say how many berths the pair needs, which may be the other party's head count.
+  if not changed.pair.can_sail(yacht) {
+    fail calls.invalid(
+      "{yacht.name} only has berths for {yacht.berths}. Ask your broker about a larger yacht."
+    )
+  }
+
+  db.pairings.put(id, changed)
 }
 
 fn check_has_room(db: State, user: User, id: Str, day: Date) {
