@@ -1,8 +1,9 @@
 // A party changes its head count while its trip is in a pairing.
 import calls { Edit, Seen }
 import tasks
+import test_tabs { css }
 import server/scenarios
-import server/scenarios { anonymous, move_clock }
+import server/scenarios { anonymous, move_clock, wait }
 import ../share/dates { june }
 import ../share/schedules { Side }
 import ./cast { Cast, anns_trip }
@@ -189,4 +190,78 @@ test "if a party grows while its yacht gets smaller, just one of the two is save
     expect has_grown != has_shrunk
     expect cast.people_on_pairing(id) == [4, if has_grown { 7 } else { 6 }]
   }))
+}
+
+// ## Through the page
+
+test "Ann changes her head count, and Bo accepts from the page that he had open"
+    with scenarios, test_tabs {
+  play(() => {
+    cast = Cast()
+    id = cast.propose()
+    cast.accept(:outbound)
+    (ann, bo) = (cast.ann.open_tab("/trips/{cast.out}"), cast.bo.open_tab("/trips/{cast.home}"))
+    bos_screen = bo.screen()
+    ann.click("Edit")
+    ann.type("People", "5")
+    ann.set_network(:lost_reply(1))
+    ann.click("Save")
+    wait(10s)
+    expect ann.is_visible("The Lindqvists · 5 people · 7 nights")
+    expect ann.texts(css("h1 .badge")) == ["Accepted"] and bo.screen() == bos_screen
+    bo.click("Accept these dates")
+    expect cast.trip_statuses() == [:firm, :firm]
+
+    broker = cast.broker.open_tab("/pairings/{id}")
+    expect broker.texts(css(".answers small")) == ["5 people", "6 people"]
+    expect broker.texts(css(".history p")) == [
+      "Offered Kyma from 5 Jun and 14 Jun 2027",
+      "The Lindqvists accepted",
+      "The Lindqvists went from 4 people to 5",
+      "Cork Sailing Club accepted",
+    ]
+    broker.visit("/trips/{cast.out}")
+    expect broker.is_visible("The Lindqvists · 5 people · 7 nights")
+  })
+}
+
+test "the Edit page says why a head count is refused" with scenarios, test_tabs {
+  out_of_range = "Enter from 1 to 12 people."
+  (typed, reason) = each<(Text, Text)>(("0", out_of_range), ("13", out_of_range), ("7", too_many))
+  play(() => {
+    cast = Cast()
+    id = cast.propose()
+    tab = cast.ann.open_tab("/trips/{cast.out}/edit")
+    tab.type("People", typed)
+    tab.type("Phone (optional)", "+46 70 123")
+    tab.click("Save")
+    expect tab.has_text(css("form"), reason)
+    expect cast.details(:outbound) == anns_trip() and cast.history(id).size == 1
+  })
+}
+
+fn bos_notices(cast: Cast) -> List<Text> {
+  cast.bo.open_tab("/trips/{cast.home}/edit").texts(css(".alert"))
+}
+
+test "the Edit page says what has to stay, and until when a head count can change"
+    with scenarios, test_tabs {
+  is_firm = each(true, false)
+  play(() => {
+    var cast = Cast()
+    expect bos_notices(cast).is_empty()
+    _ = cast.propose()
+    cast.decline(:outbound)
+    expect bos_notices(cast).is_empty()
+
+    _ = if is_firm { cast.make_firm() } else { cast.propose() }
+    cast = days_later(cast, days_until_june_6 - 1)
+    expect bos_notices(cast) == [
+      "This trip is in a pairing, so its ports and length have to stay, and so does Mon 14 Jun 2027. You can change your head count through Sat 5 Jun 2027, as long as Kyma has berths for you all. You can add other dates for the broker to offer.",
+    ]
+    cast = days_later(cast, 1)
+    expect bos_notices(cast) == [
+      "This trip is in a pairing, so its ports and length have to stay, and so does Mon 14 Jun 2027. The pairing's first day has passed, so your head count has to stay too. You can add other dates for the broker to offer.",
+    ]
+  })
 }

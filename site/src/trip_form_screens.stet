@@ -5,6 +5,7 @@ import time { Date }
 import ../../share/dates
 import ../../share/fees { Tariff, euros }
 import ../../share/passages { Route }
+import ../../src/offers { ShownOffer }
 import ../../src/tariff
 import ../../src/trips { Details }
 import ./chart { Chart }
@@ -40,16 +41,15 @@ view NewTripScreen() at "/trips/new" in Shell {
 
 view EditTripScreen(id: Text) at "/trips/{id}/edit" in Shell {
   live trip = await Server.trips.one(id)
+  live offer = await Server.offers.latest(id)
   live today = await Server.trips.earliest_start()
   live rates = await Server.tariff.current()
   var draft = Draft.of(@trip.details)
 
   <title>"Edit your trip"</title>
   <h1>"Edit your trip"</h1>
-  if @trip.sailing is some(sailing) {
-    <p class="alert">
-      "This trip is in a pairing, so its ports, head count and length have to stay, and so does {dates.long(sailing.start)}. You can add other dates for the broker to offer."
-    </p>
+  if @offer is some(current) and not current.status.has_ended() {
+    <p class="alert">{pairing_notice(current)}</p>
   }
   <div class="with-aside">
     <form
@@ -68,6 +68,18 @@ view EditTripScreen(id: Text) at "/trips/{id}/edit" in Shell {
     </form>
     <FeePreview route={@draft.plan.route.value()} rates={@rates}/>
   </div>
+}
+
+fn pairing_notice(offer: ShownOffer) -> Text {
+  terms = offer.terms
+  own_start = dates.long(terms.schedule.sailing(terms.side).start)
+  about_people = if offer.status.allows_new_head_count() {
+    "You can change your head count through {dates.long(terms.schedule.outbound.start)}, as long as {terms.yacht} has berths for you all."
+  } else {
+    "The pairing's first day has passed, so your head count has to stay too."
+  }
+
+  "This trip is in a pairing, so its ports and length have to stay, and so does {own_start}. {about_people} You can add other dates for the broker to offer."
 }
 
 view TripFields(edit trip: Draft<Details>, today: Date) {
