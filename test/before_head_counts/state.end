@@ -1,0 +1,2 @@
+
+2227198819 18186 27 2 5828
