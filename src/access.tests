@@ -4,7 +4,7 @@ import server/scenarios { TestClient, anonymous, checkpoint }
 import server/two_worlds
 import ../share/dates { june }
 import ../share/entries { charter, yard }
-import ../share/plans { Party }
+import ../share/plans { HeadCount, Party }
 import ../share/ports { Port }
 import ../share/schedules { weeks_from }
 import ./account { joined, mailed_code, signed_in }
@@ -70,6 +70,36 @@ fn rename(cast: Cast, party: Party) -> scenarios.Reply {
     ..anns_trip(),
     party,
   })))
+}
+
+// In one world the number stays, so this also notices a sign that it has changed at all.
+test "a party can't tell how many people the other has" with scenarios {
+  set_time_limit(5m)
+  is_firm = each(true, false)
+  two_worlds.run(play, worlds => {
+    cast = Cast()
+    cast.set_people(:homeward, 2)
+    _ = if is_firm { cast.make_firm() } else { cast.propose() }
+    outsiders = [copy cast.bo, anonymous()]
+    _ = worlds.secretly_either(
+      owner: cast.ann,
+      outsiders: outsiders,
+      () => post_head_count(cast, :outbound, 4),
+      () => post_head_count(cast, :outbound, 6),
+    )
+    for people in [7, 5] { _ = post_head_count(cast, :homeward, people) }
+    try_writes(cast, outsiders)
+
+    guess = Seen.of(trips.Request { id: cast.out, plan: anns_trip().plan })
+    for outsider in outsiders { _ = outsider.post_call(Server.trips.withdraw(guess)) }
+  })
+}
+
+fn post_head_count(cast: Cast, side: Side, people: HeadCount) -> scenarios.Reply {
+  seen = cast.details(side)
+  var typed = copy seen
+  typed.plan.people = people
+  cast.party(side).post_call(Server.trips.update(cast.trip_id(side), Edit.of(seen, typed)))
 }
 
 // Here the secret comes first, so this notices a copy that's made as a trip is added or paired.

@@ -71,11 +71,11 @@ pub fn Cast.make_firm(self) -> Text {
   id
 }
 
-fn Cast.party(self, side: Side) -> TestClient {
+pub fn Cast.party(self, side: Side) -> TestClient {
   if side is :outbound { @ann } else { @bo }
 }
 
-fn Cast.trip_id(self, side: Side) -> Text {
+pub fn Cast.trip_id(self, side: Side) -> Text {
   if side is :outbound { @out } else { @home }
 }
 

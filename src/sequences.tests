@@ -5,6 +5,7 @@ import server/scenarios { kill, start }
 import ../share/dates
 import ../share/dates { june }
 import ../share/entries { Entry, EntryKind }
+import ../share/plans { HeadCount }
 import ../share/schedules { Side }
 import ../share/statuses { TripStatus }
 import ./account { joined, signed_in }
@@ -29,6 +30,7 @@ type Step =
   | decline(Side)
   | change_dates
   | change_yacht
+  | set_people(Side, HeadCount)
   | call_off
   | lay_up_or_return_kyma
   | disable_and_enable_ann
@@ -36,8 +38,11 @@ type Step =
   | remove_entry
   | restart
 
+// `berths` is by yacht id, and `people` has Ann's head count and then Bo's.
 data Model {
   offer: Offer,
+  berths: Map<Text, Int>,
+  people: List<Int> = [4, 6],
   accepted: List<Side> = [],
   is_first_offer: Bool = true,
   laid_up_id: Text? = none,
@@ -51,7 +56,9 @@ fn Model.status(self, side: Side) -> TripStatus {
 }
 
 fn Model.can_sail(self, offer: Offer) -> Bool {
-  @laid_up_id != offer.yacht_id and not (@listed is some(it) and share_a_day(it.entry, offer))
+  @laid_up_id != offer.yacht_id
+    and not (@listed is some(it) and share_a_day(it.entry, offer))
+    and @people.all(count => count <= @berths[offer.yacht_id])
 }
 
 // The second party is aboard for 7 nights, and then there's a cleaning day.
@@ -63,7 +70,7 @@ fn share_a_day(entry: Entry, offer: Offer) -> Bool {
 }
 
 fn Model.unanswered(self, offer: Offer) -> Model {
-  Model { offer, is_first_offer: false, laid_up_id: @laid_up_id, listed: @listed }
+  Model { ..self, offer, accepted: [], is_first_offer: false }
 }
 
 test "a pairing is firm exactly when both have accepted since its last change" (steps: List<Step>)
@@ -73,11 +80,15 @@ test "a pairing is firm exactly when both have accepted since its last change" (
     var cast = Cast()
     _ = cast.propose()
     old_screen = Seen.of(cast.offer(:outbound).terms)
-    var model = Model { offer: cast.first_offer() }
+    berths = Map.of([(cast.kyma, 6), (cast.avra, 8)], it => it)
+    var model = Model { offer: cast.first_offer(), berths }
     for step in steps {
       play_step(edit cast, edit model, step, old_screen)
       expect cast.trip_statuses() == Side.all.map(side => model.status(side))
-      expect cast.offer(:homeward).terms.schedule == model.offer.schedule
+      terms = cast.offer(:homeward).terms
+      expect terms.schedule == model.offer.schedule
+      expect cast.people_on_trips() == model.people
+      expect cast.people_on_pairing(terms.pairing_id) == model.people
       if model.listed is some(it) { expect cast.entry(it.id) == it.entry }
     }
   })
@@ -109,6 +120,11 @@ fn play_step(edit cast: Cast, edit model: Model, step: Step, old_screen: Seen<of
       expect (cast.change(offer) succeeds) == model.can_sail(offer)
       if model.can_sail(offer) { model = model.unanswered(offer) }
     }
+    :set_people(side, people) => {
+      has_room = people <= model.berths[model.offer.yacht_id]
+      expect (cast.set_people(side, people) succeeds) == has_room
+      if has_room { model.people[Int(side)] = people }
+    }
     :lay_up_or_return_kyma => {
       model.laid_up_id = if model.laid_up_id is none { some(cast.kyma) } else { none }
       cast.set_kyma_laid_up(model.laid_up_id is not none)
@@ -135,6 +151,7 @@ fn disable_and_enable_ann(edit cast: Cast, edit model: Model) {
   // She needs a new trip to go on, and in a long run, a new account for that.
   if cast.ann.send(Server.trips.mine()).size == max_trips_ever { cast.ann = joined("new-{name}") }
   cast.out = cast.ann.send(Server.trips.add(anns_trip()))
+  model.people[0] = 4
   model = propose_again(cast, model)
 }
 
