@@ -13,7 +13,6 @@ import ./offers { days_later, days_until_june_6 }
 import ./pairing { Offer }
 import ./pairings
 import ./party_mail { mail_after }
-import ./proposals
 import ./trips
 
 const too_late = "This pairing's first day has passed, so your head count has to stay."

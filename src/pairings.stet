@@ -79,6 +79,11 @@ pub fn shown(db: State, broker: User, id: Str, saved: Pairing, day: Date) -> Sho
       and result.homeward.answer == saved.answer(:homeward)
   }
 
+  claim if succeeds {
+    result.outbound.people == saved.pair.outbound.people
+      and result.homeward.people == saved.pair.homeward.people
+  }
+
   ShownPairing {
     standing: Standing(id, saved, day),
     route: saved.pair.route,

@@ -92,6 +92,8 @@ fn shown(db: State, user: User, id: Str, day: Date) -> ShownTrip {
     result.status is :firm | :sailed
   }
 
+  claim if succeeds { db.trips.row(id)?.plan == result.details.plan }
+
   // Every refusal is the same, so a stranger can't tell that a trip exists.
   claim if fails refusal { identical(refusal, access.no_such_trip()) }
 
@@ -160,6 +162,13 @@ export mutation update(
   id: Text,
   change: Edit<Details>,
 ) -> Details {
+  // No edit costs either party its pairing, its terms or an acceptance.
+  claim every pairing_id: Text {
+    is_same_deal((old db).pairings.row(pairing_id), db.pairings.row(pairing_id))
+  }
+
+  claim if succeeds { db.trips.row(id)?.plan.people == result.plan.people }
+
   (trip, contact) = (access.trip(db, user, id, :change), access.contact(db, user, id))
   if trip.is_withdrawn { fail calls.invalid("This trip has been withdrawn.") }
   typed = change.over(Details { party: contact.party, plan: trip.plan })
@@ -170,6 +179,16 @@ export mutation update(
   db.trips.put(id, edited)
   db.contacts.put(id, Private(user.id, Contact { ..contact, party: typed.party }))
   Details { party: typed.party, plan }
+}
+
+spec fn is_same_deal(before: Pairing?, after: Pairing?) -> Bool {
+  (some(was), some(now)) = (before, after) else return before is none and after is none
+  now.offer == was.offer
+    and now.revision == was.revision
+    and now.pair.fee == was.pair.fee
+    and now.outbound_accepted == was.outbound_accepted
+    and now.homeward_accepted == was.homeward_accepted
+    and now.ending == was.ending
 }
 
 // A trip as someone saw it when they chose to withdraw it, which can't be undone.
@@ -246,6 +265,34 @@ fn check_start(start: Date, day: Date) {
 
 // If the trip is in a pairing, that takes the plan's head count, and has to suit the rest as it is.
 fn update_pairing(edit db: State, trip_id: Str, plan: Plan, now: Moment) {
+  // A new head count is taken just while the first day hasn't passed, and the yacht would still do.
+  claim if holds.on_trip(old db, trip_id) is some((_, was)) {
+    own = was.pair.side_of(trip_id)
+    sailing = was.offer.schedule.sailing(own)
+    keeps_the_rest = plan.route == was.pair.route_of(own)
+      and plan.nights == sailing.nights
+      and plan.starts.has(sailing.start)
+    has_room = (old db).yachts.row(was.offer.yacht_id) is some(boat)
+      and boat.home == was.pair.route.from
+      and boat.berths >= max(plan.people, was.pair.leg(own.other()).people)
+    is_in_time = today(now) <= was.offer.schedule.outbound.start
+    succeeds
+      == (keeps_the_rest and (plan.people == was.pair.leg(own).people or (is_in_time and has_room)))
+  }
+
+  // An edit that leaves the number alone leaves the pairing alone, and any other adds one line.
+  claim if succeeds and holds.on_trip(old db, trip_id) is some((pairing_id, was)) {
+    own = was.pair.side_of(trip_id)
+    db.pairings.row(pairing_id) is some(saved)
+      and if plan.people == was.pair.leg(own).people {
+        identical(saved, was)
+      } else {
+        saved.history.size == was.history.size + 1
+          and saved.history.last()?.what
+            == some(:head_count_changed(own, was.pair.leg(own).people, plan.people))
+      }
+  }
+
   (id, held) = holds.on_trip(db, trip_id) else return
   side = held.pair.side_of(trip_id)
   people_before = held.pair.leg(side).people
