@@ -4,7 +4,7 @@ import calls { Seen }
 import time { Date }
 import server/backend { Now, Tx, User }
 import ../share/passages { Route }
-import ../share/plans { Note }
+import ../share/plans { HeadCount, Note }
 import ../share/schedules { Schedule, Side }
 import ../share/statuses { Answer, PairingStatus }
 import ./access
@@ -90,6 +90,24 @@ pub fn no_reason_is_shown(
   first.end(:declined(side.other(), reasons.0), now)
   second.end(:declined(side.other(), reasons.1), now)
   ShownOffer(db, id, first, side, day) == ShownOffer(db, id, second, side, day)
+}
+
+// It also reads the same whatever the other party changes its head count to. So that isn't shown,
+// and terms that are open on a screen stay good.
+pub fn no_head_count_is_shown(
+  db: State,
+  id: Str,
+  saved: Pairing,
+  side: Side,
+  day: Date,
+  people: HeadCount,
+  now: Moment,
+) -> Bool fails nothing {
+  claim result
+
+  var changed = copy saved
+  changed.change_head_count(side.other(), people, now)
+  ShownOffer(db, id, changed, side, day) == ShownOffer(db, id, saved, side, day)
 }
 
 // The last offer that was made for a trip, even if it has ended.
