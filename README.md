@@ -2,7 +2,7 @@
 
 A one-way yacht charter usually carries a fee for a crew to bring the boat home. This web app pairs a party sailing one way between Greek islands with another that will sail the same yacht back, so that neither pays it.
 
-- **A party** gives its ports, head count and trip length, and ticks the days that it could start on. It's emailed when there's an offer, which it accepts or declines.
+- **A party** gives its ports, head count and trip length, and ticks the days that it could start on. It's emailed when there's an offer, which it accepts or declines. It can still change its head count through the pairing's first day, if the yacht has the berths.
 - **A broker** sees the matches, the near misses and the fees saved, and proposes a yacht and dates. The desk warns of any pairing whose yacht is laid up or whose party is disabled. Brokers also keep the fleet and set the fee.
 - **Each yacht has a calendar** of ordinary charters and yard time, which matches and offers keep clear of. Brokers add those entries one at a time or paste a season, and see the whole fleet a month at a time.
 
@@ -16,7 +16,7 @@ Open http://127.0.0.1:8081, sign in as that admin, who is also a broker, and add
 
 To see a match, base a yacht in Athens. Have one sailor ask for 7 nights from Athens to Mykonos, and another for the way back, starting 9 days later.
 
-`stet prove` checks the proofs, and `stet test --scripts` runs the tests. They need Node 22.15 or later, and two scripts need Python 3.
+`stet prove` checks the proofs, and `stet test --scripts` runs the tests. They need Node 22.15 or later, and three scripts need Python 3.
 
 ## What's proved
 **No change that the server can make breaks these.**
@@ -27,28 +27,31 @@ To see a match, base a yacht in Athens. Have one sailor ask for 7 nights from At
 - Changing a pairing's dates, or moving it to another yacht, clears both acceptances.
 - While a party's acceptance stands, its yacht keeps her name, model, berths and home port. That stops when the pairing is over, so a past pairing shows the yacht as she is today.
 - A lapsed offer can't be accepted, and a firm pairing can't be changed or called off after its first day.
+- While a trip is in a pairing, the two have the same head count. Only its party changes that, and not after the pairing's first day. The change leaves the pairing's yacht, dates, fee and answers alone, and doesn't end it.
 - Nobody answers for another party, or edits its plans. Only a broker makes, changes or calls off an offer, keeps the fleet or a calendar, or sets the fee.
 - Only its party or a broker withdraws a trip. The one exception is that a sailor's decline withdraws the disabled account's trip that it frees.
 - No yacht is held for two pairings without a whole day between them, no trip is in two pairings at once, and no account is paired with itself.
 - No pairing shares a day with an entry on its yacht's calendar, whichever came first, unless it has been declined or called off. That counts the cleaning day after the pairing, and after a charter.
 - No change to a calendar alters a firm pairing.
-- A pairing that has been declined or called off stays that way.
+- A pairing that has been declined or called off stays that way, with the head counts that it had.
 - A disabled account gets no new or changed offer, and its trip is withdrawn when its pairing is declined or called off. Withdrawing its other trips as it's disabled is only tested.
 - An account that has 200 trips can't add another.
 
 **These are proved of the code that answers a party or a broker.**
 - A pairing, an offer or a party's own trip is firm, under way or sailed just when the pairing hasn't been declined or called off, and both parties have accepted its current dates and yacht.
 - While a trip is in a pairing, that's the offer that its party is sent, with the pairing's own dates, yacht, fee and answers. Accepting succeeds just when the party sends those terms back unchanged, the offer hasn't lapsed or ended, the yacht is in service and neither account is disabled. No other route may call the function that records an acceptance. The wording of the yacht's model and berths is only tested.
+- No edit of a trip changes any pairing's yacht, dates, fee or answers, or ends one. A pairing takes a new head count just when its first day hasn't passed, its yacht suits both parties, and the trip keeps its ports, length and offered date. That adds one line to its history, with both numbers, and an edit that keeps the number adds none. The line's wording, and that nobody is mailed, is only tested.
 - Laying up a yacht changes no pairing. Disabling an account changes no firm pairing, and leaves none of its trips in any other. That it spares other people's offers is only tested.
 - Adding or editing an entry calls off each offer in its way, with no note, and touches no other pairing. It only succeeds if the broker has confirmed each of those on its current dates and yacht. Removing an entry or pasting a season changes no pairing.
 - Removing an entry succeeds just when it's still as the broker saw it, and a paste that lists a bad line saves nothing. Refusing a stale edit, and telling which lines are bad, is only tested.
 - A pairing has a reason for a warning just when it's on offer, firm or under way, and its yacht is laid up or a party is disabled. Gathering those into the desk's list, soonest first, is only tested.
-- A pairing is saved with the fee that the tariff gives for its route, and a broker is sent its own dates and each party's own answer. The sums of fees are only tested.
+- A pairing is saved with the fee that the tariff gives for its route, and a broker is sent its own dates and each party's own answer and head count. The sums of fees are only tested.
 - The rows that are picked for the brokers' tables include every trip and pairing that's still to come or under way, however many newer ones there are.
 - A trip's last date is its start plus its nights. The cleaning date is the next day, and is before the second trip's start.
 - When a sailor reads, adds, edits or withdraws a trip, counts its matches, or reads or answers an offer, neither the reply nor a refusal depends on another party's saved name, phone number, notes or email address. The one function that can read those gives them only to their party or a broker.
 - None of those replies or refusals depends on the saved entries either, except the count of matches, which has to avoid clashes. That the count gives away no entry's kind or note is only tested.
 - A declined offer reads the same whatever the other party's reason was.
+- An offer reads the same after the other party changes its head count. That no other reply or refusal shows that number is only tested.
 
 **Where the proofs stop.**
 - They take Stet's store and sign-in on trust, and say nothing of a call that panics, which saves nothing.
@@ -63,12 +66,14 @@ To see a match, base a yacht in Athens. Have one sailor ask for 7 nights from At
 - Only a broker can set someone else's name. That's checked on every save, as the proved rules about changes are too.
 
 ## What's only tested
-Everything else, including that a good request succeeds (apart from a party's answer), finding and ranking matches, the miles and fees, the limit of ten trips to come, the limits on entries, reading pasted lines, mail and its order, and all that the page shows. The tests break each of the store's rules on purpose, and cover stale screens, people acting at once, lost replies, forged calls, dates that have passed and restarts. The secrecy tests play a scene twice with different secrets, and compare all that an outsider is sent. test/busy_season.py has the built server match 400 trips on one route while its fleet is booked up, and fails if that makes it four times slower. test/full_calendars.py does the same for 50 yachts of 50 entries each, and then pastes until each has 200.
+Everything else, including that a good request succeeds (apart from a party's answer), finding and ranking matches, the miles and fees, the limit of ten trips to come, the limits on entries, reading pasted lines, mail and its order, and all that the page shows. The tests break each of the store's rules on purpose, and cover stale screens, people acting at once, lost replies, forged calls, dates that have passed, restarts, and data from before head counts could change. The secrecy tests play a scene twice with different secrets, and compare all that an outsider is sent. test/busy_season.py has the built server match 400 trips on one route while its fleet is booked up, and fails if that makes it four times slower. test/full_calendars.py does the same for 50 yachts of 50 entries each, and then pastes until each has 200. test/long_history.py has one paired party change its head count 2,000 times.
 
 ## Limits
 It's made for a few hundred trips looking at once. The desk compares every two opposite trips, so with all of them on one route and the same 60 days, 660 take about a second, and with 2,000 it doesn't load. Anyone may join, so 200 made-up accounts could do that. Limiting it to invited people is one line in share/joining.stet.
 
-Once a wait of 4 or 5 days has been offered, a release that allowed only 3 can't open the data. Nor can a release from before the calendar, while there's an entry.
+Once a wait of 4 or 5 days has been offered, a release that allowed only 3 can't open the data. Nor can a release from before the calendar, while there's an entry, or one from before head counts could change, once a paired party has changed its own.
+
+A pairing's history has no limit, and each change saves all of it again. 2,000 changes of head count take about 5 seconds in all, and 20,000 take 4 minutes, so a paired party that scripted them could slow the server until its account is disabled.
 
 Entries that have ended are kept until a broker removes them, and matching doesn't read them.
 
