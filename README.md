@@ -40,7 +40,7 @@ To see a match, base a yacht in Athens. Have one sailor ask for 7 nights from At
 **These are proved of the code that answers a party or a broker.**
 - A pairing, an offer or a party's own trip is firm, under way or sailed just when the pairing hasn't been declined or called off, and both parties have accepted its current dates and yacht.
 - While a trip is in a pairing, that's the offer that its party is sent, with the pairing's own dates, yacht, fee and answers. Accepting succeeds just when the party sends those terms back unchanged, the offer hasn't lapsed or ended, the yacht is in service and neither account is disabled. No other route may call the function that records an acceptance. The wording of the yacht's model and berths is only tested.
-- No edit of a trip changes any pairing's yacht, dates, fee or answers, or ends one. A pairing takes a new head count just when its first day hasn't passed, its yacht suits both parties, and the trip keeps its ports, length and offered date. That adds one line to its history, with both numbers, and an edit that keeps the number adds none. The line's wording, and that nobody is mailed, is only tested.
+- No edit of a trip changes any pairing's yacht, dates, fee or answers, or ends one. If an edit passes the checks that any trip's has to, its pairing takes a new head count just when its first day hasn't passed, its yacht suits both parties, and the trip keeps its ports, length and offered date. That adds one line to its history, with both numbers, and an edit that keeps the number adds none. The line's wording, and that nobody is mailed, is only tested.
 - Laying up a yacht changes no pairing. Disabling an account changes no firm pairing, and leaves none of its trips in any other. That it spares other people's offers is only tested.
 - Adding or editing an entry calls off each offer in its way, with no note, and touches no other pairing. It only succeeds if the broker has confirmed each of those on its current dates and yacht. Removing an entry or pasting a season changes no pairing.
 - Removing an entry succeeds just when it's still as the broker saw it, and a paste that lists a bad line saves nothing. Refusing a stale edit, and telling which lines are bad, is only tested.
