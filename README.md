@@ -38,27 +38,31 @@ To see a match, base a yacht in Athens. Have one sailor ask for 7 nights from At
 - An account that has 200 trips can't add another.
 
 **These are proved of the code that answers a party or a broker.**
-- A pairing, an offer or a party's own trip is firm, under way or sailed just when the pairing hasn't been declined or called off, and both parties have accepted its current dates and yacht.
-- While a trip is in a pairing, that's the offer that its party is sent, with the pairing's own dates, yacht, fee and answers. Accepting succeeds just when the party sends those terms back unchanged, the offer hasn't lapsed or ended, the yacht is in service and neither account is disabled. No other route may call the function that records an acceptance. The wording of the yacht's model and berths is only tested.
-- No edit of a trip changes any pairing's yacht, dates, fee or answers, or ends one. If an edit passes the checks that any trip's has to, its pairing takes a new head count just when its first day hasn't passed, its yacht suits both parties, and the trip keeps its ports, length and offered date. That adds one line to its history, with both numbers, and an edit that keeps the number adds none. The line's wording, and that nobody is mailed, is only tested.
+- A pairing is called firm, under way or sailed just when both parties have accepted its current dates and yacht, and it hasn't been declined or called off. The same goes for a party's offer and its trip.
+- While a trip is in a pairing, the offer that its party is sent has that pairing's dates, yacht, fee and answers. The wording of the yacht's model and berths is only tested.
+- Accepting succeeds just when the party sends those terms back unchanged, the offer hasn't lapsed or ended, the yacht is in service and neither account is disabled. There's no other way to record an acceptance.
+- No edit of a trip changes any pairing's yacht, dates, fee or answers, or ends one.
+- A pairing takes a party's new head count just when its first day hasn't passed, its yacht suits both parties, and the trip keeps its ports, length and offered date. The edit also has to pass the usual checks on a trip.
+- A new head count adds one line to the pairing's history, with both numbers, and an edit that keeps the number adds none. The line's wording, and that nobody is mailed, is only tested.
 - Laying up a yacht changes no pairing. Disabling an account changes no firm pairing, and leaves none of its trips in any other. That it spares other people's offers is only tested.
 - Adding or editing an entry calls off each offer in its way, with no note, and touches no other pairing. It only succeeds if the broker has confirmed each of those on its current dates and yacht. Removing an entry or pasting a season changes no pairing.
 - Removing an entry succeeds just when it's still as the broker saw it, and a paste that lists a bad line saves nothing. Refusing a stale edit, and telling which lines are bad, is only tested.
 - A pairing has a reason for a warning just when it's on offer, firm or under way, and its yacht is laid up or a party is disabled. Gathering those into the desk's list, soonest first, is only tested.
-- A pairing is saved with the fee that the tariff gives for its route, and a broker is sent its own dates and each party's own answer and head count. The sums of fees are only tested.
+- A new pairing gets the current fee for its route. The sums of fees are only tested.
+- A broker is sent each pairing's true dates, answers and head counts.
 - The rows that are picked for the brokers' tables include every trip and pairing that's still to come or under way, however many newer ones there are.
 - A trip's last date is its start plus its nights. The cleaning date is the next day, and is before the second trip's start.
-- When a sailor reads, adds, edits or withdraws a trip, counts its matches, or reads or answers an offer, neither the reply nor a refusal depends on another party's saved name, phone number, notes or email address. The one function that can read those gives them only to their party or a broker.
-- None of those replies or refusals depends on the saved entries either, except the count of matches, which has to avoid clashes. That the count gives away no entry's kind or note is only tested.
-- A declined offer reads the same whatever the other party's reason was.
-- An offer reads the same after the other party changes its head count. That no other reply or refusal shows that number is only tested.
+- The party name, phone number, notes and email address that are saved with a trip can be read only by that party or a broker. No reply or refusal gives them away when another sailor reads, adds, edits or withdraws a trip, counts its matches, or reads or answers an offer.
+- None of those replies or refusals depends on the yachts' calendars, except the count of matches, which has to avoid clashes. That the count gives away no entry's kind or note is only tested.
 
 **Where the proofs stop.**
 - They take Stet's store and sign-in on trust, and say nothing of a call that panics, which saves nothing.
 - They count from "today". Working out that date in Greece is only tested.
-- A yacht is an entry in the fleet, and a party is an account. That two entries can't share a name is only tested, and nothing stops one person from having two accounts.
+- They know a yacht by her place in the fleet list, and a party by its account. That two yachts can't share a name is only tested, and nothing stops one person from having two accounts.
 - They end at the server's replies and at the dates that the page is given. Drawing those, and sending back what was drawn, is only tested.
-- That a party's details and an entry's note aren't copied elsewhere or mailed, that a sailor can't call the brokers' queries, that no refusal gives away a reason for declining, and that a party isn't told that the other is disabled, is only tested. Nothing checks how long a reply takes.
+- They start from a trip as it's saved. That this is what its party typed, head count included, is only tested.
+- A sailor is never shown another party's head count, its reason for declining, the name or email address of its account, or that its account is disabled. All of that is only tested. The proofs about head counts and reasons cover just one of the ways that they could get into an offer.
+- It's also only tested that a sailor can't call the brokers' queries, and that a party's details and an entry's note aren't copied elsewhere or mailed. Nothing checks how long a reply takes.
 - They cover this release's changes, so they can't tell whether an earlier one let a yacht be edited under an acceptance, made a pairing firm that couldn't be sailed, or left a disabled account's trip on the desk.
 
 ## What's checked at run time
