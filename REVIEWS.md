@@ -27,3 +27,40 @@ Ann and Bo are as in the ticket's cases, and the offer is Kyma on 5 and 14 June 
 - **Mail:** a relay that refuses, defers or hangs on some addresses. Other people's mail still came, 46 s late at worst.
 - **The page,** in scenes and in Chromium at 1,280 and 390 pixels: an edit from a stale tab, pages left open over the first day's midnight, new dates for a lapsed offer, a double click, a lost reply while confirming an entry, the calendar's bars, and 900 random steps.
 - **The proofs:** in a copy, I made an offer carry the other party's head count, account name and reason for declining, and made every trip save 4 people. `stet prove` still passed, so README.md now calls those only tested. The program as committed does none of them.
+
+## 8 January 2027, a second look, at 68880ff
+Four small bugs, all on the page, of which the first loses part of an edit. I found no leak, panic or wrong pairing. The code hasn't changed since the review above, so its two bugs still stand.
+
+### Bugs
+**1. A reload brings back an edit without its start dates, and doesn't say so.**
+- *Input:* Ann's trip has 4 people and could start on 5 or 12 June, and isn't paired. On its Edit page in Chromium, she types 3 people, unticks 12 June, ticks 19 June, and presses "Later month" and then "Earlier month". She reloads the page, and presses Save.
+- *Right answer:* The whole edit comes back, as it does if she never turns the month. Or else she's told that it hasn't, as she is if she leaves the calendar on another month.
+- *What it did:* The form came back with her 3 people and the old dates, and no notice. It saved 3 people on 5 or 12 June, so she can be offered the day that she unticked, and not the one that she added. Following a link and pressing Back also drops the ticks.
+
+**2. A party is told to wait for new dates that can't come.**
+- *Input:* Ann's only start date is 5 June. The offer is made, she accepts, and Bo doesn't answer. On 6 June she opens her trip.
+- *Right answer:* She's told that she has to add a start date. A broker can only offer one of her own, and can't edit her trip.
+- *What it did:* It says "Wait for new dates, or decline to be matched again", and neither works. The broker's Change dialog has nothing to pick, and says "No yacht is free on any dates that suit both parties", though Avra has nothing on her calendar. Decline says that her trip "goes back to looking for a match", but it goes to "Dates passed". Only then is she told that she needs a later date.
+
+**3. Calling off promises that a trip will be matched again, and withdraws it for good.**
+- *Input:* The offer is firm, and Bo's account is then disabled. A broker opens the pairing, and presses "Call off".
+- *Right answer:* The dialog says that Bo's trip will be withdrawn, which is the rule in NOTES.md and can't be undone.
+- *What it did:* It says "both trips go back to looking for a match", and nothing on the pairing's page says that Bo is disabled. His trip is withdrawn, and stays so once he's enabled.
+
+**4. The search of pairings and of the fleet misses words that are in a row.**
+- *Input:* Search Pairings for "21 Jun" or "€1,484", while a row reads "5 Jun – 21 Jun 2027" and "€1,484". Or search Fleet for "laid", while a row reads "Avra Laid up".
+- *Right answer:* That row. Requests finds a trip by its last day.
+- *What it did:* No rows, so a broker who asks which pairings end on a day, or which yachts are laid up, is shown none.
+
+### Gaps, for the owner to decide
+- **Pairs that already match can push every real near miss off the desk.** With yachts only in Athens, I added six trips each way on the same six Saturdays. Their 36 matches also count as near misses in the other order ("No yacht for 4 is free in Mykonos"), and took all 30 places. A pair that missed by one day vanished, and nothing says that this list is cut short, as it does for matches.
+- **A firm party can miss that its yacht is laid up.** There's no mail, as NOTES.md says, and "Your trips", where it lands, still reads just "Firm" and "You've saved €742". It has to open the trip to find out.
+- **Mail isn't kept through a long outage.** A firm pairing was called off while the relay was down. After 64 hours the letter still came, but after 86 it didn't.
+- **Disabling an admin leaves their invitations good.** An admin invited a second address as an admin, and was then disabled. That link still set a password for the new admin.
+
+### What I tried
+- **An upgrade:** data from the first release (239129f), with open, firm and declined offers and a disabled party, opened by this one. An offer was accepted from a page that was left open across the upgrade.
+- **Accounts and settings:** inviting an address that's taken, invited, disabled or of a higher rank; changing a role under an open page; signing in as someone else once a session has ended; ADMIN_EMAIL naming a sailor or an invitee; starting with no mail settings and adding them later; and Greek and accented addresses through a relay.
+- **Chromium:** reload and Back in the trip forms, double clicks on buttons that move, the tables' searches, the longest names and trips from 320 to 1,280 pixels, dark mode, a Los Angeles clock, odd months and years, and a paste of 500 lines with the longest notes.
+- **Scenes:** a trip's dates edited from two places at once, and saving again after two minutes of lost replies. That adds a second trip, but only after the page has said to check.
+- **Not tried:** the Dockerfile and out/backup, since this toolchain lacks the part that `stet deploy` needs. `stet release` passed, but couldn't do `--verify` for a like reason.
