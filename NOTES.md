@@ -1,8 +1,7 @@
 # Notes
 
 ## Open questions
-- **May a paired party grow past its yacht's berths?** The ticket allows 1 to 12 people and keeps the yacht, but the yacht must have berths for either party. So here that's refused: on Kyma, with 6 berths, Bo can't go from 6 to 7 until a broker has moved the pairing to a larger yacht, which clears both acceptances.
-- **Should there be a limit on how often a paired party changes its head count?** Here there's none, and each change adds a line to the pairing's history.
+There are none.
 
 ## Rules that must always hold
 ### Who may see and do what
@@ -51,7 +50,7 @@
 - A past pairing shows its yacht as she is today.
 - A proposal holds its two trips and its yacht, just as a firm pairing does. The yacht also gets a cleaning day when it comes home.
 - While a trip is in a pairing, its party can edit only its contact details, its other start dates and its head count. If any part of an edit is refused, none of it is saved.
-- A paired party can change its head count through the pairing's first day, even if it sails second, and up to the yacht's berths. A laid-up yacht or a disabled partner makes no difference. Once an offer has lapsed, that takes new dates.
+- A paired party can change its head count through the pairing's first day, even if it sails second. It may do so as often as it likes, and up to the yacht's berths. To grow past those, it needs a broker to move the pairing to a larger yacht. A laid-up yacht or a disabled partner makes no difference. Once an offer has lapsed, that takes new dates.
 - A new head count leaves the pairing's yacht, dates, fee and answers alone, and sends no mail. An offer that's already open on a page can still be accepted. The trip keeps the number if the pairing ends.
 - Each new head count adds a line to the pairing's history, which only brokers see.
 - A yacht can't be moved, or lose berths that are needed, until its pairings are over.
