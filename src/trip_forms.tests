@@ -1,10 +1,14 @@
 // What the trip forms keep of an edit that hasn't been saved.
 import test_tabs { BrowserTab, css }
+import time { Date }
 import server/scenarios
-import ../share/dates { june }
+import ../share/dates
+import ../share/dates { june, march }
+import ../share/plans { HeadCount, Nights }
 import ./account { joined }
-import ./cast { Cast }
+import ./cast { anns_trip, Cast }
 import ./main { play }
+import ./trips { Details }
 
 fn chosen_dates(tab: BrowserTab) -> List<Text> { tab.texts(css("form .chips button")) }
 
@@ -79,4 +83,109 @@ test "a new trip comes back with its dates, until it's sent or canceled" with sc
     tab.click("Plan a trip")
     expect chosen_dates(tab).is_empty() and tab.value("Party name") == ""
   })
+}
+
+// ## Any entries, with any interruptions
+
+// A Saturday, counted from 6 March.
+type Week = Int where 0 <= it <= 20
+type Turn = Int where -2 <= it <= 2
+
+type FormStep =
+  | set_people(HeadCount)
+  | set_nights(Nights)
+  | sail_to_paros
+  | add_phone
+  | add_note
+  | tick_or_untick(Week)
+  | remove_first_date
+  | turn(Turn)
+  | interrupt(Interruption)
+
+test "a trip form shows and saves all that was entered, however it's interrupted" (
+  steps: List<FormStep>,
+  is_new: Bool,
+  last: Interruption,
+) with scenarios, test_tabs {
+  set_time_limit(5m)
+  play(() => {
+    (ann, start) = (joined("ann"), anns_trip())
+    tab = ann.open_tab(
+      if is_new { "/trips/new" } else { "/trips/{ann.send(Server.trips.add(start))}/edit" }
+    )
+    if is_new { fill_in_anns_trip(tab) }
+    var entered = copy start
+    for step in steps + [FormStep.interrupt(last)] {
+      enter(tab, edit entered, step)
+      expect chosen_dates(tab) == entered.plan.starts.map(it => dates.long(it))
+      expect tab.value("People") == "{entered.plan.people}"
+    }
+
+    tab.click(if is_new { "Send to the broker" } else { "Save" })
+    expect ann.send(Server.trips.mine()).map(it => it.details) == [entered]
+  })
+}
+
+fn fill_in_anns_trip(tab: BrowserTab) {
+  tab.type("From", "Athens")
+  tab.type("To", "Mykonos")
+  tab.type("People", "4")
+  tab.type("Party name", "The Lindqvists")
+  for day in [june(5), june(12)] { click_day(tab, day) }
+}
+
+fn click_day(tab: BrowserTab, day: Date) {
+  box = css("input[value='{day}']")
+  while tab.count(box) == 0 and tab.is_enabled("Earlier month") { turn_months(tab, -1) }
+  while tab.count(box) == 0 { turn_months(tab, 1) }
+  tab.click(box)
+}
+
+// A trip needs a start date, so the last one is left.
+fn enter(tab: BrowserTab, edit entered: Details, step: FormStep) {
+  starts = copy entered.plan.starts
+  match step {
+    :set_people(people) => {
+      tab.type("People", "{people}")
+      entered.plan.people = people
+    }
+    :set_nights(nights) => {
+      tab.type("Nights aboard", "{nights}")
+      entered.plan.nights = nights
+    }
+    :sail_to_paros => {
+      tab.type("To", "Paros")
+      entered.plan.route.to = :paros
+    }
+    :add_phone => {
+      tab.type("Phone (optional)", "+46 70 123")
+      entered.party.phone = "+46 70 123"
+    }
+    :add_note => {
+      tab.type(css("textarea"), "We have a dog.")
+      entered.party.note = "We have a dog."
+    }
+    :tick_or_untick(week) => {
+      day = dates.after(march(6), 7 * week)
+      if starts == [day] { return }
+      click_day(tab, day)
+      entered.plan.starts = if starts.has(day) {
+        starts.filter(it => it != day)
+      } else {
+        (starts + [day]).sorted()
+      }
+    }
+    :remove_first_date => {
+      if starts.size == 1 { return }
+      tab.click("Remove {dates.long(starts[0])}")
+      entered.plan.starts = starts.filter(it => it != starts[0])
+    }
+    :turn(count) => {
+      button = if count > 0 { "Later month" } else { "Earlier month" }
+      for _ in 0..count.abs() {
+        if tab.is_enabled(button) { tab.click(button) }
+      }
+    }
+    :interrupt(how) => interrupt(tab, how)
+  }
 }
