@@ -40,9 +40,13 @@ There are none.
 - A pairing needs its yacht from its first start through her cleaning day at home, unless it's declined or called off. Yard time takes just its own days, first and last included. A charter also takes the next day, for cleaning.
 - No change to a calendar alters a firm pairing, or ends an offer that the broker wasn't shown.
 
+### Forms
+- A trip form never brings back part of what was entered without saying so.
+
 ## Other rules
 - "Today" is the date in Greece. A new start date has to be from today to 730 days ahead.
 - A trip has 1 to 12 people, 1 to 28 nights and up to 60 start dates. An account has at most 10 trips to come, and a firm one stops counting after the day that it starts. It can ask for 200 in all, including those that it withdraws.
+- "Plan a trip" and "Edit your trip" come back whole after a reload, Back or a later visit, until they're saved, canceled or discarded. What's kept stays on that device for up to six months, even through a sign-out, and no other account is shown it.
 - The fee is a call-out charge plus a rate for each nautical mile. Each party would have paid it, so a pairing saves it twice.
 - Miles are counted in a straight line, which may cross land, or through the Corinth Canal between the Ionian and the Aegean.
 - Two yachts can't share a name, whatever its case, accents or spaces, and a Greek capital counts as the Latin one that it looks like.

@@ -2,12 +2,14 @@
 import test_tabs { BrowserTab, css }
 import time { Date }
 import server/scenarios
+import server/scenarios { move_clock }
 import ../share/dates
 import ../share/dates { june, march }
 import ../share/plans { HeadCount, Nights }
-import ./account { joined }
+import ./account { joined, sign_in_by_form }
 import ./cast { anns_trip, Cast }
 import ./main { play }
+import ./offers { days_later, days_until_june_6 }
 import ./trips { Details }
 
 fn chosen_dates(tab: BrowserTab) -> List<Text> { tab.texts(css("form .chips button")) }
@@ -85,10 +87,43 @@ test "a new trip comes back with its dates, until it's sent or canceled" with sc
   })
 }
 
+test "an edit comes back when some of the calendar's days have passed" with scenarios, test_tabs {
+  play(() => {
+    tab = anns_edit(days_later(Cast(), days_until_june_6))
+    tab.reload()
+    expect tab.value("People") == "3" and chosen_dates(tab) == ["Sat 5 Jun 2027", "Sat 19 Jun 2027"]
+    expect tab.is_disabled(css(".month [aria-label='Sat 5 Jun 2027']"))
+    expect tab.is_checked(css(".month [aria-label='Sat 5 Jun 2027']"))
+  })
+}
+
+test "what one account entered isn't shown to the next at the same device"
+    with scenarios, test_tabs {
+  play(() => {
+    cast = Cast()
+    tab = anns_edit(cast)
+    tab.type("Party name", "Larks")
+    tab.visit("/trips/new")
+    tab.type("Party name", "Larks")
+    tab.click("Sat 3 Apr 2027")
+    tab.click("Account menu")
+    tab.click("Sign out")
+
+    // A broker can open Ann's Edit page, though not save it.
+    sign_in_by_form(tab, "admin", "a-password")
+    tab.visit("/trips/new")
+    expect chosen_dates(tab).is_empty() and not tab.screen().contains("Larks")
+    tab.visit("/trips/{cast.out}/edit")
+    expect tab.value("People") == "4" and not tab.screen().contains("Larks")
+    expect chosen_dates(tab) == ["Sat 5 Jun 2027", "Sat 12 Jun 2027"]
+  })
+}
+
 // ## Any entries, with any interruptions
 
 // A Saturday, counted from 6 March.
 type Week = Int where 0 <= it <= 20
+type DaysLater = Int where 0 <= it <= 5
 type Turn = Int where -2 <= it <= 2
 
 type FormStep =
@@ -102,13 +137,17 @@ type FormStep =
   | turn(Turn)
   | interrupt(Interruption)
 
+type FormSteps = List<FormStep> where it.size <= 8
+
 test "a trip form shows and saves all that was entered, however it's interrupted" (
-  steps: List<FormStep>,
+  steps: FormSteps,
+  day: DaysLater,
   is_new: Bool,
   last: Interruption,
 ) with scenarios, test_tabs {
   set_time_limit(5m)
   play(() => {
+    move_clock(24h * day)
     (ann, start) = (joined("ann"), anns_trip())
     tab = ann.open_tab(
       if is_new { "/trips/new" } else { "/trips/{ann.send(Server.trips.add(start))}/edit" }

@@ -1,5 +1,6 @@
 // The frames that go around the screens.
 import avatar { Avatar }
+import drafts
 import icons { Icon }
 import router
 import widgets/dialog
@@ -52,7 +53,7 @@ pub view Shell(children: view()) in Layout {
       </nav>
       <AccountMenu name={@name} is_broker={@is_broker}/>
     </header>
-    <main class="flow">children()</main>
+    <main class="flow">children()<drafts.UnsavedDrafts/></main>
   </div>
 }
 

@@ -61,13 +61,14 @@ view Month(month: YearMonth, today: Date, edit starts: Draft<StartDates>) {
     for _ in 0..time.days_between(first_day.monday(), first_day) { <span></span> }
     for day in first_day.through(month.last_day()) key day {
       <label>
-        <input
-          type="checkbox"
-          aria-label={dates.long(day)}
-          value={day}
-          checked={edit @starts}
-          disabled={not (0 <= time.days_between(today, day) <= max_days_ahead)}
-        />
+        if 0 <= time.days_between(today, day) <= max_days_ahead {
+          <input type="checkbox" aria-label={dates.long(day)} value={day} checked={edit @starts}/>
+        } else {
+          // If a disabled box were tied to the draft, Autosave would take the dates to be locked,
+          // and bring none of the form back.
+          is_chosen = @starts.any(start => start.value() == day)
+          <input type="checkbox" aria-label={dates.long(day)} checked={is_chosen} disabled/>
+        }
         <span aria-hidden="true">"{day.day}"</span>
       </label>
     }

@@ -1,4 +1,5 @@
 // The forms in which a party asks for a trip, or edits one.
+import drafts
 import editing { Draft }
 import router
 import time { Date }
@@ -30,8 +31,9 @@ view NewTripScreen() at "/trips/new" in Shell {
       }
     >
       <TripFields trip={edit @draft} today={@today}/>
+      <drafts.Autosave name="trip"/>
       <footer>
-        <button type="button" on.click={router.push("/trips")}>"Cancel"</button>
+        <button type="button" on.click={form.reset(); router.push("/trips")}>"Cancel"</button>
         <button class="primary">"Send to the broker"</button>
       </footer>
     </form>
@@ -61,8 +63,9 @@ view EditTripScreen(id: Text) at "/trips/{id}/edit" in Shell {
       }
     >
       <TripFields trip={edit @draft} today={@today}/>
+      <drafts.Autosave name="trip"/>
       <footer>
-        <button type="button" on.click={router.push("/trips/{id}")}>"Cancel"</button>
+        <button type="button" on.click={form.reset(); router.push("/trips/{id}")}>"Cancel"</button>
         <button class="primary">"Save"</button>
       </footer>
     </form>
