@@ -119,6 +119,26 @@ test "what one account entered isn't shown to the next at the same device"
   })
 }
 
+const not_all_kept =
+  "This device couldn't keep all that you entered, so check the whole form before you send it."
+
+test "a form says so if the device had no room for part of it" with scenarios, test_tabs {
+  (is_new, how) = (each(true, false), each(Interruption.reload, Interruption.link_and_back))
+  play(() => {
+    cast = Cast()
+    tab = cast.ann.open_tab(if is_new { "/trips/new" } else { "/trips/{cast.out}/edit" })
+    tab.set_allowed(:dialogs, true)
+    tab.type("People", "3")
+    interrupt(tab, how)
+    expect not tab.is_visible(not_all_kept)
+
+    tab.set_storage_full(true)
+    click_day(tab, june(19))
+    interrupt(tab, how)
+    expect tab.value("People") == "3" and tab.is_visible(not_all_kept)
+  })
+}
+
 // ## Any entries, with any interruptions
 
 // A Saturday, counted from 6 March.
