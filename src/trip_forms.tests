@@ -155,11 +155,12 @@ type FormStep =
   | tick_or_untick(Week)
   | remove_first_date
   | turn(Turn)
+  | fill_device
   | interrupt(Interruption)
 
 type FormSteps = List<FormStep> where it.size <= 8
 
-test "a trip form shows and saves all that was entered, however it's interrupted" (
+test "however a trip form is interrupted, it saves all that was entered or says that it can't" (
   steps: FormSteps,
   day: DaysLater,
   is_new: Bool,
@@ -173,9 +174,16 @@ test "a trip form shows and saves all that was entered, however it's interrupted
       if is_new { "/trips/new" } else { "/trips/{ann.send(Server.trips.add(start))}/edit" }
     )
     if is_new { fill_in_anns_trip(tab) }
-    var entered = copy start
+    tab.set_allowed(:dialogs, true)
+    var entered = copy start, is_device_full = false
     for step in steps + [FormStep.interrupt(last)] {
       enter(tab, edit entered, step)
+      if step is :fill_device { is_device_full = true }
+      if step is :interrupt(_) and tab.is_visible(not_all_kept) {
+        expect is_device_full
+        return
+      }
+
       expect chosen_dates(tab) == entered.plan.starts.map(it => dates.long(it))
       expect tab.value("People") == "{entered.plan.people}"
     }
@@ -245,6 +253,7 @@ fn enter(tab: BrowserTab, edit entered: Details, step: FormStep) {
         if tab.is_enabled(button) { tab.click(button) }
       }
     }
+    :fill_device => tab.set_storage_full(true)
     :interrupt(how) => interrupt(tab, how)
   }
 }
