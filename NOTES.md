@@ -46,7 +46,7 @@ There are none.
 ## Other rules
 - "Today" is the date in Greece. A new start date has to be from today to 730 days ahead.
 - A trip has 1 to 12 people, 1 to 28 nights and up to 60 start dates. An account has at most 10 trips to come, and a firm one stops counting after the day that it starts. It can ask for 200 in all, including those that it withdraws.
-- "Plan a trip" and "Edit your trip" come back whole after a reload, Back or a later visit, until they're saved, canceled or discarded. What's kept stays on that device for up to six months, even through a sign-out, and no other account is shown it.
+- "Plan a trip" and "Edit your trip" come back whole after a reload, Back or a later visit, until they're saved, canceled or discarded. What's kept stays on that device for up to six months, even through a sign-out, and no other account is shown it. If the device has no room for it all, the form says so, and still does after a reload or Back.
 - The fee is a call-out charge plus a rate for each nautical mile. Each party would have paid it, so a pairing saves it twice.
 - Miles are counted in a straight line, which may cross land, or through the Corinth Canal between the Ionian and the Aegean.
 - Two yachts can't share a name, whatever its case, accents or spaces, and a Greek capital counts as the Latin one that it looks like.

@@ -14,7 +14,7 @@ import ./form_parts { Field, PortField }
 import ./layout { Shell }
 import ./start_calendar { StartCalendar }
 
-view NewTripScreen() at "/trips/new" in Shell {
+view NewTripScreen(edit is_unkept: Bool = false) at "/trips/new" in Shell {
   live today = await Server.trips.earliest_start()
   live rates = await Server.tariff.current()
   var draft = Draft<Details>.blank()
@@ -32,6 +32,7 @@ view NewTripScreen() at "/trips/new" in Shell {
     >
       <TripFields trip={edit @draft} today={@today}/>
       <drafts.Autosave name="trip"/>
+      <UnkeptWarning is_unkept={edit @is_unkept}/>
       <footer>
         <button type="button" on.click={form.reset(); router.push("/trips")}>"Cancel"</button>
         <button class="primary">"Send to the broker"</button>
@@ -41,7 +42,7 @@ view NewTripScreen() at "/trips/new" in Shell {
   </div>
 }
 
-view EditTripScreen(id: Text) at "/trips/{id}/edit" in Shell {
+view EditTripScreen(id: Text, edit is_unkept: Bool = false) at "/trips/{id}/edit" in Shell {
   live trip = await Server.trips.one(id)
   live offer = await Server.offers.latest(id)
   live today = await Server.trips.earliest_start()
@@ -64,6 +65,7 @@ view EditTripScreen(id: Text) at "/trips/{id}/edit" in Shell {
     >
       <TripFields trip={edit @draft} today={@today}/>
       <drafts.Autosave name="trip"/>
+      <UnkeptWarning is_unkept={edit @is_unkept}/>
       <footer>
         <button type="button" on.click={form.reset(); router.push("/trips/{id}")}>"Cancel"</button>
         <button class="primary">"Save"</button>
@@ -107,6 +109,22 @@ view TripFields(edit trip: Draft<Details>, today: Date) {
     </label>
     <small class="muted">"Other parties never see your name, number or notes."</small>
   </div>
+}
+
+// A device that fills up keeps only the start of an edit. `is_unkept` is part of the screen's
+// address, since nothing else could then last through a reload.
+view UnkeptWarning(edit is_unkept: Bool) {
+  task notice_full_device {
+    run while drafts.all.any(it => it.has_form and not it.is_stored)
+
+    @is_unkept = true
+  }
+
+  if @is_unkept {
+    <p class="alert warning" role="status">
+      "This device couldn't keep all that you entered, so check the whole form before you send it."
+    </p>
+  }
 }
 
 view FeePreview(route: Route?, rates: Tariff) {
