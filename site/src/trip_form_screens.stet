@@ -34,7 +34,15 @@ view NewTripScreen(edit is_unkept: Bool = false) at "/trips/new" in Shell {
       <drafts.Autosave name="trip"/>
       <UnkeptWarning is_unkept={edit @is_unkept}/>
       <footer>
-        <button type="button" on.click={form.reset(); router.push("/trips")}>"Cancel"</button>
+        <button
+          type="button"
+          on.click={
+            form.reset()
+            router.push("/trips")
+          }
+        >
+          "Cancel"
+        </button>
         <button class="primary">"Send to the broker"</button>
       </footer>
     </form>
@@ -67,7 +75,15 @@ view EditTripScreen(id: Text, edit is_unkept: Bool = false) at "/trips/{id}/edit
       <drafts.Autosave name="trip"/>
       <UnkeptWarning is_unkept={edit @is_unkept}/>
       <footer>
-        <button type="button" on.click={form.reset(); router.push("/trips/{id}")}>"Cancel"</button>
+        <button
+          type="button"
+          on.click={
+            form.reset()
+            router.push("/trips/{id}")
+          }
+        >
+          "Cancel"
+        </button>
         <button class="primary">"Save"</button>
       </footer>
     </form>
