@@ -1,4 +1,5 @@
 // What becomes of the invitations that are waiting when an admin is disabled or demoted.
+import tasks
 import test_tabs { css }
 import server/scenarios
 import server/scenarios { TestClient, anonymous, checkpoint }
@@ -88,4 +89,96 @@ test "the question before disabling an admin says that invitations will end"
     tab.click("Disable the account")
     expect tab.texts(css(".list small")) == ["admin", "admin", "broker"]
   })
+}
+
+test "an admin who invites another as she's removed leaves no invitation" with scenarios {
+  set_time_limit(3m)
+  is_demoted = each(false, true)
+  simulate(only: [], () => play(() => {
+    (first, (eve, eve_id)) = (signed_in("admin"), invited("eve", :admin))
+    _ = tasks.all(
+      () => eve.post_call(Server.people.invite("one", "one@example.com", :admin)),
+      () => if is_demoted {
+        first.send(Server.people.set_role(eve_id, :broker))
+      } else {
+        first.send(Server.people.set_disabled(eve_id, true))
+      },
+    )
+
+    expect names_on_people(first) == ["Admin", "eve"]
+  }))
+}
+
+// ## Any changes to accounts, against a plain model of People
+
+type Who = eve | fay | gus
+
+type AccountStep = invite(Who, Role) | use_link(Who) | set_role(Who, Role) | set_disabled(Who, Bool)
+
+type AccountSteps = List<AccountStep> where it.size <= 12
+
+// `code` is the link that should still work.
+data Listed { name: Text, role: Role, is_invited: Bool, code: Text? }
+
+test "just the invitations to be a broker or an admin end, and just when an admin is removed" (
+  steps: AccountSteps,
+) with scenarios {
+  set_time_limit(3m)
+  play(() => {
+    first = signed_in("admin")
+    _ = invited("eve", :admin)
+    var model: List<Listed> = [Listed { name: "eve", role: :admin, is_invited: false, code: none }]
+    var last_codes = Map<Text, Text>()
+    for step in [AccountStep.invite(:fay, :admin)] + steps {
+      play_step(first, edit model, edit last_codes, step)
+      expect first.send(Server.people.list())[1..].map(it => (copy it.name, it.role, it.is_invited))
+        == model.map(it => (copy it.name, it.role, it.is_invited))
+    }
+
+    for who in Who.all {
+      play_step(first, edit model, edit last_codes, :use_link(who))
+    }
+  })
+}
+
+fn play_step(
+  first: TestClient,
+  edit model: List<Listed>,
+  edit last_codes: Map<Text, Text>,
+  step: AccountStep,
+) {
+  match step {
+    :invite(who, role) => {
+      if model.any(it => it.name == who.name) { return }
+      code = invite(first, who.name, role)
+      last_codes[who.name] = code
+      model.push(Listed { name: who.name, role, is_invited: true, code })
+    }
+    :use_link(who) => {
+      code = last_codes.get(who.name) else return
+      at = model.find_where(it => it.code == code)
+      expect sets_a_password(code) == (at is not none)
+      if at is some(i) {
+        model[i] = Listed { ..model[i], is_invited: false, code: none }
+      }
+    }
+    :set_role(who, role) => {
+      i = model.find_where(it => it.name == who.name) else return
+      first.send(Server.people.set_role(id_of(first, who.name), role))
+      was_admin = model[i].role is :admin and not model[i].is_invited
+      model[i].role = role
+      if was_admin and role is not :admin {
+        model.retain(it => it.role is :sailor or not it.is_invited)
+      }
+    }
+    :set_disabled(who, is_disabled) => {
+      i = model.find_where(it => it.name == who.name) else return
+      first.send(Server.people.set_disabled(id_of(first, who.name), is_disabled))
+      if not is_disabled { return }
+      model[i].code = none
+      if model[i].role is :admin and not model[i].is_invited {
+        model.retain(it => it.role is :sailor or not it.is_invited)
+      }
+    }
+  }
 }

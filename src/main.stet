@@ -10,6 +10,7 @@ import server/compression
 import server/config
 import server/earlier_pages
 import server/http
+import server/members
 import server/private_rows
 import server/saved_state
 import ./access
@@ -25,6 +26,11 @@ claim never uses private_rows.read_as except [access.contact]
 
 // No route can accept for a party without the check that it was shown the offer.
 claim never uses pairing.Pairing.accept except [offers.accept]
+
+// Whatever removes an admin has to end the invitations that could let them back in, so no other
+// route may disable an account or change its role. An invitation can't name one that has accepted.
+claim never uses members.disable except [people.set_disabled]
+claim never uses members.set_role except [people.set_role, people.Invitation.save]
 
 fn main() {
   system.private_file_modes()  // so that this machine's other users can't read what it saves
