@@ -14,6 +14,7 @@ There are none.
 - Only brokers see or change the entries on a yacht's calendar. A party's count of matches does depend on the days that they take.
 - Nobody answers for another party, not even a broker.
 - An **admin** is a broker who also gives out roles.
+- No invitation to be a broker or an admin outlives the disabling or demoting of an admin, whoever sent it.
 
 ### Pairings
 - The second trip starts where the first ends, and ends where the first began, at the yacht's home port.
@@ -67,6 +68,7 @@ There are none.
 - A near miss lacks only a yacht, or has a suitable yacht in the fleet and dates that are 1 or 2 days outside a wait of 0 to 5.
 - A party is emailed when its offer is made, changed, firm, called off, or declined by the other party, and when a broker withdraws its trip. News of a trip replaces any that hasn't been sent yet. Brokers and disabled accounts get no mail.
 - The page asks before it disables an account. Disabling calls off each of its pairings that isn't firm, lapsed ones too, with no note, and withdraws its trips. A trip in a firm pairing stays, and is withdrawn if a broker calls that off. Enabling the account brings nothing back.
+- An invitation that ends with an admin's removal leaves People, its link stops working, and its address can be invited again. The question before disabling an admin says that they'll end. Disabling or demoting someone who's only invited as an admin ends none, and sailors' invitations always stay.
 - An offer that an earlier release left open can't be accepted while either party is disabled. The refusal doesn't say why.
 
 ### Entries

@@ -75,6 +75,8 @@ Everything else, including that a good request succeeds (apart from a party's an
 ## Limits
 It's made for a few hundred trips looking at once. The desk compares every two opposite trips, so with all of them on one route and the same 60 days, 660 take about a second, and with 2,000 it doesn't load. Anyone may join, so 200 made-up accounts could do that. Limiting it to invited people is one line in share/joining.stet.
 
+Disabling or demoting an admin ends the invitations to be a broker or an admin that are still waiting, but not the accounts that have accepted. So look through People for any that the admin let in or promoted. An invitation that outlived an admin under an earlier release also stays, until it's deleted or another admin is disabled or demoted.
+
 Once a wait of 4 or 5 days has been offered, a release that allowed only 3 can't open the data. Nor can a release from before the calendar, while there's an entry, or one from before head counts could change, once a paired party has changed its own.
 
 A pairing's history has no limit, and each change saves all of it again. 2,000 changes of head count take about 5 seconds in all, and 20,000 take 4 minutes, so a paired party that scripted them could slow the server until its account is disabled.

@@ -11,6 +11,11 @@ import ./state { Contact, State, Trip }
 
 pub fn is_broker(user: User) -> Bool { user.role >= Role.broker.rank() }
 
+// Someone who's only invited isn't an admin yet.
+pub fn is_admin(accounts: Members, id: Str) -> Bool {
+  accounts.get(id) is some(member) and member.role >= Role.admin.rank() and not member.invited
+}
+
 pub fn is_disabled(accounts: Members, id: Str) -> Bool { accounts.get(id)?.disabled == true }
 
 pub fn is_either_disabled(accounts: Members, pair: Pair) -> Bool {

@@ -7,6 +7,7 @@
 import server/backend { After, Staff, Tx }
 import server/members
 import server/password_reset
+import ./access
 import ./account
 import ./account { UserName }
 import ./account_mail
@@ -77,9 +78,11 @@ export mutation withdraw(staff: Staff, edit db: State, edit tx: Tx, id: Text) {
   db.names.remove(id)
 }
 
-export mutation set_role(staff: Staff, edit _db: State, edit tx: Tx, id: Text, role: Role) {
+export mutation set_role(staff: Staff, edit db: State, edit tx: Tx, id: Text, role: Role) {
   roles.check_at_least(staff.role, :admin)
+  was_admin = access.is_admin(tx.members, id)
   members.set_role(edit tx, id, role.rank(), members.as_staff(staff), database)
+  if was_admin and role is not :admin { end_staff_invitations(staff, edit db, edit tx) }
 }
 
 // For someone who has left. They're signed out and can't sign in, and only their firm pairings
@@ -107,9 +110,20 @@ export mutation set_disabled(
 
   if is_disabled {
     members.disable(edit tx, id, members.as_staff(staff), database)
+    if access.is_admin(tx.members, id) { end_staff_invitations(staff, edit db, edit tx) }
     proposals.call_off_unless_firm(edit db, edit tx, id)
     trips.withdraw_unpaired(edit db, id)
   } else {
     members.enable(edit tx, id, members.as_staff(staff), database)
+  }
+}
+
+// An admin who is removed may hold the link to any of these, even one that someone else sent, since
+// admins can change an invitation's role.
+fn end_staff_invitations(staff: Staff, edit db: State, edit tx: Tx) {
+  for member in tx.members.list().items {
+    if member.invited and member.role >= Role.broker.rank() {
+      withdraw(staff, edit db, edit tx, member.id)
+    }
   }
 }

@@ -84,9 +84,15 @@ view PersonRow(person: Person, is_admin: Bool) {
 }
 
 fn confirm_disabling(person: Person) -> Bool {
+  about_invitations = if person.role is :admin and not person.is_invited {
+    " Every invitation to be a broker or an admin that hasn't been accepted will end too, whoever sent it."
+  } else {
+    ""
+  }
+
   await dialog.confirm(
     "Disable {person.email}?",
-    detail: "Its offers will be called off, and its trips withdrawn. Firm pairings stay. Enabling it again brings nothing back.",
+    detail: "Its offers will be called off, and its trips withdrawn. Firm pairings stay.{about_invitations} Enabling it again brings nothing back.",
     accept: "Disable the account",
     is_destructive: true,
   )
