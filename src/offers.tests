@@ -310,6 +310,32 @@ test "a firm party reads that its yacht is laid up until its own trip ends"
   })
 }
 
+// What a party's card in "Your trips" says, apart from its head count and dates.
+fn card_of(cast: Cast, side: Side) -> List<Text> {
+  cast.party(side).open_tab("/trips").texts(css(".cards .badge, .cards li > p"))
+}
+
+test "a party's card says that its yacht is laid up, and keeps its badge"
+    with scenarios, test_tabs {
+  play(() => {
+    cast = Cast()
+    _ = cast.propose()
+    cast.set_kyma_laid_up(true)
+    expect card_of(cast, :outbound) == ["Offer to answer", kyma_is_unavailable]
+
+    cast.set_kyma_laid_up(false)
+    _ = mail_after(() => {
+      for side in Side.all { cast.accept(side) }
+    })
+
+    expect mail_after(() => cast.set_kyma_laid_up(true)).is_empty()
+    for side in Side.all { expect card_of(cast, side) == ["Firm", kyma_is_unavailable] }
+
+    cast.set_kyma_laid_up(false)
+    for side in Side.all { expect card_of(cast, side) == ["Firm", "You've saved €742."] }
+  })
+}
+
 test "a party declines, and the other is told that but not why" with scenarios, test_tabs {
   play(() => {
     cast = Cast()
