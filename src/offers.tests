@@ -270,7 +270,7 @@ test "Accept is stopped once if the dates changed while the party was away"
   })
 }
 
-const kyma_is_unavailable = "Kyma is unavailable. Your broker will be in touch."
+pub const kyma_is_unavailable = "Kyma is unavailable. Your broker will be in touch."
 
 test "a party reads that its yacht is laid up, and can only decline her" with scenarios, test_tabs {
   play(() => {
@@ -311,8 +311,11 @@ test "a firm party reads that its yacht is laid up until its own trip ends"
 }
 
 // What a party's card in "Your trips" says, apart from its head count and dates.
-fn card_of(cast: Cast, side: Side) -> List<Text> {
-  cast.party(side).open_tab("/trips").texts(css(".cards .badge, .cards li > p"))
+pub fn card_of(cast: Cast, side: Side) -> List<Text> {
+  tab = cast.party(side).open_tab("/trips")
+  lines = tab.texts(css(".cards .badge, .cards li > p"))
+  tab.close()
+  lines
 }
 
 test "a party's card says that its yacht is laid up, and keeps its badge"

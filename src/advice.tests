@@ -1,0 +1,48 @@
+// Follows a pairing through the calendar, however it was answered, and checks that what each party
+// is told is true.
+import test_tabs
+import time
+import time { Date }
+import server/scenarios
+import ../share/dates { june, march }
+import ../share/schedules { Side }
+import ./cast { Cast }
+import ./main { play }
+import ./offers { card_of, days_later, kyma_is_unavailable }
+
+type Answers = none_yet | only_anns | both | declined
+
+// Makes the offer, and calls `check` on each side of each day that matters: its first, the end of
+// each trip, and each party's last start date.
+fn through_the_season(answers: Answers, check: fn(Cast, Date)) {
+  var cast = Cast(), today = march(1)
+  _ = cast.propose()
+  if answers is not :none_yet { cast.accept(:outbound) }
+  if answers is :both { cast.accept(:homeward) }
+  if answers is :declined { cast.decline(:homeward) }
+  for day in [5, 6, 12, 13, 21, 22, 23, 24] {
+    cast = days_later(cast, time.days_between(today, june(day)))
+    today = june(day)
+    check(cast, today)
+  }
+}
+
+test "a card says that its yacht is unavailable just when its trip's page does"
+    with scenarios, test_tabs {
+  set_time_limit(3m)
+  answers = each(Answers.none_yet, Answers.only_anns, Answers.both, Answers.declined)
+  play(() => through_the_season(answers, (cast, _) => {
+    usual = Side.all.map(side => card_of(cast, side))
+    expect not usual.any(card => card.has(kyma_is_unavailable))
+    cast.set_kyma_laid_up(true)
+    for i, side in Side.all {
+      page = cast.party(side).open_tab("/trips/{cast.trip_id(side)}")
+      warned: List<Text> = [usual[i][0], kyma_is_unavailable]
+      expect card_of(cast, side)
+        == if page.is_visible(kyma_is_unavailable) { warned } else { usual[i] }
+      page.close()
+    }
+
+    cast.set_kyma_laid_up(false)
+  }))
+}
