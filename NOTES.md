@@ -51,7 +51,7 @@ There are none.
 - The fee is a call-out charge plus a rate for each nautical mile. Each party would have paid it, so a pairing saves it twice.
 - Miles are counted in a straight line, which may cross land, or through the Corinth Canal between the Ionian and the Aegean.
 - Two yachts can't share a name, whatever its case, accents or spaces, and a Greek capital counts as the Latin one that it looks like.
-- Laying a yacht up is for trouble with no end date. It always succeeds, ends no pairing, clears no acceptance and sends no mail. Until she's back in service, her offers can be declined but not accepted, and her parties' pages say that she's unavailable, even if they're firm.
+- Laying a yacht up is for trouble with no end date. It always succeeds, ends no pairing, clears no acceptance and sends no mail. Until she's back in service, her offers can be declined but not accepted, and her parties' pages say that she's unavailable, even if they're firm. So do their cards in "Your trips", which keep their badges, but drop the line about saving, answering or waiting.
 - A past pairing shows its yacht as she is today.
 - A proposal holds its two trips and its yacht, just as a firm pairing does. The yacht also gets a cleaning day when it comes home.
 - While a trip is in a pairing, its party can edit only its contact details, its other start dates and its head count. If any part of an edit is refused, none of it is saved.

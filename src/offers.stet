@@ -63,14 +63,13 @@ pub data ShownOffer {
 }
 
 fn ShownOffer.new(db: State, id: Str, saved: Pairing, side: Side, day: Date) -> ShownOffer {
-  needs_yacht = saved.is_live() and day <= saved.offer.schedule.sailing(side).end()
   ShownOffer {
     terms: Terms(db, id, saved, side),
     status: saved.status(day),
     own_answer: saved.answer(side),
     other_answer: saved.answer(side.other()),
     brokers_note: if saved.ending is some(:called_off(reason)) { reason } else { "" },
-    is_yacht_unavailable: needs_yacht and db.yacht_of(saved.offer).is_laid_up,
+    is_yacht_unavailable: db.is_yacht_unavailable(saved, side, day),
   }
 }
 

@@ -8,6 +8,7 @@ import server/store
 import ../share/entries { Entry }
 import ../share/fees { Tariff }
 import ../share/plans { Party, Plan }
+import ../share/schedules { Side }
 import ../share/yachts { Yacht }
 import ./access
 import ./calendar_rules
@@ -87,6 +88,12 @@ pub State is store.Tables
 
 pub fn State.yacht_of(self, offer: Offer) -> Yacht {
   @yachts.get(offer.yacht_id) else panic("a yacht is never removed")
+}
+
+// Whether the pairing's yacht is laid up while this party still has a use for her.
+pub fn State.is_yacht_unavailable(self, saved: Pairing, side: Side, day: Date) -> Bool {
+  needs_yacht = saved.is_live() and day <= saved.offer.schedule.sailing(side).end()
+  needs_yacht and @yacht_of(saved.offer).is_laid_up
 }
 
 pub const database = saved_state.Database<State>.new()

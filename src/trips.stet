@@ -26,6 +26,7 @@ const max_listed = 2_000
 pub data Details { party: Party, plan: Plan }
 
 // While the trip is in a pairing, `sailing` has its dates, and `fee` is the one that was offered.
+// `unavailable_yacht` is the name of its yacht, if she's laid up and the party has a use for her.
 pub data ShownTrip {
   key id: Text,
   details: Details,
@@ -34,6 +35,7 @@ pub data ShownTrip {
   sailing: Sailing? = none,
   fee: Int,
   is_own: Bool,
+  unavailable_yacht: Text? = none,
 }
 
 export query earliest_start(_: User, now: Now) -> Date { today(now) }
@@ -114,6 +116,7 @@ fn shown(db: State, user: User, id: Str, day: Date) -> ShownTrip {
     status: paired_status(held, side, day),
     sailing: held.offer.schedule.sailing(side),
     fee: held.pair.fee,
+    unavailable_yacht: if db.is_yacht_unavailable(held, side, day) { some(db.yacht_of(held.offer).name) } else { none },
   }
 }
 

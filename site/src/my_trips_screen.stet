@@ -4,7 +4,7 @@ import ../../share/fees { euros }
 import ../../src/trips { ShownTrip }
 import ./chart { Chart }
 import ./layout { Shell }
-import ./trip_parts { TripBadge, dates_of, party_and_length }
+import ./trip_parts { TripBadge, UnavailableYacht, dates_of, party_and_length }
 
 view MyTripsScreen() at "/trips" in Shell {
   live own_trips = await Server.trips.mine()
@@ -40,6 +40,7 @@ view TripCard(trip: ShownTrip) {
       <p>{dates_of(trip)}</p>
     </div>
     match trip.status {
+      _ if trip.unavailable_yacht is some(name) => <UnavailableYacht name={name}/>
       :looking => <p>"A pairing would save you {euros(trip.fee)}."</p>
       :offered => <p><strong>"Answer the broker's offer, and save {euros(trip.fee)}."</strong></p>
       :accepted => <p>"Waiting for the other party to answer."</p>

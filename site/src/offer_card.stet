@@ -6,6 +6,7 @@ import ../../share/fees { euros }
 import ../../src/offers { ShownOffer }
 import ./itinerary { Itinerary }
 import ./reason_dialog { ReasonDialog }
+import ./trip_parts { UnavailableYacht }
 
 pub view OfferCard(offer: ShownOffer) {
   live terms = offer.terms
@@ -24,11 +25,7 @@ pub view OfferCard(offer: ShownOffer) {
       outbound={if @terms.side is :outbound { "You" } else { "The other party" }}
       homeward={if @terms.side is :homeward { "You" } else { "The other party" }}
     />
-    if offer.is_yacht_unavailable {
-      <p class="alert danger" role="status">
-        "{@terms.yacht} is unavailable. Your broker will be in touch."
-      </p>
-    }
+    if offer.is_yacht_unavailable { <UnavailableYacht name={@terms.yacht}/> }
     // A party isn't urged to accept what it can't.
     if not (offer.is_yacht_unavailable and offer.status is :proposed) {
       <p class="alert {offer.status.tone}" role="status">{progress(offer)}</p>

@@ -6,6 +6,10 @@ import ../../src/trips { ShownTrip }
 
 pub view TripBadge(status: TripStatus) { <span class="badge {status.tone}">{status.label}</span> }
 
+pub view UnavailableYacht(name: Str) {
+  <p class="alert danger" role="status">"{name} is unavailable. Your broker will be in touch."</p>
+}
+
 pub fn head_count(people: Int) -> Text { people.with_noun("person", "people") }
 
 pub fn length(nights: Int) -> Text { nights.with_noun("night", "nights") }
