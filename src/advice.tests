@@ -1,12 +1,15 @@
-// Follows a pairing through the calendar, however it was answered, and checks that what each party
+// Follows a pairing through the calendar, however it was answered, and checks that what everyone
 // is told is true.
-import test_tabs
+import test_tabs { css }
 import time
 import time { Date }
 import server/scenarios
 import ../share/dates { june, march }
 import ../share/schedules { Side }
 import ./cast { Cast }
+import ./lapsed_offers {
+  advice_to_add, advice_to_wait, lapsed_advice, lay_up_both, no_dates, no_yacht,
+}
 import ./main { play }
 import ./offers { card_of, days_later, kyma_is_unavailable }
 
@@ -45,4 +48,39 @@ test "a card says that its yacht is unavailable just when its trip's page does"
 
     cast.set_kyma_laid_up(false)
   }))
+}
+
+test "a party is told to wait just while it has a day that could be offered"
+    with scenarios, test_tabs {
+  set_time_limit(3m)
+  answers = each(Answers.none_yet, Answers.only_anns)
+  play(() => through_the_season(answers, (cast, today) => {
+    if today <= june(5) { return }
+    for side in Side.all {
+      has_a_day = cast.details(side).plan.starts.any(start => start >= today)
+      expect lapsed_advice(cast, side) == if has_a_day { advice_to_wait() } else { advice_to_add() }
+    }
+  }))
+}
+
+type DayInJune = Int where 1 <= it <= 30
+type DaysInJune = List<DayInJune> where 1 <= it.size <= 4
+
+test "a broker is told to blame the yachts just when some dates would suit both parties" (
+  anns: DaysInJune,
+  bos: DaysInJune,
+  today: DayInJune,
+) with scenarios, test_tabs {
+  play(() => {
+    var cast = Cast()
+    cast.edit_trip(:outbound, it => { it.plan.starts = anns.map(day => june(day)) })
+    cast.edit_trip(:homeward, it => { it.plan.starts = bos.map(day => june(day)) })
+    lay_up_both(cast, true)
+    cast = days_later(cast, time.days_between(march(1), june(today)))
+
+    // That's 7 nights, a cleaning day, and a wait of up to 5.
+    dates_suit = anns.any(out => out >= today and bos.any(home => 9 <= home - out <= 14))
+    expect cast.broker.open_tab("/propose/{cast.out}/{cast.home}").texts(css(".alert"))
+      == [if dates_suit { no_yacht } else { no_dates }]
+  })
 }
