@@ -61,6 +61,8 @@ There are none.
 - A yacht can't be moved, or lose berths that are needed, until its pairings are over.
 - A party may decline until the pairing is firm, even after accepting. That ends the pairing and frees both trips and the yacht. Once it's firm, only a broker can change it or call it off.
 - A lapsed offer holds its trips and its yacht until it's declined, called off or given new dates. The desk lists it, but leaves it out of "Savings on offer" and its count of proposals.
+- If all of its own start dates have passed, a lapsed offer's party is told to add one, with a link, on its trip and in its Decline dialog. Otherwise it's told to wait or decline, whatever the other party's dates are.
+- A broker with nothing to pick is told that no dates suit both parties, if none do, and otherwise that no yacht is free.
 - The desk warns, soonest first, of each pairing that's on offer, firm or under way whose yacht is laid up or either of whose parties is disabled. Each is listed once, with all its reasons.
 - A pairing keeps the fee that it was proposed with, whatever the brokers set later.
 - The brokers' tables list the newest 2,000 rows, and every older trip or pairing that's still to come or under way.

@@ -35,6 +35,7 @@ pub data ShownTrip {
   sailing: Sailing? = none,
   fee: Int,
   is_own: Bool,
+  has_start_left: Bool,
   unavailable_yacht: Text? = none,
 }
 
@@ -107,6 +108,7 @@ fn shown(db: State, user: User, id: Str, day: Date) -> ShownTrip {
     status: status(trip, day),
     fee: db.tariff.fee(trip.plan.route),
     is_own: access.may(user, trip, :change),
+    has_start_left: trip.is_open(day),
   }
 
   (_, held) = holds.on_trip(db, id) else return alone

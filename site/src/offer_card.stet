@@ -4,11 +4,12 @@ import icons { Icon }
 import ../../share/dates
 import ../../share/fees { euros }
 import ../../src/offers { ShownOffer }
+import ../../src/trips { ShownTrip }
 import ./itinerary { Itinerary }
 import ./reason_dialog { ReasonDialog }
 import ./trip_parts { UnavailableYacht }
 
-pub view OfferCard(offer: ShownOffer) {
+pub view OfferCard(trip: ShownTrip, offer: ShownOffer) {
   live terms = offer.terms
 
   <article class="card stack">
@@ -26,17 +27,28 @@ pub view OfferCard(offer: ShownOffer) {
       homeward={if @terms.side is :homeward { "You" } else { "The other party" }}
     />
     if offer.is_yacht_unavailable { <UnavailableYacht name={@terms.yacht}/> }
-    // A party isn't urged to accept what it can't.
-    if not (offer.is_yacht_unavailable and offer.status is :proposed) {
+    if offer.status is :lapsed {
+      <p class="alert {offer.status.tone}" role="status">
+        <span>
+          "The first day passed before both parties had accepted. "
+          if trip.has_start_left {
+            "Wait for new dates, or decline to be matched again."
+          } else {
+            <AddStartDate trip_id={trip.id}/>
+          }
+        </span>
+      </p>
+    } else if not (offer.is_yacht_unavailable and offer.status is :proposed) {
+      // A party isn't urged to accept what it can't.
       <p class="alert {offer.status.tone}" role="status">{progress(offer)}</p>
     }
-    if offer.status is :proposed | :lapsed { <AnswerButtons offer={offer}/> }
+    if offer.status is :proposed | :lapsed { <AnswerButtons trip={trip} offer={offer}/> }
   </article>
 }
 
+// For an offer that's open or firm.
 fn progress(offer: ShownOffer) -> Text {
   match offer.status {
-    :lapsed => "The first day passed before both parties had accepted. Wait for new dates, or decline to be matched again."
     :proposed if offer.own_answer is :accepted =>
       "You've accepted. It isn't firm until the other party does too."
     :proposed if offer.other_answer is :accepted =>
@@ -48,7 +60,14 @@ fn progress(offer: ShownOffer) -> Text {
   }
 }
 
-view AnswerButtons(offer: ShownOffer) {
+// A broker can only offer a party one of its own start dates.
+view AddStartDate(trip_id: Text) {
+  "All your start dates have passed. "
+  <a href="/trips/{trip_id}/edit">"Add a start date"</a>
+  " if you still want to sail."
+}
+
+view AnswerButtons(trip: ShownTrip, offer: ShownOffer) {
   live decision = calls.deciding_on(offer.terms)
   var is_declining = false
 
@@ -66,12 +85,18 @@ view AnswerButtons(offer: ShownOffer) {
   if @is_declining {
     <ReasonDialog
       title="Decline this offer?"
-      detail="The yacht is released, and your trip goes back to looking for a match."
       label="What would suit you better? Only the brokers see this."
       accept="Decline the offer"
       on.confirm={await Server.offers.decline(@decision.seen, value.text)}
       on.close={@is_declining = false}
-    />
+    >
+      if trip.has_start_left {
+        "The yacht is released, and your trip goes back to looking for a match."
+      } else {
+        "The yacht is released. "
+        <AddStartDate trip_id={trip.id}/>
+      }
+    </ReasonDialog>
   }
 }
 

@@ -11,6 +11,7 @@ pub view OfferForm(
   route: Route,
   outbound: Str,
   homeward: Str,
+  has_dates: Bool,
   choices: [Choice],
   current: Offer? = none,
   send_label: Str,
@@ -26,7 +27,9 @@ pub view OfferForm(
   live choice = choices.first_where(it => it.schedule == @picked?.schedule)
 
   <form on.submit={await on.send(@picked else return)}>
-    if choices.is_empty() {
+    if not has_dates {
+      <p class="alert warning">"No dates suit both parties."</p>
+    } else if choices.is_empty() {
       <p class="alert warning">"No yacht is free on any dates that suit both parties."</p>
     } else {
       <Options legend="Start dates">

@@ -56,16 +56,18 @@ view PairingButtons(pairing: ShownPairing) {
   if @is_calling_off {
     <ReasonDialog
       title="Call off this pairing?"
-      detail="The yacht is released, and both trips go back to looking for a match."
       label="A note for both parties"
       accept="Call it off"
       on.confirm={await Server.proposals.call_off(@decision.seen, value.text)}
       on.close={@is_calling_off = false}
-    />
+    >
+      "The yacht is released, and both trips go back to looking for a match."
+    </ReasonDialog>
   }
 }
 
 view ChangeDialog(shown: ShownPairing, on.send: Offer, on.close) {
+  live has_dates = Server.proposals.has_dates(shown.outbound.trip_id, shown.homeward.trip_id)
   live choices = Server.proposals.choices(shown.outbound.trip_id, shown.homeward.trip_id)
 
   <dialog.Dialog class="roomy" aria-label="Change the offer" on.close={on.close()}>
@@ -74,11 +76,12 @@ view ChangeDialog(shown: ShownPairing, on.send: Offer, on.close) {
       <p class="alert warning">
         "Any change clears both acceptances, and the parties are asked again."
       </p>
-      if @choices is some(choices) {
+      if @has_dates is some(has_dates) and @choices is some(choices) {
         <OfferForm
           route={shown.route}
           outbound={shown.outbound.name}
           homeward={shown.homeward.name}
+          has_dates={has_dates}
           choices={choices}
           current={shown.offer}
           send_label="Send the new offer"

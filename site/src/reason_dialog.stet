@@ -6,9 +6,9 @@ pub data Reason { text: Note }
 
 pub view ReasonDialog(
   title: Str,
-  detail: Str,
   label: Str,
   accept: Str,
+  children: view(),
   on.confirm: Reason,
   on.close,
 ) {
@@ -20,7 +20,7 @@ pub view ReasonDialog(
       }
     >
       <h2>{title}</h2>
-      <p class="muted">{detail}</p>
+      <p class="muted">children()</p>
       <div><label>{label} <textarea name="text" autofocus></textarea></label></div>
       <footer>
         <button type="button" on.click={on.close()}>"Keep it"</button>

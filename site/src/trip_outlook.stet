@@ -9,7 +9,7 @@ import ./offer_card { EndedOffer, OfferCard }
 
 pub view PartyOutlook(trip: ShownTrip, offer: ShownOffer?) {
   if offer is some(current) and not current.status.has_ended() {
-    <OfferCard offer={current}/>
+    <OfferCard trip={trip} offer={current}/>
   } else {
     if offer is some(ended) { <EndedOffer offer={ended}/> }
     if trip.status is :looking { <Looking trip={trip}/> } else { <Closed trip={trip}/> }
