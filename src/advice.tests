@@ -4,6 +4,7 @@ import test_tabs { css }
 import time
 import time { Date }
 import server/scenarios
+import ../share/dates
 import ../share/dates { june, march }
 import ../share/schedules { Side }
 import ./cast { Cast }
@@ -11,6 +12,7 @@ import ./lapsed_offers {
   advice_to_add, advice_to_wait, lapsed_advice, lay_up_both, no_dates, no_yacht,
 }
 import ./main { play }
+import ./sailed_trips { plan_a_new_trip }
 import ./offers { card_of, days_later, kyma_is_unavailable }
 
 type Answers = none_yet | only_anns | both | declined
@@ -59,6 +61,24 @@ test "a party is told to wait just while it has a day that could be offered"
     for side in Side.all {
       has_a_day = cast.details(side).plan.starts.any(start => start >= today)
       expect lapsed_advice(cast, side) == if has_a_day { advice_to_wait() } else { advice_to_add() }
+    }
+  }))
+}
+
+test "the Edit page asks for other dates, and takes them, just while they could be offered"
+    with scenarios, test_tabs {
+  set_time_limit(3m)
+  answers = each(Answers.none_yet, Answers.only_anns, Answers.both)
+  play(() => through_the_season(answers, (cast, today) => {
+    has_sailed = answers is :both and today > june(5)
+    for side in Side.all {
+      tab = cast.party(side).open_tab("/trips/{cast.trip_id(side)}/edit")
+      expect tab.has_text(css(".alert"), "You can add other dates") != has_sailed
+      expect tab.has_text(css(".alert"), plan_a_new_trip) == has_sailed
+      tab.close()
+
+      starts = cast.details(side).plan.starts + [dates.after(today, 60)]
+      expect (cast.edit_trip(side, it => { it.plan.starts = starts }) succeeds) != has_sailed
     }
   }))
 }

@@ -116,6 +116,16 @@ pub fn sailed_pairings_stay(before: State, after: State, today: Date) -> Bool {
   )
 }
 
+pub fn sailed_trips_gain_no_starts(before: State, after: State, today: Date) -> Bool {
+  after.trips.all_changes(before.trips, (id, saved, changed) => {
+    (some(was), some(now)) = (saved, changed) else return true
+    (_, held) = holds.on_trip(before, id) else return true
+    not held.is_firm()
+      or is_in_time(held.offer, today)
+      or now.plan.starts.all(start => was.plan.starts.has(start))
+  })
+}
+
 fn is_in_time(offer: Offer?, today: Date) -> Bool {
   first_day = offer?.schedule.outbound.start else return true
   today <= first_day

@@ -223,6 +223,23 @@ test "a firm pairing can't be changed after its first day" {
   expect broken_by(half_answered, "broker", it => it.change_offer(later, now), today: today) is none
 }
 
+test "no start date is added to a trip whose pairing is under way or sailed" {
+  rule = "no start date is added to a trip whose pairing is under way or sailed"
+  (firm, late) = (with_answers(Side.all), each(june(6), june(30)))
+  (party, id, offered) = each(("ann", "out", june(5)), ("bo", "home", june(14)))
+  swapped = [offered, june(30)]
+  expect broken_rule(firm, party, db => set_starts(edit db, id, swapped), today: late) == rule
+  expect broken_rule(firm, party, db => set_starts(edit db, id, swapped), today: june(5)) is none
+  expect broken_rule(firm, party, db => set_starts(edit db, id, [offered]), today: late) is none
+
+  lapsed = with_answers([:outbound])
+  expect broken_rule(lapsed, party, db => set_starts(edit db, id, swapped), today: late) is none
+}
+
+fn set_starts(edit db: State, trip_id: Str, starts: [Date]) {
+  _ = db.trips.update(trip_id, trip => { trip.plan.starts = starts.map(it => it) })
+}
+
 test "each party is offered what it asked for" {
   rule = "each party is offered what it asked for"
   unasked = each(offer("kyma", 4, 14), offer("kyma", 5, 16))

@@ -178,6 +178,7 @@ pub fn call_off_offers(edit db: State, edit tx: Tx, offers: [(Text, Pairing)]) {
 
     invariant every other: Text {
       db.trips.row(other)?.owner_id == (old db).trips.row(other)?.owner_id
+        and db.trips.row(other)?.plan == (old db).trips.row(other)?.plan
     }
 
     invariant every other: Text {

@@ -257,6 +257,12 @@ pub State is saved_state.Stored {
     )
     proved require kept_sailed
 
+    kept_dates = tx.keeps_rule(
+      "no start date is added to a trip whose pairing is under way or sailed",
+      pairing_rules.sailed_trips_gain_no_starts(before, after, today),
+    )
+    proved require kept_dates
+
     kept_answerable = tx.keeps_rule(
       "a disabled account gets no offer",
       pairing_rules.offers_can_be_answered(before, after, tx.members),
