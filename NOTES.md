@@ -34,6 +34,7 @@ There are none.
 - A day that has passed isn't offered, and nor is a yacht that's laid up.
 - An offer that isn't firm by the end of its first day lapses, and can't be accepted.
 - A broker may change or call off a firm pairing through its first day, and not after. Later drop-outs are settled outside the app.
+- No start date is added to a trip whose pairing is under way or sailed.
 - A pairing that has been declined or called off stays that way, and keeps the head counts that it had then.
 
 ### Calendars
@@ -55,6 +56,7 @@ There are none.
 - A past pairing shows its yacht as she is today.
 - A proposal holds its two trips and its yacht, just as a firm pairing does. The yacht also gets a cleaning day when it comes home.
 - While a trip is in a pairing, its party can edit only its contact details, its other start dates and its head count. If any part of an edit is refused, none of it is saved.
+- Once a firm pairing's first day has passed, both Edit pages say to plan a new trip for other dates, and so does the refusal of an edit that adds one. The dates that are saved stay, though the party may remove any that isn't the pairing's. A lapsed offer's parties can still add dates.
 - A paired party can change its head count through the pairing's first day, even if it sails second. It may do so as often as it likes, and up to the yacht's berths. To grow past those, it needs a broker to move the pairing to a larger yacht. A laid-up yacht or a disabled partner makes no difference. Once an offer has lapsed, that takes new dates.
 - A new head count leaves the pairing's yacht, dates, fee and answers alone, and sends no mail. An offer that's already open on a page can still be accepted. The trip keeps the number if the pairing ends.
 - Each new head count adds a line to the pairing's history, which only brokers see.

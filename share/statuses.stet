@@ -28,6 +28,9 @@ pub fn PairingStatus.can_change(self) -> Bool { self is :proposed | :lapsed | :f
 // Whether its parties can still change their head counts.
 pub fn PairingStatus.allows_new_head_count(self) -> Bool { self is :proposed | :firm }
 
+// Whether its parties can still add start dates, which a broker might offer.
+pub fn PairingStatus.allows_new_starts(self) -> Bool { self is not :under_way | :sailed }
+
 pub fn PairingStatus.has_ended(self) -> Bool { self is :declined | :called_off }
 
 pub table Answer | label: Str  | tone: Literal {

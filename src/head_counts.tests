@@ -259,8 +259,14 @@ test "the Edit page says what has to stay, and until when a head count can chang
       "This trip is in a pairing, so its ports and length have to stay, and so does Mon 14 Jun 2027. You can change your head count through Sat 5 Jun 2027, as long as Kyma has berths for you all. You can add other dates for the broker to offer.",
     ]
     cast = days_later(cast, 1)
+    about_dates = if is_firm {
+      "Plan a new trip for other dates."
+    } else {
+      "You can add other dates for the broker to offer."
+    }
+
     expect bos_notices(cast) == [
-      "This trip is in a pairing, so its ports and length have to stay, and so does Mon 14 Jun 2027. The pairing's first day has passed, so your head count has to stay too. You can add other dates for the broker to offer.",
+      "This trip is in a pairing, so its ports and length have to stay, and so does Mon 14 Jun 2027. The pairing's first day has passed, so your head count has to stay too. {about_dates}",
     ]
   })
 }

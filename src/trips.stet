@@ -177,6 +177,8 @@ export mutation update(
   (trip, contact) = (access.trip(db, user, id, :change), access.contact(db, user, id))
   if trip.is_withdrawn { fail calls.invalid("This trip has been withdrawn.") }
   typed = change.over(Details { party: contact.party, plan: trip.plan })
+  if typed.plan.starts.any(start => not trip.plan.starts.has(start)) { check_takes_new_starts(db, id, today(now)) }
+
   plan = checked_plan(typed.plan, trip.plan.starts, today(now))
   edited = Trip { ..trip, plan }
   if is_to_come(db, id, edited, today(now)) { check_has_room(db, user, id, today(now)) }
@@ -247,10 +249,23 @@ fn withdraw_if_disabled(edit db: State, id: Str, accounts: Members) {
   }
 }
 
+fn check_takes_new_starts(db: State, trip_id: Str, day: Date) {
+  // Nobody else is stopped, so a lapsed offer's parties can still add dates.
+  claim fails == (holds.on_trip(db, trip_id) is some((_, held)) and held.is_agreed() and held.offer.schedule.outbound.start < day)
+
+  if holds.on_trip(db, trip_id) is some((_, held)) and not held.status(day).allows_new_starts() {
+    fail calls.invalid(
+      "This pairing's first day has passed, so no start date can be added. Plan a new trip for other dates."
+    )
+  }
+}
+
 // Returns the plan with its dates in order. A date that was saved before may have passed since.
 fn checked_plan(plan: Plan, saved_starts: [Date], day: Date) -> Plan {
   var starts = List<Date>()
   for start in plan.starts.sorted() {
+    invariant every kept in starts { plan.starts.has(kept) }
+
     if not saved_starts.has(start) { check_start(start, day) }
     if not starts.has(start) { starts.push(start) }
   }

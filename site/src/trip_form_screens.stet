@@ -71,7 +71,7 @@ view EditTripScreen(id: Text, edit is_unkept: Bool = false) at "/trips/{id}/edit
         router.push("/trips/{id}")
       }
     >
-      <TripFields trip={edit @draft} today={@today}/>
+      <TripFields trip={edit @draft} today={@today} wants_starts={@offer?.status.allows_new_starts() else true}/>
       <drafts.Autosave name="trip"/>
       <UnkeptWarning is_unkept={edit @is_unkept}/>
       <footer>
@@ -100,10 +100,16 @@ fn pairing_notice(offer: ShownOffer) -> Text {
     "The pairing's first day has passed, so your head count has to stay too."
   }
 
-  "This trip is in a pairing, so its ports and length have to stay, and so does {own_start}. {about_people} You can add other dates for the broker to offer."
+  about_dates = if offer.status.allows_new_starts() {
+    "You can add other dates for the broker to offer."
+  } else {
+    "Plan a new trip for other dates."
+  }
+
+  "This trip is in a pairing, so its ports and length have to stay, and so does {own_start}. {about_people} {about_dates}"
 }
 
-view TripFields(edit trip: Draft<Details>, today: Date) {
+view TripFields(edit trip: Draft<Details>, today: Date, wants_starts: Bool = true) {
   <div class="field-pair">
     <PortField label="From" value={edit @trip.plan.route.from}/>
     <PortField label="To" value={edit @trip.plan.route.to}/>
@@ -112,7 +118,9 @@ view TripFields(edit trip: Draft<Details>, today: Date) {
   </div>
   <fieldset>
     <legend>"Which days could you start on?"</legend>
-    <p class="muted">"Tick every day that would do. The more you tick, the likelier a match."</p>
+    if wants_starts {
+      <p class="muted">"Tick every day that would do. The more you tick, the likelier a match."</p>
+    }
     <StartCalendar starts={edit @trip.plan.starts} today={today}/>
   </fieldset>
   <div class="field-pair">
