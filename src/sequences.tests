@@ -87,6 +87,8 @@ test "a pairing is firm exactly when both have accepted since its last change" (
       expect cast.trip_statuses() == Side.all.map(side => model.status(side))
       terms = cast.offer(:homeward).terms
       expect terms.schedule == model.offer.schedule
+      expect cast.bo.send(Server.trips.one(cast.home)).unavailable_yacht
+        == if model.laid_up_id == model.offer.yacht_id { some("Kyma") } else { none }
       expect cast.people_on_trips() == model.people
       expect cast.people_on_pairing(terms.pairing_id) == model.people
       if model.listed is some(it) { expect cast.entry(it.id) == it.entry }
