@@ -118,8 +118,8 @@ export mutation set_disabled(
   }
 }
 
-// An admin who is removed may hold the link to any of these, even one that someone else sent, since
-// admins can change an invitation's role.
+// An admin who is removed may hold the link to any of these, since nothing records who sent one or
+// raised its role.
 fn end_staff_invitations(staff: Staff, edit db: State, edit tx: Tx) {
   for member in tx.members.list().items {
     if member.invited and member.role >= Role.broker.rank() {

@@ -40,7 +40,13 @@ export query choices(
 }
 
 // Whether any dates suit both trips, even if no yacht is free for them.
-export query has_dates(_: Staff, db: State, now: Now, outbound_id: Text, homeward_id: Text) -> Bool {
+export query has_dates(
+  _: Staff,
+  db: State,
+  now: Now,
+  outbound_id: Text,
+  homeward_id: Text,
+) -> Bool {
   (first, second) = opposite_trips(db, outbound_id, homeward_id)
   not schedules.between(first.plan, second.plan, today(now)).is_empty()
 }

@@ -3,7 +3,6 @@ import test_tabs { css }
 import server/scenarios
 import server/scenarios { move_clock }
 import ../share/dates { date, june }
-import ../share/schedules { Side }
 import ./cast { Cast, bos_trip }
 import ./main { play }
 import ./offers { days_later, days_until_june_6 }

@@ -113,12 +113,13 @@ fn shown(db: State, user: User, id: Str, day: Date) -> ShownTrip {
 
   (_, held) = holds.on_trip(db, id) else return alone
   side = held.pair.side_of(id)
+  is_unavailable = db.is_yacht_unavailable(held, side, day)
   ShownTrip {
     ..alone,
     status: paired_status(held, side, day),
     sailing: held.offer.schedule.sailing(side),
     fee: held.pair.fee,
-    unavailable_yacht: if db.is_yacht_unavailable(held, side, day) { some(db.yacht_of(held.offer).name) } else { none },
+    unavailable_yacht: if is_unavailable { some(db.yacht_of(held.offer).name) } else { none },
   }
 }
 
@@ -177,7 +178,9 @@ export mutation update(
   (trip, contact) = (access.trip(db, user, id, :change), access.contact(db, user, id))
   if trip.is_withdrawn { fail calls.invalid("This trip has been withdrawn.") }
   typed = change.over(Details { party: contact.party, plan: trip.plan })
-  if typed.plan.starts.any(start => not trip.plan.starts.has(start)) { check_takes_new_starts(db, id, today(now)) }
+  if typed.plan.starts.any(start => not trip.plan.starts.has(start)) {
+    check_takes_new_starts(db, id, today(now))
+  }
 
   plan = checked_plan(typed.plan, trip.plan.starts, today(now))
   edited = Trip { ..trip, plan }
@@ -251,7 +254,10 @@ fn withdraw_if_disabled(edit db: State, id: Str, accounts: Members) {
 
 fn check_takes_new_starts(db: State, trip_id: Str, day: Date) {
   // Nobody else is stopped, so a lapsed offer's parties can still add dates.
-  claim fails == (holds.on_trip(db, trip_id) is some((_, held)) and held.is_agreed() and held.offer.schedule.outbound.start < day)
+  claim fails
+    == (holds.on_trip(db, trip_id) is some((_, held))
+      and held.is_agreed()
+      and held.offer.schedule.outbound.start < day)
 
   if holds.on_trip(db, trip_id) is some((_, held)) and not held.status(day).allows_new_starts() {
     fail calls.invalid(

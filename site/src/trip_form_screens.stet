@@ -71,7 +71,11 @@ view EditTripScreen(id: Text, edit is_unkept: Bool = false) at "/trips/{id}/edit
         router.push("/trips/{id}")
       }
     >
-      <TripFields trip={edit @draft} today={@today} wants_starts={@offer?.status.allows_new_starts() else true}/>
+      <TripFields
+        trip={edit @draft}
+        today={@today}
+        wants_starts={@offer?.status.allows_new_starts() else true}
+      />
       <drafts.Autosave name="trip"/>
       <UnkeptWarning is_unkept={edit @is_unkept}/>
       <footer>
