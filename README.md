@@ -16,7 +16,7 @@ Open http://127.0.0.1:8081, sign in as that admin, who is also a broker, and add
 
 To see a match, base a yacht in Athens. Have one sailor ask for 7 nights from Athens to Mykonos, and another for the way back, starting 9 days later.
 
-`stet prove` checks the proofs, and `stet test --scripts` runs the tests. They need Node 22.15 or later, and three scripts need Python 3.
+`stet prove` checks the proofs, and `stet test --scripts` runs the tests. They need Node 22.15 or later, and four scripts need Python 3.
 
 ## What's proved
 **No change that the server can make breaks these.**
@@ -27,6 +27,7 @@ To see a match, base a yacht in Athens. Have one sailor ask for 7 nights from At
 - Changing a pairing's dates, or moving it to another yacht, clears both acceptances.
 - While a party's acceptance stands, its yacht keeps her name, model, berths and home port. That stops when the pairing is over, so a past pairing shows the yacht as she is today.
 - A lapsed offer can't be accepted, and a firm pairing can't be changed or called off after its first day.
+- No start date is added to a trip whose pairing is firm and past its first day. That other trips still take new dates is only tested.
 - While a trip is in a pairing, the two have the same head count. Only its party changes that, and not after the pairing's first day. The change leaves the pairing's yacht, dates, fee and answers alone, and doesn't end it.
 - Nobody answers for another party, or edits its plans. Only a broker makes, changes or calls off an offer, keeps the fleet or a calendar, or sets the fee.
 - Only its party or a broker withdraws a trip. The one exception is that a sailor's decline withdraws the disabled account's trip that it frees.
@@ -70,12 +71,14 @@ To see a match, base a yacht in Athens. Have one sailor ask for 7 nights from At
 - Only a broker can set someone else's name. That's checked on every save, as the proved rules about changes are too.
 
 ## What's only tested
-Everything else, including that a good request succeeds (apart from a party's answer), finding and ranking matches, the miles and fees, the limit of ten trips to come, the limits on entries, reading pasted lines, mail and its order, and all that the page shows. The tests break each of the store's rules on purpose, and cover stale screens, people acting at once, lost replies, forged calls, dates that have passed, restarts, and data from before head counts could change. The secrecy tests play a scene twice with different secrets, and compare all that an outsider is sent. test/busy_season.py has the built server match 400 trips on one route while its fleet is booked up, and fails if that makes it four times slower. test/full_calendars.py does the same for 50 yachts of 50 entries each, and then pastes until each has 200. test/long_history.py has one paired party change its head count 2,000 times.
+Everything else, including that a good request succeeds (apart from a party's answer), finding and ranking matches, the miles and fees, the limit of ten trips to come, the limits on entries, reading pasted lines, mail and its order, that an admin's removal ends the invitations to be a broker or an admin, and all that the page shows or keeps. The tests break each of the store's rules on purpose, and cover stale screens, people acting at once, lost replies, forged calls, dates that have passed, restarts, and data from before head counts could change. Drawn steps check the trip forms through reloads and Back, and People through invitations and changes of role. The secrecy tests play a scene twice with different secrets, and compare all that an outsider is sent. test/busy_season.py has the built server match 400 trips on one route while its fleet is booked up, and fails if that makes it four times slower. test/full_calendars.py does the same for 50 yachts of 50 entries each, and then pastes until each has 200. test/long_history.py has one paired party change its head count 2,000 times, and test/many_invitations.py disables an admin who has invited 5,000 more.
 
 ## Limits
 It's made for a few hundred trips looking at once. The desk compares every two opposite trips, so with all of them on one route and the same 60 days, 660 take about a second, and with 2,000 it doesn't load. Anyone may join, so 200 made-up accounts could do that. Limiting it to invited people is one line in share/joining.stet.
 
 Disabling or demoting an admin ends the invitations to be a broker or an admin that are still waiting, but not the accounts that have accepted. So look through People for any that the admin let in or promoted. An invitation that outlived an admin under an earlier release also stays, until it's deleted or another admin is disabled or demoted.
+
+An unsaved trip form, with its phone number and notes, stays in that browser's storage after a sign-out, though no other account is shown it. If that storage fills up, the form warns that it wasn't all kept. That warning lasts through a reload or Back, but not if the form is opened afresh.
 
 Once a wait of 4 or 5 days has been offered, a release that allowed only 3 can't open the data. Nor can a release from before the calendar, while there's an entry, or one from before head counts could change, once a paired party has changed its own.
 
@@ -88,7 +91,7 @@ Entries that have ended are kept until a broker removes them, and matching doesn
 - src/ is the server. pairing.stet is a pairing, state.stet, pairing_rules.stet and calendar_rules.stet have the rules, access.stet says who may see what, privacy.stet proves what a sailor can't learn, and matching.stet finds the matches. calendar.stet saves entries, and seasons.stet reads a paste.
 - site/ is the page, which starts in site/src/app.stet. Its coastline is a sketch, and no use for navigation.
 
-The page uses Stet's look, data tables, dialogs, menus, toasts, tooltips and icons. It leaves out the combobox, since 21 ports or a fleet's names fit a select; zoomable, since each chart frames its own routes; and tabs, since each screen has an address. Stet's date picker wasn't available, so the calendar of start dates is made of checkboxes. The fleet's calendar is a data table with a grid of bars in each row, which become a list on a phone.
+The page uses Stet's look, data tables, dialogs, drafts, menus, toasts, tooltips and icons. It leaves out the combobox, since 21 ports or a fleet's names fit a select; zoomable, since each chart frames its own routes; and tabs, since each screen has an address. Stet's date picker wasn't available, so the calendar of start dates is made of checkboxes. The fleet's calendar is a data table with a grid of bars in each row, which become a list on a phone.
 
 ## Putting it online
 Stet's pages are experimental, and `stet doc KNOWN.pages` lists their known bugs.
