@@ -6,7 +6,7 @@ A one-way yacht charter usually carries a fee for a crew to bring the boat home.
 - **A broker** sees the matches, the near misses and the fees saved, and proposes a yacht and dates. The desk warns of any pairing whose yacht is laid up or whose party is disabled. Brokers also keep the fleet and set the fee.
 - **Each yacht has a calendar** of ordinary charters and yard time, which matches and offers keep clear of. Brokers add those entries one at a time or paste a season, and see the whole fleet a month at a time.
 
-NOTES.md has the rules, and any question that's still open.
+NOTES.md has the rules.
 
 ## Starting it
 
@@ -85,6 +85,13 @@ Once a wait of 4 or 5 days has been offered, a release that allowed only 3 can't
 A pairing's history has no limit, and each change saves all of it again. 2,000 changes of head count take about 5 seconds in all, and 20,000 take 4 minutes, so a paired party that scripted them could slow the server until its account is disabled.
 
 Entries that have ended are kept until a broker removes them, and matching doesn't read them.
+
+These smaller faults are known, and stay as they are:
+- The Call off dialog says that both trips go back to looking, even if a party is disabled or has no date left.
+- The desk lists 30 near misses without saying that there are more, and pairs that match in the other order count among them.
+- Searching Pairings misses a last day or a saving, and searching Fleet misses "Laid up".
+- A party name written right to left is drawn between the head count and "people".
+- Mail is given up after about three days of failing.
 
 ## Reading the code
 - share/ has what the server and the page both use. Start with schedules.stet, for the cleaning day, and entries.stet, for what a clash is.
