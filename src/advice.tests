@@ -1,11 +1,9 @@
 // Follows a pairing through the calendar, however it was answered, and checks that what everyone
 // is told is true.
 import test_tabs { css }
-import time
-import time { Date }
 import server/scenarios
 import ../share/dates
-import ../share/dates { june, march }
+import ../share/dates { june }
 import ../share/schedules { Side }
 import ./cast { Cast }
 import ./lapsed_offers {
@@ -13,22 +11,21 @@ import ./lapsed_offers {
 }
 import ./main { play }
 import ./sailed_trips { plan_a_new_trip }
-import ./offers { card_of, days_later, kyma_is_unavailable }
+import ./offers { card_of, kyma_is_unavailable }
 
 type Answers = none_yet | only_anns | both | declined
 
 // Makes the offer, and calls `check` on each side of each day that matters: its first, the end of
 // each trip, and each party's last start date.
-fn through_the_season(answers: Answers, check: fn(Cast, Date)) {
-  var cast = Cast(), today = march(1)
+fn through_the_season(answers: Answers, check: fn(Cast)) {
+  var cast = Cast()
   _ = cast.propose()
   if answers is not :none_yet { cast.accept(:outbound) }
   if answers is :both { cast.accept(:homeward) }
   if answers is :declined { cast.decline(:homeward) }
   for day in [5, 6, 12, 13, 21, 22, 23, 24] {
-    cast = days_later(cast, time.days_between(today, june(day)))
-    today = june(day)
-    check(cast, today)
+    cast.skip_to(june(day))
+    check(cast)
   }
 }
 
@@ -36,7 +33,7 @@ test "a card says that its yacht is unavailable just when its trip's page does"
     with scenarios, test_tabs {
   set_time_limit(3m)
   answers = each(Answers.none_yet, Answers.only_anns, Answers.both, Answers.declined)
-  play(() => through_the_season(answers, (cast, _) => {
+  play(() => through_the_season(answers, cast => {
     usual = Side.all.map(side => card_of(cast, side))
     expect not usual.any(card => card.has(kyma_is_unavailable))
     cast.set_kyma_laid_up(true)
@@ -56,10 +53,10 @@ test "a party is told to wait just while it has a day that could be offered"
     with scenarios, test_tabs {
   set_time_limit(3m)
   answers = each(Answers.none_yet, Answers.only_anns)
-  play(() => through_the_season(answers, (cast, today) => {
-    if today <= june(5) { return }
+  play(() => through_the_season(answers, cast => {
+    if cast.today <= june(5) { return }
     for side in Side.all {
-      has_a_day = cast.details(side).plan.starts.any(start => start >= today)
+      has_a_day = cast.details(side).plan.starts.any(start => start >= cast.today)
       expect lapsed_advice(cast, side) == if has_a_day { advice_to_wait() } else { advice_to_add() }
     }
   }))
@@ -69,15 +66,15 @@ test "the Edit page asks for other dates, and takes them, just while they could 
     with scenarios, test_tabs {
   set_time_limit(3m)
   answers = each(Answers.none_yet, Answers.only_anns, Answers.both)
-  play(() => through_the_season(answers, (cast, today) => {
-    has_sailed = answers is :both and today > june(5)
+  play(() => through_the_season(answers, cast => {
+    has_sailed = answers is :both and cast.today > june(5)
     for side in Side.all {
       tab = cast.party(side).open_tab("/trips/{cast.trip_id(side)}/edit")
       expect tab.has_text(css(".alert"), "You can add other dates") != has_sailed
       expect tab.has_text(css(".alert"), plan_a_new_trip) == has_sailed
       tab.close()
 
-      starts = cast.details(side).plan.starts + [dates.after(today, 60)]
+      starts = cast.details(side).plan.starts + [dates.after(cast.today, 60)]
       expect (cast.edit_trip(side, it => { it.plan.starts = starts }) succeeds) != has_sailed
     }
   }))
@@ -96,7 +93,7 @@ test "a broker is told to blame the yachts just when some dates would suit both 
     cast.edit_trip(:outbound, it => { it.plan.starts = anns.map(day => june(day)) })
     cast.edit_trip(:homeward, it => { it.plan.starts = bos.map(day => june(day)) })
     lay_up_both(cast, true)
-    cast = days_later(cast, time.days_between(march(1), june(today)))
+    cast.skip_to(june(today))
 
     // That's 7 nights, a cleaning day, and a wait of up to 5.
     dates_suit = anns.any(out => out >= today and bos.any(home => 9 <= home - out <= 14))

@@ -9,7 +9,7 @@ import ./account { signed_in }
 import ./cast { Cast }
 import ./fleet { yacht }
 import ./main { play }
-import ./offers { days_later, days_until_june_6 }
+import ./offers
 import ./pairing_rules { unpaired }
 import ./party_mail { mail_after }
 import ./proposals
@@ -53,11 +53,11 @@ test "changing only an entry's kind or its yacht can't make a clash" with scenar
 }
 
 test "an entry can't clash with a pairing that's under way or sailed" with scenarios {
-  (days_after_june_6, status) = each((0, "Under way"), (20, "Sailed"))
+  (day, status) = each((6, "Under way"), (26, "Sailed"))
   play(() => {
     var cast = Cast()
     _ = cast.make_firm()
-    cast = days_later(cast, days_until_june_6 + days_after_june_6)
+    cast.skip_to(june(day))
     expect cast.enter(yard(cast.kyma, june(22), june(30))) fails e and e.message.contains(status)
   })
 }
@@ -264,7 +264,7 @@ test "an offer still has to be confirmed once it has lapsed, and one acceptance 
     entry = yard(cast.kyma, june(10), june(11))
     shown = cast.offers_in_way(entry)
     cast.accept(:outbound)
-    cast = days_later(cast, days_until_june_6)
+    cast.skip_to(june(6))
     expect cast.enter(entry) fails e and e.message.contains("nothing was saved")
     expect cast.offers_in_way(entry) == shown and cast.trip_statuses() == [:lapsed, :lapsed]
     _ = cast.enter(entry, shown)

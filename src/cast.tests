@@ -1,7 +1,9 @@
 // The people, trips and yachts that most scenes start with.
 import calls { Edit, Seen }
-import server/scenarios { TestClient }
-import ../share/dates { june }
+import time { Date, days_between }
+import server/scenarios { TestClient, move_clock }
+import ../share/dates
+import ../share/dates { june, march }
 import ../share/entries { Entry }
 import ../share/plans { HeadCount, Note }
 import ../share/schedules { Side, weeks_from }
@@ -26,6 +28,7 @@ pub data Cast {
   home: Text,
   kyma: Text,
   avra: Text,
+  today: Date = march(1),
 }
 
 pub fn anns_trip() -> Details {
@@ -55,6 +58,32 @@ pub fn Cast.another(self, outbound: TestClient, homeward: TestClient, name: Yach
     home: homeward.send(Server.trips.add(bos_trip())),
     kyma: @broker.send(Server.fleet.add(yacht(name, 6, :athens))),
   }
+}
+
+// Keeps the time of day. Sessions may end meanwhile, so most scenes want `skip_to`.
+pub fn Cast.move_clock_to(edit self, day: Date) {
+  move_clock(24h * days_between(@today, day))
+  @today = day
+}
+
+pub fn Cast.skip_to(edit self, day: Date) {
+  @move_clock_to(day)
+  (@broker, @ann, @bo) = (signed_in("admin"), signed_in("ann"), signed_in("bo"))
+}
+
+const last_minutes = 10m
+
+// A scene begins just after 09:00 UTC, which in summer is noon in Greece. So this reaches 23:50
+// there, and 20:50 in UTC.
+pub fn Cast.skip_to_last_minutes_of(edit self, summer_day: Date) {
+  @skip_to(summer_day)
+  move_clock(12h - last_minutes)
+}
+
+// Goes on from those last minutes to the next day in Greece, while UTC still has the old one.
+pub fn Cast.pass_midnight(edit self) {
+  move_clock(last_minutes)
+  @today = dates.after(@today, 1)
 }
 
 pub fn Cast.first_offer(self) -> Offer { Offer { yacht_id: @kyma, schedule: weeks_from(5, 14) } }

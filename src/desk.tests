@@ -1,12 +1,11 @@
 import calls { Seen }
 import test_tabs { css }
 import server/scenarios
-import server/scenarios { move_clock, wait }
+import server/scenarios { wait }
 import ../share/dates { june }
 import ./account { joined, signed_in }
 import ./cast { Cast }
 import ./main { play }
-import ./offers { days_until_june_6 }
 import ./people { disable_leaving_offers }
 import ./trips { trip_of }
 import ./proposals
@@ -75,11 +74,12 @@ test "a trip's page has its near misses for a broker, and only a count for its p
 test "an offer counts as on offer through its first day, and is then only listed"
     with scenarios, test_tabs {
   play(() => {
-    _ = Cast().propose()
-    move_clock(24h * (days_until_june_6 - 1))
-    tab = signed_in("admin").open_tab("/desk")
+    var cast = Cast()
+    _ = cast.propose()
+    cast.skip_to(june(5))
+    tab = cast.broker.open_tab("/desk")
     expect tab.texts(css(".stats dd"))[2..4] == ["€1,484", "1 proposal"]
-    move_clock(24h)
+    cast.move_clock_to(june(6))
     tab.reload()
     expect tab.texts(css(".stats dd"))
       == ["€0", "0 firm pairings", "€0", "0 proposals", "0", "0 matches"]
@@ -149,7 +149,8 @@ fn warned_of() -> List<Text> {
 test "warnings are soonest first, and stop once a pairing has lapsed or been sailed"
     with scenarios {
   play(() => {
-    (cast, cy) = (Cast(), joined("cy"))
+    var cast = Cast()
+    cy = joined("cy")
     later = cast.propose()
     cast.change(cast.later_offer())
     sooner = cast.another(cy, cast.bo, "Meltemi").make_firm()
@@ -157,13 +158,13 @@ test "warnings are soonest first, and stop once a pairing has lapsed or been sai
     disable_leaving_offers(cast.broker, "bo")
     expect warned_of() == [sooner, later]
 
-    move_clock(24h * (days_until_june_6 + 6))  // It's the later one's first day.
+    cast.move_clock_to(june(12))  // It's the later one's first day.
     expect warned_of() == [sooner, later]
-    move_clock(24h)
+    cast.move_clock_to(june(13))
     expect warned_of() == [sooner]
-    move_clock(24h * 8)  // It's the sooner one's last day.
+    cast.move_clock_to(june(21))  // It's the sooner one's last day.
     expect warned_of() == [sooner]
-    move_clock(24h)
+    cast.move_clock_to(june(22))
     expect warned_of().is_empty()
   })
 }

@@ -173,11 +173,11 @@ test "of an acceptance and an edit of its yacht at once, just one is saved" with
 }
 
 test "a yacht can be laid up while her pairing is lapsed, under way or over" with scenarios {
-  (is_firm, days_after_june_6) = (each(true, false), each(0, 16))
+  (is_firm, day) = (each(true, false), each(6, 22))
   play(() => {
     var cast = Cast()
     _ = if is_firm { cast.make_firm() } else { cast.propose() }
-    cast = offers.days_later(cast, offers.days_until_june_6 + days_after_june_6)
+    cast.skip_to(june(day))
     status = cast.offer(:homeward).status
     cast.set_kyma_laid_up(true)
     expect cast.offer(:homeward).status == status

@@ -9,7 +9,6 @@ import ../share/schedules { Side }
 import ./cast { Cast, anns_trip }
 import ./fleet { yacht }
 import ./main { play }
-import ./offers { days_later, days_until_june_6 }
 import ./pairing { Offer }
 import ./pairings
 import ./party_mail { mail_after }
@@ -65,11 +64,10 @@ test "a head count can change until the pairing's first day ends in Greece" with
   play(() => {
     var cast = Cast()
     id = if is_firm { cast.make_firm() } else { cast.propose() }
-    cast = days_later(cast, days_until_june_6 - 1)
-    move_clock(11h + 50m)  // It's now 23:50 in Greece, and 20:50 in UTC.
+    cast.skip_to_last_minutes_of(june(5))
     cast.set_people(:homeward, 5)
 
-    move_clock(10m)
+    cast.pass_midnight()
     for side in Side.all {
       expect cast.set_people(side, 2) fails e and e.message == too_late
     }
@@ -78,7 +76,7 @@ test "a head count can change until the pairing's first day ends in Greece" with
     expect cast.details(:homeward).party.phone == "+353 21 123"
     expect cast.people_on_trips() == [4, 5] and cast.people_on_pairing(id) == [4, 5]
     if is_firm {
-      cast = days_later(cast, 16)
+      cast.skip_to(june(22))
       expect cast.set_people(:homeward, 2) fails e and e.message == too_late
     } else {
       cast.change(cast.later_offer())
@@ -254,11 +252,11 @@ test "the Edit page says what has to stay, and until when a head count can chang
     expect bos_notices(cast).is_empty()
 
     _ = if is_firm { cast.make_firm() } else { cast.propose() }
-    cast = days_later(cast, days_until_june_6 - 1)
+    cast.skip_to(june(5))
     expect bos_notices(cast) == [
       "This trip is in a pairing, so its ports and length have to stay, and so does Mon 14 Jun 2027. You can change your head count through Sat 5 Jun 2027, as long as Kyma has berths for you all. You can add other dates for the broker to offer.",
     ]
-    cast = days_later(cast, 1)
+    cast.skip_to(june(6))
     about_dates = if is_firm {
       "Plan a new trip for other dates."
     } else {

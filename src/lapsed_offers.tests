@@ -9,7 +9,6 @@ import ../share/yachts { Yacht }
 import ./cast { Cast }
 import ./fleet { yacht }
 import ./main { play }
-import ./offers { days_later, days_until_june_6 }
 
 pub const wait_or_decline = "The first day passed before both parties had accepted. Wait for new dates, or decline to be matched again."
 
@@ -21,11 +20,12 @@ pub const no_yacht = "No yacht is free on any dates that suit both parties."
 
 // It's 6 June, and only Ann has accepted.
 fn lapsed_with(anns_starts: List<Int>) -> Cast {
-  cast = Cast()
+  var cast = Cast()
   cast.edit_trip(:outbound, it => { it.plan.starts = anns_starts.map(day => june(day)) })
   _ = cast.propose()
   cast.accept(:outbound)
-  days_later(cast, days_until_june_6)
+  cast.skip_to(june(6))
+  cast
 }
 
 // What a party's trip says about its lapsed offer, and then what its Decline dialog says.
@@ -89,9 +89,10 @@ test "a party with no start date left is told to add one, and can then be offere
 test "a party is told to wait through its last start date, and then to add one"
     with scenarios, test_tabs {
   play(() => {
-    cast = lapsed_with([5, 6])
+    var cast = lapsed_with([5, 6])
     expect lapsed_advice(cast, :outbound) == advice_to_wait()
-    expect lapsed_advice(days_later(cast, 1), :outbound) == advice_to_add()
+    cast.skip_to(june(7))
+    expect lapsed_advice(cast, :outbound) == advice_to_add()
   })
 }
 

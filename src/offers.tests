@@ -3,6 +3,7 @@ import tasks
 import test_tabs { css }
 import server/scenarios
 import server/scenarios { move_clock, power_loss, start, wait }
+import ../share/dates { june }
 import ../share/fees { Tariff }
 import ../share/statuses { TripStatus }
 import ./account { joined, signed_in }
@@ -146,20 +147,12 @@ test "a yacht can't be accepted while she's laid up, and an earlier acceptance w
   })
 }
 
-// Sessions end meanwhile, so everyone signs in again.
-pub fn days_later(cast: Cast, days: Int) -> Cast {
-  move_clock(24h * days)
-  Cast { ..cast, broker: signed_in("admin"), ann: signed_in("ann"), bo: signed_in("bo") }
-}
-
-pub const days_until_june_6 = 97
-
 test "an offer lapses after its first day, until the broker gives it new dates" with scenarios {
   play(() => {
     var cast = Cast()
     _ = cast.propose()
     cast.accept(:outbound)
-    cast = days_later(cast, days_until_june_6)
+    cast.skip_to(june(6))
     expect cast.accept(:homeward) fails e and e.message.contains("has lapsed")
     expect cast.trip_statuses() == [:lapsed, :lapsed]
     cast.change(cast.later_offer())
@@ -173,12 +166,12 @@ test "a pairing that has sailed can't be changed, and its yacht can once it's ov
     _ = cast.make_firm()
     moving =
       Server.fleet.update(cast.kyma, Edit.of(yacht("Kyma", 6, :athens), yacht("Kyma", 6, :kos)))
-    cast = days_later(cast, days_until_june_6)
+    cast.skip_to(june(6))
     expect cast.change(cast.later_offer()) fails e and e.message == "The yacht has already sailed."
     expect cast.broker.send(Server.proposals.call_off(cast.standing(), "")) fails e
       and e.message == "The yacht has already sailed."
     expect cast.broker.send(moving) fails e and e.message.contains("her home port")
-    cast = days_later(cast, 16)
+    cast.skip_to(june(22))
     expect cast.trip_statuses() == [:sailed, :sailed]
     expect cast.broker.send(Server.fleet.list()).all(it => it.bookings.is_empty())
     _ = cast.broker.send(moving)
@@ -191,13 +184,12 @@ test "a firm pairing can be changed and accepted until its first day ends in Gre
   play(() => {
     var cast = Cast()
     _ = cast.make_firm()
-    cast = days_later(cast, days_until_june_6 - 1)
-    move_clock(11h + 50m)  // It's now 23:50 in Greece, and 20:50 in UTC.
+    cast.skip_to_last_minutes_of(june(5))
     cast.change(Offer { ..cast.first_offer(), yacht_id: cast.avra })
     cast.accept(:outbound)
     if is_accepted_again { cast.accept(:homeward) }
 
-    move_clock(10m)
+    cast.pass_midnight()
     if is_accepted_again {
       expect cast.change(cast.later_offer()) fails e
         and e.message == "The yacht has already sailed."
@@ -303,9 +295,9 @@ test "a firm party reads that its yacht is laid up until its own trip ends"
     cast.set_kyma_laid_up(true)
     expect cast.ann.open_tab("/trips/{cast.out}").texts(css(".alert"))
       == [kyma_is_unavailable, "Both parties have accepted, so this pairing is firm."]
-    cast = days_later(cast, days_until_june_6 + 6)
+    cast.skip_to(june(12))
     expect Side.all.map(side => cast.offer(side).is_yacht_unavailable) == [true, true]
-    cast = days_later(cast, 1)
+    cast.skip_to(june(13))
     expect Side.all.map(side => cast.offer(side).is_yacht_unavailable) == [false, true]
   })
 }
@@ -363,7 +355,7 @@ test "a lapsed offer is flagged on the desk, and its party can only decline it"
   play(() => {
     var cast = Cast()
     _ = cast.propose()
-    cast = days_later(cast, days_until_june_6)
+    cast.skip_to(june(6))
     expect cast.broker.open_tab("/desk").texts(css(".unanswered .badge")) == ["Lapsed"]
     ann = cast.ann.open_tab("/trips/{cast.out}")
     expect ann.texts(css("h1 .badge")) == ["Offer lapsed"]
@@ -379,7 +371,7 @@ test "a party whose dates have all passed reads why its offer was called off"
   play(() => {
     var cast = Cast()
     _ = cast.propose()
-    cast = days_later(cast, days_until_june_6 + 7)
+    cast.skip_to(june(13))
     cast.broker.send(Server.proposals.call_off(cast.standing(), "Ring me about July."))
     expect cast.ann.open_tab("/trips/{cast.out}").is_visible("“Ring me about July.”")
   })
@@ -401,7 +393,7 @@ test "however an offer ended, its trip's page says so, whatever has become of th
       none => cast.broker.send(Server.proposals.call_off(cast.standing(), ""))
     }
 
-    if status is :expired { cast = days_later(cast, days_until_june_6 + 7) }
+    if status is :expired { cast.skip_to(june(13)) }
     if status is :withdrawn { trips.withdraw_as(cast.broker, cast.out) }
     ann = cast.ann.open_tab("/trips/{cast.out}")
     expect ann.texts(css("h1 .badge")) == [status.label]

@@ -4,12 +4,13 @@ import test_tabs { css, open_tab }
 import server/rules
 import server/saved_state
 import server/scenarios { TestClient, anonymous, checkpoint, kill, main_host, start }
+import ../share/dates { june }
 import ../share/schedules { Side }
 import ./account { joined, mailed_code, signed_in }
 import ./cast { Cast, anns_trip, bos_trip }
 import ./fleet { yacht }
 import ./main { play }
-import ./offers { days_later, days_until_june_6 }
+import ./offers
 import ./pairings
 import ./party_mail { mail_after }
 import ./people
@@ -157,7 +158,7 @@ test "disabling calls off all of an account's offers, lapsed or not, and no othe
     _ = cast.another(cast.ann, cast.bo, "Firm").make_firm()
     _ = cast.another(joined("cy"), cast.bo, "Not Ann's").propose()
 
-    cast = days_later(cast, days_until_june_6)
+    cast.skip_to(june(6))
     expect mail_after(() => cast.set_disabled("ann", true)).sorted() == [
       "bo: Your pairing has been called off: Athens to Mykonos",
       "bo: Your pairing has been called off: Mykonos to Athens",

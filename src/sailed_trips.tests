@@ -5,7 +5,6 @@ import server/scenarios { move_clock }
 import ../share/dates { date, june }
 import ./cast { Cast, bos_trip }
 import ./main { play }
-import ./offers { days_later, days_until_june_6 }
 
 pub const plan_a_new_trip = "Plan a new trip for other dates."
 
@@ -17,11 +16,10 @@ test "a firm trip takes new start dates through its pairing's first day, and the
   play(() => {
     var cast = Cast()
     _ = cast.make_firm()
-    cast = days_later(cast, days_until_june_6 - 1)
-    move_clock(11h + 50m)  // It's now 23:50 in Greece, and 20:50 in UTC.
+    cast.skip_to_last_minutes_of(june(5))
     cast.edit_trip(:outbound, it => { it.plan.starts = [june(5), june(12), date("2027-08-07")] })
 
-    move_clock(10m)
+    cast.pass_midnight()
     expect cast.edit_trip(:homeward, it => {
       it.plan.starts = [june(14), june(23), date("2027-08-16")]
       it.party.phone = "+353 21 123"
@@ -31,7 +29,7 @@ test "a firm trip takes new start dates through its pairing's first day, and the
     cast.edit_trip(:homeward, it => { it.party.phone = "+353 21 123" })
     expect cast.details(:homeward).party.phone == "+353 21 123"
 
-    cast = days_later(cast, 30)
+    cast.skip_to(date("2027-07-06"))
     tab = cast.ann.open_tab("/trips/{cast.out}/edit")
     expect tab.has_text(css(".alert"), plan_a_new_trip)
     expect not tab.screen().contains("likelier a match")
@@ -51,7 +49,7 @@ test "the advice is the same whatever else is wrong with the edit, and a date ca
   play(() => {
     var cast = Cast()
     _ = cast.make_firm()
-    cast = days_later(cast, days_until_june_6)
+    cast.skip_to(june(6))
     for other in [june(1), june(30), date("2037-06-14")] {
       expect cast.edit_trip(:homeward, it => {
         it.plan.starts = [june(14), other]

@@ -9,7 +9,6 @@ import ../share/plans { HeadCount, Nights }
 import ./account { joined, sign_in_by_form }
 import ./cast { anns_trip, Cast }
 import ./main { play }
-import ./offers { days_later, days_until_june_6 }
 import ./trips { Details }
 
 fn chosen_dates(tab: BrowserTab) -> List<Text> { tab.texts(css("form .chips button")) }
@@ -89,7 +88,9 @@ test "a new trip comes back with its dates, until it's sent or canceled" with sc
 
 test "an edit comes back when some of the calendar's days have passed" with scenarios, test_tabs {
   play(() => {
-    tab = anns_edit(days_later(Cast(), days_until_june_6))
+    var cast = Cast()
+    cast.skip_to(june(6))
+    tab = anns_edit(cast)
     tab.reload()
     expect tab.value("People") == "3" and chosen_dates(tab) == ["Sat 5 Jun 2027", "Sat 19 Jun 2027"]
     expect tab.is_disabled(css(".month [aria-label='Sat 5 Jun 2027']"))

@@ -9,7 +9,6 @@ import ./account { joined, signed_in }
 import ./cast { Cast }
 import ./main { play }
 import ./matches
-import ./offers { days_later, days_until_june_6 }
 import ./pairings
 import ./people { disable_leaving_offers, id_of, invited }
 import ./proposals
@@ -124,7 +123,7 @@ test "a trip that has been sailed isn't one of the ten, though it had a later st
     for _ in 0..9 { _ = cast.bo.send(adding) }
     expect cast.bo.send(adding) fails e and e.message.contains("Withdraw one first")
 
-    cast = days_later(cast, days_until_june_6 + 16)
+    cast.skip_to(june(22))
     expect cast.trip_statuses() == [:sailed, :sailed]
     expect cast.bo.send(adding) succeeds
   })
