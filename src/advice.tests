@@ -1,17 +1,164 @@
-// Follows a pairing through the calendar, however it was answered, and checks that what everyone
-// is told is true.
+// What the parties and the broker are told as a pairing's days go by, and that it's true.
 import test_tabs { css }
 import server/scenarios
+import server/scenarios { wait }
 import ../share/dates
-import ../share/dates { june }
-import ../share/schedules { Side }
-import ./cast { Cast }
-import ./lapsed_offers {
-  advice_to_add, advice_to_wait, lapsed_advice, lay_up_both, no_dates, no_yacht,
-}
+import ../share/dates { date, june }
+import ../share/schedules { Side, weeks_from }
+import ./cast { Cast, bos_trip, kyma_is_unavailable }
 import ./main { play }
-import ./sailed_trips { plan_a_new_trip }
-import ./offers { card_of, kyma_is_unavailable }
+
+// ## An offer that has lapsed
+
+const wait_or_decline = "The first day passed before both parties had accepted. Wait for new dates, or decline to be matched again."
+
+const add_a_start = "All your start dates have passed. Add a start date if you still want to sail."
+
+const no_dates = "No dates suit both parties."
+const no_yacht = "No yacht is free on any dates that suit both parties."
+
+// It's 6 June, and only Ann has accepted.
+fn lapsed_with(anns_starts: List<Int>) -> Cast {
+  var cast = Cast()
+  cast.edit_trip(:outbound, it => { it.plan.starts = anns_starts.map(day => june(day)) })
+  _ = cast.propose()
+  cast.accept(:outbound)
+  cast.skip_to(june(6))
+  cast
+}
+
+// What a party's trip says about its lapsed offer, and then what its Decline dialog says.
+fn lapsed_advice(cast: Cast, side: Side) -> List<Text> {
+  tab = cast.party(side).open_tab("/trips/{cast.trip_id(side)}")
+  tab.click("Decline")
+  lines = tab.texts(css("article .alert, dialog p"))
+  tab.close()
+  lines
+}
+
+fn advice_to_wait() -> List<Text> {
+  [wait_or_decline, "The yacht is released, and your trip goes back to looking for a match."]
+}
+
+fn advice_to_add() -> List<Text> {
+  [
+    "The first day passed before both parties had accepted. {add_a_start}",
+    "The yacht is released. {add_a_start}",
+  ]
+}
+
+test "a party with no start date left is told to add one, and can then be offered it"
+    with scenarios, test_tabs {
+  play(() => {
+    cast = lapsed_with([5])
+    expect lapsed_advice(cast, :outbound) == advice_to_add()
+    expect lapsed_advice(cast, :homeward) == advice_to_wait()
+    bo = cast.bo.open_tab("/trips/{cast.home}")
+    bos_screen = bo.screen()
+    broker = cast.broker.open_tab("/pairings/{cast.offer(:outbound).terms.pairing_id}")
+    broker.click("Change dates or yacht")
+    expect broker.texts(css("dialog form .alert")) == [no_dates]
+
+    ann = cast.ann.open_tab("/trips/{cast.out}")
+    ann.click("Add a start date")
+    ann.click("Sat 12 Jun 2027")
+    ann.click("Save")
+    wait(3s)
+    expect ann.texts(css("article .alert")) == [wait_or_decline] and bo.screen() == bos_screen
+
+    cast.set_both_laid_up(true)
+    wait(3s)
+    expect broker.texts(css("dialog form .alert")) == [no_yacht]
+    cast.set_both_laid_up(false)
+    wait(3s)
+    broker.click("12 Jun and 23 Jun 2027")
+    broker.click("Send the new offer")
+    expect cast.offer(:outbound).terms.schedule == weeks_from(12, 23)
+  })
+}
+
+test "a party is told to wait through its last start date, and then to add one"
+    with scenarios, test_tabs {
+  play(() => {
+    var cast = lapsed_with([5, 6])
+    expect lapsed_advice(cast, :outbound) == advice_to_wait()
+    cast.skip_to(june(7))
+    expect lapsed_advice(cast, :outbound) == advice_to_add()
+  })
+}
+
+test "a broker who can't propose anything is told whether it's for want of dates or of a yacht"
+    with scenarios, test_tabs {
+  play(() => {
+    cast = Cast()
+    cast.set_both_laid_up(true)
+    tab = cast.broker.open_tab("/propose/{cast.out}/{cast.home}")
+    expect tab.texts(css(".alert")) == [no_yacht]
+    cast.edit_trip(:homeward, it => { it.plan.starts = [june(30)] })
+    wait(3s)
+    expect tab.texts(css(".alert")) == [no_dates]
+  })
+}
+
+// ## A trip whose pairing is under way or sailed
+
+const plan_a_new_trip = "Plan a new trip for other dates."
+
+const too_late =
+  "This pairing's first day has passed, so no start date can be added. {plan_a_new_trip}"
+
+test "a firm trip takes new start dates through its pairing's first day, and then refuses them"
+    with scenarios, test_tabs {
+  play(() => {
+    var cast = Cast()
+    _ = cast.make_firm()
+    cast.skip_to_last_minutes_of(june(5))
+    cast.edit_trip(:outbound, it => { it.plan.starts = [june(5), june(12), date("2027-08-07")] })
+
+    cast.pass_midnight()
+    expect cast.edit_trip(:homeward, it => {
+      it.plan.starts = [june(14), june(23), date("2027-08-16")]
+      it.party.phone = "+353 21 123"
+    }) fails e and e.message == too_late
+
+    expect cast.details(:homeward) == bos_trip()
+    cast.edit_trip(:homeward, it => { it.party.phone = "+353 21 123" })
+    expect cast.details(:homeward).party.phone == "+353 21 123"
+
+    cast.skip_to(date("2027-07-06"))
+    tab = cast.ann.open_tab("/trips/{cast.out}/edit")
+    expect tab.has_text(css(".alert"), plan_a_new_trip)
+    expect not tab.screen().contains("likelier a match")
+    tab.click("Sat 14 Aug 2027")
+    tab.click("Save")
+    expect tab.has_text(css("form"), too_late)
+    tab.click("Remove Sat 14 Aug 2027")
+    tab.type(css("textarea"), "We left a hat aboard.")
+    tab.click("Save")
+    expect tab.is_visible("We left a hat aboard.")
+    expect tab.texts(css("dd .badge")) == ["Sat 5 Jun 2027", "Sat 12 Jun 2027", "Sat 7 Aug 2027"]
+  })
+}
+
+test "the advice is the same whatever else is wrong with the edit, and a date can still be removed"
+    with scenarios {
+  play(() => {
+    var cast = Cast()
+    _ = cast.make_firm()
+    cast.skip_to(june(6))
+    for other in [june(1), june(30), date("2037-06-14")] {
+      expect cast.edit_trip(:homeward, it => {
+        it.plan.starts = [june(14), other]
+        it.plan.people = 2
+      }) fails e and e.message == too_late
+    }
+
+    cast.edit_trip(:homeward, it => { it.plan.starts = [june(14)] })
+    expect cast.details(:homeward).plan.starts == [june(14)]
+  })
+}
+
+// ## All season, however the offer was answered
 
 type Answers = none_yet | only_anns | both | declined
 
@@ -34,14 +181,13 @@ test "a card says that its yacht is unavailable just when its trip's page does"
   set_time_limit(3m)
   answers = each(Answers.none_yet, Answers.only_anns, Answers.both, Answers.declined)
   play(() => through_the_season(answers, cast => {
-    usual = Side.all.map(side => card_of(cast, side))
+    usual = Side.all.map(side => cast.card(side))
     expect not usual.any(card => card.has(kyma_is_unavailable))
     cast.set_kyma_laid_up(true)
     for i, side in Side.all {
       page = cast.party(side).open_tab("/trips/{cast.trip_id(side)}")
       warned: List<Text> = [usual[i][0], kyma_is_unavailable]
-      expect card_of(cast, side)
-        == if page.is_visible(kyma_is_unavailable) { warned } else { usual[i] }
+      expect cast.card(side) == if page.is_visible(kyma_is_unavailable) { warned } else { usual[i] }
       page.close()
     }
 
@@ -92,7 +238,7 @@ test "a broker is told to blame the yachts just when some dates would suit both 
     var cast = Cast()
     cast.edit_trip(:outbound, it => { it.plan.starts = anns.map(day => june(day)) })
     cast.edit_trip(:homeward, it => { it.plan.starts = bos.map(day => june(day)) })
-    lay_up_both(cast, true)
+    cast.set_both_laid_up(true)
     cast.skip_to(june(today))
 
     // That's 7 nights, a cleaning day, and a wait of up to 5.

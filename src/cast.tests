@@ -1,5 +1,6 @@
 // The people, trips and yachts that most scenes start with.
 import calls { Edit, Seen }
+import test_tabs { css }
 import time { Date, days_between }
 import server/scenarios { TestClient, move_clock }
 import ../share/dates
@@ -39,10 +40,13 @@ pub fn bos_trip() -> Details {
   trip_of("Cork Sailing Club", :mykonos, :athens, [june(14), june(23)], people: 6)
 }
 
+fn kyma_as_added() -> Yacht { yacht("Kyma", 6, :athens) }
+fn avra_as_added() -> Yacht { yacht("Avra", 8, :athens) }
+
 pub fn Cast.new() -> Cast {
   (broker, ann, bo) = (signed_in("admin"), joined("ann"), joined("bo"))
-  avra = broker.send(Server.fleet.add(yacht("Avra", 8, :athens)))
-  kyma = broker.send(Server.fleet.add(yacht("Kyma", 6, :athens)))
+  avra = broker.send(Server.fleet.add(avra_as_added()))
+  kyma = broker.send(Server.fleet.add(kyma_as_added()))
   out = ann.send(Server.trips.add(anns_trip()))
   home = bo.send(Server.trips.add(bos_trip()))
   Cast { broker, ann, bo, out, home, kyma, avra }
@@ -116,6 +120,14 @@ pub fn Cast.trip_statuses(self) -> List<TripStatus> {
   Side.all.map(side => @party(side).send(Server.trips.one(@trip_id(side))).status)
 }
 
+// What a party's card in "Your trips" says, apart from its head count and dates.
+pub fn Cast.card(self, side: Side) -> List<Text> {
+  tab = @party(side).open_tab("/trips")
+  lines = tab.texts(css(".cards .badge, .cards li > p"))
+  tab.close()
+  lines
+}
+
 // A disabled party can't ask for its own.
 pub fn Cast.statuses_for_broker(self) -> List<TripStatus> {
   Side.all.map(side => @broker.send(Server.trips.one(@trip_id(side))).status)
@@ -169,10 +181,18 @@ pub fn Cast.standing(self) -> Seen<Standing> {
 
 pub fn Cast.change(self, offer: Offer) { @broker.send(Server.proposals.change(@standing(), offer)) }
 
-pub fn Cast.set_kyma_laid_up(self, is_laid_up: Bool) {
-  wanted = Yacht { ..yacht("Kyma", 6, :athens), is_laid_up }
-  change = Edit.of(Yacht { ..wanted, is_laid_up: not is_laid_up }, wanted)
-  _ = @broker.send(Server.fleet.update(@kyma, change))
+pub const kyma_is_unavailable = "Kyma is unavailable. Your broker will be in touch."
+
+pub fn Cast.set_kyma_laid_up(self, is_laid_up: Bool) { @set_laid_up(@kyma, kyma_as_added(), is_laid_up) }
+
+pub fn Cast.set_both_laid_up(self, is_laid_up: Bool) {
+  @set_kyma_laid_up(is_laid_up)
+  @set_laid_up(@avra, avra_as_added(), is_laid_up)
+}
+
+fn Cast.set_laid_up(self, id: Str, boat: Yacht, is_laid_up: Bool) {
+  change = Edit.of(Yacht { ..boat, is_laid_up: not is_laid_up }, Yacht { ..boat, is_laid_up })
+  _ = @broker.send(Server.fleet.update(id, change))
 }
 
 pub fn Cast.set_disabled(self, name: Str, is_disabled: Bool) {

@@ -7,7 +7,7 @@ import ../share/dates { june }
 import ../share/fees { Tariff }
 import ../share/statuses { TripStatus }
 import ./account { joined, signed_in }
-import ./cast { Cast }
+import ./cast { Cast, kyma_is_unavailable }
 import ./desk
 import ./fleet { yacht }
 import ./main { play }
@@ -262,8 +262,6 @@ test "Accept is stopped once if the dates changed while the party was away"
   })
 }
 
-pub const kyma_is_unavailable = "Kyma is unavailable. Your broker will be in touch."
-
 test "a party reads that its yacht is laid up, and can only decline her" with scenarios, test_tabs {
   play(() => {
     cast = Cast()
@@ -302,21 +300,13 @@ test "a firm party reads that its yacht is laid up until its own trip ends"
   })
 }
 
-// What a party's card in "Your trips" says, apart from its head count and dates.
-pub fn card_of(cast: Cast, side: Side) -> List<Text> {
-  tab = cast.party(side).open_tab("/trips")
-  lines = tab.texts(css(".cards .badge, .cards li > p"))
-  tab.close()
-  lines
-}
-
 test "a party's card says that its yacht is laid up, and keeps its badge"
     with scenarios, test_tabs {
   play(() => {
     cast = Cast()
     _ = cast.propose()
     cast.set_kyma_laid_up(true)
-    expect card_of(cast, :outbound) == ["Offer to answer", kyma_is_unavailable]
+    expect cast.card(:outbound) == ["Offer to answer", kyma_is_unavailable]
 
     cast.set_kyma_laid_up(false)
     _ = mail_after(() => {
@@ -324,10 +314,10 @@ test "a party's card says that its yacht is laid up, and keeps its badge"
     })
 
     expect mail_after(() => cast.set_kyma_laid_up(true)).is_empty()
-    for side in Side.all { expect card_of(cast, side) == ["Firm", kyma_is_unavailable] }
+    for side in Side.all { expect cast.card(side) == ["Firm", kyma_is_unavailable] }
 
     cast.set_kyma_laid_up(false)
-    for side in Side.all { expect card_of(cast, side) == ["Firm", "You've saved €742."] }
+    for side in Side.all { expect cast.card(side) == ["Firm", "You've saved €742."] }
   })
 }
 
