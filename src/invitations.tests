@@ -5,16 +5,9 @@ import server/scenarios
 import server/scenarios { TestClient, anonymous, checkpoint }
 import ./account { mailed_code, signed_in }
 import ./main { play }
-import ./people { id_of, invited }
+import ./people { id_of, invited, send_invitation }
 import ./reset
 import ./roles { Role }
-
-// Returns the code in the link.
-fn invite(staff: TestClient, name: Str, role: Role) -> Text {
-  since = checkpoint()
-  staff.send(Server.people.invite(name, "{name}@example.com", role))
-  mailed_code(name, since)
-}
 
 fn sets_a_password(code: Str) -> Bool {
   anonymous().send(Server.reset.set_password(code, "a-password")) succeeds
@@ -30,12 +23,12 @@ test "disabling or demoting an admin ends every invitation to be a broker or an 
   play(() => {
     (first, (eve, eve_id)) = (signed_in("admin"), invited("eve", :admin))
     ended = [
-      invite(eve, "one", :admin),
-      invite(eve, "two", :sailor),
-      invite(first, "three", :broker),
+      send_invitation(eve, "one", :admin),
+      send_invitation(eve, "two", :sailor),
+      send_invitation(first, "three", :broker),
     ]
     eve.send(Server.people.set_role(id_of(eve, "two"), :broker))
-    sailors = invite(first, "four", :sailor)
+    sailors = send_invitation(first, "four", :sailor)
 
     for is_out in [true, false] {
       if is_demoted {
@@ -49,7 +42,7 @@ test "disabling or demoting an admin ends every invitation to be a broker or an 
     }
 
     expect sets_a_password(sailors)
-    expect sets_a_password(invite(first, "three", :broker))
+    expect sets_a_password(send_invitation(first, "three", :broker))
     expect signed_in("three").send(Server.account.is_broker())
   })
 }
@@ -58,13 +51,13 @@ test "an invitation to be a broker outlasts changes to anyone but an admin" with
   play(() => {
     first = signed_in("admin")
     (bo, leaver, riser) = (invited("bo").1, invited("cy", :broker).1, invited("di", :broker).1)
-    code = invite(first, "one", :broker)
+    code = send_invitation(first, "one", :broker)
     first.send(Server.people.set_disabled(bo, true))
     first.send(Server.people.set_disabled(leaver, true))
     for _ in 0..2 { first.send(Server.people.set_role(riser, :admin)) }
 
     // Someone who's only invited isn't an admin yet.
-    for name in ["two", "three"] { _ = invite(first, name, :admin) }
+    for name in ["two", "three"] { _ = send_invitation(first, name, :admin) }
     first.send(Server.people.set_disabled(id_of(first, "two"), true))
     first.send(Server.people.set_role(id_of(first, "three"), :broker))
     expect sets_a_password(code)
@@ -75,7 +68,7 @@ test "the question before disabling an admin says that invitations will end"
     with scenarios, test_tabs {
   play(() => {
     first = signed_in("admin")
-    _ = (invited("eve", :admin), invited("cy", :broker), invite(first, "one", :admin))
+    _ = (invited("eve", :admin), invited("cy", :broker), send_invitation(first, "one", :admin))
     warning = "Every invitation to be a broker or an admin that hasn't been accepted will end too, whoever sent it."
     tab = first.open_tab("/people")
     for name in ["cy", "one"] {
@@ -150,7 +143,7 @@ fn play_step(
   match step {
     :invite(who, role) => {
       if model.any(it => it.name == who.name) { return }
-      code = invite(first, who.name, role)
+      code = send_invitation(first, who.name, role)
       last_codes[who.name] = code
       model.push(Listed { name: who.name, role, is_invited: true, code })
     }

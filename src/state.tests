@@ -53,20 +53,20 @@ test "only a broker sets the fee" {
     == "only a broker sets the fee"
 }
 
-fn anns_trip() -> Trip {
+fn saved_trip() -> Trip {
   Trip { owner_id: "ann", plan: trip_of("Ann", :athens, :mykonos, [june(5), june(6)]).plan }
 }
 
 fn with_trips() -> State {
   var db = State {}
-  db.trips.insert("out", anns_trip())
+  db.trips.insert("out", saved_trip())
   db
 }
 
 test "only its party can add or edit a trip" {
   rule = "only its party can add or edit a trip"
-  withdrawn = Trip { ..anns_trip(), is_withdrawn: true }
-  var longer = anns_trip()
+  withdrawn = Trip { ..saved_trip(), is_withdrawn: true }
+  var longer = saved_trip()
   longer.plan.nights = 9
   expect broken_rule(with_trips(), "ann", db => db.trips.put("out", longer)) is none
   expect broken_rule(with_trips(), "broker", db => db.trips.put("out", withdrawn)) is none
@@ -84,17 +84,17 @@ test "only its party can add or edit a trip" {
 
 test "a broker can't bring back a trip that its party has withdrawn" {
   var before = State {}
-  before.trips.insert("out", Trip { ..anns_trip(), is_withdrawn: true })
-  expect broken_rule(before, "broker", db => db.trips.put("out", anns_trip()))
+  before.trips.insert("out", Trip { ..saved_trip(), is_withdrawn: true })
+  expect broken_rule(before, "broker", db => db.trips.put("out", saved_trip()))
     == "only its party can add or edit a trip"
 }
 
 test "an account's trips are limited" {
   var before = State {}
-  for i in 0..199 { before.trips.insert("{i}", anns_trip()) }
-  expect broken_rule(before, "ann", db => db.trips.insert("new", anns_trip())) is none
-  before.trips.insert("last", anns_trip())
-  expect broken_rule(before, "ann", db => db.trips.insert("new", anns_trip()))
+  for i in 0..199 { before.trips.insert("{i}", saved_trip()) }
+  expect broken_rule(before, "ann", db => db.trips.insert("new", saved_trip())) is none
+  before.trips.insert("last", saved_trip())
+  expect broken_rule(before, "ann", db => db.trips.insert("new", saved_trip()))
     == "an account's trips are limited"
 }
 
