@@ -2,8 +2,9 @@
 # Has the built server match 400 trips before and after its 50 yachts get 50
 # entries each. Then it fills every calendar with the largest pastes there are.
 import time
-from busy_season import *
+from harness import PORTS, START_DATES, TRIPS_EACH, add_trip, day, match, with_server
 
+ACCOUNTS = 40
 FLEET = [f"{i} ".ljust(40, "Σ") for i in range(50)]
 NOTE = "🌊" * 200
 
@@ -22,16 +23,14 @@ def let_fleet(broker, starts):
         assert pasted == {"saved": [500, 0]}, pasted
 
 
-def fill_calendars(log):
-    broker = Client(0)
-    wait_for(lambda: broker.call("account/sign_in", email="admin@example.com", password=PASSWORD))
+def fill_calendars(broker, sailors):
     for i, name in enumerate(FLEET):
         yacht = {"name": name, "model": "Bavaria", "berths": 4 + i % 8, "home": PORTS[i % 2]}
         broker.call("fleet/add", yacht=yacht)
 
     starts, trip_ids = [day(30 + n) for n in range(START_DATES)], []
     for i in range(ACCOUNTS):
-        sailor = invited(broker, i, log)
+        sailor = next(sailors)
         trip_ids.append([add_trip(sailor, i % 2, 3 + n, starts) for n in range(TRIPS_EACH)])
     found, time_when_free = match(broker)
     assert found["ready_count"] > 0

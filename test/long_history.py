@@ -3,16 +3,14 @@
 # with the largest edit that there is. A broker then reads the history and
 # calls the pairing off.
 import time
-from busy_season import *
+from harness import PORTS, START_DATES, book_fleet, day, with_server
 
 CHANGES = 2_000
 
 
-def change_often(log):
-    broker = Client(0)
-    wait_for(lambda: broker.call("account/sign_in", email="admin@example.com", password=PASSWORD))
+def change_often(broker, sailors):
     yacht = {"name": "Kyma", "model": "Bavaria", "berths": 12, "home": PORTS[0]}
-    ann, bo = (invited(broker, number, log) for number in range(2))
+    ann, bo = next(sailors), next(sailors)
     book_fleet(broker, [broker.call("fleet/add", yacht=yacht)], iter([ann, bo]), 30)
     [trip] = ann.call("trips/mine")
 

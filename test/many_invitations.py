@@ -2,15 +2,13 @@
 # Has a second admin invite 5,000 more on the built server, which mustn't keep
 # her from being disabled, or leave any of them.
 import time
-from busy_season import *
+from harness import with_server
 
 INVITATIONS = 5_000
 
 
-def invite_many(log):
-    first = Client(0)
-    wait_for(lambda: first.call("account/sign_in", email="admin@example.com", password=PASSWORD))
-    eve = invited(first, 0, log)
+def invite_many(first, sailors):
+    eve = next(sailors)
     eve_id = first.call("people/list")[1]["id"]
     first.call("people/set_role", id=eve_id, role="admin")
     for i in range(INVITATIONS):
