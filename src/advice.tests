@@ -87,6 +87,26 @@ test "a party is told to wait through its last start date, and then to add one"
   })
 }
 
+fn alerts_and_buttons(cast: Cast, side: Side) -> List<Text> {
+  cast.party(side).open_tab("/trips/{cast.trip_id(side)}").texts(css(".alert, article button"))
+}
+
+test "a lapsed offer's party first reads that its yacht is laid up, until its own trip would end"
+    with scenarios, test_tabs {
+  play(() => {
+    var cast = Cast()
+    _ = cast.propose()
+    cast.accept(:outbound)
+    cast.set_kyma_laid_up(true)
+    cast.skip_to(june(6))
+    expect alerts_and_buttons(cast, :outbound) == [kyma_is_unavailable, wait_or_decline, "Decline"]
+    expect cast.card(:outbound) == ["Offer lapsed", kyma_is_unavailable]
+    cast.skip_to(june(13))
+    expect alerts_and_buttons(cast, :outbound) == [advice_to_add()[0], "Decline"]
+    expect alerts_and_buttons(cast, :homeward) == [kyma_is_unavailable, wait_or_decline, "Decline"]
+  })
+}
+
 test "a broker who can't propose anything is told whether it's for want of dates or of a yacht"
     with scenarios, test_tabs {
   play(() => {

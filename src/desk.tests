@@ -4,7 +4,7 @@ import server/scenarios
 import server/scenarios { wait }
 import ../share/dates { june }
 import ./account { joined, signed_in }
-import ./cast { Cast }
+import ./cast { Cast, anns_trip, bos_trip }
 import ./main { play }
 import ./people { disable_leaving_offers }
 import ./trips { trip_of }
@@ -68,6 +68,24 @@ test "a trip's page has its near misses for a broker, and only a count for its p
       "Athens ⇄ Mykonos. One of them would have to move by 2 days.",
     ]
     expect cast.ann.open_tab("/trips/{cast.out}").has_text(css("main"), "1 trip matches yours.")
+  })
+}
+
+test "the desk lists the best 30 matches, and a trip's page has all of its own"
+    with scenarios, test_tabs {
+  play(() => {
+    cast = Cast()
+    for _ in 0..5 {
+      _ = cast.ann.send(Server.trips.add(anns_trip()))
+      _ = cast.bo.send(Server.trips.add(bos_trip()))
+    }
+
+    tab = cast.broker.open_tab("/desk")
+    expect tab.count(css(".match")) == 30
+    expect tab.is_visible("These are the best 30 of 36. Each trip's page has its own.")
+    tab.visit("/trips/{cast.out}")
+    expect tab.count(css(".match")) == 6
+    expect cast.ann.open_tab("/trips/{cast.out}").has_text(css("main"), "6 trips match yours.")
   })
 }
 

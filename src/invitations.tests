@@ -1,4 +1,4 @@
-// What becomes of the invitations that are waiting when an admin is disabled or demoted.
+// What becomes of a waiting invitation when it's deleted, or an admin is disabled or demoted.
 import tasks
 import test_tabs { css }
 import server/scenarios
@@ -15,6 +15,22 @@ fn sets_a_password(code: Str) -> Bool {
 
 fn names_on_people(staff: TestClient) -> List<Text> {
   staff.send(Server.people.list()).map(it => copy it.name)
+}
+
+test "deleting an invitation asks nothing, ends its link and frees its address"
+    with scenarios, test_tabs {
+  play(() => {
+    first = signed_in("admin")
+    code = send_invitation(first, "cy", :broker)
+    tab = first.open_tab("/people")
+    expect tab.texts(css(".list small")) == ["admin", "broker, invited"]
+    tab.click("Delete cy@example.com")
+    expect tab.count(css("dialog")) == 0 and tab.texts(css(".list small")) == ["admin"]
+    expect not sets_a_password(code)
+
+    expect sets_a_password(send_invitation(first, "cy", :broker))
+    expect signed_in("cy").send(Server.account.is_broker())
+  })
 }
 
 test "disabling or demoting an admin ends every invitation to be a broker or an admin"

@@ -245,6 +245,26 @@ test "each party reads its own side of the offer, and sees the other accept"
   })
 }
 
+test "a party is told to answer a changed offer afresh, and then to wait"
+    with scenarios, test_tabs {
+  play(() => {
+    cast = Cast()
+    _ = cast.propose()
+    tab = cast.ann.open_tab("/trips/{cast.out}")
+    expect tab.texts(css(".alert")) == ["This is firm once both parties have accepted."]
+    cast.change(cast.later_offer())
+    wait(3s)
+    expect tab.texts(css(".alert"))
+      == ["The broker has changed this offer, so both parties have to answer afresh."]
+    expect cast.card(:outbound) == ["Offer to answer", "Answer the broker's offer, and save €742."]
+    tab.click("Your trips")
+    expect tab.is_visible("12 Jun – 19 Jun 2027")
+    tab.click("Athens → Mykonos")
+    tab.click("Accept these dates")
+    expect cast.card(:outbound) == ["Accepted", "Waiting for the other party to answer."]
+  })
+}
+
 test "Accept is stopped once if the dates changed while the party was away"
     with scenarios, test_tabs {
   play(() => {

@@ -1,9 +1,11 @@
 import test_tabs { css }
 import server/scenarios
-import ../share/dates { june }
+import ../share/dates { date, june }
 import ./cast { Cast }
+import ./fleet { yacht }
 import ./main { play }
 import ./pairing { proposal }
+import ./trips { trip_of }
 
 test "the brokers' table has the newest pairings, and the older ones that are current" {
   var db = State {}, ended = proposal()
@@ -62,5 +64,44 @@ test "a broker calls off a firm pairing, and its parties read why" with scenario
       "The broker called off the offer of Kyma from Sat 5 Jun 2027.",
       "“Kyma has lost her mast.”",
     ]
+  })
+}
+
+test "a pairing over the new year is given with both years on every screen"
+    with scenarios, test_tabs {
+  play(() => {
+    cast = Cast()
+    _ = cast.broker.send(Server.fleet.add(yacht("Zefyros", 6, :lefkada)))
+    out = cast.ann.send(Server.trips.add(trip_of("Ann", :lefkada, :athens, [date("2027-12-27")])))
+    _ = cast.bo.send(Server.trips.add(trip_of("Bo", :athens, :lefkada, [date("2028-01-05")])))
+    tab = cast.broker.open_tab("/desk")
+    tab.click("Propose to Ann and Bo")
+    tab.click("Send to both parties")
+    expect tab.is_visible("Saves €2,540")
+    expect tab.texts(css(".history p")) == ["Offered Zefyros from 27 Dec 2027 and 5 Jan 2028"]
+    expect cast.ann.open_tab("/trips/{out}").is_visible("You save €1,270")
+
+    tab.click("Pairings")
+    expect tab.is_visible("27 Dec 2027 – 12 Jan 2028")
+    tab.click("Fleet")
+    expect tab.texts(css("tbody .badge")) == ["Proposed: 27 Dec 2027 – 12 Jan 2028"]
+    tab.visit("/calendar?month=2028-01")
+    expect tab.texts(css(".bars li")) == ["Proposed: 27 Dec 2027 – 12 Jan 2028"]
+  })
+}
+
+test "a broker reads that a pairing is under way, and can't call it off" with scenarios, test_tabs {
+  play(() => {
+    var cast = Cast()
+    id = cast.make_firm()
+    cast.skip_to(june(6))
+    tab = cast.broker.open_tab("/trips/{cast.out}")
+    expect tab.texts(css("h1 .badge")) == ["Firm"]
+    expect tab.is_visible("This trip is in a pairing aboard Kyma")
+    tab.click("Open the pairing")
+    expect tab.address() == "/pairings/{id}"
+    expect tab.texts(css("h1 .badge")) == ["Under way"] and not tab.is_visible("Call off")
+    tab.click("Fleet")
+    expect tab.texts(css("tbody .badge")) == ["Under way: 5 Jun – 21 Jun 2027"]
   })
 }

@@ -63,6 +63,52 @@ test "Cancel discards an edit that has come back" with scenarios, test_tabs {
   })
 }
 
+test "Discard drops an edit that has come back, for good" with scenarios, test_tabs {
+  play(() => {
+    cast = Cast()
+    tab = cast.ann.open_tab("/trips/{cast.out}/edit")
+    tab.type("People", "3")
+    click_day(tab, june(19))
+    tab.reload()
+    expect tab.has_text(css("form"), "You typed this earlier, and it hasn't been saved.")
+    tab.click("Discard")
+    for _ in 0..2 {
+      expect tab.value("People") == "4" and not tab.is_visible("Discard")
+      expect chosen_dates(tab) == ["Sat 5 Jun 2027", "Sat 12 Jun 2027"]
+      tab.reload()
+    }
+  })
+}
+
+test "an edit comes back beside what another device has saved since" with scenarios, test_tabs {
+  play(() => {
+    cast = Cast()
+    tab = cast.ann.open_tab("/trips/{cast.out}/edit")
+    tab.type("People", "3")
+    click_day(tab, june(19))
+    tab.click("Your trips")
+    cast.edit_trip(:outbound, it => { it.party.phone = "+46 70 123" })
+    for target in ["Athens → Mykonos", "Edit", "Save"] { tab.click(target) }
+    saved = cast.details(:outbound)
+    expect saved.plan.people == 3 and saved.plan.starts == [june(5), june(12), june(19)]
+    expect saved.party.phone == "+46 70 123"
+  })
+}
+
+test "an edit of the dates is stopped if another device has changed them since"
+    with scenarios, test_tabs {
+  play(() => {
+    cast = Cast()
+    tab = cast.ann.open_tab("/trips/{cast.out}/edit")
+    click_day(tab, june(19))
+    tab.click("Your trips")
+    cast.edit_trip(:outbound, it => { it.plan.starts = [june(5)] })
+    for target in ["Athens → Mykonos", "Edit", "Save"] { tab.click(target) }
+    expect tab.has_text(css("form"), "This changed while you were editing.")
+    expect cast.details(:outbound).plan.starts == [june(5)]
+  })
+}
+
 test "a new trip comes back with its dates, until it's sent or canceled" with scenarios, test_tabs {
   last_press = each("Send to the broker", "Cancel")
   play(() => {
