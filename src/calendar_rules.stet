@@ -1,12 +1,25 @@
 // The rules about calendars. `State.rules` and `State.invariants` apply them to every change.
+import server/saved_state { Tx }
 import ./holds
 import ./state { State }
 
-pub fn entries_are_unchanged(before: State, after: State) -> Bool {
+pub fn enforce(before: State, after: State, edit tx: Tx, is_broker: Bool) {
+  same_calendars = entries_are_unchanged(before, after)
+  entries_by_broker = tx.keeps_rule("only a broker keeps a calendar", same_calendars or is_broker)
+  proved require entries_by_broker
+
+  firm_pairings_stay = tx.keeps_rule(
+    "no change to a calendar alters a firm pairing",
+    same_calendars or firm_pairings_are_unchanged(before, after),
+  )
+  proved require firm_pairings_stay
+}
+
+fn entries_are_unchanged(before: State, after: State) -> Bool {
   after.entries.all_changes(before.entries, (_, _, _) => false)
 }
 
-pub fn firm_pairings_are_unchanged(before: State, after: State) -> Bool {
+fn firm_pairings_are_unchanged(before: State, after: State) -> Bool {
   after.pairings.all_old_rows(before.pairings, was => not was.is_firm())
 }
 
