@@ -27,6 +27,11 @@ pub fn Pair.side_of(self, trip_id: Str) -> Side {
   if @outbound.trip_id == trip_id { :outbound } else { :homeward }
 }
 
+pub fn Pair.with_head_count(self, side: Side, people: HeadCount) -> Pair {
+  leg = Leg { ..@leg(side), people }
+  if side is :outbound { Pair { ..self, outbound: leg } } else { Pair { ..self, homeward: leg } }
+}
+
 pub fn Pair.can_sail(self, yacht: Yacht) -> Bool {
   claim result
     == (yacht.home == @route.from
@@ -164,8 +169,8 @@ pub fn Pairing.change_offer(edit self, offer: Offer, now: Moment) {
 
 // The revision stays, so an offer that's open on someone's screen can still be answered.
 pub fn Pairing.change_head_count(edit self, side: Side, people: HeadCount, now: Moment) {
-  edit leg = if side is :outbound { @pair.outbound } else { @pair.homeward }
-  before = replace(edit leg.people, people)
+  before = @pair.leg(side).people
+  @pair = @pair.with_head_count(side, people)
   @history.push(Event { at: now, what: :head_count_changed(side, before, people) })
 }
 

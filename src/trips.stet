@@ -13,6 +13,7 @@ import ../share/statuses { TripStatus }
 import ./access
 import ./greek_time { today }
 import ./holds
+import ./paired_edits
 import ./pairing { Pair, Pairing }
 import ./party_mail
 import ./state { Contact, State, Trip, max_trips_ever }
@@ -178,14 +179,17 @@ export mutation update(
   (trip, contact) = (access.trip(db, user, id, :change), access.contact(db, user, id))
   if trip.is_withdrawn { fail calls.invalid("This trip has been withdrawn.") }
   typed = change.over(Details { party: contact.party, plan: trip.plan })
-  if typed.plan.starts.any(start => not trip.plan.starts.has(start)) {
-    check_takes_new_starts(db, id, today(now))
-  }
 
-  plan = checked_plan(typed.plan, trip.plan.starts, today(now))
+  // Only the first refusal is given, so the order of these checks decides what a party is told. One
+  // that has sailed hears so first, since no correction would get it a new date.
+  day = today(now)
+  paired_edits.check_new_starts(db, id, trip.plan.starts, typed.plan.starts, day)
+  plan = checked_plan(typed.plan, trip.plan.starts, day)
   edited = Trip { ..trip, plan }
-  if is_to_come(db, id, edited, today(now)) { check_has_room(db, user, id, today(now)) }
-  update_pairing(edit db, id, plan, now)
+  if is_to_come(db, id, edited, day) { check_has_room(db, user, id, day) }
+  paired_edits.check_plan(db, id, plan, day)
+
+  paired_edits.save_head_count(edit db, id, plan.people, now)
   db.trips.put(id, edited)
   db.contacts.put(id, Private(user.id, Contact { ..contact, party: typed.party }))
   Details { party: typed.party, plan }
@@ -252,20 +256,6 @@ fn withdraw_if_disabled(edit db: State, id: Str, accounts: Members) {
   }
 }
 
-fn check_takes_new_starts(db: State, trip_id: Str, day: Date) {
-  // Nobody else is stopped, so a lapsed offer's parties can still add dates.
-  claim fails
-    == (holds.on_trip(db, trip_id) is some((_, held))
-      and held.is_agreed()
-      and held.offer.schedule.outbound.start < day)
-
-  if holds.on_trip(db, trip_id) is some((_, held)) and not held.status(day).allows_new_starts() {
-    fail calls.invalid(
-      "This pairing's first day has passed, so no start date can be added. Plan a new trip for other dates."
-    )
-  }
-}
-
 // Returns the plan with its dates in order. A date that was saved before may have passed since.
 fn checked_plan(plan: Plan, saved_starts: [Date], day: Date) -> Plan {
   var starts = List<Date>()
@@ -287,64 +277,6 @@ fn check_start(start: Date, day: Date) {
   if time.days_between(day, start) > max_days_ahead {
     fail calls.invalid("Choose dates within the next two years.")
   }
-}
-
-// If the trip is in a pairing, that takes the plan's head count, and has to suit the rest as it is.
-fn update_pairing(edit db: State, trip_id: Str, plan: Plan, now: Moment) {
-  // A new head count is taken just while the first day hasn't passed, and the yacht would still do.
-  claim if holds.on_trip(old db, trip_id) is some((_, was)) {
-    own = was.pair.side_of(trip_id)
-    sailing = was.offer.schedule.sailing(own)
-    keeps_the_rest = plan.route == was.pair.route_of(own)
-      and plan.nights == sailing.nights
-      and plan.starts.has(sailing.start)
-    has_room = (old db).yachts.row(was.offer.yacht_id) is some(boat)
-      and boat.home == was.pair.route.from
-      and boat.berths >= max(plan.people, was.pair.leg(own.other()).people)
-    is_in_time = today(now) <= was.offer.schedule.outbound.start
-    succeeds
-      == (keeps_the_rest and (plan.people == was.pair.leg(own).people or (is_in_time and has_room)))
-  }
-
-  // An edit that leaves the number alone leaves the pairing alone, and any other adds one line.
-  claim if succeeds and holds.on_trip(old db, trip_id) is some((pairing_id, was)) {
-    own = was.pair.side_of(trip_id)
-    db.pairings.row(pairing_id) is some(saved)
-      and if plan.people == was.pair.leg(own).people {
-        identical(saved, was)
-      } else {
-        saved.history.size == was.history.size + 1
-          and saved.history.last()?.what
-            == some(:head_count_changed(own, was.pair.leg(own).people, plan.people))
-      }
-  }
-
-  (id, held) = holds.on_trip(db, trip_id) else return
-  side = held.pair.side_of(trip_id)
-  people_before = held.pair.leg(side).people
-  if not held.follows(side, Plan { ..plan, people: people_before }) {
-    fail calls.invalid(
-      "While this trip is in a pairing, its ports, length and offered date have to stay."
-    )
-  }
-
-  if plan.people == people_before { return }
-  if not held.status(today(now)).allows_new_head_count() {
-    fail calls.invalid("This pairing's first day has passed, so your head count has to stay.")
-  }
-
-  var changed = copy held
-  changed.change_head_count(side, plan.people, now)
-  yacht = db.yacht_of(changed.offer)
-
-  // This doesn't say how many berths the pair needs, which may be the other party's head count.
-  if not changed.pair.can_sail(yacht) {
-    fail calls.invalid(
-      "{yacht.name} only has berths for {yacht.berths}. Ask your broker about a larger yacht."
-    )
-  }
-
-  db.pairings.put(id, changed)
 }
 
 fn check_has_room(db: State, user: User, id: Str, day: Date) {
