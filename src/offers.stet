@@ -8,12 +8,12 @@ import ../share/plans { HeadCount, Note }
 import ../share/schedules { Schedule, Side }
 import ../share/statuses { Answer, PairingStatus }
 import ./access
+import ./disabling
 import ./greek_time { today }
 import ./holds
 import ./pairing { Pairing }
 import ./party_mail
 import ./state { State }
-import ./trips
 
 // All that a party's answer depends on. `route` is the way out, whichever side the party is on.
 pub data Terms {
@@ -195,7 +195,7 @@ export mutation decline(user: User, edit db: State, edit tx: Tx, seen: Seen<Term
 
   answered.end(:declined(seen.value.side, reason), tx.now)
   db.pairings.put(seen.value.pairing_id, answered)
-  trips.withdraw_abandoned(edit db, answered.pair, tx.members)
+  disabling.withdraw_freed_trips(edit db, answered.pair, tx.members)
   party_mail.tell(edit tx, answered.pair, seen.value.side.other(), :declined)
 }
 

@@ -11,12 +11,11 @@ import ./access
 import ./account
 import ./account { UserName }
 import ./account_mail
+import ./disabling
 import ./holds
-import ./proposals
 import ./roles
 import ./roles { Role }
 import ./state { database, State }
-import ./trips
 
 // If the role went to whoever joined first, a stranger could take over a new server. If no admin
 // can sign in, a new ADMIN_EMAIL adds another, who can then disable the old ones.
@@ -86,7 +85,7 @@ export mutation set_role(staff: Staff, edit db: State, edit tx: Tx, id: Text, ro
 }
 
 // For someone who has left. They're signed out and can't sign in, and only their firm pairings
-// stay.
+// stay. Enabling the account lets them sign in again, and brings nothing back.
 export mutation set_disabled(
   staff: Staff,
   edit db: State,
@@ -109,17 +108,17 @@ export mutation set_disabled(
   }
 
   if is_disabled {
+    was_admin = access.is_admin(tx.members, id)
     members.disable(edit tx, id, members.as_staff(staff), database)
-    if access.is_admin(tx.members, id) { end_staff_invitations(staff, edit db, edit tx) }
-    proposals.call_off_unless_firm(edit db, edit tx, id)
-    trips.withdraw_unpaired(edit db, id)
+    if was_admin { end_staff_invitations(staff, edit db, edit tx) }
+    disabling.release_trips(edit db, edit tx, id)
   } else {
     members.enable(edit tx, id, members.as_staff(staff), database)
   }
 }
 
 // An admin who is removed may hold the link to any of these, since nothing records who sent one or
-// raised its role.
+// raised its role. Callers ask who was an admin before their change, which may take the role away.
 fn end_staff_invitations(staff: Staff, edit db: State, edit tx: Tx) {
   for member in tx.members.list().items {
     if member.invited and member.role >= Role.broker.rank() {

@@ -10,6 +10,7 @@ import ../share/schedules { Schedule }
 import ../share/statuses { PairingStatus }
 import ../share/yachts { Yacht }
 import ./access
+import ./disabling
 import ./greek_time { today }
 import ./holds
 import ./market
@@ -17,7 +18,6 @@ import ./matching
 import ./pairing { Leg, Offer, Pair, Pairing }
 import ./party_mail
 import ./state { State, Trip }
-import ./trips
 
 pub data FreeYacht { key id: Text, yacht: Yacht }
 pub data Choice { schedule: Schedule, yachts: List<FreeYacht> }
@@ -127,39 +127,8 @@ export mutation call_off(
   save_call_off(edit db, edit tx, seen.value.id, held, reason)
 }
 
-// For an account that has been disabled. There's no note, so the other parties aren't told why.
-pub fn call_off_unless_firm(edit db: State, edit tx: Tx, owner_id: Str) {
-  claim every id: Text {
-    identical(db.pairings.row(id), (old db).pairings.row(id))
-      or is_offer_called_off((old db).pairings.row(id), db.pairings.row(id))
-  }
-
-  claim every id: Text {
-    if (old db).trips.row(id)?.owner_id == owner_id { holds.has_no_open_offer(db, id) }
-  }
-
-  trip_ids = db.trips.all_with_key(it => it.owner, owner_id).keys()
-  for done, trip_id in trip_ids {
-    invariant every i in 0..done { holds.has_no_open_offer(db, trip_ids[i]) }
-    invariant every other: Text {
-      db.trips.row(other)?.owner_id == (old db).trips.row(other)?.owner_id
-    }
-
-    invariant every other: Text {
-      identical(db.trips.row(other), (old db).trips.row(other)) or holds.is_unpaired(db, other)
-    }
-
-    invariant every other: Text {
-      identical(db.pairings.row(other), (old db).pairings.row(other))
-        or is_offer_called_off((old db).pairings.row(other), db.pairings.row(other))
-    }
-
-    (id, held) = holds.on_trip(db, trip_id) else continue
-    if not held.is_firm() { save_call_off(edit db, edit tx, id, held, "") }
-  }
-}
-
-// For the offers in an entry's way. There's no note, since only brokers may know of an entry.
+// For the offers in an entry's way, or those of an account that has been disabled. There's no note,
+// since only brokers may know of either.
 pub fn call_off_offers(edit db: State, edit tx: Tx, offers: [(Text, Pairing)]) {
   claim if succeeds {
     every id: Text {
@@ -213,7 +182,7 @@ pub spec fn is_offer_called_off(before: Pairing?, after: Pairing?) -> Bool {
 fn save_call_off(edit db: State, edit tx: Tx, id: Str, take ended: Pairing, reason: Note) {
   ended.end(:called_off(reason), tx.now)
   db.pairings.put(id, ended)
-  trips.withdraw_abandoned(edit db, ended.pair, tx.members)
+  disabling.withdraw_freed_trips(edit db, ended.pair, tx.members)
   party_mail.tell_both(edit tx, ended.pair, :called_off)
 }
 

@@ -4,7 +4,6 @@ import calls { Edit, Seen }
 import time
 import time { Date }
 import server/backend { Now, Staff, Tx, User }
-import server/members { Members }
 import server/private_rows { Private }
 import ../share/dates
 import ../share/plans { Party, Plan, max_days_ahead }
@@ -222,37 +221,6 @@ export mutation withdraw(user: User, edit db: State, edit tx: Tx, seen: Seen<Req
   db.trips.put(id, Trip { ..trip, is_withdrawn: true })
   if trip.owner_id != user.id {
     party_mail.tell_owner(edit tx, trip.owner_id, id, trip.plan.route, :withdrawn)
-  }
-}
-
-// Someone whose account is disabled couldn't answer an offer, so their trips mustn't be matched.
-pub fn withdraw_unpaired(edit db: State, owner_id: Str) {
-  for id in db.trips.all_with_key(it => it.owner, owner_id).keys() {
-    invariant every other: Text {
-      holds.is_unpaired(old db, other) or identical(db.trips.row(other), (old db).trips.row(other))
-    }
-
-    invariant every other: Text {
-      db.trips.row(other)?.owner_id == (old db).trips.row(other)?.owner_id
-    }
-
-    if holds.on_trip(db, id) is none {
-      _ = db.trips.update(id, trip => { trip.is_withdrawn = true })
-    }
-  }
-}
-
-// Does the same for the trips that were in a pairing then, once that has ended.
-pub fn withdraw_abandoned(edit db: State, freed: Pair, accounts: Members) {
-  withdraw_if_disabled(edit db, freed.outbound.trip_id, accounts)
-  withdraw_if_disabled(edit db, freed.homeward.trip_id, accounts)
-}
-
-fn withdraw_if_disabled(edit db: State, id: Str, accounts: Members) {
-  if holds.on_trip(db, id) is not none { panic("no trip is in two pairings at once") }
-  trip = db.trips.get(id) else panic("a trip is never removed")
-  if access.is_disabled(accounts, trip.owner_id) {
-    db.trips.put(id, Trip { ..trip, is_withdrawn: true })
   }
 }
 
