@@ -136,7 +136,7 @@ test "a yacht that a party has accepted can be laid up, but not edited into anot
 
     laying_up = Edit.of(avra, Yacht { ..avra, is_laid_up: true })
     _ = cast.broker.send(Server.fleet.update(cast.avra, laying_up))
-    expect cast.offer(:outbound) == offers.ShownOffer { ..accepted, is_yacht_unavailable: true }
+    expect cast.offer(:outbound) == offers.ShownOffer { ..accepted, unavailable_yacht: "Avra" }
   })
 }
 

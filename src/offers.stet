@@ -52,14 +52,13 @@ spec fn Terms.are_true_of(self, saved: Pairing, db: State) -> Bool {
     and @yacht_summary == yacht.summary()
 }
 
-// `is_yacht_unavailable` is only true while the party still has a use for her.
 pub data ShownOffer {
   terms: Terms,
   status: PairingStatus,
   own_answer: Answer,
   other_answer: Answer,
   brokers_note: Text,
-  is_yacht_unavailable: Bool,
+  unavailable_yacht: Text?,  // as `State.unavailable_yacht` gives it
 }
 
 fn ShownOffer.new(db: State, id: Str, saved: Pairing, side: Side, day: Date) -> ShownOffer {
@@ -69,7 +68,7 @@ fn ShownOffer.new(db: State, id: Str, saved: Pairing, side: Side, day: Date) -> 
     own_answer: saved.answer(side),
     other_answer: saved.answer(side.other()),
     brokers_note: if saved.ending is some(:called_off(reason)) { reason } else { "" },
-    is_yacht_unavailable: db.is_yacht_unavailable(saved, side, day),
+    unavailable_yacht: db.unavailable_yacht(saved, side, day),
   }
 }
 

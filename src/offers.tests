@@ -301,7 +301,7 @@ test "a party reads that its yacht is laid up, and can only decline her" with sc
     bo.click("Decline")
     bo.click("Decline the offer")
     expect cast.trip_statuses() == [:looking, :looking]
-    expect not cast.offer(:homeward).is_yacht_unavailable
+    expect cast.offer(:homeward).unavailable_yacht is none
   })
 }
 
@@ -314,9 +314,9 @@ test "a firm party reads that its yacht is laid up until its own trip ends"
     expect cast.ann.open_tab("/trips/{cast.out}").texts(css(".alert"))
       == [kyma_is_unavailable, "Both parties have accepted, so this pairing is firm."]
     cast.skip_to(june(12))
-    expect Side.all.map(side => cast.offer(side).is_yacht_unavailable) == [true, true]
+    expect Side.all.map(side => cast.offer(side).unavailable_yacht) == [some("Kyma"), some("Kyma")]
     cast.skip_to(june(13))
-    expect Side.all.map(side => cast.offer(side).is_yacht_unavailable) == [false, true]
+    expect Side.all.map(side => cast.offer(side).unavailable_yacht) == [none, some("Kyma")]
   })
 }
 

@@ -90,10 +90,11 @@ pub fn State.yacht_of(self, offer: Offer) -> Yacht {
   @yachts.get(offer.yacht_id) else panic("a yacht is never removed")
 }
 
-// Whether the pairing's yacht is laid up while this party still has a use for her.
-pub fn State.is_yacht_unavailable(self, saved: Pairing, side: Side, day: Date) -> Bool {
-  needs_yacht = saved.is_live() and day <= saved.offer.schedule.sailing(side).end()
-  needs_yacht and @yacht_of(saved.offer).is_laid_up
+// The name of the pairing's yacht, if she's laid up while this party still has a use for her.
+pub fn State.unavailable_yacht(self, saved: Pairing, side: Side, day: Date) -> Text? {
+  if not saved.is_live() or saved.offer.schedule.sailing(side).end() < day { return none }
+  yacht = @yacht_of(saved.offer)
+  if yacht.is_laid_up { some(yacht.name) } else { none }
 }
 
 pub const database = saved_state.Database<State>.new()

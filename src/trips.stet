@@ -26,7 +26,6 @@ const max_listed = 2_000
 pub data Details { party: Party, plan: Plan }
 
 // While the trip is in a pairing, `sailing` has its dates, and `fee` is the one that was offered.
-// `unavailable_yacht` is the name of its yacht, if she's laid up and the party has a use for her.
 pub data ShownTrip {
   key id: Text,
   details: Details,
@@ -36,7 +35,7 @@ pub data ShownTrip {
   fee: Int,
   is_own: Bool,
   has_start_left: Bool,
-  unavailable_yacht: Text? = none,
+  unavailable_yacht: Text? = none,  // as `State.unavailable_yacht` gives it
 }
 
 export query earliest_start(_: User, now: Now) -> Date { today(now) }
@@ -113,13 +112,12 @@ fn shown(db: State, user: User, id: Str, day: Date) -> ShownTrip {
 
   (_, held) = holds.on_trip(db, id) else return alone
   side = held.pair.side_of(id)
-  is_unavailable = db.is_yacht_unavailable(held, side, day)
   ShownTrip {
     ..alone,
     status: paired_status(held, side, day),
     sailing: held.offer.schedule.sailing(side),
     fee: held.pair.fee,
-    unavailable_yacht: if is_unavailable { some(db.yacht_of(held.offer).name) } else { none },
+    unavailable_yacht: db.unavailable_yacht(held, side, day),
   }
 }
 

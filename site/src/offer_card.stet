@@ -26,7 +26,7 @@ pub view OfferCard(trip: ShownTrip, offer: ShownOffer) {
       outbound={if @terms.side is :outbound { "You" } else { "The other party" }}
       homeward={if @terms.side is :homeward { "You" } else { "The other party" }}
     />
-    if offer.is_yacht_unavailable { <UnavailableYacht name={@terms.yacht}/> }
+    if offer.unavailable_yacht is some(name) { <UnavailableYacht name={name}/> }
     if offer.status is :lapsed {
       <p class="alert {offer.status.tone}" role="status">
         <span>
@@ -38,7 +38,7 @@ pub view OfferCard(trip: ShownTrip, offer: ShownOffer) {
           }
         </span>
       </p>
-    } else if not (offer.is_yacht_unavailable and offer.status is :proposed) {
+    } else if not (offer.unavailable_yacht is not none and offer.status is :proposed) {
       // A party isn't urged to accept what it can't.
       <p class="alert {offer.status.tone}" role="status">{progress(offer)}</p>
     }
@@ -74,7 +74,7 @@ view AnswerButtons(trip: ShownTrip, offer: ShownOffer) {
   <div class="row">
     if offer.status is :proposed
         and offer.own_answer is :waiting
-        and not offer.is_yacht_unavailable {
+        and offer.unavailable_yacht is none {
       <button class="primary" on.click={await Server.offers.accept(@decision.seen)}>
         <Icon name={icons.check}/>
         "Accept these dates"
