@@ -62,7 +62,7 @@ fn suggested(cast: Cast) -> List<Text> {
 }
 
 fn yachts_to_choose_from(cast: Cast) -> List<Text> {
-  cast.broker.send(Server.proposals.choices(cast.out, cast.home)).flat_map(
+  cast.broker.send(Server.proposals.choices(cast.out, cast.home)).free.flat_map(
     choice => choice.yachts.map(it => "{it.yacht.name} {choice.schedule.outbound.start.day}")
   )
 }

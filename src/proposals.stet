@@ -22,33 +22,27 @@ import ./state { State, Trip }
 pub data FreeYacht { key id: Text, yacht: Yacht }
 pub data Choice { schedule: Schedule, yachts: List<FreeYacht> }
 
-// The dates that suit both trips, best first, each with the yachts that are free for them.
+// `free` has the dates that suit both trips, best first, each with the yachts that are free for
+// them. It leaves out dates that have no yacht, so `has_dates` says whether any would have suited.
+pub data Choices { has_dates: Bool, free: List<Choice> }
+
 export query choices(
   _: Staff,
   db: State,
   now: Now,
   outbound_id: Text,
   homeward_id: Text,
-) -> List<Choice> {
+) -> Choices {
   (first, second) = opposite_trips(db, outbound_id, homeward_id)
   boats = market.boats(db, today(now), except: holds.on_trip(db, outbound_id)?.0 else "")
-  schedules.between(first.plan, second.plan, today(now)).filter_map(schedule => {
-    free = matching.free_boats(first.plan, second.plan, boats, schedule)
-    if free.is_empty() { return none }
-    some(Choice { schedule, yachts: free.map(it => FreeYacht { id: it.id, yacht: it.yacht }) })
+  suitable = schedules.between(first.plan, second.plan, today(now))
+  free = suitable.filter_map(schedule => {
+    found = matching.free_boats(first.plan, second.plan, boats, schedule)
+    if found.is_empty() { return none }
+    some(Choice { schedule, yachts: found.map(it => FreeYacht { id: it.id, yacht: it.yacht }) })
   })
-}
 
-// Whether any dates suit both trips, even if no yacht is free for them.
-export query has_dates(
-  _: Staff,
-  db: State,
-  now: Now,
-  outbound_id: Text,
-  homeward_id: Text,
-) -> Bool {
-  (first, second) = opposite_trips(db, outbound_id, homeward_id)
-  not schedules.between(first.plan, second.plan, today(now)).is_empty()
+  Choices { has_dates: not suitable.is_empty(), free }
 }
 
 export mutation propose(

@@ -37,7 +37,7 @@ test "a yacht that's too small, elsewhere or laid up is neither listed nor accep
 
     needed = "This takes a yacht from Athens with berths for 6."
     expect refusals == [needed, needed, "Old is laid up."]
-    listed = cast.broker.send(Server.proposals.choices(cast.out, cast.home))
+    listed = cast.broker.send(Server.proposals.choices(cast.out, cast.home)).free
     expect listed.map(it => it.schedule) == [weeks_from(5, 14), weeks_from(12, 23)]
     expect listed[0].yachts.map(it => it.id) == [cast.kyma, cast.avra]
   })
@@ -81,7 +81,8 @@ test "a wait of 6 or 7 days is a near miss, one of 8 isn't listed, and none can 
     withdraw_as(cast.ann, cast.out)
     found = cast.broker.send(Server.matches.list(late))
     expect found.ready_count == 0 and found.near_misses.map(it => it.prospect) == expected
-    expect cast.broker.send(Server.proposals.choices(out, late)).is_empty()
+    expect cast.broker.send(Server.proposals.choices(out, late))
+      == Choices { has_dates: false, free: [] }
 
     var forged = cast.broker.new_call(Server.proposals.propose(out, late, cast.first_offer()))
     forged.body = forged.body.replace("2027-06-14", "2027-06-{day}")

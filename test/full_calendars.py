@@ -46,7 +46,7 @@ def fill_calendars(broker, sailors):
     month = timed(broker, "fleet/month", day=day(570))
     assert all(len(yacht["entries"]) > 28 for yacht in month["yachts"])
     trips = {"outbound_id": trip_ids[0][0], "homeward_id": trip_ids[1][0]}
-    assert timed(broker, "proposals/choices", **trips) == []
+    assert timed(broker, "proposals/choices", **trips) == {"has_dates": True, "free": []}
     assert match(broker)[0]["ready_count"] == 0
     assert "refused" in broker.call("seasons/paste", text=f"{FLEET[0]},{day(700)},{day(700)},yard")
 

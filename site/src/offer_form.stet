@@ -2,7 +2,7 @@
 import ../../share/passages { Route }
 import ../../share/schedules { Schedule }
 import ../../src/pairing { Offer }
-import ../../src/proposals { Choice }
+import ../../src/proposals { Choice, Choices }
 import ./itinerary { Itinerary }
 
 // It starts on `current` if that's still possible, and otherwise on the best choice. What's picked
@@ -11,8 +11,7 @@ pub view OfferForm(
   route: Route,
   outbound: Str,
   homeward: Str,
-  has_dates: Bool,
-  choices: [Choice],
+  choices: Choices,
   current: Offer? = none,
   send_label: Str,
   on.send: Offer,
@@ -21,19 +20,19 @@ pub view OfferForm(
   var picked = if is_possible(current, choices) {
     current
   } else {
-    choices.first().map(it => best_offer(it, ""))
+    choices.free.first().map(it => best_offer(it, ""))
   }
 
-  live choice = choices.first_where(it => it.schedule == @picked?.schedule)
+  live choice = choices.free.first_where(it => it.schedule == @picked?.schedule)
 
   <form on.submit={await on.send(@picked else return)}>
-    if not has_dates {
+    if not choices.has_dates {
       <p class="alert warning">"No dates suit both parties."</p>
-    } else if choices.is_empty() {
+    } else if choices.free.is_empty() {
       <p class="alert warning">"No yacht is free on any dates that suit both parties."</p>
     } else {
       <Options legend="Start dates">
-        for option in choices key option.schedule.both_starts() {
+        for option in choices.free key option.schedule.both_starts() {
           <Option
             name="dates"
             title={option.schedule.both_starts()}
@@ -81,9 +80,9 @@ view Option(name: HtmlName, title: Str, detail: Str, is_picked: Bool, on.pick) {
   </label>
 }
 
-fn is_possible(wanted: Offer?, choices: [Choice]) -> Bool {
+fn is_possible(wanted: Offer?, choices: Choices) -> Bool {
   offer = wanted else return false
-  choices.any(
+  choices.free.any(
     it => it.schedule == offer.schedule and it.yachts.any(free => free.id == offer.yacht_id)
   )
 }

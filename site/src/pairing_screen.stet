@@ -67,7 +67,6 @@ view PairingButtons(pairing: ShownPairing) {
 }
 
 view ChangeDialog(shown: ShownPairing, on.send: Offer, on.close) {
-  live has_dates = Server.proposals.has_dates(shown.outbound.trip_id, shown.homeward.trip_id)
   live choices = Server.proposals.choices(shown.outbound.trip_id, shown.homeward.trip_id)
 
   <dialog.Dialog class="roomy" aria-label="Change the offer" on.close={on.close()}>
@@ -76,12 +75,11 @@ view ChangeDialog(shown: ShownPairing, on.send: Offer, on.close) {
       <p class="alert warning">
         "Any change clears both acceptances, and the parties are asked again."
       </p>
-      if @has_dates is some(has_dates) and @choices is some(choices) {
+      if @choices is some(choices) {
         <OfferForm
           route={shown.route}
           outbound={shown.outbound.name}
           homeward={shown.homeward.name}
-          has_dates={has_dates}
           choices={choices}
           current={shown.offer}
           send_label="Send the new offer"

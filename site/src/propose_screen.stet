@@ -12,7 +12,6 @@ view ProposeScreen(
   outbound_id: Text,
   homeward_id: Text,
 ) at "/propose/{outbound_id}/{homeward_id}" in Shell {
-  live has_dates = await Server.proposals.has_dates(outbound_id, homeward_id)
   live choices = await Server.proposals.choices(outbound_id, homeward_id)
   live first = await Server.trips.one(outbound_id)
   live second = await Server.trips.one(homeward_id)
@@ -31,7 +30,6 @@ view ProposeScreen(
       route={@route}
       outbound={@first.details.party.name}
       homeward={@second.details.party.name}
-      has_dates={@has_dates}
       choices={@choices}
       send_label="Send to both parties"
       on.send={
