@@ -32,12 +32,12 @@ pub fn Sailing.end(self) -> Date {
 }
 
 // The rules count in day numbers, which can't run off the calendar.
-fn Sailing.first_day(self) -> Int { @start.day_number() }
-fn Sailing.cleaning_day(self) -> Int { @first_day() + @nights + 1 }
+fn Sailing.start_number(self) -> Int { @start.day_number() }
+fn Sailing.cleaning_day(self) -> Int { @start_number() + @nights + 1 }
 
 // The days between the cleaning day and the second start. It's negative if that start is too early.
 pub fn idle_days(outbound: Sailing, homeward: Sailing) -> Int {
-  homeward.first_day() - outbound.cleaning_day() - 1
+  homeward.start_number() - outbound.cleaning_day() - 1
 }
 
 pub data Schedule { outbound: Sailing, homeward: Sailing }
@@ -48,10 +48,19 @@ pub fn Schedule.sailing(self, side: Side) -> Sailing {
   if side is :outbound { @outbound } else { @homeward }
 }
 
+// A pairing's first day, which is the deadline for both of its parties. Claims and the store's
+// rules say `outbound.start` instead, so that a slip here can't change them too.
+pub fn Schedule.first_day(self) -> Date { @outbound.start }
+
+// The day that the second party leaves. The yacht is held for one more, to be cleaned.
+pub fn Schedule.last_day(self) -> Date { @homeward.end() }
+
+pub fn Schedule.label(self) -> Text { dates.span(@first_day(), @last_day()) }
+
 pub fn Schedule.days_idle(self) -> Int { idle_days(@outbound, @homeward) }
 
 pub fn Schedule.both_starts(self) -> Text {
-  dates.span(@outbound.start, @homeward.start, joined_by: "and")
+  dates.span(@first_day(), @homeward.start, joined_by: "and")
 }
 
 pub fn Schedule.cleaning_date(self) -> Date {
@@ -71,13 +80,13 @@ pub fn Schedule.is_over(self, today: Date) -> Bool {
 
 // A yacht is also cleaned when it gets home, so it isn't free until the day after that.
 pub fn Schedule.span(self) -> Span {
-  Span { first: @outbound.first_day(), last: @homeward.cleaning_day() }
+  Span { first: @outbound.start_number(), last: @homeward.cleaning_day() }
 }
 
 pub fn Schedule.clashes_with(self, other: Schedule) -> Bool { @span().overlaps(other.span()) }
 
 // From the first start to the cleaning day at home, counting both.
-pub fn Schedule.days_held(self) -> Int { @homeward.cleaning_day() - @outbound.first_day() + 1 }
+pub fn Schedule.days_held(self) -> Int { @homeward.cleaning_day() - @outbound.start_number() + 1 }
 
 // Every way to follow one plan with the other. The shortest wait is first, and then the earliest.
 pub fn between(first: Plan, second: Plan, today: Date) -> List<Schedule> {

@@ -181,13 +181,13 @@ pub fn not_ended(db: State, yacht_id: Str, day: Date) -> List<Entry> {
 
 // The refusal names the earliest of the pairings.
 pub fn check_none_clash(db: State, broker: User, clashing: [(Text, Pairing)], day: Date) {
-  (id, held) = clashing.min_by(((_, it)) => it.offer.schedule.outbound.start) else return
+  (id, held) = clashing.min_by(((_, it)) => it.offer.schedule.first_day()) else return
   fail calls.invalid("This clashes with a pairing. {describe(db, broker, id, held, day)}")
 }
 
 fn describe(db: State, broker: User, id: Str, held: Pairing, day: Date) -> Text {
   (it, schedule) = (pairings.shown(db, broker, id, held, day), held.offer.schedule)
   parties = "{it.outbound.name}, then {it.homeward.name}"
-  days = dates.span(schedule.outbound.start, dates.after(schedule.homeward.end(), 1))
+  days = dates.span(schedule.first_day(), dates.after(schedule.last_day(), 1))
   "{it.standing.status.label}: {parties}, {it.route.both_ways()}. It needs {it.yacht.name} for {days}, with cleaning."
 }

@@ -37,7 +37,7 @@ export query summary(staff: Staff, db: State, now: Now) -> Summary {
   Summary {
     saved: firm_savings.sum(),
     firm_count: firm_savings.size,
-    unanswered: unanswered.sorted_by(it => it.offer.schedule.outbound.start),
+    unanswered: unanswered.sorted_by(it => it.offer.schedule.first_day()),
     looking_count: seekers.size,
     wanted_routes: Set.of(seekers.map(it => it.plan.route)).into_list(),
   }
@@ -62,7 +62,7 @@ fn find_warnings(db: State, accounts: Members, broker: User, day: Date) -> List<
     found.push(Warning { pairing: pairings.shown(db, broker, row.key(), held, day), troubles })
   }
 
-  found.sorted_by(it => it.pairing.offer.schedule.outbound.start)
+  found.sorted_by(it => it.pairing.offer.schedule.first_day())
 }
 
 fn troubles_of(db: State, accounts: Members, held: Pairing, day: Date) -> List<Trouble> {

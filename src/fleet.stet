@@ -72,7 +72,7 @@ fn bookings(db: State, yacht_id: Str, day: Date) -> List<Booking> {
       schedule: held.offer.schedule,
       status: held.status(day),
     })
-    .sorted_by(it => it.schedule.outbound.start)
+    .sorted_by(it => it.schedule.first_day())
 }
 
 // allow(mass-assignment): A broker sets every field of a yacht.

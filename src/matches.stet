@@ -73,8 +73,8 @@ fn best(db: State, seekers: [Seeker], found: [Candidate]) -> List<Candidate> {
 }
 
 table first_day(fit: matching.Fit) -> Int {
-  :matches(offer)        => offer.schedule.outbound.start.day_number()
-  :needs_yacht(schedule) => schedule.outbound.start.day_number()
+  :matches(offer)        => offer.schedule.first_day().day_number()
+  :needs_yacht(schedule) => schedule.first_day().day_number()
   :days_off(_)           => Int.max_value()
 }
 

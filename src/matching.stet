@@ -102,7 +102,7 @@ fn best_on_shared_dates(first: Plan, second: Plan, edit fleet: Availability, tod
 
     days = earliest.days_held()
     for schedule in possible {
-      boat = fleet.smallest_free(first, second, schedule.outbound.start, days) else continue
+      boat = fleet.smallest_free(first, second, schedule.first_day(), days) else continue
       return :matches(Offer { yacht_id: fleet.boats[boat].id, schedule })
     }
 

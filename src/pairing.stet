@@ -122,7 +122,7 @@ pub fn Pairing.status(self, today: Date) -> PairingStatus {
     return if ending is :called_off(_) { :called_off } else { :declined }
   }
 
-  has_begun = @offer.schedule.outbound.start < today
+  has_begun = @offer.schedule.first_day() < today
   if not @is_firm() {
     return if has_begun { :lapsed } else { :proposed }
   }

@@ -223,7 +223,7 @@ fn check_offer(db: State, id: Str, proposed: Pairing, day: Date) {
     fail calls.invalid("Those aren't dates that both parties are asking for.")
   }
 
-  if offer.schedule.outbound.start < day {
+  if offer.schedule.first_day() < day {
     fail calls.invalid("That start date has already passed.")
   }
 

@@ -68,7 +68,7 @@ view Warnings(warnings: [Warning]) {
 }
 
 view WarningRow(pairing: ShownPairing, troubles: [Trouble]) {
-  (status, start) = (pairing.standing.status, pairing.offer.schedule.outbound.start)
+  (status, start) = (pairing.standing.status, pairing.offer.schedule.first_day())
 
   <li>
     <div>
@@ -102,7 +102,7 @@ view Unanswered(pairing: ShownPairing) {
     if pairing.standing.status is :lapsed {
       <span class="badge danger">"Lapsed"</span>
     } else {
-      <span class="muted">{dates.short(pairing.offer.schedule.outbound.start)}</span>
+      <span class="muted">{dates.short(pairing.offer.schedule.first_day())}</span>
     }
   </li>
 }

@@ -100,9 +100,8 @@ view Bookings(listed: ListedYacht) {
       <span class="muted">"Free"</span>
     }
     for booking in listed.bookings {
-      days = dates.span(booking.schedule.outbound.start, booking.schedule.homeward.end())
       <a class="badge {booking.status.tone}" href="/pairings/{booking.pairing_id}">
-        "{booking.status.label}: {days}"
+        "{booking.status.label}: {booking.schedule.label()}"
       </a>
     }
     if listed.next_entry is some(entry) {

@@ -38,7 +38,7 @@ view Stage(party: Str, route: Route, sailing: Sailing) {
 // This only repeats dates that are written beside it, so screen readers skip it.
 pub view DayStrip(schedule: Schedule) {
   <div class="days" aria-hidden="true">
-    for day in schedule.outbound.start.through(schedule.homeward.end()) key day {
+    for day in schedule.first_day().through(schedule.last_day()) key day {
       <span class={use_of(schedule, day)}>"{day.day}"</span>
     }
   </div>

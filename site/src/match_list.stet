@@ -85,10 +85,8 @@ view NearMiss(found: Match) {
 fn obstacle(found: Match) -> Text {
   berths = max(found.outbound.plan.people, found.homeward.plan.people)
   match found.prospect {
-    :needs_yacht(schedule) => {
-      days = dates.span(schedule.outbound.start, schedule.homeward.end())
-      "No yacht for {berths} is free in {found.route.from.label}, {days}."
-    }
+    :needs_yacht(schedule) =>
+      "No yacht for {berths} is free in {found.route.from.label}, {schedule.label()}."
     :days_off(days) => "One of them would have to move by {days.with_noun("day", "days")}."
     :ready(_, _) => ""
   }

@@ -36,7 +36,7 @@ fn pairing_bar(booking: Booking) -> Bar {
     id: booking.pairing_id,
     look: if status is :proposed | :lapsed { :offer } else { :firm },
     days: schedule.span(),
-    text: "{status.label}: {dates.span(schedule.outbound.start, schedule.homeward.end())}",
+    text: "{status.label}: {schedule.label()}",
   }
 }
 

@@ -30,8 +30,8 @@ fn PairingRow.new(pairing: ShownPairing) -> PairingRow {
     outbound: pairing.outbound.name,
     homeward: pairing.homeward.name,
     yacht: pairing.yacht.name,
-    first_day: pairing.offer.schedule.outbound.start,
-    last_day: pairing.offer.schedule.homeward.end(),
+    first_day: pairing.offer.schedule.first_day(),
+    last_day: pairing.offer.schedule.last_day(),
     status,
     saving: if status.has_ended() { none } else { pairing.saving },
   }

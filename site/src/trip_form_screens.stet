@@ -99,7 +99,7 @@ fn pairing_notice(offer: ShownOffer) -> Text {
   terms = offer.terms
   own_start = dates.long(terms.schedule.sailing(terms.side).start)
   about_people = if offer.status.allows_new_head_count() {
-    "You can change your head count through {dates.long(terms.schedule.outbound.start)}, as long as {terms.yacht} has berths for you all."
+    "You can change your head count through {dates.long(terms.schedule.first_day())}, as long as {terms.yacht} has berths for you all."
   } else {
     "The pairing's first day has passed, so your head count has to stay too."
   }
