@@ -3,14 +3,54 @@ import calls
 import icons { Icon }
 import ../../share/dates
 import ../../share/fees { euros }
-import ../../src/offers { ShownOffer }
+import ../../src/offers { ShownOffer, Terms }
 import ../../src/trips { ShownTrip }
 import ./itinerary { Itinerary }
 import ./reason_dialog { ReasonDialog }
 import ./trip_parts { UnavailableYacht }
 
+// What a party should do next. The card's words, its buttons and its Decline dialog all follow this.
+type Advice =
+  | answer
+  | answer_afresh
+  | answer_last
+  | wait_for_other_party
+  | wait_for_yacht
+  | wait_for_new_dates
+  | add_start_date
+  | firm
+
+// For an offer that hasn't been declined or called off.
+fn advice_for(trip: ShownTrip, offer: ShownOffer) -> Advice {
+  match offer.status {
+    :lapsed if trip.has_start_left => :wait_for_new_dates
+    :lapsed => :add_start_date
+    :proposed if offer.unavailable_yacht is not none => :wait_for_yacht
+    :proposed if offer.own_answer is :accepted => :wait_for_other_party
+    :proposed if offer.other_answer is :accepted => :answer_last
+    :proposed if offer.terms.revision > 1 => :answer_afresh
+    :proposed => :answer
+    else => :firm
+  }
+}
+
+fn Advice.text(self) -> Text? {
+  lapsed = "The first day passed before both parties had accepted."
+  match self {
+    :answer => "This is firm once both parties have accepted."
+    :answer_afresh => "The broker has changed this offer, so both parties have to answer afresh."
+    :answer_last => "The other party has accepted. If you do too, it's firm."
+    :wait_for_other_party => "You've accepted. It isn't firm until the other party does too."
+    :wait_for_yacht => none  // The warning that she's unavailable says it all.
+    :wait_for_new_dates => "{lapsed} Wait for new dates, or decline to be matched again."
+    :add_start_date => lapsed
+    :firm => "Both parties have accepted, so this pairing is firm."
+  }
+}
+
 pub view OfferCard(trip: ShownTrip, offer: ShownOffer) {
   live terms = offer.terms
+  live advice = advice_for(trip, offer)
 
   <article class="card stack">
     <div class="spread">
@@ -27,37 +67,16 @@ pub view OfferCard(trip: ShownTrip, offer: ShownOffer) {
       homeward={if @terms.side is :homeward { "You" } else { "The other party" }}
     />
     if offer.unavailable_yacht is some(name) { <UnavailableYacht name={name}/> }
-    if offer.status is :lapsed {
+    if @advice.text() is some(text) {
       <p class="alert {offer.status.tone}" role="status">
         <span>
-          "The first day passed before both parties had accepted. "
-          if trip.has_start_left {
-            "Wait for new dates, or decline to be matched again."
-          } else {
-            <AddStartDate trip_id={trip.id}/>
-          }
+          {text}
+          if @advice is :add_start_date { " " <AddStartDate trip_id={trip.id}/> }
         </span>
       </p>
-    } else if not (offer.unavailable_yacht is not none and offer.status is :proposed) {
-      // A party isn't urged to accept what it can't.
-      <p class="alert {offer.status.tone}" role="status">{progress(offer)}</p>
     }
-    if offer.status is :proposed | :lapsed { <AnswerButtons trip={trip} offer={offer}/> }
+    if @advice is not :firm { <AnswerButtons trip_id={trip.id} terms={@terms} advice={@advice}/> }
   </article>
-}
-
-// For an offer that's open or firm.
-fn progress(offer: ShownOffer) -> Text {
-  match offer.status {
-    :proposed if offer.own_answer is :accepted =>
-      "You've accepted. It isn't firm until the other party does too."
-    :proposed if offer.other_answer is :accepted =>
-      "The other party has accepted. If you do too, it's firm."
-    :proposed if offer.terms.revision > 1 =>
-      "The broker has changed this offer, so both parties have to answer afresh."
-    :proposed => "This is firm once both parties have accepted."
-    else => "Both parties have accepted, so this pairing is firm."
-  }
 }
 
 // A broker can only offer a party one of its own start dates.
@@ -67,14 +86,12 @@ view AddStartDate(trip_id: Text) {
   " if you still want to sail."
 }
 
-view AnswerButtons(trip: ShownTrip, offer: ShownOffer) {
-  live decision = calls.deciding_on(offer.terms)
+view AnswerButtons(trip_id: Text, terms: Terms, advice: Advice) {
+  live decision = calls.deciding_on(terms)
   var is_declining = false
 
   <div class="row">
-    if offer.status is :proposed
-        and offer.own_answer is :waiting
-        and offer.unavailable_yacht is none {
+    if advice is :answer | :answer_afresh | :answer_last {
       <button class="primary" on.click={await Server.offers.accept(@decision.seen)}>
         <Icon name={icons.check}/>
         "Accept these dates"
@@ -90,11 +107,11 @@ view AnswerButtons(trip: ShownTrip, offer: ShownOffer) {
       on.confirm={await Server.offers.decline(@decision.seen, value.text)}
       on.close={@is_declining = false}
     >
-      if trip.has_start_left {
-        "The yacht is released, and your trip goes back to looking for a match."
-      } else {
+      if advice is :add_start_date {
         "The yacht is released. "
-        <AddStartDate trip_id={trip.id}/>
+        <AddStartDate trip_id={trip_id}/>
+      } else {
+        "The yacht is released, and your trip goes back to looking for a match."
       }
     </ReasonDialog>
   }
