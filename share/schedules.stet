@@ -32,12 +32,12 @@ pub fn Sailing.end(self) -> Date {
 }
 
 // The rules count in day numbers, which can't run off the calendar.
-fn Sailing.start_number(self) -> Int { @start.day_number() }
-fn Sailing.cleaning_day(self) -> Int { @start_number() + @nights + 1 }
+fn Sailing.first_day(self) -> Int { @start.day_number() }
+fn Sailing.cleaning_day(self) -> Int { @first_day() + @nights + 1 }
 
 // The days between the cleaning day and the second start. It's negative if that start is too early.
 pub fn idle_days(outbound: Sailing, homeward: Sailing) -> Int {
-  homeward.start_number() - outbound.cleaning_day() - 1
+  homeward.first_day() - outbound.cleaning_day() - 1
 }
 
 pub data Schedule { outbound: Sailing, homeward: Sailing }
@@ -80,13 +80,13 @@ pub fn Schedule.is_over(self, today: Date) -> Bool {
 
 // A yacht is also cleaned when it gets home, so it isn't free until the day after that.
 pub fn Schedule.span(self) -> Span {
-  Span { first: @outbound.start_number(), last: @homeward.cleaning_day() }
+  Span { first: @outbound.first_day(), last: @homeward.cleaning_day() }
 }
 
 pub fn Schedule.clashes_with(self, other: Schedule) -> Bool { @span().overlaps(other.span()) }
 
 // From the first start to the cleaning day at home, counting both.
-pub fn Schedule.days_held(self) -> Int { @homeward.cleaning_day() - @outbound.start_number() + 1 }
+pub fn Schedule.days_held(self) -> Int { @homeward.cleaning_day() - @outbound.first_day() + 1 }
 
 // Every way to follow one plan with the other. The shortest wait is first, and then the earliest.
 pub fn between(first: Plan, second: Plan, today: Date) -> List<Schedule> {
