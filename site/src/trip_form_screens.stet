@@ -14,14 +14,15 @@ import ./form_parts { Field, PortField }
 import ./layout { Shell }
 import ./start_calendar { StartCalendar }
 
-view NewTripScreen(edit is_unkept: Bool = false) at "/trips/new" in Shell {
+// Each screen has a <form> of its own, since that has to be in the view that declares its draft.
+view NewTripScreen(edit device_was_full: Bool = false) at "/trips/new" in Shell {
   live today = await Server.trips.earliest_start()
   live rates = await Server.tariff.current()
   var draft = Draft<Details>.blank()
 
   <title>"Plan a trip"</title>
   <h1>"Plan a one-way trip"</h1>
-  <div class="with-aside">
+  <BesideFee route={@draft.plan.route.value()} rates={@rates}>
     <form
       edits={edit @draft}
       key={1}
@@ -32,25 +33,16 @@ view NewTripScreen(edit is_unkept: Bool = false) at "/trips/new" in Shell {
     >
       <TripFields trip={edit @draft} today={@today}/>
       <drafts.Autosave name="trip"/>
-      <UnkeptWarning is_unkept={edit @is_unkept}/>
-      <footer>
-        <button
-          type="button"
-          on.click={
-            form.reset()
-            router.push("/trips")
-          }
-        >
-          "Cancel"
-        </button>
-        <button class="primary">"Send to the broker"</button>
-      </footer>
+      <FormEnd
+        device_was_full={edit @device_was_full}
+        send_label="Send to the broker"
+        on.cancel={router.push("/trips")}
+      />
     </form>
-    <FeePreview route={@draft.plan.route.value()} rates={@rates}/>
-  </div>
+  </BesideFee>
 }
 
-view EditTripScreen(id: Text, edit is_unkept: Bool = false) at "/trips/{id}/edit" in Shell {
+view EditTripScreen(id: Text, edit device_was_full: Bool = false) at "/trips/{id}/edit" in Shell {
   live trip = await Server.trips.one(id)
   live offer = await Server.offers.latest(id)
   live today = await Server.trips.earliest_start()
@@ -62,7 +54,7 @@ view EditTripScreen(id: Text, edit is_unkept: Bool = false) at "/trips/{id}/edit
   if @offer is some(current) and not current.status.has_ended() {
     <p class="alert">{pairing_notice(current)}</p>
   }
-  <div class="with-aside">
+  <BesideFee route={@draft.plan.route.value()} rates={@rates}>
     <form
       edits={edit @draft}
       key={id}
@@ -74,25 +66,16 @@ view EditTripScreen(id: Text, edit is_unkept: Bool = false) at "/trips/{id}/edit
       <TripFields
         trip={edit @draft}
         today={@today}
-        wants_starts={@offer?.status.allows_new_starts() else true}
+        suggests_more_dates={@offer?.status.allows_new_starts() else true}
       />
       <drafts.Autosave name="trip"/>
-      <UnkeptWarning is_unkept={edit @is_unkept}/>
-      <footer>
-        <button
-          type="button"
-          on.click={
-            form.reset()
-            router.push("/trips/{id}")
-          }
-        >
-          "Cancel"
-        </button>
-        <button class="primary">"Save"</button>
-      </footer>
+      <FormEnd
+        device_was_full={edit @device_was_full}
+        send_label="Save"
+        on.cancel={router.push("/trips/{id}")}
+      />
     </form>
-    <FeePreview route={@draft.plan.route.value()} rates={@rates}/>
-  </div>
+  </BesideFee>
 }
 
 fn pairing_notice(offer: ShownOffer) -> Text {
@@ -113,7 +96,7 @@ fn pairing_notice(offer: ShownOffer) -> Text {
   "This trip is in a pairing, so its ports and length have to stay, and so does {own_start}. {about_people} {about_dates}"
 }
 
-view TripFields(edit trip: Draft<Details>, today: Date, wants_starts: Bool = true) {
+view TripFields(edit trip: Draft<Details>, today: Date, suggests_more_dates: Bool = true) {
   <div class="field-pair">
     <PortField label="From" value={edit @trip.plan.route.from}/>
     <PortField label="To" value={edit @trip.plan.route.to}/>
@@ -122,7 +105,7 @@ view TripFields(edit trip: Draft<Details>, today: Date, wants_starts: Bool = tru
   </div>
   <fieldset>
     <legend>"Which days could you start on?"</legend>
-    if wants_starts {
+    if suggests_more_dates {
       <p class="muted">"Tick every day that would do. The more you tick, the likelier a match."</p>
     }
     <StartCalendar starts={edit @trip.plan.starts} today={today}/>
@@ -139,35 +122,50 @@ view TripFields(edit trip: Draft<Details>, today: Date, wants_starts: Bool = tru
   </div>
 }
 
-// A device that fills up keeps only the start of an edit. `is_unkept` is part of the screen's
+// A device that fills up keeps only the start of an edit. `device_was_full` is part of the screen's
 // address, since nothing else could then last through a reload.
-view UnkeptWarning(edit is_unkept: Bool) {
+view FormEnd(edit device_was_full: Bool, send_label: Str, on.cancel) {
   task notice_full_device {
     run while drafts.all.any(it => it.has_form and not it.is_stored)
 
-    @is_unkept = true
+    @device_was_full = true
   }
 
-  if @is_unkept {
+  if @device_was_full {
     <p class="alert warning" role="status">
       "This device couldn't keep all that you entered, so check the whole form before you send it."
     </p>
   }
+  <footer>
+    <button
+      type="button"
+      on.click={
+        form.reset()  // This discards what Autosave has kept, which would otherwise come back.
+        on.cancel()
+      }
+    >
+      "Cancel"
+    </button>
+    <button class="primary">{send_label}</button>
+  </footer>
 }
 
-view FeePreview(route: Route?, rates: Tariff) {
-  <aside class="card stack">
-    if route is some(chosen) and chosen.from != chosen.to {
-      <Chart routes={[chosen]}/>
-      <h2>{chosen.label()}</h2>
-      <p>
-        "A crew would charge "
-        <strong>{euros(rates.fee(chosen))}</strong>
-        " to bring the yacht {chosen.miles()} miles home. If you're paired, you don't pay it."
-      </p>
-    } else {
-      <Chart routes={[]}/>
-      <p class="muted">"Choose two ports to see the return fee that you could save."</p>
-    }
-  </aside>
+view BesideFee(route: Route?, rates: Tariff, children: view()) {
+  <div class="with-aside">
+    children()
+    <aside class="card stack">
+      if route is some(chosen) and chosen.from != chosen.to {
+        <Chart routes={[chosen]}/>
+        <h2>{chosen.label()}</h2>
+        <p>
+          "A crew would charge "
+          <strong>{euros(rates.fee(chosen))}</strong>
+          " to bring the yacht {chosen.miles()} miles home. If you're paired, you don't pay it."
+        </p>
+      } else {
+        <Chart routes={[]}/>
+        <p class="muted">"Choose two ports to see the return fee that you could save."</p>
+      }
+    </aside>
+  </div>
 }
