@@ -183,7 +183,9 @@ pub fn Cast.change(self, offer: Offer) { @broker.send(Server.proposals.change(@s
 
 pub const kyma_is_unavailable = "Kyma is unavailable. Your broker will be in touch."
 
-pub fn Cast.set_kyma_laid_up(self, is_laid_up: Bool) { @set_laid_up(@kyma, kyma_as_added(), is_laid_up) }
+pub fn Cast.set_kyma_laid_up(self, is_laid_up: Bool) {
+  @set_laid_up(@kyma, kyma_as_added(), is_laid_up)
+}
 
 pub fn Cast.set_both_laid_up(self, is_laid_up: Bool) {
   @set_kyma_laid_up(is_laid_up)

@@ -223,9 +223,7 @@ fn check_offer(db: State, id: Str, proposed: Pairing, day: Date) {
     fail calls.invalid("Those aren't dates that both parties are asking for.")
   }
 
-  if offer.schedule.first_day() < day {
-    fail calls.invalid("That start date has already passed.")
-  }
+  if offer.schedule.first_day() < day { fail calls.invalid("That start date has already passed.") }
 
   yacht = db.yachts.get(offer.yacht_id) else fail calls.not_found("There's no such yacht.")
   if yacht.is_laid_up { fail calls.invalid("{yacht.name} is laid up.") }

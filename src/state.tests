@@ -2,7 +2,6 @@
 // do, so nothing else would notice if a rule were weakened or removed.
 import ../share/dates { june, march }
 import ./fleet { yacht }
-import ./trips { trip_of }
 
 // Returns the name of the rule that this edit by `user_id` breaks, or none if it's allowed.
 pub fn broken_rule(

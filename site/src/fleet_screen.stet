@@ -2,7 +2,6 @@
 import fields
 import icons { Icon }
 import extra/data_table
-import ../../share/dates
 import ../../src/fleet { ListedYacht }
 import ../../src/tariff
 import ./layout { Shell }

@@ -9,7 +9,8 @@ import ./itinerary { Itinerary }
 import ./reason_dialog { ReasonDialog }
 import ./trip_parts { UnavailableYacht }
 
-// What a party should do next. The card's words, its buttons and its Decline dialog all follow this.
+// What a party should do next. The card's words, its buttons and its Decline dialog all follow
+// this.
 type Advice =
   | answer
   | answer_afresh
@@ -75,7 +76,9 @@ pub view OfferCard(trip: ShownTrip, offer: ShownOffer) {
         </span>
       </p>
     }
-    if @advice is not :firm { <AnswerButtons trip_id={trip.id} terms={@terms} advice={@advice}/> }
+    if @advice is not :firm {
+      <AnswerButtons trip_id={trip.id} terms={@terms} advice={@advice}/>
+    }
   </article>
 }
 
