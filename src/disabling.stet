@@ -30,6 +30,14 @@ pub fn release_trips(edit db: State, edit tx: Tx, owner_id: Str) {
 
 // These include the offers that have lapsed. None comes twice, as nobody is paired with themselves.
 fn open_offers(db: State, owner_id: Str) -> List<(Text, Pairing)> {
+  claim every trip_id: Text {
+    if db.trips.row(trip_id)?.owner_id == owner_id
+        and holds.on_trip(db, trip_id) is some((id, held))
+        and not held.is_agreed() {
+      result.any(it => it.0 == id)
+    }
+  }
+
   db.trips
     .all_with_key(it => it.owner, owner_id)
     .keys()
@@ -44,13 +52,18 @@ fn withdraw_unpaired_trips(edit db: State, owner_id: Str) {
     }
 
     invariant every other: Text {
-      db.trips.row(other)?.owner_id == (old db).trips.row(other)?.owner_id
+      is_same_or_withdrawn((old db).trips.row(other), db.trips.row(other))
     }
 
     if holds.on_trip(db, id) is none {
       _ = db.trips.update(id, trip => { trip.is_withdrawn = true })
     }
   }
+}
+
+pub spec fn is_same_or_withdrawn(before: Trip?, after: Trip?) -> Bool {
+  identical(after, before)
+    or (before is some(was) and identical(after, some(Trip { ..was, is_withdrawn: true })))
 }
 
 // ## When a pairing ends later

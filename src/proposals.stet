@@ -146,8 +146,7 @@ pub fn call_off_offers(edit db: State, edit tx: Tx, offers: [(Text, Pairing)]) {
     }
 
     invariant every other: Text {
-      db.trips.row(other)?.owner_id == (old db).trips.row(other)?.owner_id
-        and db.trips.row(other)?.plan == (old db).trips.row(other)?.plan
+      disabling.is_same_or_withdrawn((old db).trips.row(other), db.trips.row(other))
     }
 
     invariant every other: Text {
