@@ -135,6 +135,7 @@ pub fn call_off_offers(edit db: State, edit tx: Tx, offers: [(Text, Pairing)]) {
   }
 
   for done, (id, _) in offers {
+    // The offers so far have been called off, and no other pairing has been touched.
     invariant every i in 0..done {
       is_offer_called_off((old db).pairings.row(offers[i].0), db.pairings.row(offers[i].0))
     }
