@@ -2,76 +2,60 @@
 
 A one-way yacht charter usually carries a fee for a crew to bring the boat home. This web app pairs a party sailing one way between Greek islands with another that will sail the same yacht back, so that neither pays it.
 
-- **A party** gives its ports, head count and trip length, and ticks the days that it could start on. It's emailed when there's an offer, which it accepts or declines. It can still change its head count through the pairing's first day, if the yacht has the berths.
-- **A broker** sees the matches, the near misses and the fees saved, and proposes a yacht and dates. The desk warns of any pairing whose yacht is laid up or whose party is disabled. Brokers also keep the fleet and set the fee.
-- **Each yacht has a calendar** of ordinary charters and yard time, which matches and offers keep clear of. Brokers add those entries one at a time or paste a season, and see the whole fleet a month at a time.
+Each party gives its ports, head count, trip length and possible start dates. A broker sees which trips match and what they would save, and proposes a yacht and dates. Both parties are emailed, and the pairing is firm once both have accepted. Brokers also keep the fleet, set the fee, and put ordinary charters and yard time on each yacht's calendar, which pairings keep clear of.
 
-NOTES.md has the rules.
+NOTES.md has the rules in full.
 
-## Starting it
+## From an empty server to a firm pairing
+Start the server from this folder. It prints each mail, in place of sending it.
 
-    ADMIN_EMAIL=you@example.com ADMIN_PASSWORD=a-long-password stet run --watch
+    ADMIN_EMAIL=admin@example.com ADMIN_PASSWORD=a-long-password stet run --watch
 
-Open http://127.0.0.1:8081, sign in as that admin, who is also a broker, and add a yacht under Fleet. Anyone can join as a sailor, with a code that's mailed to them, and `stet run` prints the mail. Admins give out roles under People, and can demote or disable each other.
+Then open http://127.0.0.1:8081. You'll play three people, so between steps choose **Sign out** from the menu at the top right.
 
-To see a match, base a yacht in Athens. Have one sailor ask for 7 nights from Athens to Mykonos, and another for the way back, starting 9 days later.
+1. Sign in as `admin@example.com` with `a-long-password`. An admin is also a broker. Under **Fleet**, press **Add a yacht**, and add Kyma, a Bavaria 46 that's based at Athens and has 6 berths.
+2. Press **Create an account**, and join as Ann, with `ann@example.com`, the same password, and the code that the server then prints. Press **Plan a trip**, and ask for Athens to Mykonos, for 4 people and 7 nights. Tick the day that's 7 days from today, name the party Ann, and press **Send to the broker**.
+3. Join as Bo in the same way, with `bo@example.com`. Ask for Mykonos to Athens, for 6 people and 7 nights, and name the party Bo. Tick the day that's 9 days after Ann's, which leaves a day to clean the yacht.
+4. Sign in as the admin. The desk shows one match, which **saves €1,484**. Press **Propose**, and then **Send to both parties**.
+5. Sign in as Ann, open her trip, and press **Accept these dates**. Then do the same as Bo.
 
-`stet prove` checks the proofs, and `stet test --scripts` runs the tests. They need Node 22.15 or later, and four scripts need Python 3.
+Both trips now say **Firm**, and each party has saved €742. That's the fee that a new server starts with: €250, plus €6 for each of the 82 miles.
 
 ## What's proved
-**No change that the server can make breaks these.**
-- The second trip starts where the first ends, and ends where the first began.
-- The yacht is based where the first trip starts, and has berths for either party, until the pairing is over. That's the day after the second party leaves.
-- Each party is offered its own route and trip length, on one of its own start dates. A day that has passed or a laid-up yacht is never offered.
-- No pairing becomes firm while its yacht is laid up or either party's account is disabled.
-- Changing a pairing's dates, or moving it to another yacht, clears both acceptances.
-- While a party's acceptance stands, its yacht keeps her name, model, berths and home port. That stops when the pairing is over, so a past pairing shows the yacht as she is today.
-- A lapsed offer can't be accepted, and a firm pairing can't be changed or called off after its first day.
-- No start date is added to a trip whose pairing is firm and past its first day. That other trips still take new dates is only tested.
-- While a trip is in a pairing, the two have the same head count. Only its party changes that, and not after the pairing's first day. The change leaves the pairing's yacht, dates, fee and answers alone, and doesn't end it.
+`stet prove` shows that these hold for every input. The claims in the code prove some smaller rules too.
+
+No change that the server can make breaks these rules:
+- The second trip starts where the first ends, and brings the yacht home. She has berths for either party until the pairing is over.
+- Each party is offered its own route and trip length, on one of its own start dates that hasn't passed.
+- No yacht is held for two pairings without a whole day between them, or on a day that her calendar takes. No trip is in two pairings at once, and no account is paired with itself.
+- Changing a pairing's dates or yacht clears both acceptances. While an acceptance stands, the yacht keeps her name, model, berths and home port, until the pairing is over.
+- While a yacht is laid up or an account is disabled, it's in no new offer, and none of its pairings becomes firm.
+- After a pairing's first day, it can't be accepted or take a new head count. If it's firm, it can't be changed or called off, and its trips gain no start date.
 - Nobody answers for another party, or edits its plans. Only a broker makes, changes or calls off an offer, keeps the fleet or a calendar, or sets the fee.
-- Only its party or a broker withdraws a trip. The one exception is that a sailor's decline withdraws the disabled account's trip that it frees.
-- No yacht is held for two pairings without a whole day between them, no trip is in two pairings at once, and no account is paired with itself.
-- No pairing shares a day with an entry on its yacht's calendar, whichever came first, unless it has been declined or called off. That counts the cleaning day after the pairing, and after a charter.
-- No change to a calendar alters a firm pairing.
-- A pairing that has been declined or called off stays that way, with the head counts that it had.
-- A disabled account gets no new or changed offer, and its trip is withdrawn when its pairing is declined or called off. Withdrawing its other trips as it's disabled is only tested.
-- An account that has 200 trips can't add another.
 
-**These are proved of the code that answers a party or a broker.**
-- A pairing is called firm, under way or sailed just when both parties have accepted its current dates and yacht, and it hasn't been declined or called off. The same goes for a party's offer and its trip.
-- While a trip is in a pairing, the offer that its party is sent has that pairing's dates, yacht, fee and answers. The wording of the yacht's model and berths is only tested.
-- Accepting succeeds just when the party sends those terms back unchanged, the offer hasn't lapsed or ended, the yacht is in service and neither account is disabled. There's no other way to record an acceptance.
-- No edit of a trip changes any pairing's yacht, dates, fee or answers, or ends one.
-- A pairing takes a party's new head count just when its first day hasn't passed, its yacht suits both parties, and the trip keeps its ports, length and offered date. The edit also has to pass the usual checks on a trip.
-- A new head count adds one line to the pairing's history, with both numbers, and an edit that keeps the number adds none. The line's wording, and that nobody is mailed, is only tested.
-- Laying up a yacht changes no pairing. Disabling an account changes no firm pairing, and leaves none of its trips in any other. That it spares other people's offers is only tested.
-- Adding or editing an entry calls off each offer in its way, with no note, and touches no other pairing. It only succeeds if the broker has confirmed each of those on its current dates and yacht. Removing an entry or pasting a season changes no pairing.
-- Removing an entry succeeds just when it's still as the broker saw it, and a paste that lists a bad line saves nothing. Refusing a stale edit, and telling which lines are bad, is only tested.
-- A pairing has a reason for a warning just when it's on offer, firm or under way, and its yacht is laid up or a party is disabled. Gathering those into the desk's list, soonest first, is only tested.
-- A new pairing gets the current fee for its route. The sums of fees are only tested.
-- A broker is sent each pairing's true dates, answers and head counts.
-- The rows that are picked for the brokers' tables include every trip and pairing that's still to come or under way, however many newer ones there are.
-- A trip's last date is its start plus its nights. The cleaning date is the next day, and is before the second trip's start.
-- The party name, phone number, notes and email address that are saved with a trip can be read only by that party or a broker. No reply or refusal gives them away when another sailor reads, adds, edits or withdraws a trip, counts its matches, or reads or answers an offer.
-- None of those replies or refusals depends on the yachts' calendars, except the count of matches, which has to avoid clashes. That the count gives away no entry's kind or note is only tested.
+These are proved of the server's answers:
+- A pairing is sent as firm, under way or sailed just when both parties have accepted its current dates and yacht, and it hasn't been declined or called off.
+- A party's acceptance succeeds just when it sends back the terms that are on offer, the offer hasn't lapsed or ended, the yacht is in service and neither account is disabled.
+- Editing a trip leaves every pairing's yacht, dates, fee and answers alone, and ends none. Laying up a yacht, disabling an account or changing a calendar never alters a firm pairing.
+- A calendar entry calls off only the offers in its way, and only those that the broker has confirmed.
+- No reply or refusal about a trip or an offer gives another sailor the party name, phone number, notes or email address that are saved with a trip.
 
-**Where the proofs stop.**
-- They take Stet's store and sign-in on trust, and say nothing of a call that panics, which saves nothing.
-- They count from "today". Working out that date in Greece is only tested.
-- They know a yacht by her place in the fleet list, and a party by its account. That two yachts can't share a name is only tested, and nothing stops one person from having two accounts.
-- They end at the server's replies and at the dates that the page is given. Drawing those, and sending back what was drawn, is only tested.
-- They start from a trip as it's saved. That this is what its party typed, head count included, is only tested.
-- A sailor is never shown another party's head count, its reason for declining, the name or email address of its account, or that its account is disabled. All of that is only tested. The proofs about head counts and reasons cover just one of the ways that they could get into an offer.
-- It's also only tested that a sailor can't call the brokers' queries, and that a party's details and an entry's note aren't copied elsewhere or mailed. Nothing checks how long a reply takes.
-- They cover this release's changes, so they can't tell whether an earlier one let a yacht be edited under an acceptance, made a pairing firm that couldn't be sailed, or left a disabled account's trip on the desk.
+The proofs take Stet's store and sign-in on trust, and say nothing of a call that panics, which saves nothing. They cover what this release changes, and not what an earlier one saved. They know a party only by its account, so they can't stop one person from having two.
 
-## What's checked at run time
-- The second trip starts after the cleaning day. That's checked whenever dates are received or put together, and it's proved that dates which pass leave a whole day with nobody aboard.
-- Only a broker can set someone else's name. That's checked on every save, as the proved rules about changes are too.
+## What's checked as it runs
+The second trip has to start after the cleaning day, which is checked whenever dates are received or put together. Only a broker can set someone else's name, which is checked on every save, as the proved rules about changes are too.
 
 ## What's only tested
-Everything else, including that a good request succeeds (apart from a party's answer), finding and ranking matches, the miles and fees, the limit of ten trips to come, the limits on entries, reading pasted lines, mail and its order, that an admin's removal ends the invitations to be a broker or an admin, and all that the page shows or keeps. The tests break each of the store's rules on purpose, and cover stale screens, people acting at once, lost replies, forged calls, dates that have passed, restarts, and data from before head counts could change. Drawn steps check the trip forms through reloads and Back, and People through invitations and changes of role. The secrecy tests play a scene twice with different secrets, and compare all that an outsider is sent. test/busy_season.py has the built server match 400 trips on one route while its fleet is booked up, and fails if that makes it four times slower. test/full_calendars.py does the same for 50 yachts of 50 entries each, and then pastes until each has 200. test/long_history.py has one paired party change its head count 2,000 times, and test/many_invitations.py disables an admin who has invited 5,000 more.
+`stet test --scripts` runs the tests. It and `stet prove` need Node 22.15 or later, and four scripts need Python 3. The tests are all that checks these:
+- The right matches are found and ranked, with the right miles and fees, and "today" is the date in Greece.
+- A good request succeeds, apart from a party's answer, and a trip is saved as its party typed it.
+- The page shows what the server sent, sends back what it showed, and keeps an unsaved form.
+- A sailor can't call the brokers' queries, or learn another party's head count, account, reason for declining, or that it's disabled. A party's details and an entry's note aren't copied elsewhere or mailed. Nothing checks what the time that a reply takes might give away.
+- Disabling an account withdraws its unpaired trips and spares other people's offers, and removing an admin ends the invitations to be a broker or an admin.
+- The right mail is sent in the right order, and the desk gathers its warnings.
+- Pasted lines are read rightly, two yachts can't share a name, and the limits on entries and on trips to come hold.
+
+The tests also break each of the store's rules on purpose, follow the example above, and cover stale screens, people acting at once, lost replies, restarts and old data. The scripts in test/ give the built server 400 trips on one route, full calendars, 2,000 changes of head count and 5,000 invitations.
 
 ## Limits
 It's made for a few hundred trips looking at once. The desk compares every two opposite trips, so with all of them on one route and the same 60 days, 660 take about a second, and with 2,000 it doesn't load. Anyone may join, so 200 made-up accounts could do that. Limiting it to invited people is one line in share/joining.stet.
@@ -95,8 +79,10 @@ These smaller faults are known, and stay as they are:
 
 ## Reading the code
 - share/ has what the server and the page both use. Start with schedules.stet, for the cleaning day, and entries.stet, for what a clash is.
-- src/ is the server. pairing.stet is a pairing, state.stet, pairing_rules.stet and calendar_rules.stet have the rules, access.stet says who may see what, privacy.stet proves what a sailor can't learn, and matching.stet finds the matches. calendar.stet saves entries, and seasons.stet reads a paste.
+- src/ is the server. pairing.stet is a pairing, and matching.stet finds the matches. `State.rules` in state.stet lists the store's rules by subject, and the three *_rules.stet files have most of them. access.stet says who may see what, and privacy.stet proves what a sailor can't learn.
+- Also in src/, paired_edits.stet says what a paired party may edit, and disabling.stet what becomes of a disabled account's trips. calendar.stet saves entries, and seasons.stet reads a paste.
 - site/ is the page, which starts in site/src/app.stet. Its coastline is a sketch, and no use for navigation.
+- Scenes start from src/cast.tests, and the scripts from test/harness.py.
 
 The page uses Stet's look, data tables, dialogs, drafts, menus, toasts, tooltips and icons. It leaves out the combobox, since 21 ports or a fleet's names fit a select; zoomable, since each chart frames its own routes; and tabs, since each screen has an address. Stet's date picker wasn't available, so the calendar of start dates is made of checkboxes. The fleet's calendar is a data table with a grid of bars in each row, which become a list on a phone.
 
