@@ -46,11 +46,11 @@ The proofs take Stet's store and sign-in on trust, and say nothing of a call tha
 The second trip has to start after the cleaning day, which is checked whenever dates are received or put together. Only a broker can set someone else's name, which is checked on every save, as the proved rules about changes are too.
 
 ## What's only tested
-`stet test --scripts` runs the tests. It and `stet prove` need Node 22.15 or later, and four scripts need Python 3. The tests are all that checks these:
+`stet test --scripts` runs the tests. It and `stet prove` need Node 22.15 or later, and four scripts need Python 3. These are tested, and not proved:
 - The right matches are found and ranked, with the right miles and fees, and "today" is the date in Greece.
 - A good request succeeds, apart from a party's answer, and a trip is saved as its party typed it.
 - The page shows what the server sent, sends back what it showed, and keeps an unsaved form.
-- A sailor can't call the brokers' queries, or learn another party's head count, account, reason for declining, or that it's disabled. A party's details and an entry's note aren't copied elsewhere or mailed. Nothing checks what the time that a reply takes might give away.
+- A sailor can't call the brokers' queries, or learn another party's head count, account, reason for declining, or that it's disabled. A party's details and an entry's note aren't copied elsewhere or mailed. Nothing checks how long a reply takes.
 - Disabling an account withdraws its unpaired trips and spares other people's offers, and removing an admin ends the invitations to be a broker or an admin.
 - The right mail is sent in the right order, and the desk gathers its warnings.
 - Pasted lines are read rightly, two yachts can't share a name, and the limits on entries and on trips to come hold.

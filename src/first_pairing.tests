@@ -9,6 +9,7 @@ import ./account { join_by_form, sign_in_by_form }
 import ./main { play }
 
 test "an empty server reaches a firm pairing, whatever the date" with scenarios, test_tabs {
+  set_time_limit(3m)
   today = date(each("2027-03-01", "2027-12-31", "2028-02-22"))
   play(() => {
     move_clock(24h * days_between(march(1), today))

@@ -9,8 +9,7 @@ import ./itinerary { Itinerary }
 import ./reason_dialog { ReasonDialog }
 import ./trip_parts { UnavailableYacht }
 
-// What a party should do next. The card's words, its buttons and its Decline dialog all follow
-// this.
+// What a party should do next, which decides the card's words, its buttons and its Decline dialog.
 type Advice =
   | answer
   | answer_afresh
